@@ -1,0 +1,104 @@
+// Reads, changes and restores the desktop's settings.
+import exec
+import ./plan { Change, Changes, Settings }
+import ./profile { Key, Value }
+
+// A value of none means that the setting doesn't exist.
+pub port Store {
+  get(key: Key) within 5s -> found(Value?) | failed(Text)
+  put(key: Key, value: Value?) keeps within 5s -> done | failed(Text)
+}
+
+// `is_stuck` means that the store didn't answer, so a write may still take effect later.
+pub data SettingError { message: Text, is_stuck: Bool = false }
+
+fn no_answer(key: Key) -> SettingError {
+  SettingError { message: "the settings tool gave no answer for {key}", is_stuck: true }
+}
+
+fn read_setting(key: Key) -> Value? {
+  match Store.get(key) {
+    :found(value) => value
+    :failed(reason) => fail SettingError { message: "{key} can't be read: {reason}" }
+    :timed_out | :canceled | :malformed | :cut_short(_) => fail no_answer(key)
+  }
+}
+
+fn write_setting(key: Key, value: Value?) {
+  match Store.put(key, value) {
+    :done => {}
+    :failed(reason) => fail SettingError { message: "{key} can't be changed: {reason}" }
+    :timed_out | :canceled | :malformed | :cut_short(_) => fail no_answer(key)
+  }
+}
+
+// Pairs each wanted value with the one that the desktop has now.
+pub fn survey(wanted: Settings) -> Changes {
+  claim Store.put never called
+
+  var changes = Changes()
+  for key, to in wanted { changes[key] = Change { from: read_setting(key), to } }
+
+  changes
+}
+
+pub fn apply(changes: Changes) {
+  // Nothing is touched that `changes` couldn't undo.
+  claim before Store.put(key, value) { changes.get(key) is some(change) and value == change.to }
+
+  for key, change in changes {
+    if change.from != change.to { write_setting(key, change.to) }
+  }
+}
+
+// Gives a setting the value that it had before the trial, or removes it if it had none.
+pub fn restore(key: Key, change: Change) {
+  claim before Store.put(written, value) { written == key and value == change.from }
+  claim if succeeds {
+    last Store.get(key) returned answer and answer == :found(change.from)
+  }
+
+  // A setting that the trial wrote is written again even if it looks right, since the trial's write
+  // may still be on its way.
+  if change.from == change.to and read_setting(key) == change.from { return }
+
+  // If the store refuses, as it does for a locked key, the value may be right all the same.
+  var refusal: SettingError? = none
+  write_setting(key, change.from) catch e {
+    if e.is_stuck { fail e }
+    refusal = e
+  }
+
+  if read_setting(key) != change.from {
+    fail refusal else SettingError { message: "{key} didn't keep its old value" }
+  }
+}
+
+// `tool` is dconf, or another program that has its `read`, `write` and `reset` commands.
+pub data Dconf { tool: Text }
+
+pub Dconf is Store {
+  fn get(self, key: Key) -> Store.get {
+    output = @run(["read", key]) catch e { return :failed(e.reason) }
+    if output.is_blank() { return :found(none) }
+    value = Value.of(output.trim_suffix("\n")) else return :failed("its value has a NUL")
+    :found(value)
+  }
+
+  fn put(self, key: Key, value: Value?) -> Store.put {
+    words: List<Text> = if value is some(text) { ["write", key, text] } else { ["reset", key] }
+    _ = @run(words) catch e { return :failed(e.reason) }
+    :done
+  }
+}
+
+data ToolFailed { reason: Text }
+
+fn Dconf.run(self, words: [Text]) -> Text {
+  result = exec.run(exec.any_program(@tool, words)) catch e { fail ToolFailed { reason: "{e}" } }
+  output = result.output_if_ok() else fail ToolFailed {
+    reason: "{@tool} exited with {result.code()} {result.error.utf8_lossy().trim()}".trim(),
+  }
+
+  copy (output.utf8() else fail ToolFailed { reason: "its value isn't UTF-8" })
+}
