@@ -1,0 +1,61 @@
+// What the worker remembers across restarts: the trusted profile, and how to undo a trial.
+import io
+import json { Json }
+import ./desktop
+import ./plan { Changes, Settings }
+import ./profile { Key, Profile }
+
+pub type State {
+  // This is a copy, so editing or deleting the profile's file can't spoil the way back.
+  pub readonly trusted: Profile? = none,
+  // The desktop's own values for the settings that the trusted profile overrides.
+  pub readonly originals: Settings = Map(),
+  // The settings of a trial, from before it touches them until it's trusted or they're restored.
+  pub readonly undo: Changes = Map(),
+}
+  // Only `trust` changes what's trusted.
+  claim every method except [trust] { identical(@trusted, old @trusted) }
+
+State is Json { is_saved = true }
+
+pub fn State.new() -> State { State {} }
+
+// Returns an empty state on the first run. A damaged file fails, so that no save can erase it.
+pub fn load(file: Path) -> State {
+  saved = io.read(file) catch io.Error { reason: :missing, .. } { return State.new() }
+  json.decode_saved<State>(saved)
+}
+
+pub fn State.save(self, file: Path) { io.save_private(file, json.pretty(json.encode(self))) }
+
+pub fn State.begin_trial(edit self, changes: Changes) {
+  require @undo.is_empty()
+  claim identical(@undo, changes)
+
+  @undo = changes
+}
+
+// Restores one of a trial's settings. Its old value is remembered until that has worked.
+pub fn State.restore(edit self, key: Key) {
+  require @undo.has(key)
+  claim before desktop.restore(restored, change) {
+    restored == key and (old @undo).get(key) == change
+  }
+
+  claim if succeeds { desktop.restore returned _ } else { identical(@undo, old @undo) }
+  claim every other: Key { other == key or @undo.get(other) == (old @undo).get(other) }
+
+  desktop.restore(key, @undo[key])
+  _ = @undo.swap_remove(key)
+}
+
+// Ends the trial by keeping its profile and settings.
+pub fn State.trust(edit self, candidate: Profile) {
+  var originals = Settings()
+  for key, change in @undo {
+    if not candidate.settings.has(key) { continue }
+    originals[key] = if @originals.has(key) { @originals[key] } else { change.from }
+  }
+
+  self = State { trusted: candidate, originals }
+}

@@ -1,0 +1,43 @@
+import system { FakeDisk }
+import ./plan { Change }
+import ./profile
+
+with Fs, Disk, FileInfo, FileControl = FakeDisk.new()
+
+fn profile_with(settings: Str) -> Profile {
+  reader = `{"name":"orca","command":["orca"],"claims_speech":true,"say":["tell","{phrase}"]}`
+  profile.parse(`{"name":"p","programs":[` + reader + `],"settings":` + settings + "}")
+}
+
+test "the desktop's own values outlast a chain of trusted profiles" {
+  var state = State.new()
+  state.begin_trial(Map.of_pairs([
+    ("/rate", Change { from: none, to: "60" }),
+    ("/zoom", Change { from: "1", to: "2" }),
+  ]))
+  state.trust(profile_with(`{"/rate":"60","/zoom":"2"}`))
+  expect state.undo.is_empty() and state.originals["/zoom"] == "1"
+
+  state.begin_trial(Map.of_pairs([
+    ("/rate", Change { from: "60", to: "90" }),
+    ("/zoom", Change { from: "2", to: "1" }),
+  ]))
+  state.trust(profile_with(`{"/rate":"90"}`))
+  expect state.originals.size == 1 and state.originals["/rate"] is none
+}
+
+test "a saved state reads back, with its absent settings" {
+  expect load("state.json") == State.new()
+
+  var state = State.new()
+  state.begin_trial(Map.of_pairs([("/rate", Change { from: none, to: "60" })]))
+  state.trust(profile_with(`{"/rate":"60","/zoom":null}`))
+  state.begin_trial(Map.of_pairs([("/rate", Change { from: "60", to: none })]))
+  state.save("state.json")
+  expect load("state.json") == state
+}
+
+test "a damaged file isn't taken for a first run" {
+  io.save("state.json", `{"trusted":`)
+  expect load("state.json") fails _
+}
