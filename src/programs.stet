@@ -1,0 +1,126 @@
+// Starts and stops the programs of a profile. No other module does.
+import exec
+import io
+import net
+import tasks
+import ./profile { Name, Program }
+import ./strays
+
+// How long a program has between SIGTERM and SIGKILL. A frozen reader costs this much silence.
+const grace = 2s
+
+pub data Launch {
+  // A reader finds the relay at this address, and takes it for the speech service.
+  relay_address: Text,
+  // The names of the readers that the desktop might start by itself.
+  other_readers: List<Text>,
+}
+
+type Running { program: Program, child: exec.Child }
+
+pub type Programs {
+  launch: Launch,
+  // Every program holds a copy of this lock until it and all that it started have ended.
+  lock: net.Conn,
+  // A program stays here until it has been seen to end.
+  running: List<Running> = [],
+}
+  claim @running.count(each => each.program.claims_speech) <= 1
+
+pub data ProgramError { message: Text }
+
+// The programs of a worker that was killed take a moment to die, so this waits until they have.
+pub fn Programs.open(lock_file: Path, launch: Launch) -> Programs {
+  file = io.open_to_write(lock_file)
+  file.lock(wait: 30s)
+  match Exec.from_file(file.handle, 0) {
+    :ok(lock) => Programs { launch, lock }
+    :failed(reason) => fail file.error(reason)
+  }
+}
+
+pub fn Programs.list(self) -> List<Program> { @running.map(each => each.program) }
+
+pub fn Programs.has_reader(self) -> Bool { @running.any(each => each.program.claims_speech) }
+
+pub fn Programs.start(edit self, program: Program) {
+  // A reader is only started once the last one has ended, and no other was found.
+  claim before exec.start(_, _) {
+    if program.claims_speech {
+      (every each in old @running { not each.program.claims_speech })
+        and last strays.find returned none
+    }
+  }
+
+  var options = exec.Start {
+    output: :inherit,
+    error: :inherit,
+    // A reader may be a script, or leave helpers behind that go on speaking. They end with it.
+    group: :tree(0s),
+    extra_fds: [@lock.id()],
+  }
+
+  if program.claims_speech {
+    @check_speech_is_free(program.name)
+    options.env = [exec.Variable { name: "SPEECHD_ADDRESS", value: @launch.relay_address }]
+  }
+
+  match exec.start(exec.any_program(program.command[0], program.command[1..]), options) {
+    :started(child) => @running.push(Running { program, child })
+    :not_runnable => fail cannot_start(program.name, "it isn't a program")
+    :failed(reason) => fail cannot_start(program.name, "{reason}")
+  }
+}
+
+fn cannot_start(name: Name, reason: Str) -> ProgramError {
+  ProgramError { message: "{name} can't start: {reason}" }
+}
+
+fn Programs.check_speech_is_free(self, name: Name) {
+  if @has_reader() { fail cannot_start(name, "the last reader hasn't ended") }
+  found = strays.find(@launch.other_readers) catch e { fail cannot_start(name, "{e}") }
+  if found is some(stray) {
+    fail cannot_start(
+      name,
+      "{stray.name} is running outside the safety net, as process {stray.pid}",
+    )
+  }
+}
+
+// Stops the program if it's running, and kills it if it doesn't respond.
+pub fn Programs.stop(edit self, program: Program) {
+  claim if not identical(@list(), old @list()) {
+    last exec.stop returned ending and ending is not :timed_out
+  }
+
+  at = @running.find_where(each => each.program == program) else return
+  if exec.stop(@running[at].child, :term, grace) is :timed_out {
+    fail ProgramError { message: "{program.name} can't be stopped" }
+  }
+
+  _ = @running.remove(at)
+}
+
+// Waits until a program has ended by itself, or the task is canceled.
+pub fn Programs.wait_for_exit(self) {
+  if @running.is_empty() { _ = tasks.sleep(forever) }
+  tasks.each_index(@running.size, at => {
+    _ = Exec.wait_without_reaping(@running[at].child)
+    tasks.cancel_siblings()
+  })
+}
+
+// Forgets one program that has ended by itself, and says how it did.
+pub fn Programs.take_exit(edit self) -> Text? {
+  at = try @running.find_where(each => Exec.has_ended(each.child))
+  ended = @running.remove(at)
+  "{ended.program.name} {describe_ending(exec.wait_for_end(ended.child))}"
+}
+
+pub fn describe_ending(ending: exec.StopResult) -> Text {
+  match ending {
+    :exited(code) => "exited with {code}"
+    :killed(signal) => "was killed by signal {signal}"
+    :gone | :timed_out => "ended"
+  }
+}

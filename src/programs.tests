@@ -1,0 +1,61 @@
+import exec { Script }
+import server/scenarios { CommandResult, run_command }
+
+with scenarios
+
+fn reader(name: Name) -> Program {
+  Program { name, command: [name], claims_speech: true, say: ["tell", "\{phrase}"] }
+}
+
+fn open(other_readers: [Text] = []) -> Programs {
+  Programs.open("lock", Launch { relay_address: "unix_socket:relay", other_readers })
+}
+
+// Runs the steps as a program of their own, on a machine with a few others installed.
+fn on_machine(steps: concurrent fn() -> u8) {
+  orca = "Name:\torca\nState:\tS\nUid:\t0\n"
+  scenarios.run(steps, autostart: false, files: [("/proc/77/status", orca)], () => {
+    Exec.register("steady", Script { steps: [:sleep(24h)] })
+    Exec.register("frozen", Script { steps: [:sleep(24h)], ignores_signals: true })
+    Exec.register("brief", Script { steps: [:sleep(5s)], code: 3 })
+    expect run_command("") == CommandResult {}
+  })
+}
+
+fn passes<E>(steps: fn() fails E) -> u8 {
+  steps() catch _ { return 1 }
+  0
+}
+
+test "a second reader has to wait until the first is stopped, even a frozen one" {
+  on_machine(() => passes(() => {
+    var programs = open()
+    programs.start(reader("frozen"))
+    expect programs.start(reader("steady")) fails ProgramError {
+      message: "steady can't start: the last reader hasn't ended",
+    }
+
+    programs.stop(reader("frozen"))
+    programs.start(reader("steady"))
+    expect programs.list() == [reader("steady")]
+  }))
+}
+
+test "no reader starts beside one that the desktop started" {
+  on_machine(() => passes(() => {
+    var programs = open(["orca"])
+    expect programs.start(reader("steady")) fails e and e.message.ends_with("as process 77")
+    expect programs.start(Program { name: "zoom", command: ["steady"] }) succeeds
+  }))
+}
+
+test "a program that ends by itself is noticed" {
+  on_machine(() => passes(() => {
+    var programs = open()
+    programs.start(reader("steady"))
+    programs.start(Program { name: "zoom", command: ["brief"] })
+    expect programs.take_exit() is none
+    programs.wait_for_exit()
+    expect programs.take_exit() == "zoom exited with 3" and programs.list() == [reader("steady")]
+  }))
+}
