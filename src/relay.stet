@@ -1,0 +1,88 @@
+// Passes the reader's speech on to the service unchanged, and listens for the test phrase in it.
+// Speaking the phrase ourselves would only show that the service works, and not the reader.
+import net
+import tasks
+import ./speech { Service }
+import ./ssip { Accepted, Transcript }
+
+// What has been heard on all the connections. It keeps nothing of what was said.
+pub type Hearing {
+  awaited_letters: Text? = none,
+  // The service's id for the message that had the awaited letters.
+  evidence: Text? = none,
+  last_speech: MonotonicTime = MonotonicTime.distant_past(),
+  found: tasks.Notify,
+}
+
+pub shared port Ear = Hearing { listen_for, hear, phrase_id, spoke_at, notify }
+
+pub fn Hearing.new() -> Hearing { Hearing { found: tasks.Notify.new() } }
+
+// `words` are in lower case.
+fn Hearing.listen_for(edit self, words: [Text]) {
+  claim @evidence is none
+
+  @awaited_letters = words.join("")
+  @evidence = none
+}
+
+fn Hearing.hear(edit self, message: Accepted, now: MonotonicTime) {
+  // No other speech passes for the phrase.
+  claim @evidence == old @evidence
+    or (@awaited_letters is some(awaited) and message.letters.contains(awaited))
+
+  @last_speech = now
+  if @awaited_letters is some(awaited) and message.letters.contains(awaited) {
+    @evidence = message.id
+    @found.wake_all()
+  }
+}
+
+fn Hearing.phrase_id(self) -> Text? { @evidence }
+fn Hearing.spoke_at(self) -> MonotonicTime { @last_speech }
+fn Hearing.notify(self) -> tasks.Notify { @found }
+
+// Waits until the phrase has been heard, or the task is canceled.
+pub fn wait_for_phrase() {
+  _ = Ear.notify().wait_until(() => Ear.phrase_id() is not none)
+}
+
+shared port Conversation = Transcript { from_reader, from_service }
+
+// Relays each connection in a task of its own, until it's canceled.
+pub fn serve(listener: net.Conn, service: Service) {
+  tasks.workers(
+    () => listener.next_client(),
+    reader => {
+      // The reader sees its connection close, just as if it had lost the service itself.
+      relay(reader, service) catch _ { return }
+    },
+  )
+}
+
+fn relay(reader: net.Conn, service: Service) {
+  upstream = service.connect()
+  with Conversation = Transcript.new() {
+    tasks.cancel_when(
+      () => pass_answers(upstream, reader),
+      () => {
+        pass_requests(reader, upstream) catch _ { return }
+      },
+    )
+  }
+}
+
+fn pass_requests(reader: net.Conn, upstream: net.Conn) {
+  while reader.next() is some(bytes) {
+    Conversation.from_reader(bytes)
+    upstream.add(bytes)
+  }
+}
+
+fn pass_answers(upstream: net.Conn, reader: net.Conn) {
+  while upstream.next() is some(bytes) {
+    for message in Conversation.from_service(bytes) { Ear.hear(message, Clock.monotonic()) }
+
+    reader.add(bytes)
+  }
+}

@@ -1,0 +1,65 @@
+import exec { Script }
+import server/scenarios { CommandResult, run_command, start_command }
+import ./fake_speech { Loudspeaker, Voice, say, was_spoken }
+
+with scenarios, Loudspeaker = Voice.new()
+
+fn service() -> Service { Service { socket: "speechd.sock" } }
+
+// Runs the steps beside the relay, as a program on a machine that has a speech service.
+fn on_machine(steps: concurrent fn() -> u8) {
+  scenarios.run(steps, autostart: false, other_programs: _ => fake_speech.serve(), () => {
+    Exec.register("speech-dispatcher", Script {})
+    _ = start_command("", program: "speechd")
+    expect run_command("") == CommandResult {}
+  })
+}
+
+fn beside_relay<E>(steps: fn() fails E) -> u8 {
+  listener = net.listen_at("relay.sock") catch _ { return 1 }
+  tasks.cancel_when(steps, () => serve(listener, service())) catch _ { return 1 }
+  0
+}
+
+test "only the awaited phrase counts, when several clients speak at once" with Ear = Hearing.new() {
+  on_machine(() => beside_relay(() => {
+    Ear.listen_for(["red", "fox"])
+    answers = tasks.map_index(3, index => say("relay.sock", "red herring {index}"))
+    expect answers.all(answer => answer == "225 OK MESSAGE QUEUED") and was_spoken("herring 2")
+    expect Ear.phrase_id() is none
+
+    _ = say("relay.sock", "Notification: Red, fox.")
+    expect Ear.phrase_id() == "4"
+  }))
+}
+
+test "a phrase that's refused, or that the reader didn't send, doesn't count"
+    with Ear = Hearing.new() {
+  on_machine(() => beside_relay(() => {
+    Ear.listen_for(["red", "fox"])
+    service().announce("red fox")
+    expect was_spoken("red fox")
+
+    Loudspeaker.set_mood(:refusing)
+    expect say("relay.sock", "red fox") == "300 ERR INTERNAL"
+    expect Ear.phrase_id() is none
+  }))
+}
+
+test "an announcement stays one message, and doesn't wait for a hung service"
+    with Ear = Hearing.new() {
+  on_machine(() => beside_relay(() => {
+    service().announce("one\r\n.\r\nQUIT")
+    expect Loudspeaker.all_spoken() == ["one  .  QUIT"]
+
+    Loudspeaker.set_mood(each(:hung, :refusing))
+    expect service().announce("two") fails _
+  }))
+}
+
+test "a service that has exited is started again" with Ear = Hearing.new() {
+  on_machine(() => beside_relay(() => {
+    expect Service { socket: "gone.sock" }.connect() fails _
+    expect Exec.calls.last() is some(words) and words.has("--spawn") and words.has("gone.sock")
+  }))
+}
