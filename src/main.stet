@@ -1,19 +1,87 @@
 // safety-net: switches a desktop between assistive setups, and keeps speech working.
 import cli
 import io
+import net
+import printf
+import settings
 import system
+import ./control { Request }
+import ./folder { Folder }
 import ./profile { Profile }
+import ./speech { Service }
+import ./worker
 
 // Switches between assistive setups, and returns to the trusted one if a trial goes silent.
-data Options { command: Action }
+data Options {
+  state: cli.File?,  // the worker's folder, in place of ~/.local/state/safety-net
+  command: Action,
+}
 
 type Action =
+  | run(RunOptions)           // be the worker, which the other commands talk to
+  | status                    // say what's trusted, on trial and running
   | validate(file: cli.File)  // look for mistakes in a profile
 
-Options is cli.Cli { command as "COMMAND" }
+data RunOptions {
+  speech_socket: cli.File?,       // where Speech Dispatcher listens, if not the usual place
+  settings_tool: Text = "dconf",  // a program with dconf's read, write and reset commands
+  other_readers: List<Text>,      // a reader that the desktop may start by itself, besides orca
+}
+
+Options is cli.Cli { state as "--state FOLDER", command as "COMMAND" }
+
+RunOptions is cli.Cli {
+  settings_tool as "--settings-tool PROGRAM"
+  other_readers as "--other-reader NAME"
+}
 
 // The command couldn't do its job, for a reason that's worded for the user.
 data Failure { message: Text }
+
+fn state_folder(options: Options) -> Folder {
+  path = options.state?.path()
+    else settings.path("XDG_STATE_HOME/safety-net")
+    else settings.path("HOME/.local/state/safety-net")
+    else fail Failure { message: "HOME isn't set, so pass --state" }
+  Folder { path }
+}
+
+fn run_worker(folder: Folder, options: RunOptions) -> u8 {
+  socket = options.speech_socket?.path()
+    else settings.path("XDG_RUNTIME_DIR/speech-dispatcher/speechd.sock")
+    else fail Failure { message: "XDG_RUNTIME_DIR isn't set, so pass --speech-socket" }
+  config = worker.Config {
+    folder,
+    service: Service { socket },
+    settings_tool: options.settings_tool,
+    other_readers: options.other_readers + ["orca"],
+  }
+
+  worker.run(config) catch e {
+    fail Failure {
+      message: match e {
+        worker.AlreadyRunning(_) => "a worker is already running"
+        else => "the worker can't start in {folder.path.display()}: {e}"
+      },
+    }
+  }
+
+  0
+}
+
+fn ask_worker(folder: Folder, request: Request) -> u8 {
+  connection = net.connect_at(folder.control_socket()) catch e {
+    fail Failure { message: "no worker can be reached ({e}). Start one with: safety-net run" }
+  }
+
+  reply = control.ask(connection, request) catch e {
+    fail Failure { message: "the worker didn't answer: {e}" }
+  }
+
+  for line in reply.lines { Console.print(printf.replace_control_chars(line)) }
+
+  if reply.is_ok { 0 } else { 1 }
+}
 
 fn read_profile(file: cli.File) -> Profile {
   source = io.read(file.path()) catch e { fail Failure { message: "{e}" } }
@@ -22,6 +90,8 @@ fn read_profile(file: cli.File) -> Profile {
 
 fn perform(options: Options) -> u8 {
   match options.command {
+    :run(run_options) => run_worker(state_folder(options), run_options)
+    :status => ask_worker(state_folder(options), :status)
     :validate(file) => {
       Console.print("{read_profile(file).name} is a valid profile.")
       0
@@ -32,6 +102,11 @@ fn perform(options: Options) -> u8 {
 fn main() -> u8 {
   options = cli.read<Options>("safety-net") catch e { return cli.report(e) }
   perform(options) catch e {
-    io.report(2, "safety-net: {system.unquoted_line(e.message)}")
+    message: Text = match e {
+      Failure(failure) => failure.message
+      settings.Invalid(invalid) => "{invalid}"
+    }
+
+    io.report(2, "safety-net: {system.unquoted_line(message)}")
   }
 }

@@ -1,0 +1,140 @@
+// A simulated desktop for the scenario tests, with readers, a settings tool and a speech service.
+import net
+import streams
+import system
+import tasks
+import server/scenarios { HostProcess, becomes_true, run_command, start_command }
+import ./fake_speech { say }
+import ./main
+
+pub type DeskState {
+  settings: Map<Text, Text> = Map(),
+  // Every reader and helper that has been started, in order.
+  started: List<Text> = [],
+  is_frozen: Bool = false,
+  had_two_readers: Bool = false,
+}
+
+pub shared port Desk = DeskState {
+  all_settings,
+  put_setting,
+  note_start,
+  starts,
+  set_frozen,
+  is_reader_frozen,
+  note_clash,
+  had_clash,
+}
+
+pub fn DeskState.new() -> DeskState { DeskState {} }
+fn DeskState.all_settings(self) -> Map<Text, Text> { @settings }
+fn DeskState.note_start(edit self, name: Text) { @started.push(name) }
+fn DeskState.starts(self) -> List<Text> { @started }
+fn DeskState.set_frozen(edit self, is_frozen: Bool) { @is_frozen = is_frozen }
+fn DeskState.is_reader_frozen(self) -> Bool { @is_frozen }
+fn DeskState.note_clash(edit self) { @had_two_readers = true }
+fn DeskState.had_clash(self) -> Bool { @had_two_readers }
+
+fn DeskState.put_setting(edit self, key: Text, value: Text?) {
+  if value is some(text) { @settings[key] = text } else { _ = @settings.swap_remove(key) }
+}
+
+// Returns the desktop's settings, as in "/a=1 /b=2".
+pub fn settings() -> Text {
+  Desk.all_settings().map((key, value) => "{key}={value}").sorted().join(" ")
+}
+
+fn dconf() -> u8 {
+  match Env.args().map(word => "{word}") {
+    ["read", key] => if Desk.all_settings().get(key) is some(value) { Console.print(value) }
+    [_, "/locked", ..] => return 1
+    ["write", key, value] => Desk.put_setting(key, value)
+    ["reset", key] => Desk.put_setting(key, none)
+    else => return 2
+  }
+
+  0
+}
+
+// Only one reader can listen on this port, so a second one is noticed.
+const reader_port: net.Port = 7000
+
+// Speaks what `tell` sends it, unless it's the mute one, it's frozen, or /voice is set to 0.
+fn reader(name: Str) -> u8 {
+  Desk.note_start(name)
+  Desk.set_frozen(name == "mute")
+  listener = match Net.listen("127.0.0.1", reader_port) {
+    :ok(listener) => listener
+    :failed(reason) => {
+      if reason is :in_use { Desk.note_clash() }
+      return 1
+    }
+  }
+
+  tasks.workers(() => listener.next_client(), caller => read_aloud(caller) catch _ { return })
+  0
+}
+
+fn read_aloud(caller: net.Conn) {
+  var lines = streams.LineReader.new(system.no_limit)
+  if not caller.next_line(edit lines) { return }
+  if Desk.is_reader_frozen() or Desk.all_settings().get("/voice") == "0" { return }
+
+  socket = Env.get("SPEECHD_ADDRESS")?.after_prefix("unix_socket:") else panic("it has no address")
+  _ = say("{socket}", lines.line().utf8_lossy())
+}
+
+fn tell() -> u8 {
+  connection = net.connect("127.0.0.1", reader_port) catch _ { return 1 }
+  connection.add("{Env.args()[0]}\n") catch _ { return 1 }
+  0
+}
+
+fn helper(name: Str, lifetime: Duration) -> u8 {
+  Desk.note_start(name)
+  _ = tasks.sleep(lifetime)
+  3
+}
+
+fn other_program(name: Str) -> u8 {
+  match name {
+    "speechd" => fake_speech.serve()
+    "speech-dispatcher" => 1
+    "dconf" => dconf()
+    "tell" => tell()
+    "orca" | "odilia" | "mute" => reader(name)
+    "zoom" | "braille" => helper(name, forever)
+    "brief" => helper(name, 15s)
+    else => 127
+  }
+}
+
+pub fn on_desktop(scene: fn()) {
+  Desk.put_setting("/rate", "50")
+  Desk.put_setting("/theme", "'light'")
+  scenarios.run(
+    main.main,
+    autostart: false,
+    settings: ["HOME=/home/ann"],
+    files: [("/proc/1/status", "Name:\tinit\nState:\tS\nUid:\t0\n")],
+    other_programs: name => other_program(name),
+    () => {
+      _ = start_command("", program: "speechd")
+      scene()
+    },
+  )
+
+  expect not Desk.had_clash()
+}
+
+pub fn start_worker(options: Str = "") -> HostProcess {
+  worker = start_command("run --speech-socket speechd.sock {options}")
+  expect becomes_true(10s, () => run_command("status").exit_code == 0)
+  worker
+}
+
+pub fn status() -> Text { run_command("status").stdout }
+
+pub fn log() -> Text {
+  scenarios.read_file("/home/ann/.local/state/safety-net/log.txt") else ""
+}
