@@ -9,4 +9,4 @@ limits src/main.stet
   may edit $--state, $XDG_STATE_HOME/safety-net, $HOME/.local/state/safety-net
   // The tester's profiles name the programs.
   may run anything
-  only src/desktop, src/programs may use exec.any_program
+  only src/desktop, src/programs, src/speech_check may use exec.any_program
