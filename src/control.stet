@@ -7,8 +7,9 @@ import streams
 import system
 import tasks
 import unix
+import ./profile { Profile }
 
-pub type Request = status
+pub type Request = status | switch(Profile) | confirm | back
 pub Request is Json
 
 pub data Reply { is_ok: Bool, lines: List<Text> }

@@ -3,7 +3,9 @@ import net
 import streams
 import system
 import tasks
-import server/scenarios { HostProcess, becomes_true, run_command, start_command }
+import server/scenarios {
+  CommandResult, HostProcess, becomes_true, run_command, start_command, write_file,
+}
 import ./fake_speech { say }
 import ./main
 
@@ -137,4 +139,49 @@ pub fn status() -> Text { run_command("status").stdout }
 
 pub fn log() -> Text {
   scenarios.read_file("/home/ann/.local/state/safety-net/log.txt") else ""
+}
+
+// Returns the log without its times, and without the lines that have a random phrase.
+pub fn story() -> List<Text> {
+  lines = log().lines().filter(line => not line.contains("Speech check"))
+  lines.map(line => copy (line.cut(' ').1 else panic("a line begins with its time")))
+}
+
+// Puts a profile on trial. The first of its programs is the reader, and `settings` is JSON.
+pub fn switch(name: Str, programs: [Str], settings: Str = "\{}") -> CommandResult {
+  write_profile(name, programs, settings)
+  run_command("switch {name}")
+}
+
+pub fn write_profile(name: Str, programs: [Str], settings: Str) {
+  var entries = List<Text>()
+  for at, program in programs {
+    speech = if at == 0 { `,"claims_speech":true,"say":["tell","{phrase}"]` } else { "" }
+    entries.push("\{\"name\":\"{program}\",\"command\":[\"{program}\"]{speech}}")
+  }
+
+  write_file(
+    name,
+    "\{\"name\":\"{name}\",\"programs\":[{entries.join(",")}],\"settings\":{settings}}",
+  )
+}
+
+pub const daily_settings = "/rate=60 /theme='light'"
+
+// Runs a scene in which the profile `daily` is already trusted.
+pub fn with_daily(scene: fn(HostProcess)) {
+  on_desktop(() => {
+    worker = start_worker()
+    expect switch("daily", ["orca", "braille"], `{"/rate":"60"}`).exit_code == 0
+    expect run_command("confirm") == CommandResult { stdout: "daily is now trusted.\n" }
+    scene(worker)
+  })
+}
+
+pub fn is_back_on_daily() -> Bool {
+  lines = status().lines().map(line => copy line)
+  lines.size == 3
+    and lines[0] == "Trusted profile: daily."
+    and lines[1] is "Running: orca, braille." | "Running: braille, orca."
+    and settings() == daily_settings
 }

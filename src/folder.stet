@@ -17,6 +17,7 @@ pub fn Folder.programs_lock(self) -> Path { "{@path}/programs.lock" }
 // Adds lines to the log. A full or stalled disk mustn't keep speech from coming back, so lines that
 // can't be saved go to standard error instead.
 pub fn Folder.record(self, lines: [Text]) {
+  if lines.is_empty() { return }
   now = Clock.now()
   text = lines.map(line => "{now} {printf.replace_control_chars(line)}\n").join("")
   tasks.limit_waits(2s, () => io.append_lines(@log(), text)) catch e {

@@ -19,13 +19,20 @@ data Options {
 
 type Action =
   | run(RunOptions)           // be the worker, which the other commands talk to
+  | switch(file: cli.File)    // put a profile on trial
+  | confirm                   // keep the profile that's on trial
+  | back                      // return to the trusted profile, with a fresh reader
   | status                    // say what's trusted, on trial and running
   | validate(file: cli.File)  // look for mistakes in a profile
 
+type TimeLimit = Duration where it > 0s, "must be more than 0s"
+
 data RunOptions {
-  speech_socket: cli.File?,       // where Speech Dispatcher listens, if not the usual place
-  settings_tool: Text = "dconf",  // a program with dconf's read, write and reset commands
-  other_readers: List<Text>,      // a reader that the desktop may start by itself, besides orca
+  speech_within: TimeLimit = 10s,   // how long a test phrase may take to reach the speech service
+  confirm_within: TimeLimit = 30s,  // how long the tester has to confirm
+  speech_socket: cli.File?,         // where Speech Dispatcher listens, if not the usual place
+  settings_tool: Text = "dconf",    // a program with dconf's read, write and reset commands
+  other_readers: List<Text>,        // a reader that the desktop may start by itself, besides orca
 }
 
 Options is cli.Cli { state as "--state FOLDER", command as "COMMAND" }
@@ -53,6 +60,8 @@ fn run_worker(folder: Folder, options: RunOptions) -> u8 {
   config = worker.Config {
     folder,
     service: Service { socket },
+    speech_within: options.speech_within,
+    confirm_within: options.confirm_within,
     settings_tool: options.settings_tool,
     other_readers: options.other_readers + ["orca"],
   }
@@ -91,6 +100,9 @@ fn read_profile(file: cli.File) -> Profile {
 fn perform(options: Options) -> u8 {
   match options.command {
     :run(run_options) => run_worker(state_folder(options), run_options)
+    :switch(file) => ask_worker(state_folder(options), :switch(read_profile(file)))
+    :confirm => ask_worker(state_folder(options), :confirm)
+    :back => ask_worker(state_folder(options), :back)
     :status => ask_worker(state_folder(options), :status)
     :validate(file) => {
       Console.print("{read_profile(file).name} is a valid profile.")

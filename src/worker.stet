@@ -1,5 +1,5 @@
 // The worker. One task owns all of its state and makes every decision, while others relay speech.
-part worker_events
+part worker_events, worker_trial, worker_trusted
 
 import io
 import net
@@ -8,12 +8,23 @@ import tasks
 import ./control
 import ./desktop { Dconf, Store }
 import ./folder { Folder }
+import ./plan { Plan }
+import ./profile { Profile, Program }
 import ./programs { Launch, Programs }
 import ./relay { Ear, Hearing }
 import ./speech { Service }
+import ./speech_check { Check }
 import ./state { State }
+import ./trial { Trial }
 
-pub data Config { folder: Folder, service: Service, settings_tool: Text, other_readers: List<Text> }
+pub data Config {
+  folder: Folder,
+  service: Service,
+  speech_within: Duration,
+  confirm_within: Duration,
+  settings_tool: Text,
+  other_readers: List<Text>,
+}
 
 pub data AlreadyRunning {}
 
@@ -23,6 +34,13 @@ type Worker {
   listener: net.Conn,
   programs: Programs,
   state: State,
+  // The state's file may differ from `state`.
+  needs_save: Bool = false,
+  trial: Trial? = none,
+  // The `switch` or `confirm` command that's waiting to hear how the trial goes.
+  trial_caller: net.Conn? = none,
+  // The `back` command that's waiting for the trusted profile.
+  back_caller: net.Conn? = none,
 }
 
 // Runs until SIGTERM or Ctrl-C. It can only fail while it's starting.
@@ -63,12 +81,21 @@ fn launch(config: Config) -> Launch {
 }
 
 fn Worker.serve(edit self) {
-  @record(["The safety net has started."])
+  @go_back("The safety net has started.")
   loop {
-    @wait(MonotonicTime.distant_future()) catch _ { break }
+    @run_trial(@guard_trusted()) catch interruption {
+      match interruption {
+        :go_back(reason) => @go_back(@explain(reason))
+        :stop => return @shut_down()
+        :switch(_) => panic("a switch is refused during a trial")
+      }
+    }
   }
+}
 
-  @tell(["The safety net has stopped."])
+fn Worker.explain(self, reason: Str) -> Text {
+  trial = @trial else return "Starting afresh, since {reason}."
+  "The trial of {trial.name} is over: {reason}."
 }
 
 fn Worker.record(self, lines: [Text]) { @config.folder.record(lines) }
@@ -76,5 +103,9 @@ fn Worker.record(self, lines: [Text]) { @config.folder.record(lines) }
 // Logs the lines and speaks them.
 fn Worker.tell(self, lines: [Text]) {
   @record(lines)
+  @announce(lines)
+}
+
+fn Worker.announce(self, lines: [Text]) {
   @config.service.announce(lines.join(" ")) catch e { @record(["That couldn't be spoken: {e}."]) }
 }

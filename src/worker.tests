@@ -1,6 +1,9 @@
 // These tests run the real worker and its commands on a simulated desktop.
 import server/scenarios { CommandResult, run_command, wait, write_file }
-import ./fake_desktop { Desk, DeskState, log, on_desktop, start_worker, status }
+import ./fake_desktop {
+  Desk, DeskState, is_back_on_daily, log, on_desktop, settings, start_worker, status, story, switch,
+  with_daily,
+}
 import ./fake_speech { Loudspeaker, Voice, was_spoken }
 
 with scenarios, Loudspeaker = Voice.new(), Desk = DeskState.new()
@@ -20,7 +23,7 @@ test "the worker answers until it's told to stop" {
     expect worker.wait_for_exit(5s) is none
     worker.signal(each(:term, :int))
     expect worker.wait_for_exit(5s) == 0
-    expect was_spoken("The safety net has stopped.") and log().contains("has stopped.")
+    expect was_spoken("The safety net has stopped") and log().contains("has stopped")
   })
 }
 
@@ -37,5 +40,108 @@ test "a damaged state stops the worker from starting" {
   on_desktop(() => {
     write_file("/home/ann/.local/state/safety-net/state.json", "\{")
     expect run_command("run --speech-socket speechd.sock").stderr.contains("can't start")
+  })
+}
+
+// This changes one setting, adds one and removes one.
+const bold = `{"/rate":"90","/zoom":"2","/theme":null}`
+
+test "a profile that speaks and is confirmed becomes trusted" {
+  with_daily(_ => {
+    expect switch("next", ["odilia", "braille", "zoom"], bold).stdout == """
+      Stop orca.
+      Change /rate from 60 to 90.
+      Change /zoom from unset to 2.
+      Change /theme from 'light' to unset.
+      Start odilia.
+      Start zoom.
+      Keep next? Confirm within 30 seconds.
+
+      """
+    expect was_spoken("Keep next?") and status().starts_with("Trusted profile: daily.\nnext is on")
+    expect run_command("confirm").exit_code == 0
+    wait(1m)
+    expect status().starts_with("Trusted profile: next.\nRunning: braille, odilia, zoom.")
+    expect settings() == "/rate=90 /zoom=2"
+
+    // Nothing of it lingers in a profile that has no settings.
+    expect switch("plain", ["orca"]).exit_code == 0
+    expect settings() == "/rate=50 /theme='light'"
+  })
+}
+
+test "a silent trial goes back, and the log has the evidence" {
+  with_daily(_ => {
+    before = story().size
+    result = switch("next", ["mute", "braille"], bold)
+    expect result.exit_code == 1 and is_back_on_daily()
+    expect was_spoken("next is over: it was silent. Using the trusted profile, daily.")
+    expect log().contains("\" from mute in 10s. Its say command exited with 0.")
+    expect story()[before..][..13].join("\n") == """
+      The trial of next begins.
+      Stop orca.
+      Change /rate from 60 to 90.
+      Change /zoom from unset to 2.
+      Change /theme from 'light' to unset.
+      Start mute.
+      The trial of next is over: it was silent.
+      Stopped mute.
+      Restored /rate to 60.
+      Restored /zoom to unset.
+      Restored /theme to 'light'.
+      Started orca.
+      Using the trusted profile, daily.
+      """
+  })
+}
+
+test "a missed confirmation goes back, and a late one is refused" {
+  with_daily(_ => {
+    _ = switch("next", ["odilia", "zoom"], bold)
+    wait(29s)
+    expect status().contains("next is on trial")
+    wait(2s)
+    expect run_command("confirm")
+      == CommandResult { exit_code: 1, stdout: "No profile is on trial.\n" }
+    expect is_back_on_daily() and was_spoken("it wasn't confirmed in time")
+  })
+}
+
+test "a reader that freezes after its check is never trusted" {
+  with_daily(_ => {
+    _ = switch("next", ["odilia"], bold)
+    Desk.set_frozen(true)
+    if each(true, false) { expect run_command("confirm").exit_code == 1 } else { wait(21s) }
+    expect is_back_on_daily() and was_spoken("it was silent")
+  })
+}
+
+test "a reader that both profiles use is restarted if the trial silences it" {
+  with_daily(_ => {
+    expect switch("next", ["orca", "braille"], `{"/voice":"0"}`).exit_code == 1
+    expect is_back_on_daily() and Desk.starts().count(name => name == "orca") == 2
+  })
+}
+
+test "a trial goes back if a step fails, a program ends or the tester asks" {
+  with_daily(_ => {
+    expect switch("next", ["odilia"], `{"/zoom":"2","/locked":"1"}`).stdout
+      .contains("/locked can't")
+    expect is_back_on_daily()
+
+    _ = switch("next", ["odilia", "brief"], bold)
+    wait(16s)
+    expect is_back_on_daily() and was_spoken("brief exited with 3")
+
+    _ = switch("next", ["odilia"], bold)
+    expect run_command("back").exit_code == 0 and is_back_on_daily()
+  })
+}
+
+test "a first trial that fails leaves the desktop as it was found" {
+  on_desktop(() => {
+    _ = start_worker()
+    expect switch("next", ["mute"], bold).stdout.contains("No profile is trusted yet")
+    expect settings() == "/rate=50 /theme='light'" and status().contains("Running: nothing.")
   })
 }

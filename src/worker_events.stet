@@ -2,32 +2,68 @@
 part of worker
 
 // Something that ends whatever the worker was doing.
-type Interruption = stopping
+type Interruption = go_back(reason: Text) | switch(Profile) | stop
 
 // Waits for one event and handles it, or returns at the deadline.
-fn Worker.wait(edit self, deadline: MonotonicTime) {
-  (signal, accepted, _) = tasks.race(
+fn Worker.wait(edit self, deadline: MonotonicTime, wants_phrase: Bool = false) {
+  confirm_by = @trial?.deadline() else MonotonicTime.distant_future()
+  if Clock.monotonic() >= confirm_by { fail Interruption.go_back("it wasn't confirmed in time") }
+
+  (signal, accepted, _, _, _) = tasks.race(
     () => @signals.next(),
     () => @listener.next_client(),
-    () => tasks.sleep(deadline - Clock.monotonic()),
+    () => @programs.wait_for_exit(),
+    () => if wants_phrase { relay.wait_for_phrase() } else { _ = tasks.sleep(forever) },
+    () => tasks.sleep(min(deadline, confirm_by) - Clock.monotonic()),
   )
 
-  if signal is some(:term | :int) { fail Interruption.stopping }
+  if signal is some(:term | :int) { fail Interruption.stop }
   if take accepted is :ok(caller) { @serve_caller(caller) }
+  while @programs.take_exit() is some(ending) {
+    if @trial is not none { fail Interruption.go_back(ending) }
+    @record(["{ending}."])
+  }
 }
 
 fn Worker.serve_caller(edit self, take caller: net.Conn) {
   request = control.receive(caller) else return
   match request {
     :status => control.answer(caller, true, @status())
+    :switch(candidate) => {
+      if @why_no_switch() is some(reason) { return control.answer(caller, false, [reason]) }
+      @trial_caller = caller
+      fail Interruption.switch(candidate)
+    }
+    :confirm => {
+      edit trial = @trial else return control.answer(caller, false, ["No profile is on trial."])
+      now = Clock.monotonic()
+      if not trial.confirm(now) {
+        return control.answer(caller, false, ["That doesn't count now.", trial.describe(now)])
+      }
+
+      @trial_caller = caller
+    }
+    :back => {
+      @back_caller = caller
+      fail Interruption.go_back("you asked to go back")
+    }
   }
+}
+
+fn Worker.why_no_switch(self) -> Text? {
+  if @trial is some(trial) {
+    return "{trial.name} is on trial. Confirm it or go back first."
+  }
+
+  if not @state.undo.is_empty() { return "The last trial's settings aren't all restored yet." }
+  none
 }
 
 fn Worker.status(self) -> List<Text> {
   names = @programs.list().map(program => copy program.name)
-  [
-    "Trusted profile: {@state.trusted?.name else "none yet"}.",
-    "Running: {if names.is_empty() { "nothing" } else { names.join(", ") }}.",
-    "Log: {@config.folder.log().display()}",
-  ]
+  var lines: List<Text> = ["Trusted profile: {@state.trusted?.name else "none yet"}."]
+  if @trial is some(trial) { lines.push(trial.describe(Clock.monotonic())) }
+  lines.push("Running: {if names.is_empty() { "nothing" } else { names.join(", ") }}.")
+  lines.push("Log: {@config.folder.log().display()}")
+  lines
 }

@@ -1,0 +1,115 @@
+// A trial, from the first change to the moment that its profile is trusted.
+part of worker
+
+fn Worker.run_trial(edit self, candidate: Profile) {
+  @trial = Trial.new(candidate.name)
+  @record(["The trial of {candidate.name} begins."])
+  steps = @switch_to(candidate) catch e {
+    fail Interruption.go_back(match e {
+      desktop.SettingError(failure) => failure.message
+      programs.ProgramError(failure) => failure.message
+      SaveError(failure) => failure.message
+    })
+  }
+
+  @require_speech(candidate)
+  @ask_to_confirm(steps)
+  @await_confirmation(candidate)
+
+  // The question didn't come through the reader, which may have frozen since its last check.
+  @require_speech(candidate)
+  @trust(candidate)
+}
+
+fn Worker.plan_for(self, candidate: Profile) -> Plan {
+  wanted = plan.wanted_settings(@state.originals, candidate)
+  Plan {
+    stop: plan.to_stop(@programs.list(), candidate.programs),
+    changes: desktop.survey(wanted),
+    start: plan.to_start(@programs.list(), candidate.programs),
+  }
+}
+
+// Returns the steps that it took.
+fn Worker.switch_to(edit self, candidate: Profile) -> List<Text> {
+  planned = @plan_for(candidate)
+  steps = planned.steps()
+  @record(steps)
+
+  // The way back is on the disk before anything changes, in case the worker is killed.
+  @state.begin_trial(planned.changes)
+  @needs_save = true
+  @save(@state)
+
+  for program in reverse planned.stop { @programs.stop(program) }
+
+  desktop.apply(planned.changes)
+  for program in planned.start { @programs.start(program) }
+
+  steps
+}
+
+data SaveError { message: Text }
+
+fn Worker.save(self, saved: State) {
+  tasks.limit_waits(5s, () => saved.save(@config.folder.state())) catch e {
+    fail SaveError { message: "the state can't be saved: {e}" }
+  }
+}
+
+// Returns whether a new test phrase got from the profile's reader to the speech service.
+fn Worker.check_speech(edit self, checked: Profile) -> Bool {
+  var check = Check.begin(checked, @config.speech_within)
+  subject = "\"{check.phrase}\" from {checked.reader().name}"
+  loop {
+    match check.advance() {
+      :waiting(until) => @wait(until, wants_phrase: true)
+      :heard(id) => {
+        @record(["Heard {subject}. The speech service queued it as message {id}."])
+        return true
+      }
+      :silent => {
+        limit = @config.speech_within
+        @record(["Didn't hear {subject} in {limit}. Its say command {check.asker_outcome}."])
+        return false
+      }
+    }
+  }
+}
+
+fn Worker.require_speech(edit self, candidate: Profile) {
+  if not @check_speech(candidate) { fail Interruption.go_back("it was silent") }
+}
+
+fn Worker.ask_to_confirm(edit self, steps: [Text]) {
+  edit trial = @trial else panic("a trial is under way")
+  limit = @config.confirm_within
+  question = "Keep {trial.name}? Confirm within {limit.seconds().with_noun("second", "seconds")}."
+  trial.ask(Clock.monotonic() + limit)
+  @tell([question])
+  if @trial_caller.take() is some(caller) { control.answer(caller, true, steps + [question]) }
+}
+
+// Checks again whenever the reader has been quiet, so a freeze needn't last until the deadline.
+fn Worker.await_confirmation(edit self, candidate: Profile) {
+  while @trial?.stage is not some(:confirmed) {
+    next_check = Ear.spoke_at() + @config.speech_within
+    if Clock.monotonic() >= next_check { @require_speech(candidate) } else { @wait(next_check) }
+  }
+
+  @record(["The tester confirmed {candidate.name}."])
+}
+
+// If this can't be saved, the trial fails, since a restart would undo it.
+fn Worker.trust(edit self, candidate: Profile) {
+  var next = copy @state
+  next.trust(candidate)
+  @save(next) catch e { fail Interruption.go_back(e.message) }
+  @state = next
+  @needs_save = false
+  @trial = none
+
+  news = "{candidate.name} is now trusted."
+  @tell([news])
+  if @trial_caller.take() is some(caller) { control.answer(caller, true, [news]) }
+}

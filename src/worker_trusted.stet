@@ -1,0 +1,101 @@
+// Getting back to the trusted profile. No step waits for an earlier one to succeed, apart from the
+// new reader for the old one to end, so speech comes back whatever else is broken.
+part of worker
+
+// Ends any trial. The reader is restarted even if both profiles use it, since it may be what froze.
+fn Worker.go_back(edit self, news: Text) {
+  @trial = none
+  @record([news])
+  wanted = @trusted_programs()
+  var problems = @stop_programs(program => program.claims_speech or not wanted.has(program))
+  problems += @restore_settings()
+  problems += @start_trusted()
+
+  outcome = if @state.trusted is some(trusted) {
+    "Using the trusted profile, {trusted.name}."
+  } else {
+    "No profile is trusted yet, so no reader was started."
+  }
+
+  @record([outcome] + problems)
+  report = [news, outcome] + problems
+  @announce(report)
+  @answer_callers(problems.is_empty(), report)
+}
+
+fn Worker.shut_down(edit self) {
+  if @trial is not none { @record([@explain("the safety net was told to stop")]) }
+  problems = @stop_programs(_ => true) + @restore_settings()
+  report = ["The safety net has stopped, and so have its programs."] + problems
+  @tell(report)
+  @answer_callers(false, report)
+}
+
+fn Worker.answer_callers(edit self, is_back: Bool, report: [Text]) {
+  if @trial_caller.take() is some(caller) { control.answer(caller, false, report) }
+  if @back_caller.take() is some(caller) { control.answer(caller, is_back, report) }
+}
+
+fn Worker.trusted_programs(self) -> List<Program> { copy (@state.trusted?.programs else []) }
+
+// This and the next two functions return what went wrong.
+fn Worker.stop_programs(edit self, is_unwanted: fn(Program) -> Bool) -> List<Text> {
+  var problems = List<Text>()
+  for program in reverse @programs.list().filter(is_unwanted) {
+    @programs.stop(program) catch e {
+      problems.push("{e.message}.")
+      continue
+    }
+
+    @record(["Stopped {program.name}."])
+  }
+
+  problems
+}
+
+fn Worker.restore_settings(edit self) -> List<Text> {
+  var problems = List<Text>(), restored = List<Text>()
+  for key, change in copy @state.undo {
+    @state.restore(key) catch e {
+      problems.push("A setting isn't restored yet: {e.message}.")
+
+      // Waiting for a stuck tool again for each setting would keep the reader from starting.
+      if e.is_stuck { break } else { continue }
+    }
+
+    @needs_save = true
+    restored.push("Restored {key} to {plan.describe_value(change.from)}.")
+  }
+
+  @record(restored)
+  if @needs_save {
+    @save(@state) catch e {
+      return problems + ["The trial isn't closed yet: {e.message}."]
+    }
+
+    @needs_save = false
+  }
+
+  problems
+}
+
+fn Worker.start_trusted(edit self) -> List<Text> {
+  var problems = List<Text>()
+  for program in plan.to_start(@programs.list(), @trusted_programs()) {
+    @programs.start(program) catch e {
+      problems.push("{e.message}.")
+      continue
+    }
+
+    @record(["Started {program.name}."])
+  }
+
+  problems
+}
+
+// Returns the next profile that the tester wants to try.
+fn Worker.guard_trusted(edit self) -> Profile {
+  loop {
+    @wait(MonotonicTime.distant_future()) catch :switch(candidate) { return candidate }
+  }
+}
