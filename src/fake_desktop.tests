@@ -14,6 +14,7 @@ pub type DeskState {
   // Every reader and helper that has been started, in order.
   started: List<Text> = [],
   is_frozen: Bool = false,
+  is_stuck: Bool = false,
   had_two_readers: Bool = false,
 }
 
@@ -24,6 +25,8 @@ pub shared port Desk = DeskState {
   starts,
   set_frozen,
   is_reader_frozen,
+  set_tool_stuck,
+  is_tool_stuck,
   note_clash,
   had_clash,
 }
@@ -34,6 +37,8 @@ fn DeskState.note_start(edit self, name: Text) { @started.push(name) }
 fn DeskState.starts(self) -> List<Text> { @started }
 fn DeskState.set_frozen(edit self, is_frozen: Bool) { @is_frozen = is_frozen }
 fn DeskState.is_reader_frozen(self) -> Bool { @is_frozen }
+fn DeskState.set_tool_stuck(edit self, is_stuck: Bool) { @is_stuck = is_stuck }
+fn DeskState.is_tool_stuck(self) -> Bool { @is_stuck }
 fn DeskState.note_clash(edit self) { @had_two_readers = true }
 fn DeskState.had_clash(self) -> Bool { @had_two_readers }
 
@@ -47,6 +52,7 @@ pub fn settings() -> Text {
 }
 
 fn dconf() -> u8 {
+  if Desk.is_tool_stuck() { _ = tasks.sleep(forever) }
   match Env.args().map(word => "{word}") {
     ["read", key] => if Desk.all_settings().get(key) is some(value) { Console.print(value) }
     [_, "/locked", ..] => return 1

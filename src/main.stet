@@ -30,6 +30,7 @@ type TimeLimit = Duration where it > 0s, "must be more than 0s"
 data RunOptions {
   speech_within: TimeLimit = 10s,   // how long a test phrase may take to reach the speech service
   confirm_within: TimeLimit = 30s,  // how long the tester has to confirm
+  check_after: TimeLimit = 5m,      // how long a trusted reader may be quiet before a check
   speech_socket: cli.File?,         // where Speech Dispatcher listens, if not the usual place
   settings_tool: Text = "dconf",    // a program with dconf's read, write and reset commands
   other_readers: List<Text>,        // a reader that the desktop may start by itself, besides orca
@@ -62,6 +63,7 @@ fn run_worker(folder: Folder, options: RunOptions) -> u8 {
     service: Service { socket },
     speech_within: options.speech_within,
     confirm_within: options.confirm_within,
+    check_after: options.check_after,
     settings_tool: options.settings_tool,
     other_readers: options.other_readers + ["orca"],
   }

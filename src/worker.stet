@@ -1,5 +1,5 @@
 // The worker. One task owns all of its state and makes every decision, while others relay speech.
-part worker_events, worker_trial, worker_trusted
+part worker_events, worker_guard, worker_trial, worker_trusted
 
 import io
 import net
@@ -8,6 +8,7 @@ import tasks
 import ./control
 import ./desktop { Dconf, Store }
 import ./folder { Folder }
+import ./pace { Pace }
 import ./plan { Plan }
 import ./profile { Profile, Program }
 import ./programs { Launch, Programs }
@@ -22,6 +23,7 @@ pub data Config {
   service: Service,
   speech_within: Duration,
   confirm_within: Duration,
+  check_after: Duration,
   settings_tool: Text,
   other_readers: List<Text>,
 }
@@ -37,6 +39,7 @@ type Worker {
   // The state's file may differ from `state`.
   needs_save: Bool = false,
   trial: Trial? = none,
+  upkeep: Upkeep = Upkeep {},
   // The `switch` or `confirm` command that's waiting to hear how the trial goes.
   trial_caller: net.Conn? = none,
   // The `back` command that's waiting for the trusted profile.

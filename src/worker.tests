@@ -1,5 +1,5 @@
 // These tests run the real worker and its commands on a simulated desktop.
-import server/scenarios { CommandResult, run_command, wait, write_file }
+import server/scenarios { CommandResult, remove_file, run_command, wait, write_file }
 import ./fake_desktop {
   Desk, DeskState, is_back_on_daily, log, on_desktop, settings, start_worker, status, story, switch,
   with_daily,
@@ -143,5 +143,76 @@ test "a first trial that fails leaves the desktop as it was found" {
     _ = start_worker()
     expect switch("next", ["mute"], bold).stdout.contains("No profile is trusted yet")
     expect settings() == "/rate=50 /theme='light'" and status().contains("Running: nothing.")
+  })
+}
+
+fn starts_of(name: Str) -> Int { Desk.starts().count(started => started == name) }
+
+test "a trusted reader is checked when it's quiet, and restarted if it has frozen" {
+  with_daily(_ => {
+    wait(6m)
+    expect log().count("Heard") == 3 and starts_of("orca") == 1
+
+    Desk.set_frozen(true)
+    wait(5m)
+    expect was_spoken("orca went silent") and log().count("Heard") == 4
+    expect is_back_on_daily() and starts_of("orca") == 2 and starts_of("braille") == 1
+  })
+}
+
+test "back restarts a frozen trusted reader at once" {
+  with_daily(_ => {
+    Desk.set_frozen(true)
+    expect run_command("back").exit_code == 0
+    expect starts_of("orca") == 2 and is_back_on_daily()
+  })
+}
+
+test "a trusted helper that keeps ending is restarted, and the reader is left alone" {
+  with_daily(_ => {
+    _ = switch("next", ["odilia", "brief"])
+    expect run_command("confirm").exit_code == 0
+    wait(50s)
+    expect starts_of("brief") == 4 and starts_of("odilia") == 1
+    expect Loudspeaker.all_spoken().count(text => text == "brief exited with 3.") == 1
+  })
+}
+
+test "speech comes back while the settings tool is stuck, and the settings follow later" {
+  with_daily(_ => {
+    _ = switch("next", ["odilia"], bold)
+    Desk.set_tool_stuck(true)
+    expect run_command("back").exit_code == 1
+    expect status().contains("Running: orca") and status().contains("/zoom isn't restored yet")
+    expect switch("next", ["odilia"]).stdout.contains("aren't all restored")
+
+    Desk.set_tool_stuck(false)
+    wait(70s)
+    expect is_back_on_daily() and starts_of("orca") == 2
+  })
+}
+
+test "the trusted reader waits for one that the desktop started" {
+  with_daily(_ => {
+    write_file("/proc/77/status", "Name:\torca\nState:\tS\nUid:\t0\n")
+    expect run_command("back").stdout.contains("orca is running outside the safety net")
+    wait(1m)
+    expect starts_of("orca") == 1 and log().count("outside the safety net") == 1
+
+    remove_file("/proc/77/status")
+    wait(6s)
+    expect is_back_on_daily()
+  })
+}
+
+test "a hung speech service fails a trial, and speech is checked again when it's back" {
+  with_daily(_ => {
+    Loudspeaker.set_mood(:hung)
+    expect switch("next", ["odilia"], bold).exit_code == 1
+    expect log().contains("That couldn't be spoken")
+
+    Loudspeaker.set_mood(:working)
+    wait(30s)
+    expect is_back_on_daily() and log().count("Heard") == 3
   })
 }

@@ -21,7 +21,7 @@ fn Worker.wait(edit self, deadline: MonotonicTime, wants_phrase: Bool = false) {
   if take accepted is :ok(caller) { @serve_caller(caller) }
   while @programs.take_exit() is some(ending) {
     if @trial is not none { fail Interruption.go_back(ending) }
-    @record(["{ending}."])
+    @report(["{ending}."])
   }
 }
 
@@ -62,7 +62,13 @@ fn Worker.why_no_switch(self) -> Text? {
 fn Worker.status(self) -> List<Text> {
   names = @programs.list().map(program => copy program.name)
   var lines: List<Text> = ["Trusted profile: {@state.trusted?.name else "none yet"}."]
-  if @trial is some(trial) { lines.push(trial.describe(Clock.monotonic())) }
+  if @trial is some(trial) {
+    lines.push(trial.describe(Clock.monotonic()))
+  } else {
+    lines += @missing_programs().map(program => "{program.name} should be running, and isn't.")
+    lines += @state.undo.map((key, _) => "{key} isn't restored yet.")
+  }
+
   lines.push("Running: {if names.is_empty() { "nothing" } else { names.join(", ") }}.")
   lines.push("Log: {@config.folder.log().display()}")
   lines

@@ -61,7 +61,7 @@ fn Worker.save(self, saved: State) {
 fn Worker.check_speech(edit self, checked: Profile) -> Bool {
   var check = Check.begin(checked, @config.speech_within)
   subject = "\"{check.phrase}\" from {checked.reader().name}"
-  loop {
+  while @programs.has_reader() {
     match check.advance() {
       :waiting(until) => @wait(until, wants_phrase: true)
       :heard(id) => {
@@ -75,6 +75,8 @@ fn Worker.check_speech(edit self, checked: Profile) -> Bool {
       }
     }
   }
+
+  false
 }
 
 fn Worker.require_speech(edit self, candidate: Profile) {
@@ -108,6 +110,7 @@ fn Worker.trust(edit self, candidate: Profile) {
   @state = next
   @needs_save = false
   @trial = none
+  @upkeep = Upkeep { checked_at: Clock.monotonic() }
 
   news = "{candidate.name} is now trusted."
   @tell([news])

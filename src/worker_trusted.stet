@@ -9,7 +9,8 @@ fn Worker.go_back(edit self, news: Text) {
   wanted = @trusted_programs()
   var problems = @stop_programs(program => program.claims_speech or not wanted.has(program))
   problems += @restore_settings()
-  problems += @start_trusted()
+  problems += @start_trusted(_ => true)
+  @upkeep = Upkeep { reported: Set.of(problems) }
 
   outcome = if @state.trusted is some(trusted) {
     "Using the trusted profile, {trusted.name}."
@@ -37,6 +38,10 @@ fn Worker.answer_callers(edit self, is_back: Bool, report: [Text]) {
 }
 
 fn Worker.trusted_programs(self) -> List<Program> { copy (@state.trusted?.programs else []) }
+
+fn Worker.missing_programs(self) -> List<Program> {
+  plan.to_start(@programs.list(), @trusted_programs())
+}
 
 // This and the next two functions return what went wrong.
 fn Worker.stop_programs(edit self, is_unwanted: fn(Program) -> Bool) -> List<Text> {
@@ -79,23 +84,17 @@ fn Worker.restore_settings(edit self) -> List<Text> {
   problems
 }
 
-fn Worker.start_trusted(edit self) -> List<Text> {
+fn Worker.start_trusted(edit self, is_wanted: fn(Program) -> Bool) -> List<Text> {
   var problems = List<Text>()
-  for program in plan.to_start(@programs.list(), @trusted_programs()) {
+  for program in @missing_programs().filter(is_wanted) {
     @programs.start(program) catch e {
       problems.push("{e.message}.")
       continue
     }
 
+    if program.claims_speech { @upkeep.checked_at = none }
     @record(["Started {program.name}."])
   }
 
   problems
-}
-
-// Returns the next profile that the tester wants to try.
-fn Worker.guard_trusted(edit self) -> Profile {
-  loop {
-    @wait(MonotonicTime.distant_future()) catch :switch(candidate) { return candidate }
-  }
 }

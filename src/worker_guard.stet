@@ -1,0 +1,79 @@
+// Keeps the trusted profile working between trials.
+part of worker
+
+// The reader has a pace of its own, so that a broken helper or setting never delays its restart.
+type Upkeep {
+  reader_pace: Pace = Pace.new(5s),
+  repair_pace: Pace = Pace.new(1m),
+  // This is none from when the reader starts until it has been checked.
+  checked_at: MonotonicTime? = none,
+  // The problems that the tester has been told of since all was last well.
+  reported: Set<Text> = Set(),
+}
+
+type Chore = start_reader | repair | check
+
+// Returns the next profile that the tester wants to try.
+fn Worker.guard_trusted(edit self) -> Profile {
+  loop {
+    @do_next_chore() catch :switch(candidate) { return candidate }
+  }
+}
+
+fn Worker.do_next_chore(edit self) {
+  chore = Chore.all.min_by(each => @due(each)) else panic("there are chores")
+  if Clock.monotonic() < @due(chore) { return @wait(@due(chore)) }
+
+  match chore {
+    :start_reader => {
+      @report(@start_trusted(program => program.claims_speech))
+      @upkeep.reader_pace.note_attempt(Clock.monotonic())
+    }
+    :repair => {
+      @report(@restore_settings() + @start_trusted(program => not program.claims_speech))
+      @upkeep.repair_pace.note_attempt(Clock.monotonic())
+    }
+    :check => @check_trusted()
+  }
+}
+
+fn Worker.due(self, chore: Chore) -> MonotonicTime {
+  not_needed = MonotonicTime.distant_future()
+  lacks_reader = @missing_programs().any(program => program.claims_speech)
+  match chore {
+    :start_reader => if lacks_reader { @upkeep.reader_pace.not_before } else { not_needed }
+    :repair => if @needs_repair() { @upkeep.repair_pace.not_before } else { not_needed }
+    :check => {
+      if lacks_reader or @state.trusted is none { return not_needed }
+      checked_at = @upkeep.checked_at else return MonotonicTime.distant_past()
+      max(checked_at, Ear.spoke_at()) + @config.check_after
+    }
+  }
+}
+
+fn Worker.needs_repair(self) -> Bool {
+  @needs_save
+    or not @state.undo.is_empty()
+    or @missing_programs().any(program => not program.claims_speech)
+}
+
+// A trusted reader that says anything at all is left alone. It may just be unable to take the
+// request, as at a locked screen, and a restart would cut the tester off.
+fn Worker.check_trusted(edit self) {
+  trusted = copy (@state.trusted else panic("a check is only due for a trusted profile"))
+  began = Clock.monotonic()
+  if @check_speech(trusted) or Ear.spoke_at() > began {
+    @upkeep.checked_at = Clock.monotonic()
+    if not @needs_repair() { @upkeep.reported.clear() }
+  } else if @programs.has_reader() {
+    problems = @stop_programs(program => program.claims_speech)
+    @report(["{trusted.reader().name} went silent, and is being restarted."] + problems)
+  }
+}
+
+// Tells the tester of each problem once, however often it recurs.
+fn Worker.report(edit self, problems: [Text]) {
+  news = problems.filter(problem => not @upkeep.reported.has(problem))
+  @upkeep.reported.extend(news)
+  if not news.is_empty() { @tell(news) }
+}
