@@ -9,7 +9,7 @@ import tasks
 import unix
 import ./profile { Profile }
 
-pub type Request = status | switch(Profile) | confirm | back
+pub type Request = status | plan(Profile) | switch(Profile) | confirm | back
 pub Request is Json
 
 pub data Reply { is_ok: Bool, lines: List<Text> }

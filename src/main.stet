@@ -19,6 +19,7 @@ data Options {
 
 type Action =
   | run(RunOptions)           // be the worker, which the other commands talk to
+  | plan(file: cli.File)      // list what a switch would stop, change and start
   | switch(file: cli.File)    // put a profile on trial
   | confirm                   // keep the profile that's on trial
   | back                      // return to the trusted profile, with a fresh reader
@@ -102,6 +103,7 @@ fn read_profile(file: cli.File) -> Profile {
 fn perform(options: Options) -> u8 {
   match options.command {
     :run(run_options) => run_worker(state_folder(options), run_options)
+    :plan(file) => ask_worker(state_folder(options), :plan(read_profile(file)))
     :switch(file) => ask_worker(state_folder(options), :switch(read_profile(file)))
     :confirm => ask_worker(state_folder(options), :confirm)
     :back => ask_worker(state_folder(options), :back)

@@ -2,7 +2,7 @@
 import server/scenarios { CommandResult, remove_file, run_command, wait, write_file }
 import ./fake_desktop {
   Desk, DeskState, is_back_on_daily, log, on_desktop, settings, start_worker, status, story, switch,
-  with_daily,
+  with_daily, write_profile,
 }
 import ./fake_speech { Loudspeaker, Voice, was_spoken }
 
@@ -214,5 +214,23 @@ test "a hung speech service fails a trial, and speech is checked again when it's
     Loudspeaker.set_mood(:working)
     wait(30s)
     expect is_back_on_daily() and log().count("Heard") == 3
+  })
+}
+
+test "plan lists the steps of a switch, and takes none of them" {
+  with_daily(_ => {
+    write_profile("next", ["orca", "zoom"], `{"/zoom":"2"}`)
+    expect run_command("plan next").stdout == """
+      Stop braille.
+      Change /rate from 60 to 50.
+      Change /zoom from unset to 2.
+      Start zoom.
+
+      """
+    expect run_command("plan daily").stdout == "Nothing has to stop, change or start.\n"
+    expect is_back_on_daily() and starts_of("zoom") == 0
+
+    _ = run_command("switch next")
+    expect run_command("plan daily").exit_code == 1
   })
 }

@@ -29,6 +29,12 @@ fn Worker.serve_caller(edit self, take caller: net.Conn) {
   request = control.receive(caller) else return
   match request {
     :status => control.answer(caller, true, @status())
+    :plan(candidate) => {
+      // Reading the settings takes time, which would also delay a trial's deadline.
+      if @why_no_switch() is some(reason) { return control.answer(caller, false, [reason]) }
+      planned = @plan_for(candidate) catch e { return control.answer(caller, false, [e.message]) }
+      control.answer(caller, true, planned.steps())
+    }
     :switch(candidate) => {
       if @why_no_switch() is some(reason) { return control.answer(caller, false, [reason]) }
       @trial_caller = caller
