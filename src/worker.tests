@@ -1,8 +1,11 @@
 // These tests run the real worker and its commands on a simulated desktop.
-import server/scenarios { CommandResult, remove_file, run_command, wait, write_file }
+import tasks
+import server/scenarios {
+  CommandResult, remove_file, run_command, set_disk_fault, start_command, wait, write_file,
+}
 import ./fake_desktop {
-  Desk, DeskState, is_back_on_daily, log, on_desktop, settings, start_worker, status, story, switch,
-  with_daily, write_profile,
+  Desk, DeskState, daily_settings, is_back_on_daily, log, on_desktop, settings, start_worker,
+  status, story, switch, with_daily, write_profile,
 }
 import ./fake_speech { Loudspeaker, Voice, was_spoken }
 
@@ -232,5 +235,107 @@ test "plan lists the steps of a switch, and takes none of them" {
 
     _ = run_command("switch next")
     expect run_command("plan daily").exit_code == 1
+  })
+}
+
+test "stopping the worker during a trial restores the settings" {
+  with_daily(worker => {
+    _ = switch("next", ["odilia"], bold)
+    worker.signal(:term)
+    expect worker.wait_for_exit(10s) == 0 and settings() == daily_settings
+    _ = start_worker()
+    expect is_back_on_daily()
+  })
+}
+
+test "a worker that's killed during a trial goes back when it's started again" {
+  with_daily(worker => {
+    _ = switch("next", ["odilia"], bold)
+    remove_file("daily")  // The trusted profile doesn't depend on its file.
+    if each(true, false) { worker.signal(:kill) } else { scenarios.power_loss() }
+    _ = worker.wait_for_exit(1s)
+    _ = start_worker()
+    expect is_back_on_daily()
+  })
+}
+
+test "a full disk stops a trial from starting or being trusted, but not from going back" {
+  with_daily(worker => {
+    write_profile("next", ["odilia"], bold)
+    is_on_trial = each(true, false)
+    if is_on_trial { _ = run_command("switch next") }
+    set_disk_fault(:full)
+    result = run_command(if is_on_trial { "confirm" } else { "switch next" })
+    expect result.exit_code == 1 and result.stdout.contains("the state can't be saved")
+    expect is_back_on_daily() and starts_of("odilia") == if is_on_trial { 1 } else { 0 }
+    expect worker.stderr().contains("Started orca.")
+    set_disk_fault(:ok)
+  })
+}
+
+// Starts the worker again if a fault has killed it, and gives it time to finish any repairs.
+fn recover() {
+  if run_command("status").exit_code != 0 { _ = start_worker() }
+  wait(70s)
+}
+
+test "whatever fails, an unconfirmed trial ends on the trusted profile" {
+  set_time_limit(300s)
+  with_daily(_ => {
+    write_profile("next", ["odilia", "zoom"], bold)
+    simulate(() => {
+      _ = run_command("switch next")
+      _ = run_command("back")
+    })
+
+    recover()
+    expect is_back_on_daily()
+  })
+}
+
+test "whatever fails, a confirmation leaves all of one profile or all of the other" {
+  set_time_limit(300s)
+  with_daily(_ => {
+    _ = switch("next", ["odilia"], bold)
+    result = simulate(() => run_command("confirm"))
+    recover()
+    if result.exit_code == 0 or not is_back_on_daily() {
+      expect status().starts_with("Trusted profile: next.\nRunning: odilia.\nLog")
+      expect settings() == "/rate=90 /zoom=2"
+    }
+  })
+}
+
+test "of two switches at once, one is refused" {
+  with_daily(_ => {
+    write_profile("one", ["odilia"], bold)
+    write_profile("two", ["orca", "zoom"], `{"/rate":"70"}`)
+    commands: List<Text> = ["switch one", "switch two", "status"]
+    results = simulate(only: [], () => tasks.map(commands, command => run_command(command)))
+    expect results.map(result => result.exit_code).sorted() == [0, 0, 1]
+    expect settings()
+      == if results[0].exit_code == 0 { "/rate=90 /zoom=2" } else { "/rate=70 /theme='light'" }
+  })
+}
+
+test "when confirm and back race, the answer to confirm says what's trusted" {
+  with_daily(_ => {
+    _ = switch("next", ["odilia"], bold)
+    (confirm, back) = simulate(only: [], () => {
+      tasks.all(() => run_command("confirm"), () => run_command("back"))
+    })
+
+    expect back.exit_code == 0 and is_back_on_daily() == (confirm.exit_code != 0)
+  })
+}
+
+test "a confirmation that comes before the speech check has passed isn't kept" {
+  with_daily(_ => {
+    write_profile("next", ["mute"], bold)
+    _ = start_command("switch next")
+    wait(3s)
+    expect run_command("confirm").stdout.starts_with("That doesn't count now.")
+    wait(10s)
+    expect is_back_on_daily()
   })
 }
