@@ -1,0 +1,74 @@
+# Stand-ins for a desktop's programs, as real processes. Usage: python3 fakes.py ROLE [ARGUMENT...]
+import fcntl, itertools, os, signal, socket, socketserver, subprocess, sys
+
+role, arguments = sys.argv[1], sys.argv[2:]
+
+
+def speech_service():
+    class Client(socketserver.StreamRequestHandler):
+        def handle(self):
+            for line in self.rfile:
+                if line.strip().upper() != b"SPEAK":
+                    self.wfile.write(b"200 OK\r\n")
+                    continue
+                self.wfile.write(b"230 OK RECEIVING DATA\r\n")
+                text = b"".join(itertools.takewhile(lambda part: part != b".\r\n", self.rfile))
+                with open("spoken", "ab") as spoken:
+                    spoken.write(text)
+                self.wfile.write(b"225-1\r\n225 OK MESSAGE QUEUED\r\n701-1\r\n701 BEGIN\r\n")
+
+    # Like `speech-dispatcher --spawn`, this returns once a daemon is listening.
+    server = socketserver.ThreadingUnixStreamServer("speechd.sock", Client)
+    daemon = os.fork()
+    if daemon == 0:
+        signal.alarm(600)
+        server.serve_forever()
+    with open("service.pid", "w") as pid:
+        pid.write(str(daemon))
+
+
+# Speaks each line that's sent to reader.sock, in the markup that Orca uses.
+def reader(name):
+    lock = open("speaker.lock", "w")
+    try:
+        fcntl.flock(lock, fcntl.LOCK_EX | fcntl.LOCK_NB)
+    except BlockingIOError:
+        open("two-readers", "w")
+        sys.exit(1)
+
+    if name == "mute":
+        signal.signal(signal.SIGTERM, signal.SIG_IGN)
+
+    # A helper that leaves the process group, and holds the speaker until it's killed too.
+    subprocess.Popen(["sleep", "300"], pass_fds=[lock.fileno()], start_new_session=True)
+    with open("reader.pid", "w") as pid:
+        pid.write(str(os.getpid()))
+
+    service = socket.socket(socket.AF_UNIX)
+    service.connect(os.environ["SPEECHD_ADDRESS"].removeprefix("unix_socket:"))
+    answers = service.makefile("rb")
+    if os.path.exists("reader.sock"):
+        os.remove("reader.sock")
+    listener = socket.socket(socket.AF_UNIX)
+    listener.bind("reader.sock")
+    listener.listen()
+    while True:
+        words = listener.accept()[0].makefile("rb").read().split()
+        if name == "mute":
+            continue
+        marked = b" ".join(b'<mark name="%d"/>%s' % pair for pair in enumerate(words))
+        for request, code in [(b"SPEAK", b"230 "), (b"<speak>%s</speak>\r\n." % marked, b"225 ")]:
+            service.sendall(request + b"\r\n")
+            next(line for line in answers if line.startswith(code))
+
+
+def tell(text):
+    connection = socket.socket(socket.AF_UNIX)
+    try:
+        connection.connect("reader.sock")
+    except OSError:
+        sys.exit(1)
+    connection.sendall(sys.stdin.buffer.read() if text == "-" else text.encode())
+
+
+{"speech-service": speech_service, "reader": reader, "tell": tell}[role](*arguments)

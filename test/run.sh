@@ -1,0 +1,127 @@
+#!/bin/sh
+# Tests the built program, $PROGRAM, with real processes, sockets and signals. It runs in an empty
+# folder.
+set -eu
+
+cp "$(dirname "$0")/fakes.py" .
+
+# wait_for TEST...: waits up to a minute for the test to pass.
+wait_for() {
+  for _ in $(seq 600); do
+    if "$@" > /dev/null 2>&1; then return; fi
+    sleep 0.1
+  done
+  echo "still not true: $*"
+  tail -n 20 state/log.txt
+  exit 1
+}
+
+net() { "$PROGRAM" --state state "$@"; }
+
+start_worker() {
+  "$PROGRAM" --state state run --speech-socket speechd.sock --settings-tool ./dconf \
+    --speech-within 6s --other-reader "stray$$" &
+  worker=$!
+  wait_for net status
+}
+
+# profile NAME SETTINGS
+profile() {
+  cat > "$1.json" <<END
+{"name": "$1", "settings": {$2}, "programs": [{"name": "$1", "claims_speech": true,
+  "command": ["python3", "fakes.py", "reader", "$1"],
+  "say": ["python3", "fakes.py", "tell", "{phrase}"]}]}
+END
+}
+
+# fails_with TEXT COMMAND...
+fails_with() {
+  text=$1
+  shift
+  if net "$@" > out; then echo "$* succeeded"; exit 1; fi
+  grep -qF "$text" out || { cat out; exit 1; }
+}
+
+is_on_daily() {
+  net status | grep -qx 'Running: daily.' && diff -r trusted-settings settings
+}
+
+# Each setting is a file.
+cat > dconf <<'END'
+#!/bin/sh
+case $1 in
+  read) if [ -e "settings$2" ]; then cat "settings$2"; fi ;;
+  write) printf '%s\n' "$3" > "settings$2" ;;
+  reset) rm -f "settings$2" ;;
+esac
+END
+chmod +x dconf
+mkdir settings
+./dconf write /theme "'caf\\u00e9 \"au\" lait '"
+
+# The worker has to start the speech service itself.
+mkdir programs
+printf '#!/bin/sh\nexec python3 fakes.py speech-service\n' > programs/speech-dispatcher
+chmod +x programs/speech-dispatcher
+PATH=$PWD/programs:$PATH
+
+worker= stray=
+trap 'kill $(cat service.pid) $worker $stray 2> /dev/null || true' EXIT
+
+trial='"/rate": "-1", "/zoom": "2", "/theme": null'
+profile daily '"/rate": "60"'
+profile mute "$trial"
+profile next "$trial"
+start_worker
+net switch daily.json
+net confirm
+cp -r settings trusted-settings
+
+echo "A reader's speech gets through, however long it is, and stays out of the log."
+yes secret | head -n 300000 | python3 fakes.py tell -
+wait_for grep -q '"299999"/>secret' spoken
+if grep -r secret state; then exit 1; fi
+
+echo "A silent trial goes back, even if its reader ignores SIGTERM."
+fails_with 'it was silent' switch mute.json
+is_on_daily
+
+echo "A reader that freezes is killed, and not trusted."
+net switch next.json
+test ! -e settings/theme
+kill -STOP "$(cat reader.pid)"
+fails_with 'it was silent' confirm
+is_on_daily
+
+echo "A worker that's killed during a trial goes back when it's started again."
+net switch next.json
+kill -KILL $worker
+wait $worker || true
+start_worker
+is_on_daily
+
+echo "A trusted reader that crashes is started again."
+net switch daily.json
+net confirm
+crashed=$(cat reader.pid)
+kill -KILL "$crashed"
+wait_for sh -c "test -s reader.pid && test \$(cat reader.pid) != $crashed"
+
+echo "No reader starts beside one that something else started."
+ln -s "$(command -v sleep)" "stray$$"
+"./stray$$" 120 &
+stray=$!
+wait_for grep -q stray "/proc/$stray/comm"
+fails_with "as process $stray" back
+kill $stray
+wait_for is_on_daily
+
+echo "A profile with 500 settings is undone when the worker stops."
+profile large "$(seq -f '"/key%g": "1"' -s , 500)"
+net switch large.json > /dev/null
+test -e settings/key500
+kill -TERM $worker
+wait $worker
+diff -r trusted-settings settings
+flock -n speaker.lock true
+test ! -e two-readers
