@@ -79,12 +79,7 @@ fn cannot_start(name: Name, reason: Str) -> ProgramError {
 fn Programs.check_speech_is_free(self, name: Name) {
   if @has_reader() { fail cannot_start(name, "the last reader hasn't ended") }
   found = strays.find(@launch.other_readers) catch e { fail cannot_start(name, "{e}") }
-  if found is some(stray) {
-    fail cannot_start(
-      name,
-      "{stray.name} is running outside the safety net, as process {stray.pid}",
-    )
-  }
+  if found is some(stray) { fail cannot_start(name, stray.describe()) }
 }
 
 // Stops the program if it's running, and kills it if it doesn't respond.

@@ -7,19 +7,38 @@ pub data Stray { name: Text, pid: Int }
 // Linux keeps only this much of a process's name.
 const max_name_bytes = 15
 
-// Returns a process of this user's that has one of these names.
+// Returns a process of this user's that has one of these names, and that the worker didn't start.
 pub fn find(names: [Text]) -> Stray? {
   for entry in io.list_names("/proc") {
     pid = entry.parse_digits(10) else continue
+    status = read_status(pid) else continue
+    name = matching_name(status, names, Process.user()) else continue
 
-    // A process may end at any moment, and other users' may be hidden.
-    status = io.read("/proc/{pid}/status") catch _ { continue }
-    if matching_name(status.utf8_lossy(), names, Process.user()) is some(name) {
-      return Stray { name, pid }
-    }
+    // A parent that ends during the first look hides whose the process is. By the second, the
+    // process has a new parent, or has ended too.
+    if is_outsider(pid) and is_outsider(pid) { return Stray { name, pid } }
   }
 
   none
+}
+
+pub fn Stray.describe(self) -> Text {
+  "{@name} is running outside the safety net, as process {@pid}"
+}
+
+// A process may end at any moment, and other users' may be hidden.
+fn read_status(pid: Int) -> Text? {
+  (io.read("/proc/{pid}/status") catch _ { return none }).utf8_lossy()
+}
+
+fn is_outsider(pid: Int) -> Bool {
+  var status = read_status(pid) else return false
+  while field(status, "PPid:")?.to_int() is some(parent) {
+    if parent == Process.pid() { return false }
+    status = read_status(parent) else break
+  }
+
+  true
 }
 
 fn field(status: Str, label: Str) -> Str? {

@@ -16,6 +16,7 @@ import ./relay { Ear, Hearing }
 import ./speech { Service }
 import ./speech_check { Check }
 import ./state { State }
+import ./strays
 import ./trial { Trial }
 
 pub data Config {
@@ -40,6 +41,7 @@ type Worker {
   needs_save: Bool = false,
   trial: Trial? = none,
   upkeep: Upkeep = Upkeep {},
+  next_stray_search: MonotonicTime = MonotonicTime.distant_past(),
   // The `switch` or `confirm` command that's waiting to hear how the trial goes.
   trial_caller: net.Conn? = none,
   // The `back` command that's waiting for the trusted profile.

@@ -208,6 +208,20 @@ test "the trusted reader waits for one that the desktop started" {
   })
 }
 
+test "the worker's reader gives way to one that the desktop starts later" {
+  with_daily(_ => {
+    is_on_trial = each(true, false)
+    if is_on_trial { _ = switch("next", ["odilia"], bold) }
+    write_file("/proc/77/status", "Name:\torca\nState:\tS\nUid:\t0\n")
+    if is_on_trial { expect run_command("confirm").exit_code == 1 } else { wait(4s) }
+    expect status().contains("Running: braille.") and was_spoken("outside the safety net")
+
+    remove_file("/proc/77/status")
+    wait(6s)
+    expect is_back_on_daily()
+  })
+}
+
 test "a hung speech service fails a trial, and speech is checked again when it's back" {
   with_daily(_ => {
     Loudspeaker.set_mood(:hung)

@@ -4,17 +4,20 @@ part of worker
 // Something that ends whatever the worker was doing.
 type Interruption = go_back(reason: Text) | switch(Profile) | stop
 
-// Waits for one event and handles it, or returns at the deadline.
+// Waits for one event and handles it, or returns by the deadline.
 fn Worker.wait(edit self, deadline: MonotonicTime, wants_phrase: Bool = false) {
   confirm_by = @trial?.deadline() else MonotonicTime.distant_future()
   if Clock.monotonic() >= confirm_by { fail Interruption.go_back("it wasn't confirmed in time") }
 
+  if Clock.monotonic() >= @next_stray_search { return @give_way_to_stray() }
+
+  wake_at = min(min(deadline, confirm_by), @next_stray_search)
   (signal, accepted, _, _, _) = tasks.race(
     () => @signals.next(),
     () => @listener.next_client(),
     () => @programs.wait_for_exit(),
     () => if wants_phrase { relay.wait_for_phrase() } else { _ = tasks.sleep(forever) },
-    () => tasks.sleep(min(deadline, confirm_by) - Clock.monotonic()),
+    () => tasks.sleep(wake_at - Clock.monotonic()),
   )
 
   if signal is some(:term | :int) { fail Interruption.stop }
@@ -23,6 +26,23 @@ fn Worker.wait(edit self, deadline: MonotonicTime, wants_phrase: Bool = false) {
     if @trial is not none { fail Interruption.go_back(ending) }
     @report(["{ending}."])
   }
+}
+
+const stray_search_interval = 3s
+
+// Nothing can keep the desktop from starting a reader later, so ours stops when that's noticed.
+fn Worker.give_way_to_stray(edit self) {
+  found = strays.find(@config.other_readers) catch e {
+    @report(["Other readers can't be looked for: {e}."])
+    none
+  }
+
+  @next_stray_search = Clock.monotonic() + stray_search_interval
+  stray = found else return
+  if not @programs.has_reader() { return }
+  if @trial is not none { fail Interruption.go_back(stray.describe()) }
+  @record(["{stray.describe()}."])
+  @report(@stop_programs(program => program.claims_speech))
 }
 
 fn Worker.serve_caller(edit self, take caller: net.Conn) {

@@ -18,6 +18,7 @@ fn Worker.run_trial(edit self, candidate: Profile) {
 
   // The question didn't come through the reader, which may have frozen since its last check.
   @require_speech(candidate)
+  @give_way_to_stray()
   @trust(candidate)
 }
 

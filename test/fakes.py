@@ -40,7 +40,8 @@ def reader(name):
         signal.signal(signal.SIGTERM, signal.SIG_IGN)
 
     # A helper that leaves the process group, and holds the speaker until it's killed too.
-    subprocess.Popen(["sleep", "300"], pass_fds=[lock.fileno()], start_new_session=True)
+    # It has the name of a reader that the desktop might start, and mustn't be taken for one.
+    subprocess.Popen([os.environ["STRAY"], "300"], pass_fds=[lock.fileno()], start_new_session=True)
     with open("reader.pid", "w") as pid:
         pid.write(str(os.getpid()))
 

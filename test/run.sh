@@ -65,6 +65,8 @@ printf '#!/bin/sh\nexec python3 fakes.py speech-service\n' > programs/speech-dis
 chmod +x programs/speech-dispatcher
 PATH=$PWD/programs:$PATH
 
+export STRAY="./stray$$"
+ln -s "$(command -v sleep)" "$STRAY"
 worker= stray=
 trap 'kill $(cat service.pid) $worker $stray 2> /dev/null || true' EXIT
 
@@ -107,11 +109,10 @@ crashed=$(cat reader.pid)
 kill -KILL "$crashed"
 wait_for sh -c "test -s reader.pid && test \$(cat reader.pid) != $crashed"
 
-echo "No reader starts beside one that something else started."
-ln -s "$(command -v sleep)" "stray$$"
-"./stray$$" 120 &
+echo "No reader runs beside one that something else started."
+"$STRAY" 120 &
 stray=$!
-wait_for grep -q stray "/proc/$stray/comm"
+wait_for sh -c '"$PROGRAM" --state state status | grep -qx "Running: nothing."'
 fails_with "as process $stray" back
 kill $stray
 wait_for is_on_daily
