@@ -70,12 +70,13 @@ fn run_worker(folder: Folder, options: RunOptions) -> u8 {
   }
 
   worker.run(config) catch e {
-    fail Failure {
-      message: match e {
-        worker.AlreadyRunning(_) => "a worker is already running"
-        else => "the worker can't start in {folder.path.display()}: {e}"
-      },
-    }
+    if e is worker.AlreadyRunning(_) { fail Failure { message: "a worker is already running" } }
+
+    // At login there's no reader yet to read the message out, so it's spoken too if that's
+    // possible.
+    message = "the worker can't start in {folder.path.display()}: {e}"
+    config.service.announce("Safety net: {message}") catch _ {}
+    fail Failure { message }
   }
 
   0

@@ -43,6 +43,7 @@ test "a damaged state stops the worker from starting" {
   on_desktop(() => {
     write_file("/home/ann/.local/state/safety-net/state.json", "\{")
     expect run_command("run --speech-socket speechd.sock").stderr.contains("can't start")
+    expect was_spoken("the worker can't start")
   })
 }
 
