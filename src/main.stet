@@ -9,7 +9,12 @@ import ./control { Request }
 import ./folder { Folder }
 import ./profile { Profile }
 import ./speech { Service }
+import ./state
 import ./worker
+
+// A trial is the only way for a profile to become trusted.
+claim never uses state.State.trust except [worker.Worker.trust]
+claim never uses worker.Worker.trust except [worker.Worker.run_trial]
 
 // Switches between assistive setups, and returns to the trusted one if a trial goes silent.
 data Options {

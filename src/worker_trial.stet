@@ -1,7 +1,16 @@
 // A trial, from the first change to the moment that its profile is trusted.
 part of worker
 
+fn is_confirmed(trial: Trial?) -> Bool { trial is some(current) and current.stage is :confirmed }
+
 fn Worker.run_trial(edit self, candidate: Profile) {
+  claim before Worker.trust(_, trusted) {
+    identical(trusted, candidate)
+      and Trial.confirm returned true
+      and last Worker.check_speech(_, checked) returned true
+      and identical(checked, candidate)
+  }
+
   @trial = Trial.new(candidate.name)
   @record(["The trial of {candidate.name} begins."])
   steps = @switch_to(candidate) catch e {
@@ -33,6 +42,10 @@ fn Worker.plan_for(self, candidate: Profile) -> Plan {
 
 // Returns the steps that it took.
 fn Worker.switch_to(edit self, candidate: Profile) -> List<Text> {
+  claim before desktop.apply(changes) {
+    last Worker.save(_, saved) returned _ and identical(saved.undo, changes)
+  }
+
   planned = @plan_for(candidate)
   steps = planned.steps()
   @record(steps)
@@ -60,9 +73,14 @@ fn Worker.save(self, saved: State) {
 
 // Returns whether a new test phrase got from the profile's reader to the speech service.
 fn Worker.check_speech(edit self, checked: Profile) -> Bool {
+  claim if succeeds and result { Check.begin called and last Check.advance returned :heard(_) }
+  claim if is_confirmed(@trial) { is_confirmed(old @trial) or Trial.confirm returned true }
+
   var check = Check.begin(checked, @config.speech_within)
   subject = "\"{check.phrase}\" from {checked.reader().name}"
   while @programs.has_reader() {
+    invariant if is_confirmed(@trial) { is_confirmed(old @trial) or Trial.confirm returned true }
+
     match check.advance() {
       :waiting(until) => @wait(until, wants_phrase: true)
       :heard(id) => {
@@ -95,7 +113,11 @@ fn Worker.ask_to_confirm(edit self, steps: [Text]) {
 
 // Checks again whenever the reader has been quiet, so a freeze needn't last until the deadline.
 fn Worker.await_confirmation(edit self, candidate: Profile) {
-  while @trial?.stage is not some(:confirmed) {
+  claim if succeeds { is_confirmed(old @trial) or Trial.confirm returned true }
+
+  while not is_confirmed(@trial) {
+    invariant if is_confirmed(@trial) { is_confirmed(old @trial) or Trial.confirm returned true }
+
     next_check = Ear.spoke_at() + @config.speech_within
     if Clock.monotonic() >= next_check { @require_speech(candidate) } else { @wait(next_check) }
   }
@@ -105,6 +127,8 @@ fn Worker.await_confirmation(edit self, candidate: Profile) {
 
 // If this can't be saved, the trial fails, since a restart would undo it.
 fn Worker.trust(edit self, candidate: Profile) {
+  claim before State.trust(_, trusted) { identical(trusted, candidate) }
+
   var next = copy @state
   next.trust(candidate)
   @save(next) catch e { fail Interruption.go_back(e.message) }
