@@ -6,7 +6,11 @@
 - **What is there to go back to before any profile is trusted?** Nothing may be trusted without a
   trial, so a first trial that fails goes back to the settings as they were found, with no programs.
 - **What about a screen reader that the worker didn't start?** The worker never kills one, and
-  doesn't start its own beside it. So if such a reader freezes, the tester has to end it.
+  doesn't start its own beside it. So if such a reader freezes, the tester has to end it. It can't
+  keep one from starting later, so rule 1 can be broken for the few seconds that it takes to notice
+  and stop its own. It knows them by process name: `orca`, and any `--other-reader`.
+- **Should speech outlast the worker?** It doesn't, since it passes through the worker. A worker
+  that's told to stop undoes any trial, stops its programs and says so aloud.
 
 ## Rules that must always hold
 1. Two programs that claim the speech output never run together.
@@ -16,3 +20,28 @@
    even if the worker was killed halfway, or the disk is full.
 5. A speech check passes only if my screen reader sent the phrase and the speech service took it.
 6. The log shows what was tried and why it ended, and never what my screen reader read to me.
+
+## Other rules
+- There's one trial at a time. `switch` and `plan` are refused during one, and until its settings
+  are all restored.
+- A program that two profiles define alike keeps running through a switch. Going back always
+  restarts the reader.
+- A trial also ends if one of its programs ends, or a step of the switch fails.
+- While it waits for a confirmation, a reader that has been quiet for `--speech-within` is checked
+  again. A confirmation is followed by one last check.
+- What's trusted is a copy of the profile as it was confirmed. Editing its file changes nothing until
+  the next switch, but replacing a program that it names does.
+- A setting that the old profile overrode, and the new one doesn't mention, gets back the value that
+  it had before any profile did.
+- Going back restores the settings that either profile names, to their values when the trial began.
+  dconf shows an administrator's default as the value, so that's restored as the user's own.
+- A trusted reader is checked when it starts, and after `--check-after` of quiet. It's restarted only
+  if it says nothing at all during the check.
+- A trusted program that ends is started again, and a setting that can't be restored is tried again,
+  for as long as it takes. Tries are up to 5 seconds apart for the reader, and a minute for the rest.
+  Each problem is announced once.
+- If Speech Dispatcher isn't running, the worker starts it. It doesn't kill one that hangs.
+- A program gets 2 seconds between SIGTERM and SIGKILL, and all that it started ends with it.
+- The worker stops at SIGTERM or Ctrl-C, and ignores SIGHUP and Ctrl-Z. It refuses to start on a
+  damaged state.json.
+- Log lines that can't be saved go to standard error. The log is never trimmed.
