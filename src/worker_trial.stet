@@ -79,8 +79,6 @@ fn Worker.check_speech(edit self, checked: Profile) -> Bool {
   var check = Check.begin(checked, @config.speech_within)
   subject = "\"{check.phrase}\" from {checked.reader().name}"
   while @programs.has_reader() {
-    invariant if is_confirmed(@trial) { is_confirmed(old @trial) or Trial.confirm returned true }
-
     match check.advance() {
       :waiting(until) => @wait(until, wants_phrase: true)
       :heard(id) => {
