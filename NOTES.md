@@ -37,7 +37,7 @@
   dconf shows an administrator's default as the value, so that's restored as the user's own.
 - A trusted reader is checked when it starts, and after `--check-after` of quiet. It's restarted only
   if it says nothing at all during the check.
-- A trusted program that ends is started again, and a setting that can't be restored is tried again,
+- A trusted program that ends is started again, and a stop or a restore that fails is tried again,
   for as long as it takes. Tries are up to 5 seconds apart for the reader, and a minute for the rest.
   Each problem is announced once.
 - If Speech Dispatcher isn't running, the worker starts it. It doesn't kill one that hangs.

@@ -308,6 +308,20 @@ test "whatever fails, an unconfirmed trial ends on the trusted profile" {
   })
 }
 
+test "a trial's program that couldn't be stopped is stopped later" {
+  with_daily(_ => {
+    programs: [Str] = ["odilia", "zoom"]
+    _ = switch("next", programs[..each(1, 2)], bold)
+
+    // The first stop tries SIGTERM, SIGCONT and SIGKILL, on the group and then on the program.
+    for _ in 0..6 { Exec.signal.answer_next(:failed(:other)) }
+
+    expect run_command("back").stdout.contains("can't be stopped")
+    wait(5s)
+    expect is_back_on_daily()
+  })
+}
+
 test "whatever fails, a confirmation leaves all of one profile or all of the other" {
   set_time_limit(300s)
   with_daily(_ => {

@@ -26,35 +26,48 @@ fn Worker.do_next_chore(edit self) {
 
   match chore {
     :start_reader => {
-      @report(@start_trusted(program => program.claims_speech))
+      @report(@put_programs_right(readers: true))
       @upkeep.reader_pace.note_attempt(Clock.monotonic())
     }
     :repair => {
-      @report(@restore_settings() + @start_trusted(program => not program.claims_speech))
+      @report(@restore_settings() + @put_programs_right(readers: false))
       @upkeep.repair_pace.note_attempt(Clock.monotonic())
     }
     :check => @check_trusted()
   }
 }
 
+// Deals with either the readers or the helpers. One of a trial's may have resisted being stopped.
+fn Worker.put_programs_right(edit self, readers: Bool) -> List<Text> {
+  leftovers = @leftover_programs().filter(program => program.claims_speech == readers)
+  @stop_programs(program => leftovers.has(program))
+    + @start_trusted(program => program.claims_speech == readers)
+}
+
 fn Worker.due(self, chore: Chore) -> MonotonicTime {
   not_needed = MonotonicTime.distant_future()
-  lacks_reader = @missing_programs().any(program => program.claims_speech)
+  is_reader_wrong = @wrong_programs().any(program => program.claims_speech)
   match chore {
-    :start_reader => if lacks_reader { @upkeep.reader_pace.not_before } else { not_needed }
+    :start_reader => if is_reader_wrong { @upkeep.reader_pace.not_before } else { not_needed }
     :repair => if @needs_repair() { @upkeep.repair_pace.not_before } else { not_needed }
     :check => {
-      if lacks_reader or @state.trusted is none { return not_needed }
+      if is_reader_wrong or @state.trusted is none { return not_needed }
       checked_at = @upkeep.checked_at else return MonotonicTime.distant_past()
       max(checked_at, Ear.spoke_at()) + @config.check_after
     }
   }
 }
 
+fn Worker.leftover_programs(self) -> List<Program> {
+  plan.to_stop(@programs.list(), @trusted_programs())
+}
+
+fn Worker.wrong_programs(self) -> List<Program> { @missing_programs() + @leftover_programs() }
+
 fn Worker.needs_repair(self) -> Bool {
   @needs_save
     or not @state.undo.is_empty()
-    or @missing_programs().any(program => not program.claims_speech)
+    or @wrong_programs().any(program => not program.claims_speech)
 }
 
 // A trusted reader that says anything at all is left alone. It may just be unable to take the
