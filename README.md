@@ -60,6 +60,7 @@ processes and sockets in test/run.sh:
 
 - That silence, a missed confirmation or a crash leads back to the trusted profile, and that the
   saved values are the ones that the desktop had.
+- The calls to dconf, and that the saved file reads back.
 - Telling from the protocol which messages the speech service accepted.
 - Finding readers that the worker didn't start, and outlasting those of a worker that was killed.
 - What the log holds.

@@ -26,7 +26,11 @@ pub fn load(file: Path) -> State {
   json.decode_saved<State>(saved)
 }
 
-pub fn State.save(self, file: Path) { io.save_private(file, json.pretty(json.encode(self))) }
+pub fn State.save(self, file: Path) {
+  claim if succeeds { io.save_private returned _ }
+
+  io.save_private(file, json.pretty(json.encode(self)))
+}
 
 pub fn State.begin_trial(edit self, changes: Changes) {
   require @undo.is_empty()

@@ -66,6 +66,10 @@ fn Worker.switch_to(edit self, candidate: Profile) -> List<Text> {
 data SaveError { message: Text }
 
 fn Worker.save(self, saved: State) {
+  claim if succeeds {
+    any State.save(written, _) returned _ { identical(written, saved) }
+  }
+
   tasks.limit_waits(5s, () => saved.save(@config.folder.state())) catch e {
     fail SaveError { message: "the state can't be saved: {e}" }
   }
