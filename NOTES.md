@@ -24,6 +24,9 @@
 ## Other rules
 - There's one trial at a time. `switch` and `plan` are refused during one, and until its settings
   are all restored.
+- A program whose name or file name is `orca` or an `--other-reader` has to have `claims_speech`.
+  Otherwise `switch` and `plan` are refused, and if it's in the trusted profile, it isn't started.
+  `validate` has no worker to ask, so it only knows `orca`.
 - A program that two profiles define alike keeps running through a switch. Going back always
   restarts the reader.
 - A trial also ends if one of its programs ends, or a step of the switch fails.

@@ -175,9 +175,9 @@ pub fn write_profile(name: Str, programs: [Str], settings: Str) {
 pub const daily_settings = "/rate=60 /theme='light'"
 
 // Runs a scene in which the profile `daily` is already trusted.
-pub fn with_daily(scene: fn(HostProcess)) {
+pub fn with_daily(options: Str = "", scene: fn(HostProcess)) {
   on_desktop(() => {
-    worker = start_worker()
+    worker = start_worker(options)
     expect switch("daily", ["orca", "braille"], `{"/rate":"60"}`).exit_code == 0
     expect run_command("confirm") == CommandResult { stdout: "daily is now trusted.\n" }
     scene(worker)

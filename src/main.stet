@@ -10,6 +10,7 @@ import ./folder { Folder }
 import ./profile { Profile }
 import ./speech { Service }
 import ./state
+import ./strays
 import ./worker
 
 // A trial is the only way for a profile to become trusted.
@@ -71,7 +72,7 @@ fn run_worker(folder: Folder, options: RunOptions) -> u8 {
     confirm_within: options.confirm_within,
     check_after: options.check_after,
     settings_tool: options.settings_tool,
-    other_readers: options.other_readers + ["orca"],
+    other_readers: options.other_readers + strays.usual_readers,
   }
 
   worker.run(config) catch e {
@@ -115,7 +116,12 @@ fn perform(options: Options) -> u8 {
     :back => ask_worker(state_folder(options), :back)
     :status => ask_worker(state_folder(options), :status)
     :validate(file) => {
-      Console.print("{read_profile(file).name} is a valid profile.")
+      candidate = read_profile(file)
+      if strays.unmarked_reader(candidate, strays.usual_readers) is some(mistake) {
+        fail Failure { message: "{file}: {mistake}" }
+      }
+
+      Console.print("{candidate.name} is a valid profile.")
       0
     }
   }

@@ -15,3 +15,13 @@ test "validate reports on a profile" with scenarios {
       == CommandResult { exit_code: 2, stderr: "safety-net: \"x\": no such file or folder\n" }
   })
 }
+
+test "validate refuses Orca as a helper" with scenarios {
+  both = daily.replace("orca", "odilia").replace("[\n", `[{"name": "x", "command": ["/bin/orca"]},`)
+  scenarios.run(main, autostart: false, files: [("both", both)], () => {
+    expect run_command("validate both") == CommandResult {
+      exit_code: 2,
+      stderr: "safety-net: both: x is a screen reader, so it can't run beside odilia\n",
+    }
+  })
+}

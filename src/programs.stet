@@ -26,6 +26,10 @@ pub type Programs {
   running: List<Running> = [],
 }
   claim @running.count(each => each.program.claims_speech) <= 1
+  // A reader that the worker knows by name can't get past that count as a helper.
+  claim every each in @running {
+    each.program.claims_speech or not strays.has_reader_name(each.program, @launch.other_readers)
+  }
 
 pub data ProgramError { message: Text }
 
@@ -63,6 +67,9 @@ pub fn Programs.start(edit self, program: Program) {
   if program.claims_speech {
     @check_speech_is_free(program.name)
     options.env = [exec.Variable { name: "SPEECHD_ADDRESS", value: @launch.relay_address }]
+  } else if strays.has_reader_name(program, @launch.other_readers) {
+    // A profile may have become trusted before the worker knew that name.
+    fail cannot_start(program.name, "it's a screen reader, and doesn't have \"claims_speech\"")
   }
 
   match exec.start(exec.any_program(program.command[0], program.command[1..]), options) {

@@ -1,6 +1,10 @@
 // Finds screen readers that something else started, such as the desktop at login.
 import io
 import unix
+import ./profile { Profile, Program }
+
+// The worker knows these as readers without being told.
+pub const usual_readers: List<Text> = ["orca"]
 
 pub data Stray { name: Text, pid: Int }
 
@@ -25,6 +29,24 @@ pub fn find(names: [Text]) -> Stray? {
 pub fn Stray.describe(self) -> Text {
   "{@name} is running outside the safety net, as process {@pid}"
 }
+
+// Returns whether the program, or the file that it runs, has one of these readers' names.
+pub fn has_reader_name(program: Program, names: [Text]) -> Bool {
+  (path, after_slash) = program.command[0].cut_last('/')
+  file = after_slash else path
+  names.any(name => name == program.name or process_name(name) == process_name(file))
+}
+
+// Explains the mistake if the profile lists a reader as a helper, which would speak beside its own.
+pub fn unmarked_reader(candidate: Profile, names: [Text]) -> Text? {
+  helper = try candidate.programs.first_where(program => {
+    not program.claims_speech and has_reader_name(program, names)
+  })
+
+  "{helper.name} is a screen reader, so it can't run beside {candidate.reader().name}"
+}
+
+fn process_name(file: Str) -> Str { file.first_bytes(max_name_bytes) }
 
 // A process may end at any moment, and other users' may be hidden.
 fn read_status(pid: Int) -> Text? {
@@ -55,5 +77,5 @@ fn matching_name(status: Str, names: [Text], user: Int) -> Text? {
   if (try field(status, "Uid:")).words().first()?.to_int() != user { return none }
 
   running = try field(status, "Name:")
-  copy names.first_where(name => name.first_bytes(max_name_bytes) == running)
+  copy names.first_where(name => process_name(name) == running)
 }

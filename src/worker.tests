@@ -223,6 +223,30 @@ test "the worker's reader gives way to one that the desktop starts later" {
   })
 }
 
+test "a profile that lists a known reader as a helper is refused, and nothing changes" {
+  with_daily("--other-reader odilia", _ => {
+    (reader, helper) = each(("odilia", "orca"), ("orca", "odilia"))
+    refusal = CommandResult {
+      exit_code: 1,
+      stdout: "{helper} is a screen reader, so it can't run beside {reader}.\n",
+    }
+
+    expect switch("next", [reader, helper], bold) == refusal and run_command("plan next") == refusal
+    expect is_back_on_daily() and Desk.starts() == ["orca", "braille"]
+  })
+}
+
+test "a trusted helper isn't started once the worker knows it as a reader" {
+  with_daily(worker => {
+    worker.signal(:term)
+    _ = worker.wait_for_exit(10s)
+    _ = start_worker("--other-reader braille")
+    wait(2m)
+    expect status().contains("Running: orca.") and starts_of("braille") == 1
+    expect was_spoken("braille can't start: it's a screen reader")
+  })
+}
+
 test "a hung speech service fails a trial, and speech is checked again when it's back" {
   with_daily(_ => {
     Loudspeaker.set_mood(:hung)

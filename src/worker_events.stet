@@ -53,12 +53,18 @@ fn Worker.serve_caller(edit self, take caller: net.Conn) {
     :status => control.answer(caller, true, @status())
     :plan(candidate) => {
       // Reading the settings takes time, which would also delay a trial's deadline.
-      if @why_no_switch() is some(reason) { return control.answer(caller, false, [reason]) }
+      if @why_no_switch(candidate) is some(reason) {
+        return control.answer(caller, false, [reason])
+      }
+
       planned = @plan_for(candidate) catch e { return control.answer(caller, false, [e.message]) }
       control.answer(caller, true, planned.steps())
     }
     :switch(candidate) => {
-      if @why_no_switch() is some(reason) { return control.answer(caller, false, [reason]) }
+      if @why_no_switch(candidate) is some(reason) {
+        return control.answer(caller, false, [reason])
+      }
+
       @trial_caller = caller
       fail Interruption.switch(candidate)
     }
@@ -78,13 +84,13 @@ fn Worker.serve_caller(edit self, take caller: net.Conn) {
   }
 }
 
-fn Worker.why_no_switch(self) -> Text? {
+fn Worker.why_no_switch(self, candidate: Profile) -> Text? {
   if @trial is some(trial) {
     return "{trial.name} is on trial. Confirm it or go back first."
   }
 
   if not @state.undo.is_empty() { return "The last trial's settings aren't all restored yet." }
-  none
+  "{try strays.unmarked_reader(candidate, @config.other_readers)}."
 }
 
 fn Worker.status(self) -> List<Text> {
