@@ -4,7 +4,7 @@ import io
 import net
 import tasks
 import ./profile { Name, Program }
-import ./strays
+import ./strays { Stray }
 
 // How long a program has between SIGTERM and SIGKILL. A frozen reader costs this much silence.
 const grace = 2s
@@ -85,8 +85,18 @@ fn cannot_start(name: Name, reason: Str) -> ProgramError {
 
 fn Programs.check_speech_is_free(self, name: Name) {
   if @has_reader() { fail cannot_start(name, "the last reader hasn't ended") }
-  found = strays.find(@launch.other_readers) catch e { fail cannot_start(name, "{e}") }
+  found = @find_stray() catch e { fail cannot_start(name, "{e}") }
   if found is some(stray) { fail cannot_start(name, stray.describe()) }
+}
+
+// A helper may be a script that starts a reader, which its name doesn't show.
+pub fn Programs.find_stray(self) -> Stray? {
+  var helpers = List<Int>()
+  for each in @running {
+    if not each.program.claims_speech { helpers.push(Exec.pid(each.child)) }
+  }
+
+  strays.find(@launch.other_readers, helpers)
 }
 
 // Stops the program if it's running, and kills it if it doesn't respond.

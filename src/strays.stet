@@ -1,4 +1,4 @@
-// Finds screen readers that something else started, such as the desktop at login.
+// Finds screen readers that something else started, such as the desktop at login, or a helper.
 import io
 import unix
 import ./profile { Profile, Program }
@@ -6,13 +6,14 @@ import ./profile { Profile, Program }
 // The worker knows these as readers without being told.
 pub const usual_readers: List<Text> = ["orca"]
 
-pub data Stray { name: Text, pid: Int }
+pub data Stray { name: Text, pid: Int, is_from_helper: Bool }
 
 // Linux keeps only this much of a process's name.
 const max_name_bytes = 15
 
-// Returns a process of this user's that has one of these names, and that the worker didn't start.
-pub fn find(names: [Text]) -> Stray? {
+// Returns a process of this user's that has one of these names, and that either the worker didn't
+// start or one of its helpers did. `helpers` has their process ids.
+pub fn find(names: [Text], helpers: [Int]) -> Stray? {
   for entry in io.list_names("/proc") {
     pid = entry.parse_digits(10) else continue
     status = read_status(pid) else continue
@@ -20,14 +21,21 @@ pub fn find(names: [Text]) -> Stray? {
 
     // A parent that ends during the first look hides whose the process is. By the second, the
     // process has a new parent, or has ended too.
-    if is_outsider(pid) and is_outsider(pid) { return Stray { name, pid } }
+    var origin = origin_of(pid)
+    if origin is :outside { origin = origin_of(pid) }
+
+    if origin is :outside { return Stray { name, pid, is_from_helper: false } }
+    if origin is :worker(_) and helpers.any(helper => origin_of(helper) == origin) {
+      return Stray { name, pid, is_from_helper: true }
+    }
   }
 
   none
 }
 
 pub fn Stray.describe(self) -> Text {
-  "{@name} is running outside the safety net, as process {@pid}"
+  place = if @is_from_helper { "under a helper" } else { "outside the safety net" }
+  "{@name} is running {place}, as process {@pid}"
 }
 
 // Returns whether the program, or the file that it runs, has one of these readers' names.
@@ -53,14 +61,19 @@ fn read_status(pid: Int) -> Text? {
   (io.read("/proc/{pid}/status") catch _ { return none }).utf8_lossy()
 }
 
-fn is_outsider(pid: Int) -> Bool {
-  var status = read_status(pid) else return false
+// `branch` is the worker's child that a process is below. Each program has a branch of its own,
+// which also adopts that program's orphans.
+type Origin = worker(branch: Int) | outside | ended
+
+fn origin_of(pid: Int) -> Origin {
+  var branch = pid, status = read_status(pid) else return :ended
   while field(status, "PPid:")?.to_int() is some(parent) {
-    if parent == Process.pid() { return false }
+    if parent == Process.pid() { return :worker(branch) }
+    branch = parent
     status = read_status(parent) else break
   }
 
-  true
+  :outside
 }
 
 fn field(status: Str, label: Str) -> Str? {

@@ -1,3 +1,5 @@
+import system { FakeDisk }
+
 fn status(name: Str, state: Str, user: Int) -> Text {
   "Name:\t{name}\nUmask:\t0022\nState:\t{state}\nUid:\t{user}\t{user}\t{user}\t{user}\n"
 }
@@ -24,4 +26,28 @@ test "a program is known as a reader by its own name, or by its file's" {
   }
 
   expect has_reader_name(Program { name: "orca", command: ["flatpak", "run", "x"] }, names)
+}
+
+fn add_process(pid: Int, name: Str, parent: Int) {
+  io.make_folders("/proc/{pid}")
+  io.save("/proc/{pid}/status", status(name, "S", Process.user()) + "PPid:\t{parent}\n")
+}
+
+test "a reader is a stray unless it's below the worker, and isn't below a helper"
+    with Fs, Disk, FileInfo, FileControl = FakeDisk.new(), Process = unix.FakeProcess.new() {
+  add_process(1, "init", parent: 0)
+  add_process(9010, "stet-exec", parent: Process.pid())
+  add_process(9011, "orca", parent: 9010)
+  add_process(9020, "stet-exec", parent: Process.pid())
+  add_process(9021, "launcher", parent: 9020)
+  expect find(["orca"], [9021]) is none
+
+  (parent, place) = each(
+    (1, "outside the safety net"),
+    (9021, "under a helper"),
+    (9020, "under a helper"),  // The helper has left it an orphan.
+  )
+
+  add_process(9030, "orca", parent)
+  expect find(["orca"], [9021])?.describe() == "orca is running {place}, as process 9030"
 }

@@ -34,7 +34,7 @@ const stray_search_interval = 3s
 
 // Nothing can keep the desktop from starting a reader later, so ours stops when that's noticed.
 fn Worker.give_way_to_stray(edit self) {
-  found = strays.find(@config.other_readers) catch e {
+  found = @programs.find_stray() catch e {
     @report(["Other readers can't be looked for: {e}."])
     none
   }

@@ -25,12 +25,12 @@ start_worker() {
   wait_for net status
 }
 
-# profile NAME SETTINGS
+# profile NAME SETTINGS [HELPER]
 profile() {
   cat > "$1.json" <<END
 {"name": "$1", "settings": {$2}, "programs": [{"name": "$1", "claims_speech": true,
   "command": ["python3", "fakes.py", "reader", "$1"],
-  "say": ["python3", "fakes.py", "tell", "{phrase}"]}]}
+  "say": ["python3", "fakes.py", "tell", "{phrase}"]}${3:+, $3}]}
 END
 }
 
@@ -115,6 +115,14 @@ stray=$!
 wait_for sh -c '"$PROGRAM" --state state status | grep -qx "Running: nothing."'
 fails_with "as process $stray" back
 kill $stray
+wait_for is_on_daily
+
+echo "A profile isn't trusted if one of its helpers starts a reader."
+profile wrapped "$trial" '{"name": "launcher", "command": ["sh", "-c",
+  "until test -e launch; do sleep 0.1; done; ($STRAY 120 &); sleep 120"]}'
+net switch wrapped.json
+touch launch
+wait_for grep -q "wrapped is over: stray$$ is running under a helper" state/log.txt
 wait_for is_on_daily
 
 echo "A profile with 500 settings is undone when the worker stops."
