@@ -72,6 +72,25 @@ test "a locked setting counts as restored only if it has its old value" {
   }
 }
 
+test "a write that the store accepts and loses doesn't count as a restore" {
+  write_setting("/a", "2")
+  Store.put.answer_next(:done)
+  expect restore("/a", Change { from: "1", to: "2" }) fails SettingError {
+    message: "/a didn't keep its old value",
+    ..,
+  }
+}
+
+test "a value that can't be read exactly isn't taken for a missing one" {
+  script = each(Script { code: 1 }, Script { steps: [:stdout("'a\u{0}'\n")] })
+
+  Exec.register("dconf", script)
+  with Store = Dconf { tool: "dconf" } {
+    expect survey(settings_of([(:a, :number)])) fails e
+      and e.message.starts_with("/a can't be read")
+  }
+}
+
 test "dconf is asked to read, write and reset" {
   Exec.register("dconf", Script {})
   Exec.register("dconf", Script { steps: [:stdout("'a b '\n")] }, ["read", "/set"])

@@ -15,6 +15,8 @@ pub type DeskState {
   started: List<Text> = [],
   is_frozen: Bool = false,
   is_stuck: Bool = false,
+  // The settings tool refuses to change these.
+  locked: List<Text> = ["/locked"],
   had_two_readers: Bool = false,
 }
 
@@ -27,6 +29,8 @@ pub shared port Desk = DeskState {
   is_reader_frozen,
   set_tool_stuck,
   is_tool_stuck,
+  set_locked,
+  is_locked,
   note_clash,
   had_clash,
 }
@@ -39,6 +43,8 @@ fn DeskState.set_frozen(edit self, is_frozen: Bool) { @is_frozen = is_frozen }
 fn DeskState.is_reader_frozen(self) -> Bool { @is_frozen }
 fn DeskState.set_tool_stuck(edit self, is_stuck: Bool) { @is_stuck = is_stuck }
 fn DeskState.is_tool_stuck(self) -> Bool { @is_stuck }
+fn DeskState.set_locked(edit self, keys: List<Text>) { @locked = keys }
+fn DeskState.is_locked(self, key: Text) -> Bool { @locked.has(key) }
 fn DeskState.note_clash(edit self) { @had_two_readers = true }
 fn DeskState.had_clash(self) -> Bool { @had_two_readers }
 
@@ -55,7 +61,7 @@ fn dconf() -> u8 {
   if Desk.is_tool_stuck() { _ = tasks.sleep(forever) }
   match Env.args().map(word => "{word}") {
     ["read", key] => if Desk.all_settings().get(key) is some(value) { Console.print(value) }
-    [_, "/locked", ..] => return 1
+    [_, key, ..] if Desk.is_locked(key) => return 1
     ["write", key, value] => Desk.put_setting(key, value)
     ["reset", key] => Desk.put_setting(key, none)
     else => return 2

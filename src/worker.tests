@@ -196,6 +196,55 @@ test "speech comes back while the settings tool is stuck, and the settings follo
   })
 }
 
+test "a stuck settings tool holds up the trusted reader once, and not for each setting" {
+  with_daily(_ => {
+    _ = switch("next", ["odilia"], bold)
+    Desk.set_tool_stuck(true)
+    _ = start_command("back")
+    wait(7s)
+    expect starts_of("orca") == 2
+  })
+}
+
+test "a setting that can't be restored doesn't hold up the others, and isn't forgotten" {
+  with_daily(worker => {
+    (key, left) = each(
+      ("/rate", "/rate=90 /theme='light'"),
+      ("/zoom", "/rate=60 /theme='light' /zoom=2"),
+      ("/theme", "/rate=60"),
+    )
+
+    _ = switch("next", ["odilia"], bold)
+    Desk.set_locked([key])
+    result = run_command("back")
+    expect result.exit_code == 1 and result.stdout.contains("{key} can't be changed")
+    expect settings() == left and status().contains("Running: orca")
+
+    worker.signal(:kill)
+    _ = worker.wait_for_exit(1s)
+    _ = start_worker()
+    expect status().count("isn't restored yet") == 1 and status().contains("{key} isn't restored")
+
+    Desk.set_locked([])
+    wait(70s)
+    expect is_back_on_daily()
+  })
+}
+
+test "a setting is restored to its value when the trial began, and only once" {
+  with_daily(worker => {
+    Desk.put_setting("/rate", "65")
+    _ = switch("next", ["odilia"], bold)
+    expect run_command("back").exit_code == 0 and settings() == "/rate=65 /theme='light'"
+
+    Desk.put_setting("/rate", "70")
+    worker.signal(:kill)
+    _ = worker.wait_for_exit(1s)
+    _ = start_worker()
+    expect settings() == "/rate=70 /theme='light'"
+  })
+}
+
 test "the trusted reader waits for one that the desktop started" {
   with_daily(_ => {
     write_file("/proc/77/status", "Name:\torca\nState:\tS\nUid:\t0\n")
@@ -308,6 +357,18 @@ test "a full disk stops a trial from starting or being trusted, but not from goi
     expect result.exit_code == 1 and result.stdout.contains("the state can't be saved")
     expect is_back_on_daily() and starts_of("odilia") == if is_on_trial { 1 } else { 0 }
     expect worker.stderr().contains("Started orca.")
+    set_disk_fault(:ok)
+  })
+}
+
+test "a worker that's killed during a trial goes back even if the disk has filled up" {
+  with_daily(worker => {
+    _ = switch("next", ["odilia"], bold)
+    set_disk_fault(:full)
+    worker.signal(:kill)
+    _ = worker.wait_for_exit(1s)
+    _ = start_worker()
+    expect is_back_on_daily()
     set_disk_fault(:ok)
   })
 }
