@@ -32,9 +32,28 @@ fn write_setting(key: Key, value: Value?) {
   }
 }
 
+// The desktop has given this as the setting's value.
+pub spec fn was_read(key: Key, value: Value?) -> Bool {
+  any Store.get(asked) returned answer { asked == key and answer == :found(value) }
+}
+
+// `undo` has every setting that has been written, even by a write that failed or timed out, with a
+// value that the desktop gave for it.
+pub spec fn can_undo_writes(undo: Changes) -> Bool {
+  every Store.put(key, _) returned _ { undo.has(key) }
+    and every key, change in undo { was_read(key, change.from) }
+}
+
 // Pairs each wanted value with the one that the desktop has now.
 pub fn survey(wanted: Settings) -> Changes {
   claim Store.put never called
+  claim if succeeds {
+    every key, change in result { was_read(key, change.from) }
+  }
+
+  claim if succeeds {
+    every key: Key { result.get(key).map(change => change.to) == wanted.get(key) }
+  }
 
   var changes = Changes()
   for key, to in wanted { changes[key] = Change { from: read_setting(key), to } }
@@ -45,6 +64,7 @@ pub fn survey(wanted: Settings) -> Changes {
 pub fn apply(changes: Changes) {
   // Nothing is touched that `changes` couldn't undo.
   claim before Store.put(key, value) { changes.get(key) is some(change) and value == change.to }
+  claim every Store.put(key, _) returned _ { changes.has(key) }
 
   for key, change in changes {
     if change.from != change.to { write_setting(key, change.to) }

@@ -7,6 +7,8 @@ type Interruption = go_back(reason: Text) | switch(Profile) | stop
 // Waits for one event and handles it, or returns by the deadline.
 fn Worker.wait(edit self, deadline: MonotonicTime, wants_phrase: Bool = false) {
   claim if is_confirmed(@trial) { is_confirmed(old @trial) or Trial.confirm returned true }
+  claim identical(@state, old @state)
+  claim if fails Interruption.switch(_) { @state.undo.is_empty() }
 
   confirm_by = @trial?.deadline() else MonotonicTime.distant_future()
   if Clock.monotonic() >= confirm_by { fail Interruption.go_back("it wasn't confirmed in time") }

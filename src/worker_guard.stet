@@ -15,6 +15,8 @@ type Chore = start_reader | repair | check
 
 // Returns the next profile that the tester wants to try.
 fn Worker.guard_trusted(edit self) -> Profile {
+  claim if succeeds { @state.undo.is_empty() }
+
   loop {
     @do_next_chore() catch :switch(candidate) { return candidate }
   }

@@ -4,12 +4,26 @@ part of worker
 fn is_confirmed(trial: Trial?) -> Bool { trial is some(current) and current.stage is :confirmed }
 
 fn Worker.run_trial(edit self, candidate: Profile) {
+  // A new trial never overwrites the way back from the last one.
+  proved require @state.undo.is_empty()
+
   claim before Worker.trust(_, trusted) {
     identical(trusted, candidate)
       and Trial.confirm returned true
       and last Worker.check_speech(_, checked) returned true
       and identical(checked, candidate)
   }
+
+  // A setting is only written once the value that the desktop had for it has been saved.
+  claim before Store.get(_) { Store.put never called }
+  claim before Store.put(key, _) {
+    last Worker.save(_, saved) returned _
+      and saved.undo.get(key) is some(change)
+      and desktop.was_read(key, change.from)
+  }
+
+  // However the trial fails, it leaves the way back for all that it wrote.
+  claim if fails { desktop.can_undo_writes(@state.undo) }
 
   @trial = Trial.new(candidate.name)
   @record(["The trial of {candidate.name} begins."])
@@ -42,9 +56,12 @@ fn Worker.plan_for(self, candidate: Profile) -> Plan {
 
 // Returns the steps that it took.
 fn Worker.switch_to(edit self, candidate: Profile) -> List<Text> {
+  proved require @state.undo.is_empty()
   claim before desktop.apply(changes) {
     last Worker.save(_, saved) returned _ and identical(saved.undo, changes)
   }
+
+  claim desktop.can_undo_writes(@state.undo)
 
   planned = @plan_for(candidate)
   steps = planned.steps()
@@ -79,6 +96,8 @@ fn Worker.save(self, saved: State) {
 fn Worker.check_speech(edit self, checked: Profile) -> Bool {
   claim if succeeds and result { Check.begin called and last Check.advance returned :heard(_) }
   claim if is_confirmed(@trial) { is_confirmed(old @trial) or Trial.confirm returned true }
+  claim identical(@state, old @state)
+  claim if fails Interruption.switch(_) { @state.undo.is_empty() }
 
   var check = Check.begin(checked, @config.speech_within)
   subject = "\"{check.phrase}\" from {checked.reader().name}"
@@ -116,6 +135,7 @@ fn Worker.ask_to_confirm(edit self, steps: [Text]) {
 // Checks again whenever the reader has been quiet, so a freeze needn't last until the deadline.
 fn Worker.await_confirmation(edit self, candidate: Profile) {
   claim if succeeds { is_confirmed(old @trial) or Trial.confirm returned true }
+  claim identical(@state, old @state)
 
   while not is_confirmed(@trial) {
     invariant if is_confirmed(@trial) { is_confirmed(old @trial) or Trial.confirm returned true }
@@ -130,6 +150,7 @@ fn Worker.await_confirmation(edit self, candidate: Profile) {
 // If this can't be saved, the trial fails, since a restart would undo it.
 fn Worker.trust(edit self, candidate: Profile) {
   claim before State.trust(_, trusted) { identical(trusted, candidate) }
+  claim if fails { identical(@state, old @state) }
 
   var next = copy @state
   next.trust(candidate)
