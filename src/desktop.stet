@@ -44,6 +44,22 @@ pub spec fn can_undo_writes(undo: Changes) -> Bool {
     and every key, change in undo { was_read(key, change.from) }
 }
 
+// The store has let a call go unanswered. A refusal is an answer.
+pub spec fn got_stuck() -> Bool {
+  (any Store.get(_) returned answer { answer is not :found(_) | :failed(_) })
+    or (any Store.put(_, _) returned answer { answer is not :done | :failed(_) })
+}
+
+// Each setting of `undo` has been dealt with, whatever became of the others.
+pub spec fn tried_to_restore(undo: Changes) -> Bool {
+  got_stuck() or every key, change in undo { restore(key, change) called }
+}
+
+// Each setting of `undo` has been seen to have its old value, or else `left` still has that value.
+pub spec fn restored_or_kept(undo: Changes, left: Changes) -> Bool {
+  every key, change in undo { was_read(key, change.from) or left.get(key) == change }
+}
+
 // Pairs each wanted value with the one that the desktop has now.
 pub fn survey(wanted: Settings) -> Changes {
   claim Store.put never called
@@ -77,6 +93,9 @@ pub fn restore(key: Key, change: Change) {
   claim if succeeds {
     last Store.get(key) returned answer and answer == :found(change.from)
   }
+
+  claim change.from == change.to or Store.put(key, change.from) called
+  claim if fails SettingError { is_stuck: true, .. } { got_stuck() }
 
   // A setting that the trial wrote is written again even if it looks right, since the trial's write
   // may still be on its way.

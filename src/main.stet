@@ -6,6 +6,7 @@ import printf
 import settings
 import system
 import ./control { Request }
+import ./desktop
 import ./folder { Folder }
 import ./profile { Profile }
 import ./speech { Service }
@@ -16,6 +17,12 @@ import ./worker
 // A trial is the only way for a profile to become trusted.
 claim never uses state.State.trust except [worker.Worker.trust]
 claim never uses worker.Worker.trust except [worker.Worker.run_trial]
+
+// Only a trial changes a setting, and only its saved undo changes one back.
+claim never uses desktop.Store.put except [desktop.apply, desktop.restore]
+claim never uses desktop.apply except [worker.Worker.run_trial]
+claim never uses state.State.begin_trial except [worker.Worker.run_trial]
+claim never uses desktop.restore except [worker.Worker.restore_settings]
 
 // Switches between assistive setups, and returns to the trusted one if a trial goes silent.
 data Options {

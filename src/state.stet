@@ -48,6 +48,11 @@ pub fn State.restore(edit self, key: Key) {
 
   claim if succeeds { desktop.restore returned _ } else { identical(@undo, old @undo) }
   claim every other: Key { other == key or @undo.get(other) == (old @undo).get(other) }
+  claim if succeeds {
+    not @undo.has(key) and desktop.was_read(key, (old @undo)[key].from)
+  }
+
+  claim desktop.restore(key, (old @undo)[key]) called
 
   desktop.restore(key, @undo[key])
   _ = @undo.swap_remove(key)

@@ -4,6 +4,12 @@ part of worker
 
 // Ends any trial. The reader is restarted even if both profiles use it, since it may be what froze.
 fn Worker.go_back(edit self, news: Text) {
+  claim desktop.tried_to_restore(old @state.undo)
+  claim desktop.restored_or_kept(old @state.undo, @state.undo)
+  claim before Store.put(key, value) {
+    (old @state.undo).get(key) is some(change) and value == change.from
+  }
+
   @trial = none
   @record([news])
   wanted = @trusted_programs()
@@ -25,6 +31,9 @@ fn Worker.go_back(edit self, news: Text) {
 }
 
 fn Worker.shut_down(edit self) {
+  claim desktop.tried_to_restore(old @state.undo)
+  claim desktop.restored_or_kept(old @state.undo, @state.undo)
+
   if @trial is not none { @record([@explain("the safety net was told to stop")]) }
   problems = @stop_programs(_ => true) + @restore_settings()
   report = ["The safety net has stopped, and so have its programs."] + problems
@@ -45,6 +54,8 @@ fn Worker.missing_programs(self) -> List<Program> {
 
 // This and the next two functions return what went wrong.
 fn Worker.stop_programs(edit self, is_unwanted: fn(Program) -> Bool) -> List<Text> {
+  claim identical(@state, old @state)
+
   var problems = List<Text>()
   for program in reverse @programs.list().filter(is_unwanted) {
     @programs.stop(program) catch e {
@@ -59,8 +70,26 @@ fn Worker.stop_programs(edit self, is_unwanted: fn(Program) -> Bool) -> List<Tex
 }
 
 fn Worker.restore_settings(edit self) -> List<Text> {
+  claim desktop.tried_to_restore(old @state.undo)
+  claim desktop.restored_or_kept(old @state.undo, @state.undo)
+  claim before Store.put(key, value) {
+    (old @state.undo).get(key) is some(change) and value == change.from
+  }
+
+  // The tester is told if any setting is left.
+  claim @state.undo.is_empty() or not result.is_empty()
+
   var problems = List<Text>(), restored = List<Text>()
-  for key, change in copy @state.undo {
+  undo = @state.undo
+  for key, change in undo {
+    invariant every other, saved in old @state.undo {
+      _rest.has(other) or desktop.restore(other, saved) called
+    }
+
+    invariant desktop.restored_or_kept(old @state.undo, @state.undo)
+    invariant every other, saved in @state.undo { (old @state.undo).get(other) == saved }
+    invariant every other, _ in @state.undo { _rest.has(other) or not problems.is_empty() }
+
     @state.restore(key) catch e {
       problems.push("A setting isn't restored yet: {e.message}.")
 
@@ -85,6 +114,8 @@ fn Worker.restore_settings(edit self) -> List<Text> {
 }
 
 fn Worker.start_trusted(edit self, is_wanted: fn(Program) -> Bool) -> List<Text> {
+  claim identical(@state, old @state)
+
   var problems = List<Text>()
   for program in @missing_programs().filter(is_wanted) {
     @programs.start(program) catch e {
