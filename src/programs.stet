@@ -56,6 +56,8 @@ pub fn Programs.start(edit self, program: Program) {
     }
   }
 
+  claim @list() == if succeeds { old @list() + [program] } else { old @list() }
+
   var options = exec.Start {
     output: :inherit,
     error: :inherit,

@@ -86,8 +86,17 @@ fn launch(config: Config) -> Launch {
 }
 
 fn Worker.serve(edit self) {
+  // It goes back before it takes any other command, both at the start and after a trial that fails.
+  claim before Worker.guard_trusted(_) {
+    Worker.go_back called and after Worker.run_trial(_, _) failed _ { Worker.go_back called }
+  }
+
+  claim after Worker.run_trial(left, _) failed _ { desktop.tried_to_restore(left.state.undo) }
+
   @go_back("The safety net has started.")
   loop {
+    invariant after Worker.run_trial(left, _) failed _ { desktop.tried_to_restore(left.state.undo) }
+
     @run_trial(@guard_trusted()) catch interruption {
       match interruption {
         :go_back(reason) => @go_back(@explain(reason))

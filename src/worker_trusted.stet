@@ -10,6 +10,16 @@ fn Worker.go_back(edit self, news: Text) {
     (old @state.undo).get(key) is some(change) and value == change.from
   }
 
+  // Whatever else fails, it tries to stop the trial's programs and to start the trusted ones.
+  claim @trial is none and identical(@state.trusted, old @state.trusted)
+  claim every program in old @programs.list() {
+    @trusted_programs().has(program) or Programs.stop(_, program) called
+  }
+
+  claim every program in @trusted_programs() {
+    @programs.list().has(program) or Programs.start(_, program) failed _
+  }
+
   @trial = none
   @record([news])
   wanted = @trusted_programs()
@@ -55,9 +65,15 @@ fn Worker.missing_programs(self) -> List<Program> {
 // This and the next two functions return what went wrong.
 fn Worker.stop_programs(edit self, is_unwanted: fn(Program) -> Bool) -> List<Text> {
   claim identical(@state, old @state)
+  claim every program in old @programs.list() {
+    not is_unwanted(program) or Programs.stop(_, program) called
+  }
 
   var problems = List<Text>()
-  for program in reverse @programs.list().filter(is_unwanted) {
+  unwanted = @programs.list().filter(is_unwanted)
+  for at, program in reverse unwanted {
+    invariant every done in at..unwanted.size { Programs.stop(_, unwanted[done]) called }
+
     @programs.stop(program) catch e {
       problems.push("{e.message}.")
       continue
@@ -75,6 +91,8 @@ fn Worker.restore_settings(edit self) -> List<Text> {
   claim before Store.put(key, value) {
     (old @state.undo).get(key) is some(change) and value == change.from
   }
+
+  claim identical(@state.trusted, old @state.trusted)
 
   // The tester is told if any setting is left.
   claim @state.undo.is_empty() or not result.is_empty()
@@ -115,9 +133,18 @@ fn Worker.restore_settings(edit self) -> List<Text> {
 
 fn Worker.start_trusted(edit self, is_wanted: fn(Program) -> Bool) -> List<Text> {
   claim identical(@state, old @state)
+  claim every program in @trusted_programs() {
+    not is_wanted(program) or @programs.list().has(program) or Programs.start(_, program) failed _
+  }
 
   var problems = List<Text>()
-  for program in @missing_programs().filter(is_wanted) {
+  missing = @missing_programs().filter(is_wanted)
+  for at, program in missing {
+    invariant every kept in old @programs.list() { @programs.list().has(kept) }
+    invariant every done in missing[..at] {
+      @programs.list().has(done) or Programs.start(_, done) failed _
+    }
+
     @programs.start(program) catch e {
       problems.push("{e.message}.")
       continue
