@@ -14,6 +14,8 @@ pub type DeskState {
   // Every reader and helper that has been started, in order.
   started: List<Text> = [],
   is_frozen: Bool = false,
+  // The running reader says this, whatever it's asked to say.
+  ramble: Text? = none,
   is_stuck: Bool = false,
   // The settings tool refuses to change these.
   locked: List<Text> = ["/locked"],
@@ -27,6 +29,8 @@ pub shared port Desk = DeskState {
   starts,
   set_frozen,
   is_reader_frozen,
+  set_ramble,
+  current_ramble,
   set_tool_stuck,
   is_tool_stuck,
   set_locked,
@@ -41,6 +45,8 @@ fn DeskState.note_start(edit self, name: Text) { @started.push(name) }
 fn DeskState.starts(self) -> List<Text> { @started }
 fn DeskState.set_frozen(edit self, is_frozen: Bool) { @is_frozen = is_frozen }
 fn DeskState.is_reader_frozen(self) -> Bool { @is_frozen }
+fn DeskState.set_ramble(edit self, text: Text?) { @ramble = text }
+fn DeskState.current_ramble(self) -> Text? { @ramble }
 fn DeskState.set_tool_stuck(edit self, is_stuck: Bool) { @is_stuck = is_stuck }
 fn DeskState.is_tool_stuck(self) -> Bool { @is_stuck }
 fn DeskState.set_locked(edit self, keys: List<Text>) { @locked = keys }
@@ -77,6 +83,7 @@ const reader_port: net.Port = 7000
 fn reader(name: Str) -> u8 {
   Desk.note_start(name)
   Desk.set_frozen(name == "mute")
+  Desk.set_ramble(none)
   listener = match Net.listen("127.0.0.1", reader_port) {
     :ok(listener) => listener
     :failed(reason) => {
@@ -95,7 +102,7 @@ fn read_aloud(caller: net.Conn) {
   if Desk.is_reader_frozen() or Desk.all_settings().get("/voice") == "0" { return }
 
   socket = Env.get("SPEECHD_ADDRESS")?.after_prefix("unix_socket:") else panic("it has no address")
-  _ = say("{socket}", lines.line().utf8_lossy())
+  _ = say("{socket}", Desk.current_ramble() else lines.line().utf8_lossy())
 }
 
 fn tell() -> u8 {
@@ -104,7 +111,16 @@ fn tell() -> u8 {
   0
 }
 
+// Speaks by itself, wherever its environment says that the speech service is.
+fn spd_say() -> u8 {
+  socket = Env.get("SPEECHD_ADDRESS")?.after_prefix("unix_socket:")
+  path: Path = if socket is some(given) { "{given}" } else { "speechd.sock" }
+  _ = say(path, "{Env.args()[0]}") catch _ { return 1 }
+  0
+}
+
 fn helper(name: Str, lifetime: Duration) -> u8 {
+  expect Env.get("SPEECHD_ADDRESS") is none  // A helper's speech mustn't pass for the reader's.
   Desk.note_start(name)
   _ = tasks.sleep(lifetime)
   3
@@ -116,6 +132,7 @@ fn other_program(name: Str) -> u8 {
     "speech-dispatcher" => 1
     "dconf" => dconf()
     "tell" => tell()
+    "spd-say" => spd_say()
     "orca" | "odilia" | "mute" => reader(name)
     "zoom" | "braille" => helper(name, forever)
     "brief" => helper(name, 15s)

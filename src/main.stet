@@ -9,6 +9,7 @@ import ./control { Request }
 import ./desktop
 import ./folder { Folder }
 import ./profile { Profile }
+import ./relay
 import ./speech { Service }
 import ./state
 import ./strays
@@ -17,6 +18,9 @@ import ./worker
 // A trial is the only way for a profile to become trusted.
 claim never uses state.State.trust except [worker.Worker.trust]
 claim never uses worker.Worker.trust except [worker.Worker.run_trial]
+
+// Only speech that has come through the relay counts, and never the worker's own.
+claim never uses relay.Ear.hear except [relay.pass_answers]
 
 // Only a trial changes a setting, and only its saved undo changes one back.
 claim never uses desktop.Store.put except [desktop.apply, desktop.restore]

@@ -20,16 +20,20 @@ pub fn Hearing.new() -> Hearing { Hearing { found: tasks.Notify.new() } }
 
 // `words` are in lower case.
 fn Hearing.listen_for(edit self, words: [Text]) {
-  claim @evidence is none
+  claim @evidence is none and @awaited_letters == words.join("")
 
   @awaited_letters = words.join("")
   @evidence = none
 }
 
 fn Hearing.hear(edit self, message: Accepted, now: MonotonicTime) {
-  // No other speech passes for the phrase.
-  claim @evidence == old @evidence
-    or (@awaited_letters is some(awaited) and message.letters.contains(awaited))
+  // The phrase always passes, and no other speech does. Only the message's id is kept.
+  claim @awaited_letters == old @awaited_letters
+  claim if @awaited_letters is some(awaited) and message.letters.contains(awaited) {
+    @evidence == message.id
+  } else {
+    @evidence == old @evidence
+  }
 
   @last_speech = now
   if @awaited_letters is some(awaited) and message.letters.contains(awaited) {
@@ -38,7 +42,12 @@ fn Hearing.hear(edit self, message: Accepted, now: MonotonicTime) {
   }
 }
 
-fn Hearing.phrase_id(self) -> Text? { @evidence }
+fn Hearing.phrase_id(self) -> Text? {
+  claim result == @evidence
+
+  @evidence
+}
+
 fn Hearing.spoke_at(self) -> MonotonicTime { @last_speech }
 fn Hearing.notify(self) -> tasks.Notify { @found }
 
@@ -80,6 +89,10 @@ fn pass_requests(reader: net.Conn, upstream: net.Conn) {
 }
 
 fn pass_answers(upstream: net.Conn, reader: net.Conn) {
+  claim before Ear.hear(message, _) {
+    last Conversation.from_service returned accepted and accepted.has(message)
+  }
+
   while upstream.next() is some(bytes) {
     for message in Conversation.from_service(bytes) { Ear.hear(message, Clock.monotonic()) }
 

@@ -29,7 +29,9 @@ pub type Check {
 pub type Progress = waiting(until: MonotonicTime) | heard(message_id: Text) | silent
 
 pub fn Check.begin(profile: Profile, time_limit: Duration) -> Check {
-  claim Ear.listen_for called
+  // It listens for three words, each drawn from at least 32.
+  claim last Ear.listen_for(awaited) returned _ and awaited.size == 3
+  claim before Random.below(choices) { choices >= 32 }
 
   words = List.filled_by(3, _ => copy vocabulary[Random.below(vocabulary.size)])
   Ear.listen_for(words)
@@ -60,6 +62,8 @@ pub fn Check.advance(edit self) -> Progress {
 
 // The command isn't given the relay's address, so it can't pass the check by speaking itself.
 fn Check.ask(edit self) {
+  claim before exec.start(_, given) { given.env.is_empty() and given.settings.is_empty() }
+
   options = exec.Start { error: :inherit, group: :new_group }
   @asker_outcome = match exec.start(exec.any_program(@command[0], @command[1..]), options) {
     :started(child) => {

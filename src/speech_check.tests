@@ -48,3 +48,35 @@ test "only its own phrase passes a check" {
   hear(first.phrase)
   expect finish(edit second) is :silent
 }
+
+test "a phrase is one of 32,768, so an earlier one is unlikely to come up again" {
+  phrases = List.filled_by(2000, _ => copy begin().phrase)
+
+  // Some 60 repeats are to be expected, and twice that with half as many possible phrases.
+  expect Set.of(phrases).size > 1900
+  for place in 2..5 {
+    expect Set.of(phrases.map(phrase => copy phrase.words().list()[place])).size == 32
+  }
+}
+
+test "no word of a phrase turns up by accident in another" {
+  for word in vocabulary { expect word.bytes.all(byte => byte is 'a'..='z') }
+
+  for first in vocabulary + ["speechcheck"] {
+    for second in vocabulary {
+      letters = first + second
+      expect vocabulary.all(word => word == first or word == second or not letters.contains(word))
+    }
+  }
+}
+
+test "part of a phrase doesn't pass a check" {
+  Exec.register("tell", Script {})
+  var check = begin()
+  words = check.phrase.words().list()
+  for missed in 2..5 {
+    hear("{words[..missed].join(" ")} um {words[missed + 1..].join(" ")}")
+  }
+
+  expect finish(edit check) is :silent
+}

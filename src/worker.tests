@@ -120,6 +120,33 @@ test "a reader that freezes after its check is never trusted" {
   })
 }
 
+test "a reader that only repeats the phrase of an earlier check is never trusted" {
+  with_daily(_ => {
+    _ = switch("next", ["odilia"], bold)
+    spoken = Loudspeaker.all_spoken()
+    Desk.set_ramble(spoken.last_where(text => text.contains("Speech check")))
+    expect run_command("confirm").exit_code == 1
+    expect is_back_on_daily() and was_spoken("it was silent")
+  })
+}
+
+test "a say command that speaks by itself doesn't pass for the reader" {
+  with_daily(_ => {
+    reader = `{"name":"mute","command":["mute"],"claims_speech":true,"say":["spd-say","{phrase}"]}`
+    write_file("next", `{"name":"next","programs":[` + reader + "]}")
+    expect run_command("switch next").exit_code == 1 and is_back_on_daily()
+    expect log().contains("from mute in 10s. Its say command exited with 0.")
+  })
+}
+
+test "a trial whose phrase the speech service refuses goes back" {
+  with_daily(_ => {
+    Loudspeaker.set_mood(:refusing)
+    expect switch("next", ["odilia"], bold).stdout.contains("it was silent")
+    expect is_back_on_daily()
+  })
+}
+
 test "a reader that both profiles use is restarted if the trial silences it" {
   with_daily(_ => {
     expect switch("next", ["orca", "braille"], `{"/voice":"0"}`).exit_code == 1
