@@ -191,6 +191,30 @@ test "a trusted reader is checked when it's quiet, and restarted if it has froze
   })
 }
 
+test "a trusted reader that says other things during its check is left alone, until it freezes" {
+  with_daily(_ => {
+    Desk.set_ramble("Screen locked")
+    wait(11m)
+    expect log().count("Didn't hear") == 2 and was_spoken("Screen locked")
+    expect starts_of("orca") == 1 and not was_spoken("went silent")
+
+    Desk.set_frozen(true)
+    wait(5m)
+    expect starts_of("orca") == 2 and was_spoken("orca went silent")
+  })
+}
+
+test "a trusted reader that's in use isn't interrupted by a check" {
+  with_daily(_ => {
+    for _ in 0..4 {
+      wait(4m)
+      expect run_command("hello", program: "tell").exit_code == 0
+    }
+
+    expect log().count("Speech check") == 2
+  })
+}
+
 test "back restarts a frozen trusted reader at once" {
   with_daily(_ => {
     Desk.set_frozen(true)
