@@ -24,6 +24,7 @@
 6. The log shows what was tried and why it ended, and never what my screen reader read to me.
 
 ## Other rules
+- Only the user who runs the worker can give it commands. Anyone else, even root, gets no answer.
 - There's one trial at a time. `switch` and `plan` are refused during one, and until its settings
   are all restored.
 - A program whose name or file name is `orca` or an `--other-reader` has to have `claims_speech`.

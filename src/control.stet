@@ -33,6 +33,12 @@ pub fn ask(worker: net.Conn, request: Request) -> Reply {
 
 // Returns none unless the caller is this user and sends a request, since one can start programs.
 pub fn receive(caller: net.Conn) -> Request? {
+  claim if result is not none {
+    any Sockets.peer_credentials(asked) returned :known(peer) {
+      identical(asked, caller) and last Process.user returned user and peer.user == user
+    }
+  }
+
   :known(peer) = Sockets.peer_credentials(caller) else return none
   if peer.user != Process.user() { return none }
   tasks.limit_waits(caller_time_limit, () => read_message<Request>(caller)) catch _ { return none }

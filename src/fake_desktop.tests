@@ -119,6 +119,14 @@ fn spd_say() -> u8 {
   0
 }
 
+// Sends the worker half a request, and then nothing.
+fn loiter() -> u8 {
+  worker = net.connect_at("/home/ann/.local/state/safety-net/control.sock") catch _ { return 1 }
+  worker.add(`"conf`) catch _ { return 1 }
+  _ = tasks.sleep(forever)
+  0
+}
+
 fn helper(name: Str, lifetime: Duration) -> u8 {
   expect Env.get("SPEECHD_ADDRESS") is none  // A helper's speech mustn't pass for the reader's.
   Desk.note_start(name)
@@ -132,6 +140,7 @@ fn other_program(name: Str) -> u8 {
     "speech-dispatcher" => 1
     "dconf" => dconf()
     "tell" => tell()
+    "loiter" => loiter()
     "spd-say" => spd_say()
     "orca" | "odilia" | "mute" => reader(name)
     "zoom" | "braille" => helper(name, forever)

@@ -13,11 +13,13 @@ import ./relay
 import ./speech { Service }
 import ./state
 import ./strays
+import ./trial
 import ./worker
 
 // A trial is the only way for a profile to become trusted.
 claim never uses state.State.trust except [worker.Worker.trust]
 claim never uses worker.Worker.trust except [worker.Worker.run_trial]
+claim never uses trial.Trial.confirm except [worker.Worker.serve_caller]
 
 // Only speech that has come through the relay counts, and never the worker's own.
 claim never uses relay.Ear.hear except [relay.pass_answers]

@@ -1,4 +1,5 @@
 // These tests run the real worker and its commands on a simulated desktop.
+import sockets { Credentials }
 import tasks
 import server/scenarios {
   CommandResult, remove_file, run_command, set_disk_fault, start_command, wait, write_file,
@@ -36,6 +37,23 @@ test "a second worker refuses to start" {
     expect run_command("run --speech-socket speechd.sock")
       == CommandResult { exit_code: 2, stderr: "safety-net: a worker is already running\n" }
     expect run_command("status").exit_code == 0
+  })
+}
+
+test "a request from another user, or an unknown one, gets no answer and changes nothing" {
+  with_daily(_ => {
+    write_profile("next", ["odilia"], bold)
+    request = each("switch next", "confirm", "back", "status")
+    if request == "confirm" { _ = run_command("switch next") }
+    before = (story(), settings())
+
+    stranger = Credentials { process: 77, user: 1001, group: 0 }
+    Sockets.peer_credentials.answer_next(each(:known(stranger), :unknown))
+    result = run_command(request)
+    expect result.exit_code == 2 and result.stdout == ""
+    wait(5s)
+    expect status().starts_with("Trusted profile: daily.")
+    expect (story(), settings()) == before
   })
 }
 
@@ -108,6 +126,17 @@ test "a missed confirmation goes back, and a late one is refused" {
     expect run_command("confirm")
       == CommandResult { exit_code: 1, stdout: "No profile is on trial.\n" }
     expect is_back_on_daily() and was_spoken("it wasn't confirmed in time")
+  })
+}
+
+test "callers that stall can't put off the end of an unconfirmed trial" {
+  with_daily(_ => {
+    _ = switch("next", ["odilia"], bold)
+    wait(29s)
+    callers = List.filled_by(10, _ => start_command("", program: "loiter"))
+    wait(2500ms)
+    expect settings() == daily_settings and was_spoken("it wasn't confirmed in time")
+    expect callers.all(caller => caller.exit_code() is none)
   })
 }
 

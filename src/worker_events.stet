@@ -7,6 +7,7 @@ type Interruption = go_back(reason: Text) | switch(Profile) | stop
 // Waits for one event and handles it, or returns by the deadline.
 fn Worker.wait(edit self, deadline: MonotonicTime, wants_phrase: Bool = false) {
   claim if is_confirmed(@trial) { is_confirmed(old @trial) or Trial.confirm returned true }
+  claim if is_confirmed(old @trial) { is_confirmed(@trial) and Trial.confirm never returned true }
   claim identical(@state, old @state)
   claim if fails Interruption.switch(_) { @state.undo.is_empty() }
 
@@ -50,6 +51,16 @@ fn Worker.give_way_to_stray(edit self) {
 }
 
 fn Worker.serve_caller(edit self, take caller: net.Conn) {
+  // A switch, a confirmation or a return takes a request for just that, which `receive` let in.
+  claim if fails Interruption.switch(candidate) {
+    last control.receive returned some(:switch(asked)) and identical(asked, candidate)
+  }
+
+  claim if fails Interruption.go_back(_) { control.receive returned some(:back) }
+  claim before Trial.confirm(_, at) {
+    control.receive returned some(:confirm) and last Clock.monotonic returned now and at == now
+  }
+
   request = control.receive(caller) else return
   match request {
     :status => control.answer(caller, true, @status())

@@ -14,6 +14,12 @@ fn Worker.run_trial(edit self, candidate: Profile) {
       and identical(checked, candidate)
   }
 
+  // The question follows a speech check, and another follows the answer.
+  claim before Trial.ask(_, _) { last Worker.check_speech(_, _) returned true }
+  claim before Worker.trust(_, _) {
+    after Trial.confirm(_, _) returned true { Check.begin called }
+  }
+
   // A setting is only written once the value that the desktop had for it has been saved.
   claim before Store.get(_) { Store.put never called }
   claim before Store.put(key, _) {
@@ -96,6 +102,7 @@ fn Worker.save(self, saved: State) {
 fn Worker.check_speech(edit self, checked: Profile) -> Bool {
   claim if succeeds and result { Check.begin called and last Check.advance returned :heard(_) }
   claim if is_confirmed(@trial) { is_confirmed(old @trial) or Trial.confirm returned true }
+  claim if is_confirmed(old @trial) { is_confirmed(@trial) and Trial.confirm never returned true }
   claim identical(@state, old @state)
   claim if fails Interruption.switch(_) { @state.undo.is_empty() }
 
@@ -135,6 +142,7 @@ fn Worker.ask_to_confirm(edit self, steps: [Text]) {
 // Checks again whenever the reader has been quiet, so a freeze needn't last until the deadline.
 fn Worker.await_confirmation(edit self, candidate: Profile) {
   claim if succeeds { is_confirmed(old @trial) or Trial.confirm returned true }
+  claim if succeeds { is_confirmed(@trial) }
   claim identical(@state, old @state)
 
   while not is_confirmed(@trial) {

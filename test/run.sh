@@ -79,6 +79,9 @@ net switch daily.json
 net confirm
 cp -r settings trusted-settings
 
+echo "Other users can't reach the worker's sockets, or its log."
+test "$(stat -c %a state)" = 700
+
 echo "A reader's speech gets through, however long it is, and stays out of the log."
 yes secret | head -n 300000 | python3 fakes.py tell -
 wait_for grep -q '"299999"/>secret' spoken
