@@ -50,6 +50,8 @@ type Worker {
 
 // Runs until SIGTERM or Ctrl-C. It can only fail while it's starting.
 pub fn run(config: Config) {
+  claim before sockets.receive_signals(caught, _) { caught.has(:hup) and caught.has(:tstp) }
+
   // Closing the terminal, or Ctrl-Z, would end speech. So those signals are caught and ignored.
   sockets.receive_signals([:term, :int, :hup, :tstp], signals => {
     folder = config.folder

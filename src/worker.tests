@@ -24,6 +24,7 @@ test "the worker answers until it's told to stop" {
       """
 
     worker.signal(:hup)
+    worker.signal(:tstp)
     expect worker.wait_for_exit(5s) is none
     worker.signal(each(:term, :int))
     expect worker.wait_for_exit(5s) == 0

@@ -72,4 +72,14 @@ def tell(text):
     connection.sendall(sys.stdin.buffer.read() if text == "-" else text.encode())
 
 
-{"speech-service": speech_service, "reader": reader, "tell": tell}[role](*arguments)
+# Runs a command as an interactive shell does, in a process group of its own. Without one, the group
+# may be an orphan, which Linux never stops for Ctrl-Z.
+def job(*command):
+    os.setpgid(0, 0)
+    for kind in [signal.SIGHUP, signal.SIGINT, signal.SIGTSTP, signal.SIGPIPE]:
+        signal.signal(kind, signal.SIG_DFL)
+    signal.alarm(600)
+    os.execv(command[0], command)
+
+
+{"speech-service": speech_service, "reader": reader, "tell": tell, "job": job}[role](*arguments)

@@ -19,8 +19,8 @@ wait_for() {
 net() { "$PROGRAM" --state state "$@"; }
 
 start_worker() {
-  "$PROGRAM" --state state run --speech-socket speechd.sock --settings-tool ./dconf \
-    --speech-within 6s --other-reader "stray$$" &
+  python3 fakes.py job "$PROGRAM" --state state run --speech-socket speechd.sock \
+    --settings-tool ./dconf --speech-within 6s --other-reader "stray$$" &
   worker=$!
   wait_for net status
 }
@@ -86,6 +86,14 @@ echo "A reader's speech gets through, however long it is, and stays out of the l
 yes secret | head -n 300000 | python3 fakes.py tell -
 wait_for grep -q '"299999"/>secret' spoken
 if grep -r secret state; then exit 1; fi
+
+echo "Speech goes on after Ctrl-Z, and after the terminal closes."
+for signal in TSTP HUP; do
+  kill -$signal -$worker
+  python3 fakes.py tell "after-$signal"
+  wait_for grep -q "after-$signal" spoken
+  is_on_daily
+done
 
 echo "A silent trial goes back, even if its reader ignores SIGTERM."
 fails_with 'it was silent' switch mute.json
