@@ -14,7 +14,7 @@ pub type DeskState {
   // Every reader and helper that has been started, in order.
   started: List<Text> = [],
   is_frozen: Bool = false,
-  // The running reader says this, whatever it's asked to say.
+  // The running reader says this, with what it's asked to say in place of any star.
   ramble: Text? = none,
   is_stuck: Bool = false,
   // The settings tool refuses to change these.
@@ -102,7 +102,7 @@ fn read_aloud(caller: net.Conn) {
   if Desk.is_reader_frozen() or Desk.all_settings().get("/voice") == "0" { return }
 
   socket = Env.get("SPEECHD_ADDRESS")?.after_prefix("unix_socket:") else panic("it has no address")
-  _ = say("{socket}", Desk.current_ramble() else lines.line().utf8_lossy())
+  _ = say("{socket}", (Desk.current_ramble() else "*").replace("*", lines.line().utf8_lossy()))
 }
 
 fn tell() -> u8 {

@@ -60,6 +60,11 @@ shared port Conversation = Transcript { from_reader, from_service }
 
 // Relays each connection in a task of its own, until it's canceled.
 pub fn serve(listener: net.Conn, service: Service) {
+  // What the reader says is never saved or printed from here.
+  claim never uses files except [Service.connect]
+  claim never uses Log
+  claim never uses Stdout
+
   tasks.workers(
     () => listener.next_client(),
     reader => {
