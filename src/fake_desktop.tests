@@ -1,4 +1,5 @@
 // A simulated desktop for the scenario tests, with readers, a settings tool and a speech service.
+import io
 import net
 import streams
 import system
@@ -127,6 +128,13 @@ fn loiter() -> u8 {
   0
 }
 
+// Holds the programs' lock for a while, as one of a killed worker's does if it's slow to die.
+fn linger() -> u8 {
+  _lock = io.lock("/home/ann/.local/state/safety-net/programs.lock") catch _ { return 1 }
+  _ = tasks.sleep(8s)
+  0
+}
+
 fn helper(name: Str, lifetime: Duration) -> u8 {
   expect Env.get("SPEECHD_ADDRESS") is none  // A helper's speech mustn't pass for the reader's.
   Desk.note_start(name)
@@ -140,6 +148,7 @@ fn other_program(name: Str) -> u8 {
     "speech-dispatcher" => 1
     "dconf" => dconf()
     "tell" => tell()
+    "linger" => linger()
     "loiter" => loiter()
     "spd-say" => spd_say()
     "orca" | "odilia" | "mute" => reader(name)
@@ -171,6 +180,11 @@ pub fn start_worker(options: Str = "") -> HostProcess {
   worker = start_command("run --speech-socket speechd.sock {options}")
   expect becomes_true(10s, () => run_command("status").exit_code == 0)
   worker
+}
+
+pub fn kill_worker(worker: HostProcess) {
+  worker.signal(:kill)
+  expect worker.wait_for_exit(1s) is not none
 }
 
 pub fn status() -> Text { run_command("status").stdout }

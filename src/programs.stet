@@ -56,6 +56,8 @@ pub fn Programs.start(edit self, program: Program) {
     }
   }
 
+  // All that a program starts ends with it, and holds the lock until then.
+  claim before exec.start(_, given) { given.group is :tree(_) and given.extra_fds.size == 1 }
   claim @list() == if succeeds { old @list() + [program] } else { old @list() }
 
   var options = exec.Start {

@@ -5,8 +5,8 @@ import server/scenarios {
   CommandResult, remove_file, run_command, set_disk_fault, start_command, wait, write_file,
 }
 import ./fake_desktop {
-  Desk, DeskState, daily_settings, is_back_on_daily, log, on_desktop, settings, start_worker,
-  status, story, switch, with_daily, write_profile,
+  Desk, DeskState, daily_settings, is_back_on_daily, kill_worker, log, on_desktop, settings,
+  start_worker, status, story, switch, with_daily, write_profile,
 }
 import ./fake_speech { Loudspeaker, Voice, was_spoken }
 
@@ -343,8 +343,7 @@ test "a setting that can't be restored doesn't hold up the others, and isn't for
     expect result.exit_code == 1 and result.stdout.contains("{key} can't be changed")
     expect settings() == left and status().contains("Running: orca")
 
-    worker.signal(:kill)
-    _ = worker.wait_for_exit(1s)
+    kill_worker(worker)
     _ = start_worker()
     expect status().count("isn't restored yet") == 1 and status().contains("{key} isn't restored")
 
@@ -361,8 +360,7 @@ test "a setting is restored to its value when the trial began, and only once" {
     expect run_command("back").exit_code == 0 and settings() == "/rate=65 /theme='light'"
 
     Desk.put_setting("/rate", "70")
-    worker.signal(:kill)
-    _ = worker.wait_for_exit(1s)
+    kill_worker(worker)
     _ = start_worker()
     expect settings() == "/rate=70 /theme='light'"
   })
@@ -488,11 +486,44 @@ test "a worker that's killed during a trial goes back even if the disk has fille
   with_daily(worker => {
     _ = switch("next", ["odilia"], bold)
     set_disk_fault(:full)
-    worker.signal(:kill)
-    _ = worker.wait_for_exit(1s)
+    kill_worker(worker)
     _ = start_worker()
     expect is_back_on_daily()
     set_disk_fault(:ok)
+  })
+}
+
+test "a new worker starts no reader until the programs of a killed one have ended" {
+  with_daily(worker => {
+    kill_worker(worker)
+    _ = start_command("", program: "linger")
+    wait(1s)
+    _ = start_command("run --speech-socket speechd.sock")
+    wait(6s)
+    expect starts_of("orca") == 1
+    wait(3s)
+    expect starts_of("orca") == 2 and is_back_on_daily()
+  })
+}
+
+test "a trial that was undone after a crash or on a full disk isn't undone again" {
+  with_daily(first => {
+    var worker = first
+    _ = switch("next", ["odilia"], bold)
+    if each(true, false) {
+      kill_worker(worker)
+      worker = start_worker()
+    } else {
+      set_disk_fault(:full)
+      expect run_command("back").stdout.contains("The trial isn't closed yet")
+      set_disk_fault(:ok)
+      wait(70s)
+    }
+
+    Desk.put_setting("/zoom", "5")
+    kill_worker(worker)
+    _ = start_worker()
+    expect settings() == "{daily_settings} /zoom=5"
   })
 }
 
@@ -622,8 +653,7 @@ test "the worker agrees with a plain model of the spec" (steps: Steps) {
           expect trusted is none or not Desk.is_reader_frozen()
         }
         :crash => {
-          worker.signal(:kill)
-          _ = worker.wait_for_exit(1s)
+          kill_worker(worker)
           worker = start_worker()
         }
       }

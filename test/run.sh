@@ -108,6 +108,7 @@ is_on_daily
 
 echo "A worker that's killed during a trial goes back when it's started again."
 net switch next.json
+readlink "/proc/$(cat reader.pid)/fd/3" | grep -q '/state/programs.lock$'
 kill -KILL $worker
 wait $worker || true
 start_worker
