@@ -50,4 +50,5 @@
 - A program gets 2 seconds between SIGTERM and SIGKILL, and all that it started ends with it.
 - The worker stops at SIGTERM or Ctrl-C, and ignores SIGHUP and Ctrl-Z. It refuses to start on a
   damaged state.json.
+- A disk that stalls counts as failing, after 2 seconds for the log and 5 for the state.
 - Log lines that can't be saved go to standard error. The log is never trimmed.

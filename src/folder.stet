@@ -1,4 +1,5 @@
 // The worker's private folder, and the files in it.
+import cores
 import io
 import printf
 import tasks
@@ -20,7 +21,8 @@ pub fn Folder.record(self, lines: [Text]) {
   if lines.is_empty() { return }
   now = Clock.now()
   text = lines.map(line => "{now} {printf.replace_control_chars(line)}\n").join("")
-  tasks.limit_waits(2s, () => io.append_lines(@log(), text)) catch e {
+  file = @log()
+  tasks.limit_waits(2s, () => cores.without_blocking(() => io.append_lines(file, text))) catch e {
     io.print_error("safety-net: the log can't be written: {e}\n{text.trim_end()}")
   }
 }

@@ -1,4 +1,5 @@
 // What the worker remembers across restarts: the trusted profile, and how to undo a trial.
+import cores
 import io
 import json { Json }
 import ./desktop
@@ -29,7 +30,9 @@ pub fn load(file: Path) -> State {
 pub fn State.save(self, file: Path) {
   claim if succeeds { io.save_private returned _ }
 
-  io.save_private(file, json.pretty(json.encode(self)))
+  // A plain call would ignore the caller's time limit on a stalled disk, and stop the relay too.
+  text = json.pretty(json.encode(self))
+  cores.without_blocking(() => io.save_private(file, text))
 }
 
 pub fn State.begin_trial(edit self, changes: Changes) {

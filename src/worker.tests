@@ -527,6 +527,17 @@ test "a trial that was undone after a crash or on a full disk isn't undone again
   })
 }
 
+test "a disk that stalls only delays the trusted reader" {
+  with_daily(_ => {
+    _ = switch("next", ["odilia"], bold)
+    set_disk_fault(:stalled("/home/ann/.local/state/safety-net"))
+    _ = start_command("back")
+    wait(20s)
+    expect starts_of("orca") == 2 and settings() == daily_settings
+    set_disk_fault(:ok)
+  })
+}
+
 // Starts the worker again if a fault has killed it, and gives it time to finish any repairs.
 fn recover() {
   if run_command("status").exit_code != 0 { _ = start_worker() }
