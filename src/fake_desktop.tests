@@ -14,6 +14,8 @@ pub type DeskState {
   settings: Map<Text, Text> = Map(),
   // Every reader and helper that has been started, in order.
   started: List<Text> = [],
+  // The desktop's settings when the latest reader started.
+  reader_settings: Text = "",
   is_frozen: Bool = false,
   // The running reader says this, with what it's asked to say in place of any star.
   ramble: Text? = none,
@@ -28,6 +30,8 @@ pub shared port Desk = DeskState {
   put_setting,
   note_start,
   starts,
+  note_reader_settings,
+  settings_at_start,
   set_frozen,
   is_reader_frozen,
   set_ramble,
@@ -44,6 +48,8 @@ pub fn DeskState.new() -> DeskState { DeskState {} }
 fn DeskState.all_settings(self) -> Map<Text, Text> { @settings }
 fn DeskState.note_start(edit self, name: Text) { @started.push(name) }
 fn DeskState.starts(self) -> List<Text> { @started }
+fn DeskState.note_reader_settings(edit self, found: Text) { @reader_settings = found }
+fn DeskState.settings_at_start(self) -> Text { @reader_settings }
 fn DeskState.set_frozen(edit self, is_frozen: Bool) { @is_frozen = is_frozen }
 fn DeskState.is_reader_frozen(self) -> Bool { @is_frozen }
 fn DeskState.set_ramble(edit self, text: Text?) { @ramble = text }
@@ -85,6 +91,7 @@ fn reader(name: Str) -> u8 {
   Desk.note_start(name)
   Desk.set_frozen(name == "mute")
   Desk.set_ramble(none)
+  Desk.note_reader_settings(settings())
   listener = match Net.listen("127.0.0.1", reader_port) {
     :ok(listener) => listener
     :failed(reason) => {

@@ -35,7 +35,10 @@ test "a second reader has to wait until the first is stopped, even a frozen one"
       message: "steady can't start: the last reader hasn't ended",
     }
 
+    began = Clock.monotonic()
     programs.stop(reader("frozen"))
+    expect 2s <= Clock.monotonic() - began < 3s
+
     programs.start(reader("steady"))
     expect programs.list() == [reader("steady")]
   }))

@@ -51,6 +51,8 @@ test "an announcement stays one message, and doesn't wait for a hung service"
   on_machine(() => beside_relay(() => {
     service().announce("one\r\n.\r\nQUIT")
     expect Loudspeaker.all_spoken() == ["one  .  QUIT"]
+    service().announce(".")
+    expect Loudspeaker.all_spoken().last() == ".."
 
     Loudspeaker.set_mood(each(:hung, :refusing))
     expect service().announce("two") fails _

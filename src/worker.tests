@@ -150,6 +150,29 @@ test "a reader that freezes after its check is never trusted" {
   })
 }
 
+test "a trial's reader starts after its settings are in place" {
+  with_daily(_ => {
+    _ = switch("next", ["odilia"], bold)
+    expect Desk.settings_at_start() == "/rate=90 /zoom=2"
+    _ = run_command("back")
+    expect Desk.settings_at_start() == daily_settings
+  })
+}
+
+test "the time limits are the ones that the worker was given" {
+  with_daily("--speech-within 3s --confirm-within 8s --check-after 1m", _ => {
+    wait(65s)
+    expect log().count("Heard") == 3
+
+    expect switch("next", ["mute"]).exit_code == 1 and log().contains("from mute in 3s")
+    _ = switch("next", ["odilia"])
+    wait(7s)
+    expect status().contains("next is on trial")
+    wait(2s)
+    expect is_back_on_daily()
+  })
+}
+
 test "a reader that only repeats the phrase of an earlier check is never trusted" {
   with_daily(_ => {
     _ = switch("next", ["odilia"], bold)
@@ -284,6 +307,25 @@ test "a trusted reader that's in use isn't interrupted by a check" {
     }
 
     expect log().count("Speech check") == 2
+  })
+}
+
+test "a trusted reader that stays silent is checked and restarted until it speaks" {
+  with_daily(_ => {
+    Desk.put_setting("/voice", "0")
+    wait(10m)
+    before = starts_of("orca")
+    wait(1m)
+    expect starts_of("orca") - before >= 4  // A check takes 10s, and a retry waits up to 5s.
+
+    Desk.put_setting("/voice", none)
+    wait(20s)
+    expect log().count("Heard") == 3 and log().count("orca went silent") == 1
+
+    // All was well in between, so the same problem is news again.
+    Desk.set_frozen(true)
+    wait(6m)
+    expect log().count("Heard") == 4 and log().count("orca went silent") == 2
   })
 }
 
