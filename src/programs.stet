@@ -128,6 +128,8 @@ pub fn Programs.wait_for_exit(self) {
 
 // Forgets one program that has ended by itself, and says how it did.
 pub fn Programs.take_exit(edit self) -> Text? {
+  claim identical(@list(), old @list()) or Exec.has_ended returned true
+
   at = try @running.find_where(each => Exec.has_ended(each.child))
   ended = @running.remove(at)
   "{ended.program.name} {describe_ending(exec.wait_for_end(ended.child))}"
