@@ -38,33 +38,54 @@ A profile is a JSON file such as [examples/daily.json](examples/daily.json).
 
 - `programs` are started in order, without a shell, and have to stay in the foreground. Exactly one
   has `claims_speech`, and it has to honor `SPEECHD_ADDRESS`, as Speech Dispatcher's libraries do.
+  A profile is refused if another is `orca`, or a reader that you've named with `--other-reader`.
 - `say` is a command that makes that reader speak `{phrase}`. Orca reads notifications aloud, so
   `notify-send` suits it while Do Not Disturb is off.
 - `settings` has dconf keys, with values as `dconf write` takes them. `null` removes a setting.
 
 ## What's proved, and what's tested
 
-Proved:
+Each item says what's proved, and then where its proof stops.
 
-- A profile becomes trusted only in a trial in which a confirmation was accepted, and in which its
-  latest speech check passed. A confirmation is accepted only between the question and its deadline.
-- The worker never has two programs running that are marked `claims_speech`. That's checked at every
+- **One reader.** The worker never has two of a profile's programs running that are marked
+  `claims_speech`, or any that has a known reader's name without that mark. Both are checked at every
   start, and a program that's told to stop counts as running until it has been seen to end.
-- A trial's settings are applied only after their old values have been saved. Restoring a setting
-  writes only its saved value, or removes it if it had none, and counts as done only once that reads
-  back.
-- Of the messages that the relay reports, only one with the phrase in it passes a check.
+  Only tested: matching the names, finding a reader that the desktop or a helper started, and
+  outlasting the programs of a worker that was killed. Nothing looks for a reader that has an
+  unknown name, or that a `say` command or the profile's own reader starts.
+- **The way back is saved first.** A trial writes a setting only after it has saved a value that it
+  read for it from the desktop, and it does all its reading before its first write. However it
+  fails, those values are left for every setting that it wrote, and no new trial starts while any
+  are left. Only tested: the calls to dconf, which settings a profile's trial has to cover, and that
+  the saved file holds those values after a kill or a power cut.
+- **Going back covers every setting.** It writes nothing but the saved values, and removes a setting
+  that had none. It tries each one even if another is refused, unless the settings tool stops
+  answering. It forgets a saved value only once that has read back from the desktop.
+  Only tested: that the ones that are left are tried again later.
+- **A failed trial goes back.** The worker goes back when it starts and after each trial that fails,
+  before it takes another command. If it's stopping, it still tries each setting. Whatever else fails,
+  going back tries to stop each program that isn't the trusted profile's, and to start each that is.
+  Only tested: that silence or a missed confirmation ends the trial, how soon, that the reader is
+  restarted, and that a full or stalled disk doesn't keep it from coming back.
+- **Trust.** A profile becomes trusted only in a trial in which a confirmation was accepted. The
+  question follows a speech check that passed, another check begins after the answer, and the latest
+  one has to pass. A confirmation is accepted only between the question and its deadline.
+  Only tested: that the deadline is the one that you set, and that a good profile does get trusted.
+- **Only your commands count.** A caller can only switch, confirm or go back by a request for just
+  that, and only as the user who runs the worker. Who the caller is comes from Linux.
+- **Speech checks.** Of the messages that the relay reports, one passes a check exactly if it has the
+  words that the check listens for. The worker adds no variables to a `say` command's environment.
+  Only tested: that those words are the phrase's, that a phrase is one of 32,768 at random, and
+  telling from the protocol which messages the speech service accepted. Only the reader is given the
+  relay's address, but any program of yours that connects there would count as the reader.
+- **The log.** The relay, which sees what your reader says, saves and prints nothing.
+  Only tested: that nothing it passes on puts those words in the log, and that the log says why each
+  trial ended.
 
-Only tested, on a simulated desktop with kills, power cuts, a full disk and races, and with real
-processes and sockets in test/run.sh:
+Looking after the trusted profile between trials is only tested, and so is outlasting Ctrl-Z and a
+closed terminal, though it's proved that the worker asks to catch both signals.
 
-- That silence, a missed confirmation or a crash leads back to the trusted profile, and that the
-  saved values are the ones that the desktop had.
-- The calls to dconf, and that the saved file reads back.
-- Telling from the protocol which messages the speech service accepted.
-- Finding readers that the worker didn't start, and outlasting those of a worker that was killed.
-- What the log holds.
-
-The tests use stand-ins for Orca, Speech Dispatcher and dconf. It hasn't been run with the real ones.
-A check shows that the service accepted the phrase, and not that it could be heard. That's what your
-confirmation is for.
+The tests run on a simulated desktop with kills, power cuts, failing disks and races, and with real
+processes, sockets and signals in test/run.sh. They use stand-ins for Orca, Speech Dispatcher and
+dconf. It hasn't been run with the real ones. A check shows that the service accepted the phrase, and
+not that it could be heard. That's what your confirmation is for.

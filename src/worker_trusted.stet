@@ -56,7 +56,11 @@ fn Worker.answer_callers(edit self, is_back: Bool, report: [Text]) {
   if @back_caller.take() is some(caller) { control.answer(caller, is_back, report) }
 }
 
-fn Worker.trusted_programs(self) -> List<Program> { copy (@state.trusted?.programs else []) }
+fn Worker.trusted_programs(self) -> List<Program> {
+  claim if @state.trusted is some(trusted) { result == trusted.programs } else { result.is_empty() }
+
+  copy (@state.trusted?.programs else [])
+}
 
 fn Worker.missing_programs(self) -> List<Program> {
   plan.to_start(@programs.list(), @trusted_programs())
