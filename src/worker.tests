@@ -2,7 +2,8 @@
 import sockets { Credentials }
 import tasks
 import server/scenarios {
-  CommandResult, remove_file, run_command, set_disk_fault, start_command, wait, write_file,
+  CommandResult, HostProcess, remove_file, run_command, set_disk_fault, start_command, wait,
+  write_file,
 }
 import ./fake_desktop {
   Desk, DeskState, daily_settings, is_back_on_daily, kill_worker, log, on_desktop, settings,
@@ -580,22 +581,37 @@ test "a disk that stalls only delays the trusted reader" {
   })
 }
 
-// Starts the worker again if a fault has killed it, and gives it time to finish any repairs.
-fn recover() {
-  if run_command("status").exit_code != 0 { _ = start_worker() }
-  wait(70s)
+// Starts the worker again if a fault has ended it, and gives it time to finish any repairs. One
+// that has been told to stop may still answer a command, so an answer doesn't show that it's
+// staying.
+fn recover(worker: HostProcess) {
+  if worker.wait_for_exit(10s) is not none { _ = start_worker() }
+  wait(60s)
+}
+
+test "a worker that's stopped while it logs a confirmation to a slow disk goes back" {
+  with_daily(worker => {
+    _ = switch("next", ["odilia"], bold)
+    set_disk_fault(:slow(200ms))
+    confirm = start_command("confirm")
+    wait(100ms)
+    worker.signal(:term)
+    expect confirm.wait_for_exit(10s) == 1
+    recover(worker)
+    expect is_back_on_daily()
+  })
 }
 
 test "whatever fails, an unconfirmed trial ends on the trusted profile" {
   set_time_limit(300s)
-  with_daily(_ => {
+  with_daily(worker => {
     write_profile("next", ["odilia", "zoom"], bold)
     simulate(() => {
       _ = run_command("switch next")
       _ = run_command("back")
     })
 
-    recover()
+    recover(worker)
     expect is_back_on_daily()
   })
 }
@@ -616,10 +632,10 @@ test "a trial's program that couldn't be stopped is stopped later" {
 
 test "whatever fails, a confirmation leaves all of one profile or all of the other" {
   set_time_limit(300s)
-  with_daily(_ => {
+  with_daily(worker => {
     _ = switch("next", ["odilia"], bold)
     result = simulate(() => run_command("confirm"))
-    recover()
+    recover(worker)
     if result.exit_code == 0 or not is_back_on_daily() {
       expect status().starts_with("Trusted profile: next.\nRunning: odilia.\nLog")
       expect settings() == "/rate=90 /zoom=2"
