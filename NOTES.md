@@ -50,5 +50,8 @@
 - A program gets 2 seconds between SIGTERM and SIGKILL, and all that it started ends with it.
 - The worker stops at SIGTERM or Ctrl-C, and ignores SIGHUP and Ctrl-Z. It refuses to start on a
   damaged state.json.
+- A confirmed trial fails if it can't be saved. But if the failed save may have reached the disk, the
+  profile stays trusted and the save is tried again. `confirm` then exits with 1, and warns that a
+  restart may undo it.
 - A disk that stalls counts as failing, after 2 seconds for the log and 5 for the state.
 - Log lines that can't be saved go to standard error. The log is never trimmed.

@@ -71,6 +71,7 @@ Each item says what's proved, and then where its proof stops.
   question follows a speech check that passed, another check begins after the answer, and the latest
   one has to pass. A confirmation is accepted only between the question and its deadline.
   Only tested: that the deadline is the one that you set, and that a good profile does get trusted.
+  It's also only tested that a crash or a failed save leaves all of one profile or all of the other.
 - **Only your commands count.** A caller can only switch, confirm or go back by a request for just
   that, and only as the user who runs the worker. Who the caller is comes from Linux.
 - **Speech checks.** Of the messages that the relay reports, one passes a check exactly if it has the

@@ -1,6 +1,7 @@
 // The worker. One task owns all of its state and makes every decision, while others relay speech.
 part worker_events, worker_guard, worker_trial, worker_trusted
 
+import cores
 import io
 import net
 import sockets

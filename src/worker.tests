@@ -630,16 +630,58 @@ test "a trial's program that couldn't be stopped is stopped later" {
   })
 }
 
+fn is_on_next() -> Bool {
+  status().starts_with("Trusted profile: next.\nRunning: odilia.\nLog")
+    and settings() == "/rate=90 /zoom=2"
+}
+
 test "whatever fails, a confirmation leaves all of one profile or all of the other" {
   set_time_limit(300s)
   with_daily(worker => {
     _ = switch("next", ["odilia"], bold)
     result = simulate(() => run_command("confirm"))
     recover(worker)
-    if result.exit_code == 0 or not is_back_on_daily() {
-      expect status().starts_with("Trusted profile: next.\nRunning: odilia.\nLog")
-      expect settings() == "/rate=90 /zoom=2"
+    if result.exit_code == 0 or not is_back_on_daily() { expect is_on_next() }
+  })
+}
+
+test "a confirmation whose save fails halfway never mixes one profile with another's settings" {
+  with_daily(worker => {
+    _ = switch("next", ["odilia"], bold)
+
+    // The log's two lines take two syncs each. Then comes the new file's, and one after its rename.
+    syncs = each(0..=5)
+    is_renamed = syncs == 5
+    set_disk_fault(:error_after(syncs), checks_next_run: false)
+    result = run_command("confirm")
+    expect result.exit_code == 1 and result.stdout.contains("the state can't be saved")
+    expect if is_renamed { is_on_next() } else { is_back_on_daily() }
+
+    kill_worker(worker)
+    set_disk_fault(:ok)
+    _ = start_worker()
+    expect if is_renamed { is_on_next() } else { is_back_on_daily() }
+  })
+}
+
+test "a profile that's trusted despite a failed save is saved once the disk is back" {
+  with_daily(worker => {
+    _ = switch("next", ["odilia"], bold)
+    if each(true, false) {
+      set_disk_fault(:error_after(5), checks_next_run: false)
+    } else {
+      // A file that can't be read back doesn't show whether the save reached it.
+      write_file("/home/ann/.local/state/safety-net/state.json", "\{")
+      set_disk_fault(:full)
     }
+
+    expect run_command("confirm").stdout.contains("a restart may undo that")
+    set_disk_fault(:ok)
+    wait(70s)
+    scenarios.power_loss()
+    _ = worker.wait_for_exit(1s)
+    _ = start_worker()
+    expect is_on_next()
   })
 }
 

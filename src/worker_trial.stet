@@ -155,20 +155,39 @@ fn Worker.await_confirmation(edit self, candidate: Profile) {
   @record(["The tester confirmed {candidate.name}."])
 }
 
-// If this can't be saved, the trial fails, since a restart would undo it.
+// Returns false if the state's file has something else, or can't be read.
+fn Worker.is_state_on_disk(self) -> Bool {
+  file = @config.folder.state()
+  found = tasks.limit_waits(5s, () => cores.without_blocking(() => state.load(file))) catch _ {
+    return false
+  }
+
+  found == @state
+}
+
+// If this can't be saved, the trial fails, since a restart would undo it. But a save that fails may
+// have replaced the file all the same. Going back then could leave the new profile trusted after a
+// restart, with the old one's settings, so the profile stays and the save is tried again later.
 fn Worker.trust(edit self, candidate: Profile) {
   claim before State.trust(_, trusted) { identical(trusted, candidate) }
-  claim if fails { identical(@state, old @state) }
+  claim if fails {
+    identical(@state, old @state) and last Worker.is_state_on_disk returned true
+  }
 
   var next = copy @state
   next.trust(candidate)
-  @save(next) catch e { fail Interruption.go_back(e.message) }
+  var news = "{candidate.name} is now trusted.", is_saved = true
+  @save(next) catch e {
+    if @is_state_on_disk() { fail Interruption.go_back(e.message) }
+    news = "{candidate.name} is trusted for now, but a restart may undo that: {e.message}."
+    is_saved = false
+  }
+
   @state = next
-  @needs_save = false
+  @needs_save = not is_saved
   @trial = none
   @upkeep = Upkeep { checked_at: Clock.monotonic() }
 
-  news = "{candidate.name} is now trusted."
   @tell([news])
-  if @trial_caller.take() is some(caller) { control.answer(caller, true, [news]) }
+  if @trial_caller.take() is some(caller) { control.answer(caller, is_saved, [news]) }
 }
