@@ -430,9 +430,10 @@ test "the worker's reader gives way to one that the desktop starts later" {
     if is_on_trial { expect run_command("confirm").exit_code == 1 } else { wait(4s) }
     expect status().contains("Running: braille.") and was_spoken("outside the safety net")
 
+    checks = log().count("Heard")
     remove_file("/proc/77/status")
     wait(6s)
-    expect is_back_on_daily()
+    expect is_back_on_daily() and log().count("Heard") == checks + 1
   })
 }
 
