@@ -146,6 +146,7 @@ fn Worker.await_confirmation(edit self, candidate: Profile) {
   claim identical(@state, old @state)
 
   while not is_confirmed(@trial) {
+    // Waiting can only leave the trial confirmed by accepting a confirmation.
     invariant if is_confirmed(@trial) { is_confirmed(old @trial) or Trial.confirm returned true }
 
     next_check = Ear.spoke_at() + @config.speech_within
