@@ -1,0 +1,69 @@
+# Sets up a desktop of stand-ins in the working folder, for the scripts that source this file.
+set -eu
+
+cp "$(dirname "$0")/fakes.py" .
+
+# wait_for TEST...: waits up to a minute for the test to pass.
+wait_for() {
+  for _ in $(seq 600); do
+    if "$@" > /dev/null 2>&1; then return; fi
+    sleep 0.1
+  done
+  echo "still not true: $*"
+  tail -n 20 state/log.txt
+  exit 1
+}
+
+net() { "$PROGRAM" --state state "$@"; }
+
+start_worker() {
+  python3 fakes.py job "$PROGRAM" --state state run --speech-socket speechd.sock \
+    --settings-tool ./dconf --speech-within 6s --other-reader "stray$$" &
+  worker=$!
+  wait_for net status
+}
+
+# profile NAME SETTINGS [HELPER]
+profile() {
+  cat > "$1.json" <<END
+{"name": "$1", "settings": {$2}, "programs": [{"name": "$1", "claims_speech": true,
+  "command": ["python3", "fakes.py", "reader", "$1"],
+  "say": ["python3", "fakes.py", "tell", "{phrase}"]}${3:+, $3}]}
+END
+}
+
+# fails_with TEXT COMMAND...
+fails_with() {
+  text=$1
+  shift
+  if net "$@" > out; then echo "$* succeeded"; exit 1; fi
+  grep -qF "$text" out || { cat out; exit 1; }
+}
+
+is_on_daily() {
+  net status | grep -qx 'Running: daily.' && diff -r trusted-settings settings
+}
+
+# Each setting is a file.
+cat > dconf <<'END'
+#!/bin/sh
+case $1 in
+  read) if [ -e "settings$2" ]; then cat "settings$2"; fi ;;
+  write) printf '%s\n' "$3" > "settings$2" ;;
+  reset) rm -f "settings$2" ;;
+esac
+END
+chmod +x dconf
+mkdir settings
+./dconf write /theme "'caf\\u00e9 \"au\" lait '"
+
+# The worker has to start the speech service itself.
+mkdir programs
+printf '#!/bin/sh\nexec python3 fakes.py speech-service\n' > programs/speech-dispatcher
+chmod +x programs/speech-dispatcher
+PATH=$PWD/programs:$PATH
+
+export STRAY="./stray$$"
+ln -s "$(command -v sleep)" "$STRAY"
+worker= stray=
+trap 'kill $(cat service.pid) $worker $stray 2> /dev/null || true' EXIT
