@@ -16,8 +16,9 @@ wait_for() {
 
 net() { "$PROGRAM" --state state "$@"; }
 
+# start_worker [terminal]
 start_worker() {
-  python3 fakes.py job "$PROGRAM" --state state run --speech-socket speechd.sock \
+  python3 fakes.py "${1:-job}" "$PROGRAM" --state state run --speech-socket speechd.sock \
     --settings-tool ./dconf --speech-within 6s --other-reader "stray$$" &
   worker=$!
   wait_for net status
@@ -66,4 +67,4 @@ PATH=$PWD/programs:$PATH
 export STRAY="./stray$$"
 ln -s "$(command -v sleep)" "$STRAY"
 worker= stray=
-trap 'kill $(cat service.pid) $worker $stray 2> /dev/null || true' EXIT
+trap 'kill $(cat service.pid terminal.pid 2> /dev/null) $worker $stray 2> /dev/null || true' EXIT

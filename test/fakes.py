@@ -1,7 +1,13 @@
 # Stand-ins for a desktop's programs, as real processes. Usage: python3 fakes.py ROLE [ARGUMENT...]
-import fcntl, itertools, os, signal, socket, socketserver, subprocess, sys
+import fcntl, itertools, os, pty, signal, socket, socketserver, subprocess, sys, termios
 
 role, arguments = sys.argv[1], sys.argv[2:]
+
+
+# Like most programs, these fail if they can't print.
+def greet():
+    for stream in [sys.stdout, sys.stderr]:
+        print(role, "is starting", file=stream, flush=True)
 
 
 def speech_service():
@@ -29,6 +35,7 @@ def speech_service():
 
 # Speaks each line that's sent to reader.sock, in the markup that Orca uses.
 def reader(name):
+    greet()
     lock = open("speaker.lock", "w")
     try:
         fcntl.flock(lock, fcntl.LOCK_EX | fcntl.LOCK_NB)
@@ -64,6 +71,7 @@ def reader(name):
 
 
 def tell(text):
+    greet()
     connection = socket.socket(socket.AF_UNIX)
     try:
         connection.connect("reader.sock")
@@ -82,4 +90,29 @@ def job(*command):
     os.execv(command[0], command)
 
 
-{"speech-service": speech_service, "reader": reader, "tell": tell, "job": job}[role](*arguments)
+# Runs a command on a terminal of its own, which closes when the process in terminal.pid ends.
+def terminal(*command):
+    window, device = pty.openpty()
+    if os.fork() == 0:
+        signal.alarm(600)
+        with open("terminal.pid", "w") as pid:
+            pid.write(str(os.getpid()))
+        while True:
+            os.read(window, 4096)
+
+    os.setsid()
+    fcntl.ioctl(device, termios.TIOCSCTTY, 0)
+    for stream in range(3):
+        os.dup2(device, stream)
+    signal.alarm(600)
+    os.execv(command[0], command)
+
+
+roles = {
+    "speech-service": speech_service,
+    "reader": reader,
+    "tell": tell,
+    "job": job,
+    "terminal": terminal,
+}
+roles[role](*arguments)

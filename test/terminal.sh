@@ -1,0 +1,19 @@
+#!/bin/sh
+# Tests that speech doesn't depend on the terminal that the worker, $PROGRAM, was started from.
+. "$(dirname "$0")/desktop.sh"
+
+profile daily '"/rate": "60"'
+profile next '"/rate": "90"'
+start_worker terminal
+net switch daily.json
+net confirm
+cp -r settings trusted-settings
+
+echo "After the terminal has closed, a reader that prints can be tried, and the trusted one returns."
+kill "$(cat terminal.pid)"
+rm terminal.pid
+wait_for sh -c "! test -t 0 < /proc/$worker/fd/1"
+net switch next.json
+net back
+wait_for sh -c 'python3 fakes.py tell after-closing; grep -q after-closing spoken'
+is_on_daily
