@@ -1,5 +1,6 @@
 // safety-net: switches a desktop between assistive setups, and keeps speech working.
 import cli
+import exec
 import io
 import net
 import printf
@@ -29,6 +30,11 @@ claim never uses desktop.Store.put except [desktop.apply, desktop.restore]
 claim never uses desktop.apply except [worker.Worker.run_trial]
 claim never uses state.State.begin_trial except [worker.Worker.run_trial]
 claim never uses desktop.restore except [worker.Worker.restore_settings]
+
+// A child can print whatever has become of the worker's terminal or disk, since it shares neither.
+claim before exec.start(_, given) {
+  given.output is :discard | :pipe and given.error is :discard | :pipe
+}
 
 // Switches between assistive setups, and returns to the trusted one if a trial goes silent.
 data Options {
