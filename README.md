@@ -39,6 +39,7 @@ A profile is a JSON file such as [examples/daily.json](examples/daily.json).
 - `programs` are started in order, without a shell, and have to stay in the foreground. Exactly one
   has `claims_speech`, and it has to honor `SPEECHD_ADDRESS`, as Speech Dispatcher's libraries do.
   A profile is refused if another is `orca`, or a reader that you've named with `--other-reader`.
+  What they print is discarded. To keep it, use a command like `["sh", "-c", "exec orca >out 2>&1"]`.
 - `say` is a command that makes that reader speak `{phrase}`. Orca reads notifications aloud, so
   `notify-send` suits it while Do Not Disturb is off.
 - `settings` has dconf keys, with values as `dconf write` takes them. `null` removes a setting.

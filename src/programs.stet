@@ -61,8 +61,8 @@ pub fn Programs.start(edit self, program: Program) {
   claim @list() == if succeeds { old @list() + [program] } else { old @list() }
 
   var options = exec.Start {
-    output: :inherit,
-    error: :inherit,
+    output: :discard,
+    error: :discard,
     // A reader may be a script, or leave helpers behind that go on speaking. They end with it.
     group: :tree(0s),
     extra_fds: [@lock.id()],

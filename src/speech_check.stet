@@ -64,7 +64,7 @@ pub fn Check.advance(edit self) -> Progress {
 fn Check.ask(edit self) {
   claim before exec.start(_, given) { given.env.is_empty() and given.settings.is_empty() }
 
-  options = exec.Start { error: :inherit, group: :new_group }
+  options = exec.Start { output: :discard, error: :discard, group: :new_group }
   @asker_outcome = match exec.start(exec.any_program(@command[0], @command[1..]), options) {
     :started(child) => {
       @asker = child
