@@ -9,6 +9,16 @@ net switch daily.json
 net confirm
 cp -r settings trusted-settings
 
+echo "A trial goes back while its log can't be written, and Ctrl-S has paused the terminal."
+net switch next.json
+python3 -c 'import termios; termios.tcflow(0, termios.TCOOFF)' < /proc/$worker/fd/1
+mv state/log.txt log.txt
+mkdir state/log.txt
+timeout 30 "$PROGRAM" --state state back
+is_on_daily
+rmdir state/log.txt
+mv log.txt state/log.txt
+
 echo "After the terminal has closed, a reader that prints can be tried, and the trusted one returns."
 kill "$(cat terminal.pid)"
 rm terminal.pid
