@@ -53,6 +53,11 @@ type Worker {
 pub fn run(config: Config) {
   claim before sockets.receive_signals(caught, _) { caught.has(:hup) and caught.has(:tstp) }
 
+  // Printing stops every task for as long as nobody reads it.
+  claim never uses Stdout
+  claim never uses Stderr
+  claim never uses Console
+
   // Closing the terminal, or Ctrl-Z, would end speech. So those signals are caught and ignored.
   sockets.receive_signals([:term, :int, :hup, :tstp], signals => {
     folder = config.folder
