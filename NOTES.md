@@ -54,4 +54,5 @@
   profile stays trusted and the save is tried again. `confirm` then exits with 1, and warns that a
   restart may undo it.
 - A disk that stalls counts as failing, after 2 seconds for the log and 5 for the state.
-- Log lines that can't be saved go to standard error. The log is never trimmed.
+- Log lines that can't be saved go to standard error, unless that stalls too. The log is never
+  trimmed.

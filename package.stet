@@ -6,7 +6,7 @@ limits src/main.stet
   may connect to $--speech-socket, $XDG_RUNTIME_DIR/speech-dispatcher/speechd.sock
   may listen on $--state, $XDG_STATE_HOME/safety-net, $HOME/.local/state/safety-net
   may read args, /proc, $XDG_RUNTIME_DIR/speech-dispatcher/speechd.sock
-  may edit $--state, $XDG_STATE_HOME/safety-net, $HOME/.local/state/safety-net
+  may edit $--state, $XDG_STATE_HOME/safety-net, $HOME/.local/state/safety-net, /dev/stderr
   // The tester's profiles name the programs.
   may run anything
   only src/desktop, src/programs, src/speech_check may use exec.any_program

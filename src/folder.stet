@@ -21,8 +21,12 @@ pub fn Folder.record(self, lines: [Text]) {
   if lines.is_empty() { return }
   now = Clock.now()
   text = lines.map(line => "{now} {printf.replace_control_chars(line)}\n").join("")
-  file = @log()
-  tasks.limit_waits(2s, () => cores.without_blocking(() => io.append_lines(file, text))) catch e {
-    io.print_error("safety-net: the log can't be written: {e}\n{text.trim_end()}")
+  append(@log(), text, 2s) catch e {
+    // That may be a paused terminal or a file on the same disk, and then the lines are lost.
+    append("/dev/stderr", "safety-net: the log can't be written: {e}\n{text}", 500ms) catch _ {}
   }
+}
+
+fn append(file: Path, text: Text, time_limit: Duration) {
+  tasks.limit_waits(time_limit, () => cores.without_blocking(() => io.append_lines(file, text)))
 }

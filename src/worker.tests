@@ -513,7 +513,7 @@ test "a worker that's killed during a trial goes back when it's started again" {
 }
 
 test "a full disk stops a trial from starting or being trusted, but not from going back" {
-  with_daily(worker => {
+  with_daily(_ => {
     write_profile("next", ["odilia"], bold)
     is_on_trial = each(true, false)
     if is_on_trial { _ = run_command("switch next") }
@@ -521,7 +521,6 @@ test "a full disk stops a trial from starting or being trusted, but not from goi
     result = run_command(if is_on_trial { "confirm" } else { "switch next" })
     expect result.exit_code == 1 and result.stdout.contains("the state can't be saved")
     expect is_back_on_daily() and starts_of("odilia") == if is_on_trial { 1 } else { 0 }
-    expect worker.stderr().contains("Started orca.")
     set_disk_fault(:ok)
   })
 }

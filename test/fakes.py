@@ -97,8 +97,9 @@ def terminal(*command):
         signal.alarm(600)
         with open("terminal.pid", "w") as pid:
             pid.write(str(os.getpid()))
-        while True:
-            os.read(window, 4096)
+        with open("screen", "wb", buffering=0) as screen:
+            while True:
+                screen.write(os.read(window, 4096))
 
     os.setsid()
     fcntl.ioctl(device, termios.TIOCSCTTY, 0)

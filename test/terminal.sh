@@ -9,11 +9,15 @@ net switch daily.json
 net confirm
 cp -r settings trusted-settings
 
-echo "A trial goes back while its log can't be written, and Ctrl-S has paused the terminal."
-net switch next.json
-python3 -c 'import termios; termios.tcflow(0, termios.TCOOFF)' < /proc/$worker/fd/1
+echo "Lines that can't be added to the log go to the terminal."
 mv state/log.txt log.txt
 mkdir state/log.txt
+net back
+wait_for grep -q 'Started daily.' screen
+
+echo "A trial goes back even if Ctrl-S has paused that terminal."
+net switch next.json
+python3 -c 'import termios; termios.tcflow(0, termios.TCOOFF)' < /proc/$worker/fd/1
 timeout 30 "$PROGRAM" --state state back
 is_on_daily
 rmdir state/log.txt
