@@ -70,6 +70,14 @@ touch launch
 wait_for grep -q "wrapped is over: stray$$ is running under a helper" state/log.txt
 wait_for is_on_daily
 
+echo "A reader that a say command starts ends with the check, and can't keep the trusted one out."
+printf '#!/bin/sh\nsetsid "$STRAY" 20 &\npython3 fakes.py tell "$1"\n' > starter
+chmod +x starter
+sed 's|"python3", "fakes.py", "tell"|"./starter"|' next.json > starter.json
+net switch starter.json
+net back
+is_on_daily
+
 echo "A profile with 500 settings is undone when the worker stops."
 profile large "$(seq -f '"/key%g": "1"' -s , 500)"
 net switch large.json > /dev/null
