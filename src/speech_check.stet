@@ -64,6 +64,9 @@ pub fn Check.advance(edit self) -> Progress {
 fn Check.ask(edit self) {
   claim before exec.start(_, given) { given.env.is_empty() and given.settings.is_empty() }
 
+  // Nothing that it starts outlasts the check, to speak beside a reader or keep one from starting.
+  claim before exec.start(_, given) { given.group is :tree(_) }
+
   options = exec.Start { output: :discard, error: :discard, group: :new_group }
   @asker_outcome = match exec.start(exec.any_program(@command[0], @command[1..]), options) {
     :started(child) => {
