@@ -48,6 +48,7 @@
   Each problem is announced once.
 - If Speech Dispatcher isn't running, the worker starts it. It doesn't kill one that hangs.
 - A program gets 2 seconds between SIGTERM and SIGKILL, and all that it started ends with it.
+- A `say` command ends with its check. What it started ends then too, or a second after it exits.
 - The worker stops at SIGTERM or Ctrl-C, and ignores SIGHUP and Ctrl-Z. It refuses to start on a
   damaged state.json.
 - A confirmed trial fails if it can't be saved. But if the failed save may have reached the disk, the

@@ -15,6 +15,9 @@ const vocabulary: List<Text> = [
 // A reader that's still starting misses the request, so it's repeated.
 const ask_interval = 2s
 
+// A say command may leave its work to a background process, which has to end before the next ask.
+const background_time = 1s
+
 pub type Check {
   // The words are random, so that nothing left over from an earlier check can pass this one.
   pub readonly phrase: Text,
@@ -67,7 +70,7 @@ fn Check.ask(edit self) {
   // Nothing that it starts outlasts the check, to speak beside a reader or keep one from starting.
   claim before exec.start(_, given) { given.group is :tree(_) }
 
-  options = exec.Start { output: :discard, error: :discard, group: :new_group }
+  options = exec.Start { output: :discard, error: :discard, group: :tree(background_time) }
   @asker_outcome = match exec.start(exec.any_program(@command[0], @command[1..]), options) {
     :started(child) => {
       @asker = child
