@@ -78,6 +78,16 @@ net switch starter.json
 net back
 is_on_daily
 
+echo "The longest value that can be written back is restored, and a longer one is left alone."
+profile clearing '"/long": null'
+printf '%0131071d\n' 7 | tee settings/long > trusted-settings/long
+net switch clearing.json > /dev/null
+net back
+is_on_daily
+printf '%0131072d\n' 7 | tee settings/long > trusted-settings/long
+fails_with "/long is too long" switch clearing.json
+is_on_daily
+
 echo "A profile with 500 settings is undone when the worker stops."
 profile large "$(seq -f '"/key%g": "1"' -s , 500)"
 net switch large.json > /dev/null
