@@ -9,6 +9,9 @@ pub port Store {
   put(key: Key, value: Value?) keeps within 5s -> done | failed(Text)
 }
 
+// The settings tool takes a value as an argument, and Linux passes none that's longer than this.
+const max_value_bytes = 131_071
+
 // `is_stuck` means that the store didn't answer, so a write may still take effect later.
 pub data SettingError { message: Text, is_stuck: Bool = false }
 
@@ -69,6 +72,11 @@ pub fn survey(wanted: Settings) -> Changes {
 
   claim if succeeds {
     every key: Key { result.get(key).map(change => change.to) == wanted.get(key) }
+  }
+
+  // Each of the desktop's values is short enough to be written back.
+  claim if succeeds {
+    every _, change in result { (change.from?.size else 0) <= max_value_bytes }
   }
 
   var changes = Changes()
