@@ -41,6 +41,8 @@
   it had before any profile did.
 - Going back restores the settings that either profile names, to their values when the trial began.
   dconf shows an administrator's default as the value, so that's restored as the user's own.
+- A trial fails before it changes anything if one of those values takes 128 KiB or more, since that
+  couldn't be written back.
 - A trusted reader is checked when it starts, and after `--check-after` of quiet. It's restarted only
   if it says nothing at all during the check.
 - A trusted program that ends is started again, and a stop or a restore that fails is tried again,

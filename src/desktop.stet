@@ -80,7 +80,14 @@ pub fn survey(wanted: Settings) -> Changes {
   }
 
   var changes = Changes()
-  for key, to in wanted { changes[key] = Change { from: read_setting(key), to } }
+  for key, to in wanted {
+    from = read_setting(key)
+    if (from?.size else 0) > max_value_bytes {
+      fail SettingError { message: "the value of {key} is too long to be restored" }
+    }
+
+    changes[key] = Change { from, to }
+  }
 
   changes
 }

@@ -85,7 +85,7 @@ net switch clearing.json > /dev/null
 net back
 is_on_daily
 printf '%0131072d\n' 7 | tee settings/long > trusted-settings/long
-fails_with "/long is too long" switch clearing.json
+fails_with "/long is too long to be restored" switch clearing.json
 is_on_daily
 
 echo "A profile with 500 settings is undone when the worker stops."
