@@ -1,6 +1,7 @@
 // A simulated desktop for the scenario tests, with readers, a settings tool and a speech service.
 import io
 import net
+import sockets
 import streams
 import system
 import tasks
@@ -149,12 +150,22 @@ fn helper(name: Str, lifetime: Duration) -> u8 {
   3
 }
 
+// Removes /zoom when it's told to stop, as a magnifier may turn itself off.
+fn tidy() -> u8 {
+  sockets.receive_signals([:term], signals => {
+    _ = signals.next()
+    Desk.put_setting("/zoom", none)
+    0
+  })
+}
+
 fn other_program(name: Str) -> u8 {
   match name {
     "speechd" => fake_speech.serve()
     "speech-dispatcher" => 1
     "dconf" => dconf()
     "tell" => tell()
+    "tidy" => tidy()
     "linger" => linger()
     "loiter" => loiter()
     "spd-say" => spd_say()

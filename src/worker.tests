@@ -160,6 +160,16 @@ test "a trial's reader starts after its settings are in place" {
   })
 }
 
+test "a trial gets its settings even if a program changes one as it's stopped" {
+  with_daily(_ => {
+    _ = switch("large", ["orca", "tidy"], `{"/zoom":"2"}`)
+    expect run_command("confirm").exit_code == 0
+
+    expect switch("next", ["odilia"], `{"/zoom":"2"}`).exit_code == 0
+    expect Desk.settings_at_start() == "/rate=50 /theme='light' /zoom=2"
+  })
+}
+
 test "the time limits are the ones that the worker was given" {
   with_daily("--speech-within 3s --confirm-within 8s --check-after 1m", _ => {
     wait(65s)
