@@ -97,6 +97,13 @@ pub fn apply(changes: Changes) {
   claim before Store.put(key, value) { changes.get(key) is some(change) and value == change.to }
   claim every Store.put(key, _) returned _ { changes.has(key) }
 
+  // Each setting gets its new value, or is seen to have it, whatever it had when it was surveyed.
+  claim if succeeds {
+    every key, change in changes {
+      was_read(key, change.to) or Store.put(key, change.to) returned :done
+    }
+  }
+
   for key, change in changes {
     if change.from != change.to { write_setting(key, change.to) }
   }

@@ -69,6 +69,11 @@ fn Worker.switch_to(edit self, candidate: Profile) -> List<Text> {
 
   claim desktop.can_undo_writes(@state.undo)
 
+  // The settings are put in place after the old programs have ended, and before the new ones start.
+  claim before Programs.stop(_, _) { desktop.apply never called }
+  claim before Programs.start(_, _) { desktop.apply returned _ }
+  claim if succeeds { desktop.apply returned _ }
+
   planned = @plan_for(candidate)
   steps = planned.steps()
   @record(steps)
