@@ -104,8 +104,18 @@ pub fn apply(changes: Changes) {
     }
   }
 
+  // A setting that was right may have been changed since, by a program as it stopped.
+  var still_right = Set<Key>()
   for key, change in changes {
-    if change.from != change.to { write_setting(key, change.to) }
+    invariant every other in still_right {
+      changes.get(other) is some(each) and was_read(other, each.to)
+    }
+
+    if change.from == change.to and read_setting(key) == change.to { still_right.add(key) }
+  }
+
+  for key, change in changes {
+    if not still_right.has(key) { write_setting(key, change.to) }
   }
 }
 
