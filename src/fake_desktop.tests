@@ -23,6 +23,8 @@ pub type DeskState {
   is_stuck: Bool = false,
   // The settings tool refuses to change these.
   locked: List<Text> = ["/locked"],
+  // It never answers about these.
+  hanging: List<Text> = [],
   had_two_readers: Bool = false,
 }
 
@@ -41,6 +43,8 @@ pub shared port Desk = DeskState {
   is_tool_stuck,
   set_locked,
   is_locked,
+  set_hanging,
+  hangs_on,
   note_clash,
   had_clash,
 }
@@ -59,6 +63,8 @@ fn DeskState.set_tool_stuck(edit self, is_stuck: Bool) { @is_stuck = is_stuck }
 fn DeskState.is_tool_stuck(self) -> Bool { @is_stuck }
 fn DeskState.set_locked(edit self, keys: List<Text>) { @locked = keys }
 fn DeskState.is_locked(self, key: Text) -> Bool { @locked.has(key) }
+fn DeskState.set_hanging(edit self, keys: List<Text>) { @hanging = keys }
+fn DeskState.hangs_on(self, key: Text) -> Bool { @hanging.has(key) }
 fn DeskState.note_clash(edit self) { @had_two_readers = true }
 fn DeskState.had_clash(self) -> Bool { @had_two_readers }
 
@@ -74,6 +80,7 @@ pub fn settings() -> Text {
 fn dconf() -> u8 {
   if Desk.is_tool_stuck() { _ = tasks.sleep(forever) }
   match Env.args().map(word => "{word}") {
+    [_, key, ..] if Desk.hangs_on(key) => _ = tasks.sleep(forever)
     ["read", key] => if Desk.all_settings().get(key) is some(value) { Console.print(value) }
     [_, key, ..] if Desk.is_locked(key) => return 1
     ["write", key, value] => Desk.put_setting(key, value)

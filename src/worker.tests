@@ -406,6 +406,16 @@ test "a setting that can't be restored doesn't hold up the others, and isn't for
   })
 }
 
+test "a setting that hangs the settings tool doesn't keep the others from being restored" {
+  with_daily(_ => {
+    _ = switch("next", ["odilia"], bold)
+    Desk.set_hanging(["/rate"])
+    expect run_command("back").exit_code == 1
+    wait(10s)
+    expect settings() == "/rate=90 /theme='light'"
+  })
+}
+
 test "a setting is restored to its value when the trial began, and only once" {
   with_daily(worker => {
     Desk.put_setting("/rate", "65")
