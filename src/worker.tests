@@ -416,6 +416,42 @@ test "a setting that hangs the settings tool doesn't keep the others from being 
   })
 }
 
+type Trouble = fine | locked | hanging
+
+test "whatever is wrong with some settings, the rest are restored and nothing is announced twice" (
+  troubles: [Trouble; 4],
+) {
+  set_time_limit(300s)
+  with_daily(_ => {
+    keys: List<Text> = ["/a", "/b", "/c", "/d"]
+    _ = switch("next", ["odilia"], `{"/a":"1","/b":"1","/c":"1","/d":"1"}`)
+    var locked = List<Text>(), hanging = List<Text>(), left = ""
+    for at, key in keys {
+      match troubles[at] {
+        :fine => continue
+        :locked => locked.push(key)
+        :hanging => hanging.push(key)
+      }
+
+      left.add("{key}=1 ")
+    }
+
+    Desk.set_locked(locked)
+    Desk.set_hanging(hanging)
+    _ = run_command("back")
+    wait(1m)
+    expect settings() == left + daily_settings
+    spoken = Loudspeaker.all_spoken().join(" ")
+    expect locked.all(key => spoken.count("{key} can't be changed") == 1)
+    expect spoken.count("gave no answer") == min(hanging.size, 1)
+
+    Desk.set_locked([])
+    Desk.set_hanging([])
+    wait(70s)
+    expect is_back_on_daily()
+  })
+}
+
 test "a setting is restored to its value when the trial began, and only once" {
   with_daily(worker => {
     Desk.put_setting("/rate", "65")
