@@ -47,7 +47,7 @@
   if it says nothing at all during the check.
 - A trusted program that ends is started again, and a stop or a restore that fails is tried again,
   for as long as it takes. Tries are up to 5 seconds apart for the reader, and a minute for the rest.
-  Each problem is announced once.
+  Each problem is announced once. A setting that hangs the settings tool is tried last the next time.
 - If Speech Dispatcher isn't running, the worker starts it. It doesn't kill one that hangs.
 - A program gets 2 seconds between SIGTERM and SIGKILL, and all that it started ends with it.
 - A `say` command ends with its check. What it started ends then too, or a second after it exits.

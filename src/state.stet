@@ -61,6 +61,16 @@ pub fn State.restore(edit self, key: Key) {
   _ = @undo.swap_remove(key)
 }
 
+// Moves a setting behind the others that are still to be restored.
+pub fn State.postpone(edit self, key: Key) {
+  require @undo.has(key)
+  claim every other: Key { @undo.get(other) == (old @undo).get(other) }
+
+  change = @undo[key]
+  @undo.retain((other, _) => other != key)
+  @undo[key] = change
+}
+
 // Ends the trial by keeping its profile and settings.
 pub fn State.trust(edit self, candidate: Profile) {
   var originals = Settings()

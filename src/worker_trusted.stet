@@ -113,10 +113,16 @@ fn Worker.restore_settings(edit self) -> List<Text> {
     invariant every other, _ in @state.undo { _rest.has(other) or not problems.is_empty() }
 
     @state.restore(key) catch e {
-      problems.push("A setting isn't restored yet: {e.message}.")
+      if not e.is_stuck {
+        problems.push("A setting isn't restored yet: {e.message}.")
+        continue
+      }
 
-      // Waiting for a stuck tool again for each setting would keep the reader from starting.
-      if e.is_stuck { break } else { continue }
+      // Waiting for a stuck tool again for each setting would keep the reader from starting. It may
+      // only hang on this one, so the next try begins with the others.
+      problems.push("The settings aren't all restored yet: the settings tool gave no answer.")
+      @state.postpone(key)
+      break
     }
 
     @needs_save = true
