@@ -51,3 +51,8 @@ test "a reader is a stray unless it's below the worker, and isn't below a helper
   add_process(9030, "orca", parent)
   expect find(["orca"], [9021])?.describe() == "orca is running {place}, as process 9030"
 }
+
+test "a reader is found if it was named by its path, or if Linux cuts a letter of its name in two" {
+  (given, shown) = each(("/opt/bin/odilia", "odilia"), ("программа-чтения", "програм\u{fffd}"))
+  expect matching_name(status(shown, "S", 1000), [given], 1000) == given
+}
