@@ -56,3 +56,29 @@ test "a reader is found if it was named by its path, or if Linux cuts a letter o
   (given, shown) = each(("/opt/bin/odilia", "odilia"), ("программа-чтения", "програм\u{fffd}"))
   expect matching_name(status(shown, "S", 1000), [given], 1000) == given
 }
+
+// These are one to four bytes long, or are special in a status file.
+table Letter | text: Str {
+  plain      | "a"
+  russian    | "ж"
+  chinese    | "读"
+  emoji      | "🔊"
+  space      | " "
+  backslash  | "\\"
+  line_break | "\n"
+}
+
+test "a reader is known whatever its file is called, as a process and as a program" (
+  letters: List<Letter>,
+) with Fs, Disk, FileInfo, FileControl = FakeDisk.new(), Process = unix.FakeProcess.new() {
+  file = "r" + letters.map(letter => letter.text).join("")
+  given: Text = each("", "./", "/opt/bin/") + file
+
+  // This is what Linux does to the name.
+  shown = file.bytes.first_items(15).replace("\\", "\\\\").replace("\n", "\\n")
+  io.make_folders("/proc/77")
+  io.save("/proc/77/status", concat(["Name:\t", shown, "\nState:\tS\nUid:\t{Process.user()}\n"]))
+
+  expect find([given], [])?.pid == 77 and find(["q{file}"], []) is none
+  expect has_reader_name(Program { name: "zoom", command: ["/usr/bin/{file}"] }, [given])
+}
