@@ -8,9 +8,9 @@
 - **What about a screen reader that the worker didn't start?** The worker never kills one, and
   doesn't start its own beside it. So if such a reader freezes, the tester has to end it. It can't
   keep one from starting later, so rule 1 can be broken for the few seconds that it takes to notice
-  and stop its own. It knows them by process name: `orca`, and any `--other-reader`. One that a
-  profile's helper starts counts too, and ends that profile's trial. A reader with any other name
-  has to be marked `claims_speech` by whoever writes the profile.
+  and stop its own. It knows them by process name: `orca`, and the file name of any
+  `--other-reader`. One that a profile's helper starts counts too, and ends that profile's trial. A
+  reader with any other name has to be marked `claims_speech` by whoever writes the profile.
 - **Should speech outlast the worker?** It doesn't, since it passes through the worker. A worker
   that's told to stop undoes any trial, stops its programs and says so aloud.
 

@@ -40,9 +40,8 @@ pub fn Stray.describe(self) -> Text {
 
 // Returns whether the program, or the file that it runs, has one of these readers' names.
 pub fn has_reader_name(program: Program, names: [Text]) -> Bool {
-  (path, after_slash) = program.command[0].cut_last('/')
-  file = after_slash else path
-  names.any(name => name == program.name or process_name(name) == process_name(file))
+  process = process_name(program.command[0])
+  names.any(name => file_name(name) == program.name or process_name(name) == process)
 }
 
 // Explains the mistake if the profile lists a reader as a helper, which would speak beside its own.
@@ -54,7 +53,13 @@ pub fn unmarked_reader(candidate: Profile, names: [Text]) -> Text? {
   "{helper.name} is a screen reader, so it can't run beside {candidate.reader().name}"
 }
 
-fn process_name(file: Str) -> Str { file.first_bytes(max_name_bytes) }
+fn file_name(path: Str) -> Str { path.cut_last('/').1 else path }
+
+// Returns the name of a process that runs this file, as `field` reads it from the process's status.
+fn process_name(path: Str) -> Text {
+  kept = file_name(path).bytes.first_items(max_name_bytes).utf8_lossy()
+  copy kept.replace("\\", "\\\\").replace("\n", "\\n").trim()
+}
 
 // A process may end at any moment, and other users' may be hidden.
 fn read_status(pid: Int) -> Text? {
