@@ -46,6 +46,25 @@ test "a phrase that's refused, or that the reader didn't send, doesn't count"
   }))
 }
 
+// Sends all the requests, says that there are no more, and returns all that comes back.
+fn send_all(socket: Path, requests: Str) -> Text {
+  connection = net.connect_at(socket)
+  connection.add(requests)
+  Net.shutdown(connection)
+  var answers = List<u8>()
+  while connection.next() is some(bytes) { answers.extend(bytes) }
+
+  answers.utf8_lossy()
+}
+
+test "a reader that has finished sending is still heard and answered" with Ear = Hearing.new() {
+  on_machine(() => beside_relay(() => {
+    Ear.listen_for(["red", "fox"])
+    expect send_all("relay.sock", "SPEAK\r\nred fox\r\n.\r\n").ends_with("MESSAGE QUEUED\r\n")
+    expect Ear.phrase_id() == "1"
+  }))
+}
+
 test "an announcement stays one message, and doesn't wait for a hung service"
     with Ear = Hearing.new() {
   on_machine(() => beside_relay(() => {
