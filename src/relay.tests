@@ -65,6 +65,27 @@ test "a reader that has finished sending is still heard and answered" with Ear =
   }))
 }
 
+table Request | text: Str {
+  setting     | "SET self RATE 50\r\n"
+  message     | "SPEAK\r\nred fox\r\n.\r\n"
+  unfinished  | "SPEAK\r\nblue"
+}
+
+// Returns the answers without their message ids, and what was spoken meanwhile.
+fn converse(socket: Path, requests: [Request]) -> (List<Text>, List<Text>) {
+  before = Loudspeaker.all_spoken().size
+  answers = send_all(socket, requests.map(request => request.text).join(""))
+  lines = answers.lines().filter(line => not line.starts_with("225-")).map(line => copy line)
+  (lines, copy Loudspeaker.all_spoken()[before..])
+}
+
+test "a reader gets the same from the relay as from the service itself" (requests: List<Request>)
+    with Ear = Hearing.new() {
+  on_machine(() => beside_relay(() => {
+    expect converse("relay.sock", requests) == converse("speechd.sock", requests)
+  }))
+}
+
 test "an announcement stays one message, and doesn't wait for a hung service"
     with Ear = Hearing.new() {
   on_machine(() => beside_relay(() => {
