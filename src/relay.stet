@@ -86,11 +86,17 @@ fn relay(reader: net.Conn, service: Service) {
   }
 }
 
+const last_answers_time = 30s
+
 fn pass_requests(reader: net.Conn, upstream: net.Conn) {
   while reader.next() is some(bytes) {
     Conversation.from_reader(bytes)
     upstream.add(bytes)
   }
+
+  // The reader may still be listening. The service hangs up once it has answered, unless it's hung.
+  Net.shutdown(upstream)
+  _ = tasks.sleep(last_answers_time)
 }
 
 fn pass_answers(upstream: net.Conn, reader: net.Conn) {
