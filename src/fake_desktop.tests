@@ -100,6 +100,8 @@ fn reader(name: Str) -> u8 {
   Desk.set_frozen(name == "mute")
   Desk.set_ramble(none)
   Desk.note_reader_settings(settings())
+  if Desk.all_settings().get("/crash-after")?.to_int() is some(seconds) { return crash(seconds) }
+
   listener = match Net.listen("127.0.0.1", reader_port) {
     :ok(listener) => listener
     :failed(reason) => {
@@ -112,13 +114,28 @@ fn reader(name: Str) -> u8 {
   0
 }
 
+// Takes a moment to start, says /greeting if that's set, and takes no requests.
+fn crash(seconds: Int) -> u8 {
+  _ = tasks.sleep(300ms)
+  if Desk.all_settings().get("/greeting") is some(text) {
+    speak(text) catch _ { return 2 }
+  }
+
+  _ = tasks.sleep(Duration.from_seconds(seconds))
+  1
+}
+
+fn speak(text: Str) {
+  socket = Env.get("SPEECHD_ADDRESS")?.after_prefix("unix_socket:") else panic("it has no address")
+  _ = say("{socket}", text)
+}
+
 fn read_aloud(caller: net.Conn) {
   var lines = streams.LineReader.new(system.no_limit)
   if not caller.next_line(edit lines) { return }
   if Desk.is_reader_frozen() or Desk.all_settings().get("/voice") == "0" { return }
 
-  socket = Env.get("SPEECHD_ADDRESS")?.after_prefix("unix_socket:") else panic("it has no address")
-  _ = say("{socket}", (Desk.current_ramble() else "*").replace("*", lines.line().utf8_lossy()))
+  speak((Desk.current_ramble() else "*").replace("*", lines.line().utf8_lossy()))
 }
 
 fn tell() -> u8 {

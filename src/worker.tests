@@ -340,6 +340,17 @@ test "a trusted reader that stays silent is checked and restarted until it speak
   })
 }
 
+test "a trusted reader that keeps crashing after its greeting is announced once" {
+  with_daily(_ => {
+    Desk.put_setting("/greeting", "Screen reader on")
+    Desk.put_setting("/crash-after", "1")
+    _ = run_command("back")
+    wait(1m)
+    expect starts_of("orca") > 10
+    expect Loudspeaker.all_spoken().count(text => text == "orca exited with 1.") == 1
+  })
+}
+
 test "back restarts a frozen trusted reader at once" {
   with_daily(_ => {
     Desk.set_frozen(true)
