@@ -351,6 +351,23 @@ test "a trusted reader that keeps crashing after its greeting is announced once"
   })
 }
 
+type Lifetime = Int where 0 <= it <= 9
+
+test "while the trusted reader never outlives its check, nothing is announced twice" (
+  seconds: Lifetime,
+  greets: Bool,
+) {
+  with_daily(_ => {
+    if greets { Desk.put_setting("/greeting", "Hello") }
+    Desk.put_setting("/crash-after", "{seconds}")
+    before = Loudspeaker.all_spoken().size
+    _ = run_command("back")
+    wait(1m)
+    news = Loudspeaker.all_spoken()[before..].filter(text => not text.contains("Hello"))
+    expect news.has("orca exited with 1.") and Set.of(news).size == news.size
+  })
+}
+
 test "back restarts a frozen trusted reader at once" {
   with_daily(_ => {
     Desk.set_frozen(true)
