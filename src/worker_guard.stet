@@ -77,10 +77,15 @@ fn Worker.needs_repair(self) -> Bool {
 fn Worker.check_trusted(edit self) {
   trusted = copy (@state.trusted else panic("a check is only due for a trusted profile"))
   began = Clock.monotonic()
-  if @check_speech(trusted) or Ear.spoke_at() > began {
+  has_spoken = @check_speech(trusted) or Ear.spoke_at() > began
+
+  // A reader that has ended meanwhile isn't well, whatever it said. That's been reported already.
+  if not @programs.has_reader() { return }
+
+  if has_spoken {
     @upkeep.checked_at = Clock.monotonic()
     if not @needs_repair() { @upkeep.reported.clear() }
-  } else if @programs.has_reader() {
+  } else {
     problems = @stop_programs(program => program.claims_speech)
     @report(["{trusted.reader().name} went silent, and is being restarted."] + problems)
   }
