@@ -184,6 +184,14 @@ test "the time limits are the ones that the worker was given" {
   })
 }
 
+test "switch waits for the end of a speech check that takes minutes" {
+  with_daily("--speech-within 3m", _ => {
+    write_profile("next", ["mute"], bold)
+    command = start_command("switch next")
+    expect command.wait_for_exit(4m) == 1 and command.stdout().contains("it was silent")
+  })
+}
+
 test "a reader that only repeats the phrase of an earlier check is never trusted" {
   with_daily(_ => {
     _ = switch("next", ["odilia"], bold)
