@@ -192,6 +192,28 @@ test "switch waits for the end of a speech check that takes minutes" {
   })
 }
 
+type Minutes = Int where 0 <= it <= 600
+
+test "a command that changes something says what it did, however long the worker is held up" (
+  minutes: Minutes,
+) {
+  with_daily("--speech-within 24h --confirm-within 24h", worker => {
+    write_profile("next", ["odilia"], bold)
+    (request, outcome) = each(
+      ("switch next", "Keep next?"),
+      ("confirm", "next is now trusted."),
+      ("back", "Using the trusted profile"),
+    )
+
+    if request != "switch next" { _ = run_command("switch next") }
+    worker.signal(:stop)
+    command = start_command(request)
+    wait(1m * minutes)
+    worker.signal(:cont)
+    expect command.wait_for_exit(1m) == 0 and command.stdout().contains(outcome)
+  })
+}
+
 test "a reader that only repeats the phrase of an earlier check is never trusted" {
   with_daily(_ => {
     _ = switch("next", ["odilia"], bold)
