@@ -25,6 +25,7 @@
 
 ## Other rules
 - Only the user who runs the worker can give it commands. Anyone else, even root, gets no answer.
+- `switch`, `confirm` and `back` wait for their outcome. `status` and `plan` give up after 2 minutes.
 - There's one trial at a time. `switch` and `plan` are refused during one, and until its settings
   are all restored.
 - A program whose name or file name is `orca` or an `--other-reader` has to have `claims_speech`.

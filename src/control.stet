@@ -25,7 +25,9 @@ fn read_message<T: Json + Owned>(connection: net.Conn) -> T {
 }
 
 pub fn ask(worker: net.Conn, request: Request) -> Reply {
-  tasks.limit_waits(2m, () => {
+  // A request that changes something is carried out however late, so giving up would mislead.
+  time_limit = if request is :status | :plan(_) { 2m } else { forever }
+  tasks.limit_waits(time_limit, () => {
     worker.add("{json.encode(request)}\n")
     read_message<Reply>(worker)
   })
