@@ -109,6 +109,13 @@ pub fn Programs.stop(edit self, program: Program) {
     last exec.stop returned ending and ending is not :timed_out
   }
 
+  // It's that program which is stopped, and no other is forgotten.
+  claim before exec.stop(child, _, _) {
+    any each in old @running { each.program == program and identical(each.child, child) }
+  }
+
+  claim every other in old @list() { other == program or @list().has(other) }
+
   at = @running.find_where(each => each.program == program) else return
   if exec.stop(@running[at].child, :term, grace) is :timed_out {
     fail ProgramError { message: "{program.name} can't be stopped" }
@@ -129,6 +136,10 @@ pub fn Programs.wait_for_exit(self) {
 // Forgets one program that has ended by itself, and says how it did.
 pub fn Programs.take_exit(edit self) -> Text? {
   claim identical(@list(), old @list()) or Exec.has_ended returned true
+  claim every each in old @running {
+    @list().has(each.program)
+      or any Exec.has_ended(child) returned true { identical(child, each.child) }
+  }
 
   at = try @running.find_where(each => Exec.has_ended(each.child))
   ended = @running.remove(at)
