@@ -52,6 +52,18 @@ test "a reader is a stray unless it's below the worker, and isn't below a helper
   expect find(["orca"], [9021])?.describe() == "orca is running {place}, as process 9030"
 }
 
+test "the worker's own reader isn't a stray if its parent ends during the search"
+    with Fs, Disk, FileInfo, FileControl = FakeDisk.new(), Process = unix.FakeProcess.new() {
+  add_process(9011, "orca", parent: 9020)
+  add_process(9020, "stet-exec", parent: Process.pid())
+
+  // Its first two reads still show the parent that has gone.
+  earlier = status("orca", "S", Process.user()) + "PPid:\t9010\n"
+  for _ in 0..2 { Fs.read.answer_next(:ok(copy earlier.bytes)) }
+
+  expect find(["orca"], []) is none
+}
+
 test "a reader is found if it was named by its path, or if Linux cuts a letter of its name in two" {
   (given, shown) = each(("/opt/bin/odilia", "odilia"), ("программа-чтения", "програм\u{fffd}"))
   expect matching_name(status(shown, "S", 1000), [given], 1000) == given

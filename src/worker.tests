@@ -695,6 +695,21 @@ test "a disk that stalls only delays the trusted reader" {
   })
 }
 
+test "a confirmation on a stalled disk keeps the profile, warns, and is saved later" {
+  with_daily(worker => {
+    _ = switch("next", ["odilia"], bold)
+    set_disk_fault(:stalled("/home/ann/.local/state/safety-net"))
+    confirm = start_command("confirm")
+    expect confirm.wait_for_exit(30s) == 1 and confirm.stdout().contains("a restart may undo that")
+
+    set_disk_fault(:ok)
+    wait(70s)
+    kill_worker(worker)
+    _ = start_worker()
+    expect is_on_next()
+  })
+}
+
 // Starts the worker again if a fault has ended it, and gives it time to finish any repairs. One
 // that has been told to stop may still answer a command, so an answer doesn't show that it's
 // staying.
