@@ -13,6 +13,20 @@
   reader with any other name has to be marked `claims_speech` by whoever writes the profile.
 - **Should speech outlast the worker?** It doesn't, since it passes through the worker. A worker
   that's told to stop undoes any trial, stops its programs and says so aloud.
+- **Which settings count as changed?** Only those that either profile names. One that a trial's
+  program changes by itself stays changed. And dconf shows an administrator's default as the value,
+  so going back leaves that as the user's own. Both fall short of rule 2. Meeting it would take a
+  copy of the user's whole database, which would also undo what other programs changed meanwhile.
+- **Should speech come back before the settings do?** It doesn't, since the trial's settings may be
+  what silenced it. So a slow settings tool prolongs the silence, by up to 10 seconds a setting.
+- **Is a greeting enough from a trusted reader?** Any speech during its check is, since it may be at
+  a locked screen. So one that greets and then freezes is left until `--check-after`, or `back`.
+- **Should a hung Speech Dispatcher be killed?** It isn't, since other programs use it. If a trial
+  hangs it, going back doesn't bring speech back, and no warning can be spoken.
+- **Should the relay check who connects?** It doesn't, so that a sandboxed reader can. Any of the
+  user's programs that speaks the phrase there passes a check, which falls short of rule 5.
+- **Should what the programs print be kept?** It's discarded, since a reader may die if its output
+  fails, and may print what it reads. So the log has a crashed reader's exit code, and no traceback.
 
 ## Rules that must always hold
 1. Two programs that claim the speech output never run together.
@@ -41,7 +55,6 @@
 - A setting that the old profile overrode, and the new one doesn't mention, gets back the value that
   it had before any profile did.
 - Going back restores the settings that either profile names, to their values when the trial began.
-  dconf shows an administrator's default as the value, so that's restored as the user's own.
 - A trial fails before it changes anything if one of those values takes 128 KiB or more, since that
   couldn't be written back.
 - A trusted reader is checked when it starts, and after `--check-after` of quiet. It's restarted only
@@ -49,7 +62,7 @@
 - A trusted program that ends is started again, and a stop or a restore that fails is tried again,
   for as long as it takes. Tries are up to 5 seconds apart for the reader, and a minute for the rest.
   Each problem is announced once. A setting that hangs the settings tool is tried last the next time.
-- If Speech Dispatcher isn't running, the worker starts it. It doesn't kill one that hangs.
+- If Speech Dispatcher isn't running, the worker starts it.
 - A program gets 2 seconds between SIGTERM and SIGKILL, and all that it started ends with it.
 - A `say` command ends with its check. What it started ends then too, or a second after it exits.
 - The worker stops at SIGTERM or Ctrl-C, and ignores SIGHUP and Ctrl-Z. It refuses to start on a

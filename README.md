@@ -39,7 +39,8 @@ A profile is a JSON file such as [examples/daily.json](examples/daily.json).
 - `programs` are started in order, without a shell, and have to stay in the foreground. Exactly one
   has `claims_speech`, and it has to honor `SPEECHD_ADDRESS`, as Speech Dispatcher's libraries do.
   A profile is refused if another is `orca`, or a reader that you've named with `--other-reader`.
-  What they print is discarded. To keep it, use a command like `["sh", "-c", "exec orca >out 2>&1"]`.
+  Avoid relative paths, which start from whatever folder the worker was last run in. What programs
+  print is discarded. To keep it, use a command like `["sh", "-c", "exec orca >~/orca.txt 2>&1"]`.
 - `say` is a command that makes that reader speak `{phrase}`. Orca reads notifications aloud, so
   `notify-send` suits it while Do Not Disturb is off.
 - `settings` has dconf keys, with values as `dconf write` takes them. `null` removes a setting.
@@ -49,20 +50,25 @@ A profile is a JSON file such as [examples/daily.json](examples/daily.json).
 Each item says what's proved, and then where its proof stops.
 
 - **One reader.** The worker never has two of a profile's programs running that are marked
-  `claims_speech`, or any that has a known reader's name without that mark. Both are checked at every
-  start, and a program that's told to stop counts as running until it has been seen to end.
+  `claims_speech`, or any that has a known reader's name without that mark. Both are checked at
+  every start, and a program that's told to stop counts as running until it has been seen to end.
   Only tested: matching the names, finding a reader that the desktop or a helper started, and
   outlasting the programs of a worker that was killed. Nothing looks for a reader that has an
-  unknown name, or that a `say` command or the profile's own reader starts.
+  unknown name, or that a `say` command or the profile's own reader starts. But it's proved that
+  each program and `say` command is started so that its own processes end with it.
 - **The way back is saved first.** A trial writes a setting only after it has saved a value that it
   read for it from the desktop, and it does all its reading before its first write. However it
   fails, those values are left for every setting that it wrote, and no new trial starts while any
-  are left. Only tested: the calls to dconf, which settings a profile's trial has to cover, and that
-  the saved file holds those values after a kill or a power cut.
+  are left. Only tested: the calls to dconf, which settings a profile's trial has to cover, that
+  dconf can be given any value that's saved, and that the saved file holds them after a kill or a
+  power cut.
+- **A trial gets its settings.** After the old programs have stopped, and before the new ones start,
+  each setting that the trial covers is written, or read and found to be right already.
 - **Going back covers every setting.** It writes nothing but the saved values, and removes a setting
   that had none. It tries each one even if another is refused, unless the settings tool stops
   answering. It forgets a saved value only once that has read back from the desktop.
-  Only tested: that the ones that are left are tried again later.
+  Only tested: that the ones that are left are tried again later. It doesn't restore a setting that
+  neither profile names, and it can't tell an administrator's default from a value of yours.
 - **A failed trial goes back.** The worker goes back when it starts and after each trial that fails,
   before it takes another command. If it's stopping, it still tries each setting. Whatever else fails,
   going back tries to stop each program that isn't the trusted profile's, and to start each that is.
@@ -70,7 +76,8 @@ Each item says what's proved, and then where its proof stops.
   restarted, and that a full or stalled disk doesn't keep it from coming back.
 - **Trust.** A profile becomes trusted only in a trial in which a confirmation was accepted. The
   question follows a speech check that passed, another check begins after the answer, and the latest
-  one has to pass. A confirmation is accepted only between the question and its deadline.
+  one has to pass. A confirmation counts only if the worker reads it between the question and its
+  deadline. On a stalled disk, one that was sent a few seconds before the question can count.
   Only tested: that the deadline is the one that you set, and that a good profile does get trusted.
   It's also only tested that a crash or a failed save leaves all of one profile or all of the other.
 - **Only your commands count.** A caller can only switch, confirm or go back by a request for just
@@ -85,9 +92,10 @@ Each item says what's proved, and then where its proof stops.
   trial ended.
 
 Looking after the trusted profile between trials is only tested, and so is outlasting Ctrl-Z and a
-closed terminal, though it's proved that the worker asks to catch both signals.
+closed or paused terminal. It's proved that the worker asks to catch both signals, and that no
+program that it starts prints to the worker's own output.
 
 The tests run on a simulated desktop with kills, power cuts, failing disks and races, and with real
-processes, sockets and signals in test/run.sh. They use stand-ins for Orca, Speech Dispatcher and
-dconf. It hasn't been run with the real ones. A check shows that the service accepted the phrase, and
-not that it could be heard. That's what your confirmation is for.
+processes, sockets and signals in test/. They use stand-ins for Orca, Speech Dispatcher and dconf.
+It hasn't been run with the real ones. A check shows that the service accepted the phrase, and not
+that it could be heard. That's what your confirmation is for.
