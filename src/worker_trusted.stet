@@ -108,6 +108,7 @@ fn Worker.restore_settings(edit self) -> List<Text> {
       _rest.has(other) or desktop.restore(other, saved) called
     }
 
+    // No saved value is lost or altered, and a setting that stays behind has been reported.
     invariant desktop.restored_or_kept(old @state.undo, @state.undo)
     invariant every other, saved in @state.undo { (old @state.undo).get(other) == saved }
     invariant every other, _ in @state.undo { _rest.has(other) or not problems.is_empty() }
