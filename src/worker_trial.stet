@@ -41,11 +41,15 @@ fn Worker.run_trial(edit self, candidate: Profile) {
     })
   }
 
+  // Nothing below writes a setting or changes the undo. Saying so keeps the proof quick.
+  prove desktop.can_undo_writes(@state.undo)
+
   @require_speech(candidate)
   @ask_to_confirm(steps)
   @await_confirmation(candidate)
 
   // The question didn't come through the reader, which may have frozen since its last check.
+  prove desktop.can_undo_writes(@state.undo)
   @require_speech(candidate)
   @give_way_to_stray()
   @trust(candidate)
