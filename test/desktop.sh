@@ -2,6 +2,7 @@
 set -eu
 
 cp "$(dirname "$0")/fakes.py" .
+export DESK="$(pwd -P)"
 
 # wait_for TEST...: waits up to a minute for the test to pass.
 wait_for() {
@@ -10,7 +11,7 @@ wait_for() {
     sleep 0.1
   done
   echo "still not true: $*"
-  tail -n 20 state/log.txt
+  tail -n 20 "$DESK/state/log.txt"
   exit 1
 }
 
@@ -18,10 +19,12 @@ net() { "$PROGRAM" --state state "$@"; }
 
 # start_worker [terminal]
 start_worker() {
-  python3 fakes.py "${1:-job}" "$PROGRAM" --state state run --speech-socket speechd.sock \
-    --settings-tool ./dconf --speech-within 6s --other-reader "stray$$" &
+  desk=$(realpath --relative-to=. "$DESK")
+  python3 "$desk/fakes.py" "${1:-job}" "$PROGRAM" --state "$desk/state" run \
+    --speech-socket "$desk/speechd.sock" --settings-tool "$desk/dconf" --speech-within 6s \
+    --other-reader "stray$$" &
   worker=$!
-  wait_for net status
+  wait_for "$PROGRAM" --state "$desk/state" status
 }
 
 # profile NAME SETTINGS [HELPER]
@@ -48,6 +51,7 @@ is_on_daily() {
 # Each setting is a file.
 cat > dconf <<'END'
 #!/bin/sh
+cd "$DESK"
 case $1 in
   read) if [ -e "settings$2" ]; then cat "settings$2"; fi ;;
   write) printf '%s\n' "$3" > "settings$2" ;;
@@ -60,7 +64,7 @@ mkdir settings
 
 # The worker has to start the speech service itself.
 mkdir programs
-printf '#!/bin/sh\nexec python3 fakes.py speech-service\n' > programs/speech-dispatcher
+printf '#!/bin/sh\ncd "$DESK"\nexec python3 fakes.py speech-service\n' > programs/speech-dispatcher
 chmod +x programs/speech-dispatcher
 PATH=$PWD/programs:$PATH
 
