@@ -6,7 +6,7 @@ import streams
 import system
 import tasks
 import server/scenarios {
-  CommandResult, HostProcess, becomes_true, run_command, start_command, write_file,
+  CommandResult, HostProcess, becomes_true, main_host, run_command, start_command, write_file,
 }
 import ./fake_speech { say }
 import ./main
@@ -15,6 +15,8 @@ pub type DeskState {
   settings: Map<Text, Text> = Map(),
   // Every reader and helper that has been started, in order.
   started: List<Text> = [],
+  // The working folder of each program's latest run.
+  folders: Map<Text, Text> = Map(),
   // The desktop's settings when the latest reader started.
   reader_settings: Text = "",
   is_frozen: Bool = false,
@@ -33,6 +35,8 @@ pub shared port Desk = DeskState {
   put_setting,
   note_start,
   starts,
+  note_folder,
+  folder_of,
   note_reader_settings,
   settings_at_start,
   set_frozen,
@@ -53,6 +57,8 @@ pub fn DeskState.new() -> DeskState { DeskState {} }
 fn DeskState.all_settings(self) -> Map<Text, Text> { @settings }
 fn DeskState.note_start(edit self, name: Text) { @started.push(name) }
 fn DeskState.starts(self) -> List<Text> { @started }
+fn DeskState.note_folder(edit self, name: Text, folder: Text) { @folders[name] = folder }
+fn DeskState.folder_of(self, name: Text) -> Text? { copy @folders.get(name) }
 fn DeskState.note_reader_settings(edit self, found: Text) { @reader_settings = found }
 fn DeskState.settings_at_start(self) -> Text { @reader_settings }
 fn DeskState.set_frozen(edit self, is_frozen: Bool) { @is_frozen = is_frozen }
@@ -184,6 +190,7 @@ fn tidy() -> u8 {
 }
 
 fn other_program(name: Str) -> u8 {
+  if name != "dconf" and Disk.real_path(".") is :ok(folder) { Desk.note_folder(name, folder) }
   match name {
     "speechd" => fake_speech.serve()
     "speech-dispatcher" => 1
@@ -227,6 +234,23 @@ pub fn start_worker(options: Str = "") -> HostProcess {
 pub fn kill_worker(worker: HostProcess) {
   worker.signal(:kill)
   expect worker.wait_for_exit(1s) is not none
+}
+
+// Has commands start in a new folder from now on, and leaves an empty one at the old path.
+pub fn move_to(folder: Path) {
+  main_host().run_function(() => {
+    {
+      left = system.any_path(io.real_path("."))
+      io.rename(left, folder)
+      io.make_folders(left)
+    } catch e {
+      panic("{e}")
+    }
+  })
+}
+
+pub fn remove_folder(folder: Path) {
+  main_host().run_function(() => io.remove(folder) catch e { panic("{e}") })
 }
 
 pub fn status() -> Text { run_command("status").stdout }

@@ -6,8 +6,8 @@ import server/scenarios {
   write_file,
 }
 import ./fake_desktop {
-  Desk, DeskState, daily_settings, is_back_on_daily, kill_worker, log, on_desktop, settings,
-  start_worker, status, story, switch, with_daily, write_profile,
+  Desk, DeskState, daily_settings, is_back_on_daily, kill_worker, log, move_to, on_desktop,
+  remove_folder, settings, start_worker, status, story, switch, with_daily, write_profile,
 }
 import ./fake_speech { Loudspeaker, Voice, was_spoken }
 
@@ -903,6 +903,49 @@ test "the worker agrees with a plain model of the spec" (steps: Steps) {
       expect status().starts_with("Trusted profile: {trusted?.name else "none yet"}.")
       expect status().contains("Running: {in_use?.reader else "nothing"}.")
       expect settings() == expected_settings(in_use)
+    }
+  })
+}
+
+type Move = try_out | trust | back | restart_elsewhere | remove_trusted_folder
+type Moves = List<Move> where it.size <= 10
+
+test "a profile's programs and say command run in the folder of its trial, or else in /" (
+  moves: Moves,
+) {
+  set_time_limit(300s)
+  on_desktop(() => {
+    // Folders are named by number, and the trusted profile's is none once it's gone.
+    var here = 0, trusted: Int? = none, is_on_trial = false
+    move_to("/f0")
+    var worker = start_worker()
+    for move in [Move.trust] + moves {
+      match move {
+        :try_out | :trust => {
+          if not is_on_trial { expect switch("daily", ["orca", "braille"]).exit_code == 0 }
+          if move is :trust {
+            expect run_command("confirm").exit_code == 0
+            trusted = here
+          }
+        }
+        :back => expect run_command("back").exit_code == 0
+        :restart_elsewhere | :remove_trusted_folder => {
+          kill_worker(worker)
+          here += 1
+          move_to("/f{here}")
+          if move is :remove_trusted_folder and trusted.take() is some(gone) {
+            remove_folder("/f{gone}")
+          }
+
+          worker = start_worker()
+        }
+      }
+
+      is_on_trial = move is :try_out
+      in_use: Int? = if is_on_trial { here } else { trusted }
+      expected = if in_use is some(number) { "/f{number}" } else { "/" }
+      wait(3s)
+      for name in ["orca", "braille", "tell"] { expect Desk.folder_of(name) == expected }
     }
   })
 }
