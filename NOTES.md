@@ -36,6 +36,8 @@
    even if the worker was killed halfway, or the disk is full.
 5. A speech check passes only if my screen reader sent the phrase and the speech service took it.
 6. The log shows what was tried and why it ended, and never what my screen reader read to me.
+7. The trusted profile comes back with the programs that I confirmed, whatever folder the worker
+   starts in.
 
 ## Other rules
 - Only the user who runs the worker can give it commands. Anyone else, even root, gets no answer.
@@ -45,8 +47,11 @@
 - A program whose name or file name is `orca` or an `--other-reader` has to have `claims_speech`.
   Otherwise `switch` and `plan` are refused, and if it's in the trusted profile, it isn't started.
   `validate` has no worker to ask, so it only knows `orca`.
-- A program that two profiles define alike keeps running through a switch. Going back always
-  restarts the reader.
+- A program that two profiles define alike, in the same folder, keeps running through a switch. Going
+  back always restarts the reader.
+- A trial's folder is remembered by its path, so one that's moved counts as gone. If the worker's own
+  folder has been deleted, a trial's is `/`. A state that was saved without a folder uses the one that
+  the worker started in, until the next confirmation.
 - A trial also ends if one of its programs ends, or a step of the switch fails.
 - While it waits for a confirmation, a reader that has been quiet for `--speech-within` is checked
   again. A confirmation is followed by one last check.

@@ -39,11 +39,14 @@ A profile is a JSON file such as [examples/daily.json](examples/daily.json).
 - `programs` are started in order, without a shell, and have to stay in the foreground. Exactly one
   has `claims_speech`, and it has to honor `SPEECHD_ADDRESS`, as Speech Dispatcher's libraries do.
   A profile is refused if another is `orca`, or a reader that you've named with `--other-reader`.
-  Avoid relative paths, which start from whatever folder the worker was last run in. What programs
-  print is discarded. To keep it, use a command like `["sh", "-c", "exec orca >~/orca.txt 2>&1"]`.
+  What programs print is discarded. To keep it, use a command like
+  `["sh", "-c", "exec orca >~/orca.txt 2>&1"]`.
 - `say` is a command that makes that reader speak `{phrase}`. Orca reads notifications aloud, so
   `notify-send` suits it while Do Not Disturb is off.
 - `settings` has dconf keys, with values as `dconf write` takes them. `null` removes a setting.
+
+A profile's programs and `say` command always run in the folder that the worker was in during its
+trial, so that's where relative paths start. If that folder is gone, they run in `/`.
 
 ## What's proved, and what's tested
 

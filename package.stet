@@ -5,8 +5,10 @@ limits src/main.stet
   may connect to $--state, $XDG_STATE_HOME/safety-net, $HOME/.local/state/safety-net
   may connect to $--speech-socket, $XDG_RUNTIME_DIR/speech-dispatcher/speechd.sock
   may listen on $--state, $XDG_STATE_HOME/safety-net, $HOME/.local/state/safety-net
-  may read args, /proc, $XDG_RUNTIME_DIR/speech-dispatcher/speechd.sock
+  // Starting a program in a folder counts as reading it, and a trial may have run in any folder.
+  may read anything
   may edit $--state, $XDG_STATE_HOME/safety-net, $HOME/.local/state/safety-net, /dev/stderr
   // The tester's profiles name the programs.
   may run anything
   only src/desktop, src/programs, src/speech_check may use exec.any_program
+  only src/placed may use system.any_path

@@ -1,5 +1,6 @@
 // Works out what has to stop, change and start to get from one setup to another.
-import ./profile { Key, Profile, Program, Value }
+import ./placed { PlacedProgram }
+import ./profile { Key, Profile, Value }
 
 pub type Settings = Map<Key, Value?>
 
@@ -7,18 +8,18 @@ pub type Settings = Map<Key, Value?>
 pub data Change { from: Value?, to: Value? }
 pub type Changes = Map<Key, Change>
 
-pub data Plan { stop: List<Program>, changes: Changes, start: List<Program> }
+pub data Plan { stop: List<PlacedProgram>, changes: Changes, start: List<PlacedProgram> }
 
-// Returns the programs that have to stop. One whose definition has changed counts as another
-// program, so it's restarted.
-pub fn to_stop(running: [Program], wanted: [Program]) -> List<Program> {
+// Returns the programs that have to stop. One whose definition or folder has changed counts as
+// another program, so it's restarted.
+pub fn to_stop(running: [PlacedProgram], wanted: [PlacedProgram]) -> List<PlacedProgram> {
   claim every program in running { result.has(program) == not wanted.has(program) }
   claim every program in result { running.has(program) }
 
   running.filter(program => not wanted.has(program))
 }
 
-pub fn to_start(running: [Program], wanted: [Program]) -> List<Program> {
+pub fn to_start(running: [PlacedProgram], wanted: [PlacedProgram]) -> List<PlacedProgram> {
   claim every program in wanted { result.has(program) == not running.has(program) }
   claim every program in result { wanted.has(program) }
 
@@ -46,13 +47,13 @@ pub fn describe_value(value: Value?) -> Text {
 
 // Returns a line for each step, in the order that they're taken.
 pub fn Plan.steps(self) -> List<Text> {
-  var steps = @stop.map(program => "Stop {program.name}.")
+  var steps = @stop.map(each => "Stop {each.program.name}.")
   for key, change in @changes {
     if change.from == change.to { continue }
     steps.push("Change {key} from {describe_value(change.from)} to {describe_value(change.to)}.")
   }
 
-  steps += @start.map(program => "Start {program.name}.")
+  steps += @start.map(each => "Start {each.program.name}.")
   if steps.is_empty() { steps.push("Nothing has to stop, change or start.") }
   steps
 }

@@ -1,7 +1,7 @@
-import ./profile { Name }
+import ./profile { Name, Program }
 
-fn helper(name: Name, argument: Str = "-v") -> Program {
-  Program { name, command: [name, argument] }
+fn helper(name: Name, argument: Str = "-v") -> PlacedProgram {
+  PlacedProgram { program: Program { name, command: [name, argument] }, folder: "/a" }
 }
 
 test "only the programs that differ are stopped and started" {
@@ -11,8 +11,14 @@ test "only the programs that differ are stopped and started" {
   expect to_start(running, wanted) == [helper("keys", "--fast"), helper("dwell")]
 }
 
+test "the same program in another folder is stopped and started" {
+  moved = PlacedProgram { ..helper("zoom"), folder: "/b" }
+  expect to_stop([helper("zoom")], [moved]) == [helper("zoom")]
+  expect to_start([helper("zoom")], [moved]) == [moved]
+}
+
 test "a setting that the next profile doesn't mention gets the desktop's own value" {
-  reader = Program { ..helper("orca"), claims_speech: true, say: ["tell", "\{phrase}"] }
+  reader = Program { ..helper("orca").program, claims_speech: true, say: ["tell", "\{phrase}"] }
   var originals = Settings(), settings = Settings()
   originals["/rate"] = "50"
   originals["/zoom"] = none

@@ -3,7 +3,8 @@ import exec
 import io
 import net
 import tasks
-import ./profile { Name, Program }
+import ./placed { PlacedProgram }
+import ./profile { Name }
 import ./strays { Stray }
 
 // How long a program has between SIGTERM and SIGKILL. A frozen reader costs this much silence.
@@ -16,7 +17,7 @@ pub data Launch {
   other_readers: List<Text>,
 }
 
-type Running { program: Program, child: exec.Child }
+type Running { placed: PlacedProgram, child: exec.Child }
 
 pub type Programs {
   launch: Launch,
@@ -25,10 +26,11 @@ pub type Programs {
   // A program stays here until it has been seen to end.
   running: List<Running> = [],
 }
-  claim @running.count(each => each.program.claims_speech) <= 1
+  claim @running.count(each => each.placed.program.claims_speech) <= 1
   // A reader that the worker knows by name can't get past that count as a helper.
   claim every each in @running {
-    each.program.claims_speech or not strays.has_reader_name(each.program, @launch.other_readers)
+    each.placed.program.claims_speech
+      or not strays.has_reader_name(each.placed.program, @launch.other_readers)
   }
 
 pub data ProgramError { message: Text }
@@ -43,24 +45,26 @@ pub fn Programs.open(lock_file: Path, launch: Launch) -> Programs {
   }
 }
 
-pub fn Programs.list(self) -> List<Program> { @running.map(each => each.program) }
+pub fn Programs.list(self) -> List<PlacedProgram> { @running.map(each => each.placed) }
 
-pub fn Programs.has_reader(self) -> Bool { @running.any(each => each.program.claims_speech) }
+pub fn Programs.has_reader(self) -> Bool { @running.any(each => each.placed.program.claims_speech) }
 
-pub fn Programs.start(edit self, program: Program) {
+pub fn Programs.start(edit self, wanted: PlacedProgram) {
   // A reader is only started once the last one has ended, and no other was found.
   claim before exec.start(_, _) {
-    if program.claims_speech {
-      (every each in old @running { not each.program.claims_speech })
+    if wanted.program.claims_speech {
+      (every each in old @running { not each.placed.program.claims_speech })
         and last strays.find returned none
     }
   }
 
   // All that a program starts ends with it, and holds the lock until then.
   claim before exec.start(_, given) { given.group is :tree(_) and given.extra_fds.size == 1 }
-  claim @list() == if succeeds { old @list() + [program] } else { old @list() }
+  claim @list() == if succeeds { old @list() + [wanted] } else { old @list() }
 
+  program = wanted.program
   var options = exec.Start {
+    folder: placed.place_to_start(wanted.folder),
     output: :discard,
     error: :discard,
     // A reader may be a script, or leave helpers behind that go on speaking. They end with it.
@@ -77,7 +81,7 @@ pub fn Programs.start(edit self, program: Program) {
   }
 
   match exec.start(exec.any_program(program.command[0], program.command[1..]), options) {
-    :started(child) => @running.push(Running { program, child })
+    :started(child) => @running.push(Running { placed: wanted, child })
     :not_runnable => fail cannot_start(program.name, "it isn't a program")
     :failed(reason) => fail cannot_start(program.name, "{reason}")
   }
@@ -97,28 +101,28 @@ fn Programs.check_speech_is_free(self, name: Name) {
 pub fn Programs.find_stray(self) -> Stray? {
   var helpers = List<Int>()
   for each in @running {
-    if not each.program.claims_speech { helpers.push(Exec.pid(each.child)) }
+    if not each.placed.program.claims_speech { helpers.push(Exec.pid(each.child)) }
   }
 
   strays.find(@launch.other_readers, helpers)
 }
 
 // Stops the program if it's running, and kills it if it doesn't respond.
-pub fn Programs.stop(edit self, program: Program) {
+pub fn Programs.stop(edit self, unwanted: PlacedProgram) {
   claim if not identical(@list(), old @list()) {
     last exec.stop returned ending and ending is not :timed_out
   }
 
   // It's that program which is stopped, and no other is forgotten.
   claim before exec.stop(child, _, _) {
-    any each in old @running { each.program == program and identical(each.child, child) }
+    any each in old @running { each.placed == unwanted and identical(each.child, child) }
   }
 
-  claim every other in old @list() { other == program or @list().has(other) }
+  claim every other in old @list() { other == unwanted or @list().has(other) }
 
-  at = @running.find_where(each => each.program == program) else return
+  at = @running.find_where(each => each.placed == unwanted) else return
   if exec.stop(@running[at].child, :term, grace) is :timed_out {
-    fail ProgramError { message: "{program.name} can't be stopped" }
+    fail ProgramError { message: "{unwanted.program.name} can't be stopped" }
   }
 
   _ = @running.remove(at)
@@ -137,13 +141,13 @@ pub fn Programs.wait_for_exit(self) {
 pub fn Programs.take_exit(edit self) -> Text? {
   claim identical(@list(), old @list()) or Exec.has_ended returned true
   claim every each in old @running {
-    @list().has(each.program)
+    @list().has(each.placed)
       or any Exec.has_ended(child) returned true { identical(child, each.child) }
   }
 
   at = try @running.find_where(each => Exec.has_ended(each.child))
   ended = @running.remove(at)
-  "{ended.program.name} {describe_ending(exec.wait_for_end(ended.child))}"
+  "{ended.placed.program.name} {describe_ending(exec.wait_for_end(ended.child))}"
 }
 
 pub fn describe_ending(ending: exec.StopResult) -> Text {

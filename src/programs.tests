@@ -1,10 +1,16 @@
 import exec { Script }
 import server/scenarios { CommandResult, run_command }
+import ./profile { Program }
 
 with scenarios
 
-fn reader(name: Name) -> Program {
-  Program { name, command: [name], claims_speech: true, say: ["tell", "\{phrase}"] }
+fn reader(name: Name) -> PlacedProgram {
+  program = Program { name, command: [name], claims_speech: true, say: ["tell", "\{phrase}"] }
+  PlacedProgram { program, folder: "/" }
+}
+
+fn zoom(file: Text) -> PlacedProgram {
+  PlacedProgram { program: Program { name: "zoom", command: [file] }, folder: "/" }
 }
 
 fn open(other_readers: [Text] = []) -> Programs {
@@ -48,7 +54,7 @@ test "no reader starts beside one that the desktop started" {
   on_machine(() => passes(() => {
     var programs = open(["orca"])
     expect programs.start(reader("steady")) fails e and e.message.ends_with("as process 77")
-    expect programs.start(Program { name: "zoom", command: ["steady"] }) succeeds
+    expect programs.start(zoom("steady")) succeeds
   }))
 }
 
@@ -56,7 +62,7 @@ test "a program that ends by itself is noticed" {
   on_machine(() => passes(() => {
     var programs = open()
     programs.start(reader("steady"))
-    programs.start(Program { name: "zoom", command: ["brief"] })
+    programs.start(zoom("brief"))
     expect programs.take_exit() is none
     programs.wait_for_exit()
     expect programs.take_exit() == "zoom exited with 3" and programs.list() == [reader("steady")]

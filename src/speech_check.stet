@@ -1,6 +1,6 @@
 // One speech check. It asks the reader to say a new phrase, and looks for that at the relay.
 import exec
-import ./profile { Profile }
+import ./placed { PlacedProfile }
 import ./programs
 import ./relay { Ear }
 
@@ -22,6 +22,7 @@ pub type Check {
   // The words are random, so that nothing left over from an earlier check can pass this one.
   pub readonly phrase: Text,
   command: List<Text>,
+  folder: Text,
   deadline: MonotonicTime,
   next_ask: MonotonicTime,
   asker: exec.Child? = none,
@@ -31,7 +32,7 @@ pub type Check {
 
 pub type Progress = waiting(until: MonotonicTime) | heard(message_id: Text) | silent
 
-pub fn Check.begin(profile: Profile, time_limit: Duration) -> Check {
+pub fn Check.begin(checked: PlacedProfile, time_limit: Duration) -> Check {
   // It listens for three words, each drawn from at least 32.
   claim last Ear.listen_for(awaited) returned _ and awaited.size == 3
   claim before Random.below(choices) { choices >= 32 }
@@ -40,7 +41,13 @@ pub fn Check.begin(profile: Profile, time_limit: Duration) -> Check {
   Ear.listen_for(words)
   phrase = "Speech check {words.join(" ")}"
   now = Clock.monotonic()
-  Check { phrase, command: profile.say_command(phrase), deadline: now + time_limit, next_ask: now }
+  Check {
+    phrase,
+    command: checked.profile.say_command(phrase),
+    folder: checked.folder,
+    deadline: now + time_limit,
+    next_ask: now,
+  }
 }
 
 // Call this again when the phrase is heard, or at the time that it returns.
@@ -70,7 +77,13 @@ fn Check.ask(edit self) {
   // Nothing that it starts outlasts the check, to speak beside a reader or keep one from starting.
   claim before exec.start(_, given) { given.group is :tree(_) }
 
-  options = exec.Start { output: :discard, error: :discard, group: :tree(background_time) }
+  options = exec.Start {
+    folder: placed.place_to_start(@folder),
+    output: :discard,
+    error: :discard,
+    group: :tree(background_time),
+  }
+
   @asker_outcome = match exec.start(exec.any_program(@command[0], @command[1..]), options) {
     :started(child) => {
       @asker = child

@@ -1,14 +1,17 @@
 import exec { FakeExec, FakeStreams, Script, Scripts }
+import system { Disks, FakeDisk }
 import tasks
 import ./profile
 import ./relay { Hearing }
 import ./ssip { Accepted }
 
+with Fs, Disk, Disks, FileInfo, FileControl = FakeDisk.new()
 with Exec, Scripts = FakeExec.new(), Net = FakeStreams.new(), Ear = Hearing.new()
 
 fn begin() -> Check {
   reader = `{"name":"orca","command":["orca"],"claims_speech":true,"say":["tell","{phrase}"]}`
-  Check.begin(profile.parse(`{"name":"daily","programs":[` + reader + "]}"), 5s)
+  daily = profile.parse(`{"name":"daily","programs":[` + reader + "]}")
+  Check.begin(PlacedProfile { profile: daily, folder: "/" }, 5s)
 }
 
 fn finish(edit check: Check) -> Progress {

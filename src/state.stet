@@ -3,19 +3,22 @@ import cores
 import io
 import json { Json }
 import ./desktop
+import ./placed { PlacedProfile }
 import ./plan { Changes, Settings }
 import ./profile { Key, Profile }
 
 pub type State {
   // This is a copy, so editing or deleting the profile's file can't spoil the way back.
   pub readonly trusted: Profile? = none,
+  // The folder that its trial ran in. A state from before this was recorded has none.
+  pub readonly folder: Text? = none,
   // The desktop's own values for the settings that the trusted profile overrides.
   pub readonly originals: Settings = Map(),
   // The settings of a trial, from before it touches them until it's trusted or they're restored.
   pub readonly undo: Changes = Map(),
 }
   // Only `trust` changes what's trusted.
-  claim every method except [trust] { identical(@trusted, old @trusted) }
+  claim every method except [trust] { identical(@trusted, old @trusted) and @folder == old @folder }
 
 State is Json { is_saved = true }
 
@@ -72,12 +75,14 @@ pub fn State.postpone(edit self, key: Key) {
 }
 
 // Ends the trial by keeping its profile and settings.
-pub fn State.trust(edit self, candidate: Profile) {
+pub fn State.trust(edit self, candidate: PlacedProfile) {
+  claim identical(@trusted, some(candidate.profile)) and @folder == candidate.folder
+
   var originals = Settings()
   for key, change in @undo {
-    if not candidate.settings.has(key) { continue }
+    if not candidate.profile.settings.has(key) { continue }
     originals[key] = if @originals.has(key) { @originals[key] } else { change.from }
   }
 
-  self = State { trusted: candidate, originals }
+  self = State { trusted: candidate.profile, folder: candidate.folder, originals }
 }

@@ -4,9 +4,10 @@ import ./profile
 
 with Fs, Disk, FileInfo, FileControl = FakeDisk.new()
 
-fn profile_with(settings: Str) -> Profile {
+fn profile_with(settings: Str) -> PlacedProfile {
   reader = `{"name":"orca","command":["orca"],"claims_speech":true,"say":["tell","{phrase}"]}`
-  profile.parse(`{"name":"p","programs":[` + reader + `],"settings":` + settings + "}")
+  parsed = profile.parse(`{"name":"p","programs":[` + reader + `],"settings":` + settings + "}")
+  PlacedProfile { profile: parsed, folder: "/a" }
 }
 
 test "the desktop's own values outlast a chain of trusted profiles" {

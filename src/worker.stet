@@ -10,8 +10,9 @@ import ./control
 import ./desktop { Dconf, Store }
 import ./folder { Folder }
 import ./pace { Pace }
+import ./placed { PlacedProfile, PlacedProgram }
 import ./plan { Plan }
-import ./profile { Profile, Program }
+import ./profile { Profile }
 import ./programs { Launch, Programs }
 import ./relay { Ear, Hearing }
 import ./speech { Service }
@@ -38,6 +39,8 @@ type Worker {
   listener: net.Conn,
   programs: Programs,
   state: State,
+  // The trusted profile runs here if the state has no folder for it.
+  starting_folder: Text,
   // The state's file may differ from `state`.
   needs_save: Bool = false,
   trial: Trial? = none,
@@ -72,6 +75,7 @@ pub fn run(config: Config) {
       signals,
       programs: Programs.open(folder.programs_lock(), launch(config)),
       state: state.load(folder.state()),
+      starting_folder: placed.working_folder(),
       listener: net.listen_at(folder.control_socket()),
     }
 
@@ -105,7 +109,7 @@ fn Worker.serve(edit self) {
   loop {
     invariant after Worker.run_trial(left, _) failed _ { desktop.tried_to_restore(left.state.undo) }
 
-    @run_trial(@guard_trusted()) catch interruption {
+    @run_trial(placed.here(@guard_trusted())) catch interruption {
       match interruption {
         :go_back(reason) => @go_back(@explain(reason))
         :stop => return @shut_down()

@@ -949,3 +949,31 @@ test "a profile's programs and say command run in the folder of its trial, or el
     }
   })
 }
+
+// Writes a state that trusts daily, as the worker saved one before it recorded a trial's folder.
+fn write_earlier_state(helper: Str) {
+  reader = `{"name":"orca","command":["orca"],"claims_speech":true,"say":["tell","{phrase}"]}`
+  trusted = `{"name":"daily","programs":[` + reader + "," + helper + `],"settings":{}}`
+  saved = `{"trusted":` + trusted + `,"originals":{},"undo":{}}`
+  write_file("/home/ann/.local/state/safety-net/state.json", saved)
+}
+
+test "a state with no folder uses each worker's own, until the next confirmation" {
+  on_desktop(() => {
+    write_earlier_state(`{"name":"braille","command":["braille"]}`)
+    move_to("/a")
+    var worker = start_worker()
+    expect Desk.folder_of("orca") == "/a"
+    expect switch("daily", ["orca", "braille"]).stdout.starts_with("Nothing has to stop")
+    is_kept = each(true, false)
+    expect run_command(if is_kept { "confirm" } else { "back" }).exit_code == 0
+
+    kill_worker(worker)
+    move_to("/b")
+    worker = start_worker()
+    wait(3s)
+    for name in ["orca", "braille", "tell"] {
+      expect Desk.folder_of(name) == if is_kept { "/a" } else { "/b" }
+    }
+  })
+}

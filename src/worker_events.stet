@@ -47,7 +47,7 @@ fn Worker.give_way_to_stray(edit self) {
   if not @programs.has_reader() { return }
   if @trial is not none { fail Interruption.go_back(stray.describe()) }
   @record(["{stray.describe()}."])
-  @report(@stop_programs(program => program.claims_speech))
+  @report(@stop_programs(each => each.program.claims_speech))
 }
 
 fn Worker.serve_caller(edit self, take caller: net.Conn) {
@@ -70,7 +70,10 @@ fn Worker.serve_caller(edit self, take caller: net.Conn) {
         return control.answer(caller, false, [reason])
       }
 
-      planned = @plan_for(candidate) catch e { return control.answer(caller, false, [e.message]) }
+      planned = @plan_for(placed.here(candidate)) catch e {
+        return control.answer(caller, false, [e.message])
+      }
+
       control.answer(caller, true, planned.steps())
     }
     :switch(candidate) => {
@@ -107,12 +110,12 @@ fn Worker.why_no_switch(self, candidate: Profile) -> Text? {
 }
 
 fn Worker.status(self) -> List<Text> {
-  names = @programs.list().map(program => copy program.name)
+  names = @programs.list().map(each => copy each.program.name)
   var lines: List<Text> = ["Trusted profile: {@state.trusted?.name else "none yet"}."]
   if @trial is some(trial) {
     lines.push(trial.describe(Clock.monotonic()))
   } else {
-    lines += @missing_programs().map(program => "{program.name} should be running, and isn't.")
+    lines += @missing_programs().map(each => "{each.program.name} should be running, and isn't.")
     lines += @state.undo.map((key, _) => "{key} isn't restored yet.")
   }
 

@@ -41,14 +41,14 @@ fn Worker.do_next_chore(edit self) {
 
 // Deals with either the readers or the helpers. One of a trial's may have resisted being stopped.
 fn Worker.put_programs_right(edit self, readers: Bool) -> List<Text> {
-  leftovers = @leftover_programs().filter(program => program.claims_speech == readers)
+  leftovers = @leftover_programs().filter(each => each.program.claims_speech == readers)
   @stop_programs(program => leftovers.has(program))
-    + @start_trusted(program => program.claims_speech == readers)
+    + @start_trusted(each => each.program.claims_speech == readers)
 }
 
 fn Worker.due(self, chore: Chore) -> MonotonicTime {
   not_needed = MonotonicTime.distant_future()
-  is_reader_wrong = @wrong_programs().any(program => program.claims_speech)
+  is_reader_wrong = @wrong_programs().any(each => each.program.claims_speech)
   match chore {
     :start_reader => if is_reader_wrong { @upkeep.reader_pace.not_before } else { not_needed }
     :repair => if @needs_repair() { @upkeep.repair_pace.not_before } else { not_needed }
@@ -60,16 +60,16 @@ fn Worker.due(self, chore: Chore) -> MonotonicTime {
   }
 }
 
-fn Worker.leftover_programs(self) -> List<Program> {
+fn Worker.leftover_programs(self) -> List<PlacedProgram> {
   plan.to_stop(@programs.list(), @trusted_programs())
 }
 
-fn Worker.wrong_programs(self) -> List<Program> { @missing_programs() + @leftover_programs() }
+fn Worker.wrong_programs(self) -> List<PlacedProgram> { @missing_programs() + @leftover_programs() }
 
 fn Worker.needs_repair(self) -> Bool {
   @needs_save
     or not @state.undo.is_empty()
-    or @wrong_programs().any(program => not program.claims_speech)
+    or @wrong_programs().any(each => not each.program.claims_speech)
 }
 
 // A trusted reader that says anything at all is left alone. It may just be unable to take the
@@ -77,7 +77,8 @@ fn Worker.needs_repair(self) -> Bool {
 fn Worker.check_trusted(edit self) {
   trusted = copy (@state.trusted else panic("a check is only due for a trusted profile"))
   began = Clock.monotonic()
-  has_spoken = @check_speech(trusted) or Ear.spoke_at() > began
+  checked = PlacedProfile { profile: trusted, folder: @trusted_folder() }
+  has_spoken = @check_speech(checked) or Ear.spoke_at() > began
 
   // A reader that has ended meanwhile isn't well, whatever it said. That's been reported already.
   if not @programs.has_reader() { return }
@@ -86,7 +87,7 @@ fn Worker.check_trusted(edit self) {
     @upkeep.checked_at = Clock.monotonic()
     if not @needs_repair() { @upkeep.reported.clear() }
   } else {
-    problems = @stop_programs(program => program.claims_speech)
+    problems = @stop_programs(each => each.program.claims_speech)
     @report(["{trusted.reader().name} went silent, and is being restarted."] + problems)
   }
 }

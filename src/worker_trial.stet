@@ -3,7 +3,7 @@ part of worker
 
 fn is_confirmed(trial: Trial?) -> Bool { trial is some(current) and current.stage is :confirmed }
 
-fn Worker.run_trial(edit self, candidate: Profile) {
+fn Worker.run_trial(edit self, candidate: PlacedProfile) {
   // A new trial never overwrites the way back from the last one.
   proved require @state.undo.is_empty()
 
@@ -31,8 +31,8 @@ fn Worker.run_trial(edit self, candidate: Profile) {
   // However the trial fails, it leaves the way back for all that it wrote.
   claim if fails { desktop.can_undo_writes(@state.undo) }
 
-  @trial = Trial.new(candidate.name)
-  @record(["The trial of {candidate.name} begins."])
+  @trial = Trial.new(candidate.profile.name)
+  @record(["The trial of {candidate.profile.name} begins."])
   steps = @switch_to(candidate) catch e {
     fail Interruption.go_back(match e {
       desktop.SettingError(failure) => failure.message
@@ -55,17 +55,18 @@ fn Worker.run_trial(edit self, candidate: Profile) {
   @trust(candidate)
 }
 
-fn Worker.plan_for(self, candidate: Profile) -> Plan {
-  wanted = plan.wanted_settings(@state.originals, candidate)
+fn Worker.plan_for(self, candidate: PlacedProfile) -> Plan {
+  wanted = plan.wanted_settings(@state.originals, candidate.profile)
+  wanted_programs = placed.programs_in(candidate.profile.programs, candidate.folder)
   Plan {
-    stop: plan.to_stop(@programs.list(), candidate.programs),
+    stop: plan.to_stop(@programs.list(), wanted_programs),
     changes: desktop.survey(wanted),
-    start: plan.to_start(@programs.list(), candidate.programs),
+    start: plan.to_start(@programs.list(), wanted_programs),
   }
 }
 
 // Returns the steps that it took.
-fn Worker.switch_to(edit self, candidate: Profile) -> List<Text> {
+fn Worker.switch_to(edit self, candidate: PlacedProfile) -> List<Text> {
   proved require @state.undo.is_empty()
   claim before desktop.apply(changes) {
     last Worker.save(_, saved) returned _ and identical(saved.undo, changes)
@@ -108,7 +109,7 @@ fn Worker.save(self, saved: State) {
 }
 
 // Returns whether a new test phrase got from the profile's reader to the speech service.
-fn Worker.check_speech(edit self, checked: Profile) -> Bool {
+fn Worker.check_speech(edit self, checked: PlacedProfile) -> Bool {
   claim if succeeds and result { Check.begin called and last Check.advance returned :heard(_) }
   claim if is_confirmed(@trial) { is_confirmed(old @trial) or Trial.confirm returned true }
   claim if is_confirmed(old @trial) { is_confirmed(@trial) and Trial.confirm never returned true }
@@ -116,7 +117,7 @@ fn Worker.check_speech(edit self, checked: Profile) -> Bool {
   claim if fails Interruption.switch(_) { @state.undo.is_empty() }
 
   var check = Check.begin(checked, @config.speech_within)
-  subject = "\"{check.phrase}\" from {checked.reader().name}"
+  subject = "\"{check.phrase}\" from {checked.profile.reader().name}"
   while @programs.has_reader() {
     match check.advance() {
       :waiting(until) => @wait(until, wants_phrase: true)
@@ -135,7 +136,7 @@ fn Worker.check_speech(edit self, checked: Profile) -> Bool {
   false
 }
 
-fn Worker.require_speech(edit self, candidate: Profile) {
+fn Worker.require_speech(edit self, candidate: PlacedProfile) {
   if not @check_speech(candidate) { fail Interruption.go_back("it was silent") }
 }
 
@@ -149,7 +150,7 @@ fn Worker.ask_to_confirm(edit self, steps: [Text]) {
 }
 
 // Checks again whenever the reader has been quiet, so a freeze needn't last until the deadline.
-fn Worker.await_confirmation(edit self, candidate: Profile) {
+fn Worker.await_confirmation(edit self, candidate: PlacedProfile) {
   claim if succeeds { is_confirmed(old @trial) or Trial.confirm returned true }
   claim if succeeds { is_confirmed(@trial) }
   claim identical(@state, old @state)
@@ -162,7 +163,7 @@ fn Worker.await_confirmation(edit self, candidate: Profile) {
     if Clock.monotonic() >= next_check { @require_speech(candidate) } else { @wait(next_check) }
   }
 
-  @record(["The tester confirmed {candidate.name}."])
+  @record(["The tester confirmed {candidate.profile.name}."])
 }
 
 // Returns false if the state's file has something else, or can't be read.
@@ -178,7 +179,7 @@ fn Worker.is_state_on_disk(self) -> Bool {
 // If this can't be saved, the trial fails, since a restart would undo it. But a save that fails may
 // have replaced the file all the same. Going back then could leave the new profile trusted after a
 // restart, with the old one's settings, so the profile stays and the save is tried again later.
-fn Worker.trust(edit self, candidate: Profile) {
+fn Worker.trust(edit self, candidate: PlacedProfile) {
   claim before State.trust(_, trusted) { identical(trusted, candidate) }
   claim if fails {
     identical(@state, old @state) and last Worker.is_state_on_disk returned true
@@ -186,10 +187,10 @@ fn Worker.trust(edit self, candidate: Profile) {
 
   var next = copy @state
   next.trust(candidate)
-  var news = "{candidate.name} is now trusted.", is_saved = true
+  var news = "{candidate.profile.name} is now trusted.", is_saved = true
   @save(next) catch e {
     if @is_state_on_disk() { fail Interruption.go_back(e.message) }
-    news = "{candidate.name} is trusted for now, but a restart may undo that: {e.message}."
+    news = "{candidate.profile.name} is trusted for now, but a restart may undo that: {e.message}."
     is_saved = false
   }
 

@@ -23,7 +23,7 @@ fn Worker.go_back(edit self, news: Text) {
   @trial = none
   @record([news])
   wanted = @trusted_programs()
-  var problems = @stop_programs(program => program.claims_speech or not wanted.has(program))
+  var problems = @stop_programs(each => each.program.claims_speech or not wanted.has(each))
   problems += @restore_settings()
   problems += @start_trusted(_ => true)
   @upkeep = Upkeep { reported: Set.of(problems) }
@@ -56,18 +56,24 @@ fn Worker.answer_callers(edit self, is_back: Bool, report: [Text]) {
   if @back_caller.take() is some(caller) { control.answer(caller, is_back, report) }
 }
 
-fn Worker.trusted_programs(self) -> List<Program> {
-  claim if @state.trusted is some(trusted) { result == trusted.programs } else { result.is_empty() }
+fn Worker.trusted_folder(self) -> Str { @state.folder else @starting_folder }
 
-  copy (@state.trusted?.programs else [])
+fn Worker.trusted_programs(self) -> List<PlacedProgram> {
+  claim if @state.trusted is some(trusted) {
+    result == placed.programs_in(trusted.programs, @trusted_folder())
+  } else {
+    result.is_empty()
+  }
+
+  placed.programs_in(@state.trusted?.programs else [], @trusted_folder())
 }
 
-fn Worker.missing_programs(self) -> List<Program> {
+fn Worker.missing_programs(self) -> List<PlacedProgram> {
   plan.to_start(@programs.list(), @trusted_programs())
 }
 
 // This and the next two functions return what went wrong.
-fn Worker.stop_programs(edit self, is_unwanted: fn(Program) -> Bool) -> List<Text> {
+fn Worker.stop_programs(edit self, is_unwanted: fn(PlacedProgram) -> Bool) -> List<Text> {
   claim identical(@state, old @state)
   claim every program in old @programs.list() {
     not is_unwanted(program) or Programs.stop(_, program) called
@@ -75,15 +81,15 @@ fn Worker.stop_programs(edit self, is_unwanted: fn(Program) -> Bool) -> List<Tex
 
   var problems = List<Text>()
   unwanted = @programs.list().filter(is_unwanted)
-  for at, program in reverse unwanted {
+  for at, each in reverse unwanted {
     invariant every done in at..unwanted.size { Programs.stop(_, unwanted[done]) called }
 
-    @programs.stop(program) catch e {
+    @programs.stop(each) catch e {
       problems.push("{e.message}.")
       continue
     }
 
-    @record(["Stopped {program.name}."])
+    @record(["Stopped {each.program.name}."])
   }
 
   problems
@@ -142,7 +148,7 @@ fn Worker.restore_settings(edit self) -> List<Text> {
   problems
 }
 
-fn Worker.start_trusted(edit self, is_wanted: fn(Program) -> Bool) -> List<Text> {
+fn Worker.start_trusted(edit self, is_wanted: fn(PlacedProgram) -> Bool) -> List<Text> {
   claim identical(@state, old @state)
   claim every program in @trusted_programs() {
     not is_wanted(program) or @programs.list().has(program) or Programs.start(_, program) failed _
@@ -150,19 +156,19 @@ fn Worker.start_trusted(edit self, is_wanted: fn(Program) -> Bool) -> List<Text>
 
   var problems = List<Text>()
   missing = @missing_programs().filter(is_wanted)
-  for at, program in missing {
+  for at, each in missing {
     invariant every kept in old @programs.list() { @programs.list().has(kept) }
     invariant every done in missing[..at] {
       @programs.list().has(done) or Programs.start(_, done) failed _
     }
 
-    @programs.start(program) catch e {
+    @programs.start(each) catch e {
       problems.push("{e.message}.")
       continue
     }
 
-    if program.claims_speech { @upkeep.checked_at = none }
-    @record(["Started {program.name}."])
+    if each.program.claims_speech { @upkeep.checked_at = none }
+    @record(["Started {each.program.name}."])
   }
 
   problems

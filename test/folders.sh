@@ -54,10 +54,21 @@ fails_with 'it was silent' switch daily.json
 wait_for awk 'END { exit NR != 3 }' ran
 test "$(cut -d ' ' -f 1 ran | xargs)" = "first second first"
 
+echo "A path that leads nowhere in that folder isn't looked for in /."
+touch b/bin
+sed 's|./reader|bin/true|' daily.json > astray.json
+fails_with "daily can't start" switch astray.json
+
 echo "If that folder is gone, they run in /."
 restart_in "$a"
 net switch plain.json
 net confirm
 restart_in b rm -r "$a"
 has_run "plain in /"
+
+echo "A trial follows the worker's folder if that's renamed."
+cp say.sh b
+mv b c
+net switch daily.json
+test "$(tail -n 1 ran)" = "second in $DESK/c"
 test ! -e two-readers
