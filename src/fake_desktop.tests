@@ -202,6 +202,11 @@ fn other_program(name: Str) -> u8 {
     "spd-say" => spd_say()
     "orca" | "odilia" | "mute" => reader(name)
     "zoom" | "braille" => helper(name, forever)
+    "python3" => if Env.get("SPEECHD_ADDRESS") is none {
+      helper(name, forever)
+    } else {
+      reader(name)
+    }
     "brief" => helper(name, 15s)
     else => 127
   }

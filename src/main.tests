@@ -25,3 +25,42 @@ test "validate refuses Orca as a helper" with scenarios {
     }
   })
 }
+
+fn mine(command: Str) -> Text {
+  `{"name":"mine","claims_speech":true,"say":["notify-send","{phrase}"],"command":` + command + "}"
+}
+
+fn helper(name: Str, command: Str) -> Text { "\{\"name\":\"{name}\",\"command\":{command}}" }
+
+fn validate(programs: [Text]) -> CommandResult {
+  scenarios.write_file("p.json", `{"name":"next","programs":[` + programs.join(",") + "]}")
+  run_command("validate p.json")
+}
+
+test "validate refuses a helper that has the reader's command" with scenarios {
+  scenarios.run(main, autostart: false, () => {
+    refusal = CommandResult {
+      exit_code: 2,
+      stderr: "safety-net: p.json: spare is a screen reader, so it can't run beside mine\n",
+    }
+
+    expect validate([mine(`["./reader"]`), helper("spare", `["./reader"]`)]) == refusal
+
+    fast = `["python3","reader.py","--fast"]`
+    braille = helper("braille", `["brltty","-n"]`)
+    expect validate([helper("spare", fast), braille, mine(fast)]) == refusal
+  })
+}
+
+test "validate passes a helper whose command is only like the reader's" with scenarios {
+  (reader, other) = each(
+    (`["python3","reader.py"]`, `["python3","braille.py"]`),
+    (`["./reader"]`, `["./reader","--braille-only"]`),
+    (`["./run","a b"]`, `["./run","a","b"]`),
+  )
+
+  scenarios.run(main, autostart: false, () => {
+    expect validate([mine(reader), helper("braille", other)])
+      == CommandResult { stdout: "next is a valid profile.\n" }
+  })
+}

@@ -951,16 +951,17 @@ test "a profile's programs and say command run in the folder of its trial, or el
 }
 
 // Writes a state that trusts daily, as the worker saved one before it recorded a trial's folder.
-fn write_earlier_state(helper: Str) {
-  reader = `{"name":"orca","command":["orca"],"claims_speech":true,"say":["tell","{phrase}"]}`
-  trusted = `{"name":"daily","programs":[` + reader + "," + helper + `],"settings":{}}`
+fn write_earlier_state(reader: Str, helper: Str) {
+  entry = `{"name":"*","command":["*"],"claims_speech":true,"say":["tell","{phrase}"]}`
+  trusted =
+    `{"name":"daily","programs":[` + entry.replace("*", reader) + "," + helper + `],"settings":{}}`
   saved = `{"trusted":` + trusted + `,"originals":{},"undo":{}}`
   write_file("/home/ann/.local/state/safety-net/state.json", saved)
 }
 
 test "a state with no folder uses each worker's own, until the next confirmation" {
   on_desktop(() => {
-    write_earlier_state(`{"name":"braille","command":["braille"]}`)
+    write_earlier_state("orca", `{"name":"braille","command":["braille"]}`)
     move_to("/a")
     var worker = start_worker()
     expect Desk.folder_of("orca") == "/a"
@@ -975,5 +976,42 @@ test "a state with no folder uses each worker's own, until the next confirmation
     for name in ["orca", "braille", "tell"] {
       expect Desk.folder_of(name) == if is_kept { "/a" } else { "/b" }
     }
+  })
+}
+
+// Writes a profile with a reader and any one helper, named spare. The commands are JSON.
+fn write_commands(name: Str, reader: Str, helper: Str? = none) {
+  speech = `"claims_speech":true,"say":["tell","{phrase}"]`
+  var entries = "\{\"name\":\"{name}\",\"command\":{reader},{speech}}"
+  if helper is some(command) { entries += `,{"name":"spare","command":` + command + "}" }
+  write_file(name, "\{\"name\":\"{name}\",\"programs\":[{entries}]}")
+}
+
+test "a profile that has the trusted reader as a helper is refused, and nothing changes" {
+  on_desktop(() => {
+    _ = start_worker()
+    write_commands("old", `["python3","old.py"]`)
+    expect run_command("switch old").exit_code == 0 and run_command("confirm").exit_code == 0
+    before = (story(), status(), Desk.starts())
+
+    write_commands("new", `["python3","new.py"]`, `["python3","old.py"]`)
+    refusal = CommandResult {
+      exit_code: 1,
+      stdout: "spare is a screen reader, so it can't run beside new.\n",
+    }
+
+    expect run_command("plan new") == refusal and run_command("switch new") == refusal
+    expect (story(), status(), Desk.starts()) == before
+    expect run_command("validate new").exit_code == 0
+  })
+}
+
+test "a trusted helper that has its reader's command is left out" {
+  on_desktop(() => {
+    write_earlier_state("odilia", `{"name":"spare","command":["odilia"]}`)
+    _ = start_worker()
+    wait(2m)
+    expect status().contains("Running: odilia.") and Desk.starts() == ["odilia"]
+    expect was_spoken("spare can't start: it's a screen reader")
   })
 }
