@@ -67,6 +67,18 @@ pub fn Profile.reader(self) -> read Program {
   @programs.first_where(program => program.claims_speech) else panic("a profile has one reader")
 }
 
+// The program is a helper that has the command of this profile's reader.
+pub spec fn runs_reader_of(program: Program, owner: Profile?) -> Bool {
+  not program.claims_speech and owner is some(known) and program.command == known.reader().command
+}
+
+// No helper of the candidate's runs its own reader, or the trusted profile's.
+pub spec fn has_only_true_helpers(candidate: Profile, trusted: Profile?) -> Bool {
+  every program in candidate.programs {
+    not runs_reader_of(program, candidate) and not runs_reader_of(program, trusted)
+  }
+}
+
 // Returns the command that asks this profile's reader to speak the phrase.
 pub fn Profile.say_command(self, phrase: Str) -> List<Text> {
   say = @reader().say else panic("a reader has a say command")

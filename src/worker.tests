@@ -1015,3 +1015,39 @@ test "a trusted helper that has its reader's command is left out" {
     expect was_spoken("spare can't start: it's a screen reader")
   })
 }
+
+table Script | command: Str {
+  plain      | `["python3","a"]`
+  longer     | `["python3","a","b"]`
+  joined     | `["python3","a b"]`
+}
+
+data Attempt { reader: Script, helper: Script, is_kept: Bool }
+type Attempts = List<Attempt> where it.size <= 6
+
+test "a helper is refused exactly if it has its own reader's command, or the trusted one's" (
+  attempts: Attempts,
+) {
+  set_time_limit(300s)
+  on_desktop(() => {
+    _ = start_worker()
+    var trusted: Script? = none
+    for at, attempt in attempts {
+      move_to("/f{at}")  // The rule is only about the words.
+      write_commands("next", attempt.reader.command, attempt.helper.command)
+      is_own = attempt.helper == attempt.reader
+      expect run_command("validate next").exit_code == if is_own { 2 } else { 0 }
+
+      is_refused = is_own or trusted == attempt.helper
+      for request in ["plan next", "switch next"] {
+        result = run_command(request)
+        expect result.exit_code == if is_refused { 1 } else { 0 }
+        expect result.stdout.starts_with("spare is a screen reader") == is_refused
+      }
+
+      if is_refused { continue }
+      expect run_command(if attempt.is_kept { "confirm" } else { "back" }).exit_code == 0
+      if attempt.is_kept { trusted = attempt.reader }
+    }
+  })
+}

@@ -9,7 +9,9 @@ fn Worker.wait(edit self, deadline: MonotonicTime, wants_phrase: Bool = false) {
   claim if is_confirmed(@trial) { is_confirmed(old @trial) or Trial.confirm returned true }
   claim if is_confirmed(old @trial) { is_confirmed(@trial) and Trial.confirm never returned true }
   claim identical(@state, old @state)
-  claim if fails Interruption.switch(_) { @state.undo.is_empty() }
+  claim if fails Interruption.switch(candidate) {
+    @state.undo.is_empty() and profile.has_only_true_helpers(candidate, @state.trusted)
+  }
 
   confirm_by = @trial?.deadline() else MonotonicTime.distant_future()
   if Clock.monotonic() >= confirm_by { fail Interruption.go_back("it wasn't confirmed in time") }

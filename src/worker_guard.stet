@@ -15,7 +15,9 @@ type Chore = start_reader | repair | check
 
 // Returns the next profile that the tester wants to try.
 fn Worker.guard_trusted(edit self) -> Profile {
-  claim if succeeds { @state.undo.is_empty() }
+  claim if succeeds {
+    @state.undo.is_empty() and profile.has_only_true_helpers(result, @state.trusted)
+  }
 
   loop {
     @do_next_chore() catch :switch(candidate) { return candidate }

@@ -4,8 +4,9 @@ part of worker
 fn is_confirmed(trial: Trial?) -> Bool { trial is some(current) and current.stage is :confirmed }
 
 fn Worker.run_trial(edit self, candidate: PlacedProfile) {
-  // A new trial never overwrites the way back from the last one.
+  // A new trial never overwrites the way back from the last one, or has a reader as a helper.
   proved require @state.undo.is_empty()
+  proved require profile.has_only_true_helpers(candidate.profile, @state.trusted)
 
   claim before Worker.trust(_, trusted) {
     identical(trusted, candidate)
@@ -114,7 +115,9 @@ fn Worker.check_speech(edit self, checked: PlacedProfile) -> Bool {
   claim if is_confirmed(@trial) { is_confirmed(old @trial) or Trial.confirm returned true }
   claim if is_confirmed(old @trial) { is_confirmed(@trial) and Trial.confirm never returned true }
   claim identical(@state, old @state)
-  claim if fails Interruption.switch(_) { @state.undo.is_empty() }
+  claim if fails Interruption.switch(candidate) {
+    @state.undo.is_empty() and profile.has_only_true_helpers(candidate, @state.trusted)
+  }
 
   var check = Check.begin(checked, @config.speech_within)
   subject = "\"{check.phrase}\" from {checked.profile.reader().name}"

@@ -154,6 +154,11 @@ fn Worker.start_trusted(edit self, is_wanted: fn(PlacedProgram) -> Bool) -> List
     not is_wanted(program) or @programs.list().has(program) or Programs.start(_, program) failed _
   }
 
+  // Whatever an earlier worker trusted, its reader isn't started as a helper.
+  claim every each in @programs.list() {
+    (old @programs.list()).has(each) or not profile.runs_reader_of(each.program, @state.trusted)
+  }
+
   var problems = List<Text>()
   missing = @missing_programs().filter(is_wanted)
   for at, each in missing {
