@@ -38,6 +38,7 @@
 6. The log shows what was tried and why it ended, and never what my screen reader read to me.
 7. The trusted profile comes back with the programs that I confirmed, whatever folder the worker
    starts in.
+8. A command that the worker knows to be a reader's never runs as a helper.
 
 ## Other rules
 - Only the user who runs the worker can give it commands. Anyone else, even root, gets no answer.
@@ -45,8 +46,10 @@
 - There's one trial at a time. `switch` and `plan` are refused during one, and until its settings
   are all restored.
 - A program whose name or file name is `orca` or an `--other-reader` has to have `claims_speech`.
-  Otherwise `switch` and `plan` are refused, and if it's in the trusted profile, it isn't started.
-  `validate` has no worker to ask, so it only knows `orca`.
+  So does one with the command of its own profile's reader or the trusted one, in any folder.
+  Otherwise `switch` and `plan` are refused. If it's in the trusted profile, it isn't started, so
+  `status` lists it as missing and `back` exits with 1. `validate` has no worker to ask, so it only
+  knows `orca` and the profile's own reader.
 - A program that two profiles define alike, in the same folder, keeps running through a switch. Going
   back always restarts the reader.
 - A trial's folder is remembered by its path, so one that's moved counts as gone. If the worker's own

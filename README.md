@@ -38,9 +38,12 @@ A profile is a JSON file such as [examples/daily.json](examples/daily.json).
 
 - `programs` are started in order, without a shell, and have to stay in the foreground. Exactly one
   has `claims_speech`, and it has to honor `SPEECHD_ADDRESS`, as Speech Dispatcher's libraries do.
-  A profile is refused if another is `orca`, or a reader that you've named with `--other-reader`.
   What programs print is discarded. To keep it, use a command like
   `["sh", "-c", "exec orca >~/orca.txt 2>&1"]`.
+- The other programs are helpers, and a profile is refused if one of them is a screen reader. That
+  means `orca`, a reader that you've named with `--other-reader`, or a helper whose whole command is,
+  word for word, that of its own profile's reader or the trusted profile's. This misses the same
+  reader by another path, with other arguments or inside a script, and one that's no longer trusted.
 - `say` is a command that makes that reader speak `{phrase}`. Orca reads notifications aloud, so
   `notify-send` suits it while Do Not Disturb is off.
 - `settings` has dconf keys, with values as `dconf write` takes them. `null` removes a setting.

@@ -136,7 +136,7 @@ fn perform(options: Options) -> u8 {
     :status => ask_worker(state_folder(options), :status)
     :validate(file) => {
       candidate = read_profile(file)
-      if strays.unmarked_reader(candidate, strays.usual_readers) is some(mistake) {
+      if strays.unmarked_reader(candidate, none, strays.usual_readers) is some(mistake) {
         fail Failure { message: "{file}: {mistake}" }
       }
 

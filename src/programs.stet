@@ -4,7 +4,7 @@ import io
 import net
 import tasks
 import ./placed { PlacedProgram }
-import ./profile { Name }
+import ./profile { Name, Profile }
 import ./strays { Stray }
 
 // How long a program has between SIGTERM and SIGKILL. A frozen reader costs this much silence.
@@ -49,7 +49,7 @@ pub fn Programs.list(self) -> List<PlacedProgram> { @running.map(each => each.pl
 
 pub fn Programs.has_reader(self) -> Bool { @running.any(each => each.placed.program.claims_speech) }
 
-pub fn Programs.start(edit self, wanted: PlacedProgram) {
+pub fn Programs.start(edit self, wanted: PlacedProgram, trusted: Profile?) {
   // A reader is only started once the last one has ended, and no other was found.
   claim before exec.start(_, _) {
     if wanted.program.claims_speech {
@@ -75,8 +75,9 @@ pub fn Programs.start(edit self, wanted: PlacedProgram) {
   if program.claims_speech {
     @check_speech_is_free(program.name)
     options.env = [exec.Variable { name: "SPEECHD_ADDRESS", value: @launch.relay_address }]
-  } else if strays.has_reader_name(program, @launch.other_readers) {
-    // A profile may have become trusted before the worker knew that name.
+  } else if strays.has_reader_name(program, @launch.other_readers)
+      or strays.has_reader_command(program, trusted) {
+    // A profile may have become trusted before the worker knew that this is a reader.
     fail cannot_start(program.name, "it's a screen reader, and doesn't have \"claims_speech\"")
   }
 

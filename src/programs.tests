@@ -36,8 +36,8 @@ fn passes<E>(steps: fn() fails E) -> u8 {
 test "a second reader has to wait until the first is stopped, even a frozen one" {
   on_machine(() => passes(() => {
     var programs = open()
-    programs.start(reader("frozen"))
-    expect programs.start(reader("steady")) fails ProgramError {
+    programs.start(reader("frozen"), trusted: none)
+    expect programs.start(reader("steady"), trusted: none) fails ProgramError {
       message: "steady can't start: the last reader hasn't ended",
     }
 
@@ -45,7 +45,7 @@ test "a second reader has to wait until the first is stopped, even a frozen one"
     programs.stop(reader("frozen"))
     expect 2s <= Clock.monotonic() - began < 3s
 
-    programs.start(reader("steady"))
+    programs.start(reader("steady"), trusted: none)
     expect programs.list() == [reader("steady")]
   }))
 }
@@ -53,16 +53,17 @@ test "a second reader has to wait until the first is stopped, even a frozen one"
 test "no reader starts beside one that the desktop started" {
   on_machine(() => passes(() => {
     var programs = open(["orca"])
-    expect programs.start(reader("steady")) fails e and e.message.ends_with("as process 77")
-    expect programs.start(zoom("steady")) succeeds
+    expect programs.start(reader("steady"), trusted: none) fails e
+      and e.message.ends_with("as process 77")
+    expect programs.start(zoom("steady"), trusted: none) succeeds
   }))
 }
 
 test "a program that ends by itself is noticed" {
   on_machine(() => passes(() => {
     var programs = open()
-    programs.start(reader("steady"))
-    programs.start(zoom("brief"))
+    programs.start(reader("steady"), trusted: none)
+    programs.start(zoom("brief"), trusted: none)
     expect programs.take_exit() is none
     programs.wait_for_exit()
     expect programs.take_exit() == "zoom exited with 3" and programs.list() == [reader("steady")]

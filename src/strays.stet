@@ -44,10 +44,18 @@ pub fn has_reader_name(program: Program, names: [Text]) -> Bool {
   names.any(name => file_name(name) == program.name or process_name(name) == process)
 }
 
+// Returns whether the program's whole command is, word for word, that of this profile's reader.
+pub fn has_reader_command(program: Program, owner: Profile?) -> Bool {
+  owner is some(known) and program.command == known.reader().command
+}
+
 // Explains the mistake if the profile lists a reader as a helper, which would speak beside its own.
-pub fn unmarked_reader(candidate: Profile, names: [Text]) -> Text? {
+pub fn unmarked_reader(candidate: Profile, trusted: Profile?, names: [Text]) -> Text? {
   helper = try candidate.programs.first_where(program => {
-    not program.claims_speech and has_reader_name(program, names)
+    not program.claims_speech
+      and (has_reader_name(program, names)
+        or has_reader_command(program, candidate)
+        or has_reader_command(program, trusted))
   })
 
   "{helper.name} is a screen reader, so it can't run beside {candidate.reader().name}"

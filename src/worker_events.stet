@@ -108,7 +108,7 @@ fn Worker.why_no_switch(self, candidate: Profile) -> Text? {
   }
 
   if not @state.undo.is_empty() { return "The last trial's settings aren't all restored yet." }
-  "{try strays.unmarked_reader(candidate, @config.other_readers)}."
+  "{try strays.unmarked_reader(candidate, @state.trusted, @config.other_readers)}."
 }
 
 fn Worker.status(self) -> List<Text> {

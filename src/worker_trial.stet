@@ -92,7 +92,7 @@ fn Worker.switch_to(edit self, candidate: PlacedProfile) -> List<Text> {
   for program in reverse planned.stop { @programs.stop(program) }
 
   desktop.apply(planned.changes)
-  for program in planned.start { @programs.start(program) }
+  for program in planned.start { @programs.start(program, @state.trusted) }
 
   steps
 }

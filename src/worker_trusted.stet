@@ -167,7 +167,7 @@ fn Worker.start_trusted(edit self, is_wanted: fn(PlacedProgram) -> Bool) -> List
       @programs.list().has(done) or Programs.start(_, done) failed _
     }
 
-    @programs.start(each) catch e {
+    @programs.start(each, @state.trusted) catch e {
       problems.push("{e.message}.")
       continue
     }
