@@ -1,0 +1,70 @@
+#!/bin/sh
+# Tests a new worker, $PROGRAM, after the last one's programs have outlived it.
+. "$(dirname "$0")/desktop.sh"
+
+# strand SCRIPT: puts a reader on trial that this shell line starts, and kills all that would end it.
+strand() {
+  cat > next.json <<END
+{"name": "next", "settings": {"/rate": "90", "/theme": null}, "programs": [{"name": "next",
+  "claims_speech": true, "command": ["sh", "-c", "$1; true"],
+  "say": ["python3", "fakes.py", "tell", "{phrase}"]}]}
+END
+  net switch next.json > /dev/null
+  survivor=$(cat reader.pid)
+  kill -STOP $worker
+  keepers=$(pgrep -P $worker)
+  kill -STOP $keepers
+  kill -KILL $keepers $worker
+  wait $worker || true
+  if flock -n speaker.lock true; then echo "the reader didn't survive"; exit 1; fi
+}
+
+recovers() {
+  began=$(date +%s)
+  start_worker
+  test $(($(date +%s) - began)) -le 10
+  wait_for sh -c "test -s reader.pid && test \$(cat reader.pid) != $survivor"
+  is_on_daily
+  test ! -e two-readers
+}
+
+printf '#!/bin/sh\nexec python3 fakes.py reader next\n' > reader
+chmod +x reader
+profile daily '"/rate": "60"'
+start_worker
+net switch daily.json
+net confirm
+cp -r settings trusted-settings
+SPEECHD_ADDRESS="unix_socket:$DESK/state/speech.sock" tail -f state/programs.lock &
+stray=$!
+
+echo "A reader that a shell script started is ended, frozen or not."
+for signal in CONT STOP; do
+  strand ./reader
+  kill -$signal "$survivor"
+  recovers
+done
+
+echo "So is one that has closed its descriptors, or cleared its variables and ignores SIGTERM."
+strand './reader 3>&-'
+recovers
+strand "trap '' TERM; "'env -i SPEECHD_ADDRESS=$SPEECHD_ADDRESS STRAY=$STRAY PATH=$PATH ./reader'
+recovers
+
+echo "A survivor has time to tidy up, even a frozen one."
+echo 'echo $$ > tidy.pid; trap "sleep 0.5 && touch tidied; exit" TERM; sleep 120 & wait' > tidy
+strand 'sh tidy & ./reader'
+kill -STOP "$(cat tidy.pid)"
+recovers
+test -e tidied
+
+echo "The tester's own processes are left running, even one that holds the lock."
+kill $worker
+wait $worker
+survivor=$(cat reader.pid)
+sh -c 'exec 3<> state/programs.lock; flock 3; touch locked; sleep 2' &
+holder=$!
+wait_for test -e locked
+recovers
+wait $holder
+grep -q '^State:.[RS]' /proc/$stray/status
