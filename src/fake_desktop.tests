@@ -5,6 +5,7 @@ import sockets
 import streams
 import system
 import tasks
+import unix
 import server/scenarios {
   CommandResult, HostProcess, becomes_true, main_host, run_command, start_command, write_file,
 }
@@ -189,6 +190,17 @@ fn tidy() -> u8 {
   })
 }
 
+// Prints its process id, and takes the given number of seconds to end after SIGTERM.
+fn dawdle() -> u8 {
+  seconds = Env.args()[0].to_int() else return 2
+  sockets.receive_signals([:term], signals => {
+    Console.print("{Process.pid()}")
+    _ = signals.next()
+    _ = tasks.sleep(Duration.from_seconds(seconds))
+    0
+  })
+}
+
 fn other_program(name: Str) -> u8 {
   if name != "dconf" and Disk.real_path(".") is :ok(folder) { Desk.note_folder(name, folder) }
   match name {
@@ -197,6 +209,7 @@ fn other_program(name: Str) -> u8 {
     "dconf" => dconf()
     "tell" => tell()
     "tidy" => tidy()
+    "dawdle" => dawdle()
     "linger" => linger()
     "loiter" => loiter()
     "spd-say" => spd_say()

@@ -1,0 +1,113 @@
+// These tests start the real worker among processes that may have outlived an earlier one.
+import exec
+import file_details
+import io
+import system
+import server/scenarios { HostProcess, main_host, start_command, wait }
+import ./fake_desktop {
+  Desk, DeskState, is_back_on_daily, kill_worker, start_worker, switch, with_daily,
+}
+import ./fake_speech { Loudspeaker, Voice }
+
+with scenarios, Loudspeaker = Voice.new(), Desk = DeskState.new()
+
+const state_folder = "/home/ann/.local/state/safety-net"
+
+type Source = this_worker | other_worker | tester
+type Temper = polite | frozen | stubborn
+
+data Suspect {
+  // This is none for a child of the one before.
+  source: Source?,
+  has_variables: Bool,
+  has_descriptor: Bool,
+  temper: Temper,
+}
+
+type Suspects = List<Suspect> where it.size <= 6
+
+// What a process was started with: its environment, and the file that's its descriptor 3.
+data Legacy { environment: Text, file: Text, position: Int }
+
+fn latest_reader_legacy() -> Legacy {
+  start =
+    Exec.start_settings.last_where(each => not each.extra_fds.is_empty()) else panic("no start")
+  Legacy {
+    environment: start.env.map(variable => "{variable.name}={variable.value}\u{0}").join(""),
+    file: "{state_folder}/programs.lock",
+    position: Exec.from_file.calls[0].args.at,
+  }
+}
+
+fn legacy_from(source: Source, ours: Legacy) -> Legacy {
+  match source {
+    :this_worker => ours
+    :other_worker => Legacy {
+      environment: ours.environment.replace(state_folder, "{state_folder}2"),
+      file: "{state_folder}2/programs.lock",
+      position: ours.position,
+    }
+    :tester => Legacy {
+      environment: "SPEECHD_ADDRESS=unix_socket:{state_folder}/speech.sock\u{0}",
+      file: ours.file,
+      position: 0,
+    }
+  }
+}
+
+// The simulated machine has no /proc of its own.
+fn show_in_proc(pid: Int, parent: Int, suspect: Suspect, legacy: Legacy) {
+  for name in ["fd", "fdinfo"] { io.make_folders("/proc/{pid}/{name}") }
+  io.save("/proc/{pid}/status", "Name:\tdawdle\nState:\tS\nPPid:\t{parent}\nUid:\t0\n")
+  environment: Text = if suspect.has_variables { legacy.environment } else { "" }
+  io.save("/proc/{pid}/environ", "HOME=/home/ann\u{0}{environment}")
+  if suspect.has_descriptor {
+    file_details.make_symlink(system.any_path(legacy.file), "/proc/{pid}/fd/3")
+    io.save("/proc/{pid}/fdinfo/3", "pos:\t{legacy.position}\nflags:\t0100002\n")
+  }
+}
+
+test "a new worker ends just what it can trace to the last one, and kills it after 2 seconds" (
+  suspects: Suspects,
+) {
+  set_time_limit(300s)
+  with_daily(worker => {
+    _ = switch("next", ["odilia"], `{"/rate":"90"}`)
+    ours = latest_reader_legacy()
+    kill_worker(worker)
+
+    var expected = List<(HostProcess, Int?)>()
+    var source = Source.tester, parent = 1, is_traced = false
+    for suspect in suspects {
+      if suspect.source is some(given) {
+        source = given
+        parent = 1
+        is_traced = false
+      }
+
+      process =
+        start_command(if suspect.temper is :stubborn { "3" } else { "1" }, program: "dawdle")
+      wait(100ms)
+      pid = process.stdout().trim().to_int() else panic("it prints its id")
+      main_host().run_function(() => {
+        show_in_proc(pid, parent, suspect, legacy_from(source, ours)) catch e { panic("{e}") }
+      })
+
+      if suspect.temper is :frozen { process.signal(:stop) }
+      if source is :this_worker and (suspect.has_variables or suspect.has_descriptor) {
+        is_traced = true
+      }
+
+      code = if suspect.temper is :stubborn { 137 } else { 0 }
+      expected.push((process, if is_traced { code } else { none }))
+      parent = pid
+    }
+
+    _ = start_worker()
+    expect is_back_on_daily()
+    for _ in 0..2 {
+      for (process, code) in expected { expect process.exit_code() == code }
+      wait(5s)
+    }
+  })
+}
