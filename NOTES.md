@@ -39,6 +39,7 @@
 7. The trusted profile comes back with the programs that I confirmed, whatever folder the worker
    starts in.
 8. A command that the worker knows to be a reader's never runs as a helper.
+9. The worker never ends a process that didn't come from a worker with its state folder.
 
 ## Other rules
 - Only the user who runs the worker can give it commands. Anyone else, even root, gets no answer.
@@ -72,9 +73,11 @@
   Each problem is announced once. A setting that hangs the settings tool is tried last the next time.
 - If Speech Dispatcher isn't running, the worker starts it.
 - A program gets 2 seconds between SIGTERM and SIGKILL, and all that it started ends with it.
+  The last worker's survivors share those 2 seconds. One that can't be killed is given up on 3 seconds
+  later, and is then treated like one that the worker can't tell.
 - A `say` command ends with its check. What it started ends then too, or a second after it exits.
 - The worker stops at SIGTERM or Ctrl-C, and ignores SIGHUP and Ctrl-Z. It refuses to start on a
-  damaged state.json.
+  damaged state.json, and then leaves any survivors running.
 - A confirmed trial fails if it can't be saved. But if the failed save may have reached the disk, the
   profile stays trusted and the save is tried again. `confirm` then exits with 1, and warns that a
   restart may undo it.

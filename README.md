@@ -51,6 +51,25 @@ A profile is a JSON file such as [examples/daily.json](examples/daily.json).
 A profile's programs and `say` command always run in the folder that the worker was in during its
 trial, so that's where relative paths start. If that folder is gone, they run in `/`.
 
+## Programs that outlive the worker
+
+If the worker is killed together with its stet-exec processes, what its programs started may run on.
+The next worker ends those survivors before it goes back. It can tell that a process is one if:
+
+- its environment has `SAFETY_NET_STARTED_BY`, set to this state folder's path, or
+- it still has the descriptor 3 that the worker passed on, for programs.lock (Linux 5.14 or later), or
+- it's below a running process that has either.
+
+So don't set that variable yourself, or have a helper export it to your session. The worker can't
+tell these survivors, and leaves them running:
+
+- an orphan that has lost both marks, or whose details Linux hides, as for one under `sudo`
+- what a `say` command left, or what another service started at a program's request
+- what a release from before these marks left
+
+If one of those holds programs.lock, the worker waits 30 seconds and exits. Otherwise it's like any
+reader outside the safety net, which is only noticed if its name is known.
+
 ## What's proved, and what's tested
 
 Each item says what's proved, and then where its proof stops.

@@ -6,11 +6,14 @@ import tasks
 import ./placed { PlacedProgram }
 import ./profile { Name, Profile }
 import ./strays { Stray }
+import ./survivors
 
 // How long a program has between SIGTERM and SIGKILL. A frozen reader costs this much silence.
-const grace = 2s
+pub const grace = 2s
 
 pub data Launch {
+  // The absolute path of the worker's state folder, by which a later worker knows its programs.
+  state_folder: Text,
   // A reader finds the relay at this address, and takes it for the speech service.
   relay_address: Text,
   // The names of the readers that the desktop might start by itself.
@@ -39,7 +42,7 @@ pub data ProgramError { message: Text }
 pub fn Programs.open(lock_file: Path, launch: Launch) -> Programs {
   file = io.open_to_write(lock_file)
   file.lock(wait: 30s)
-  match Exec.from_file(file.handle, 0) {
+  match Exec.from_file(file.handle, survivors.lock_position(file.stat())) {
     :ok(lock) => Programs { launch, lock }
     :failed(reason) => fail file.error(reason)
   }
@@ -65,6 +68,7 @@ pub fn Programs.start(edit self, wanted: PlacedProgram, trusted: Profile?) {
   program = wanted.program
   var options = exec.Start {
     folder: placed.place_to_start(wanted.folder),
+    env: [exec.Variable { name: survivors.variable, value: @launch.state_folder }],
     output: :discard,
     error: :discard,
     // A reader may be a script, or leave helpers behind that go on speaking. They end with it.
@@ -74,7 +78,7 @@ pub fn Programs.start(edit self, wanted: PlacedProgram, trusted: Profile?) {
 
   if program.claims_speech {
     @check_speech_is_free(program.name)
-    options.env = [exec.Variable { name: "SPEECHD_ADDRESS", value: @launch.relay_address }]
+    options.env.push(exec.Variable { name: "SPEECHD_ADDRESS", value: @launch.relay_address })
   } else if strays.has_reader_name(program, @launch.other_readers)
       or strays.has_reader_command(program, trusted) {
     // A profile may have become trusted before the worker knew that this is a reader.

@@ -14,7 +14,11 @@ fn zoom(file: Text) -> PlacedProgram {
 }
 
 fn open(other_readers: [Text] = []) -> Programs {
-  Programs.open("lock", Launch { relay_address: "unix_socket:relay", other_readers })
+  Programs.open("lock", Launch {
+    state_folder: "/state",
+    relay_address: "unix_socket:relay",
+    other_readers,
+  })
 }
 
 // Runs the steps as a program of their own, on a machine with a few others installed.

@@ -74,6 +74,11 @@ fn read_status(pid: Int) -> Text? {
   (io.read("/proc/{pid}/status") catch _ { return none }).utf8_lossy()
 }
 
+pub fn parent_of(pid: Int) -> Int? {
+  status = try read_status(pid)
+  field(status, "PPid:")?.to_int()
+}
+
 // `branch` is the worker's child that a process is below. Each program has a branch of its own,
 // which also adopts that program's orphans.
 type Origin = worker(branch: Int) | outside | ended

@@ -1,6 +1,5 @@
 // These tests start the real worker among processes that may have outlived an earlier one.
 import exec
-import file_details
 import io
 import system
 import server/scenarios { HostProcess, main_host, start_command, wait }
@@ -14,6 +13,8 @@ with scenarios, Loudspeaker = Voice.new(), Desk = DeskState.new()
 const state_folder = "/home/ann/.local/state/safety-net"
 
 type Source = this_worker | other_worker | tester
+
+// In the simulator, the worker's SIGCONT doesn't wake a frozen one. test/survivors.sh covers that.
 type Temper = polite | frozen | stubborn
 
 data Suspect {
@@ -57,13 +58,14 @@ fn legacy_from(source: Source, ours: Legacy) -> Legacy {
 
 // The simulated machine has no /proc of its own.
 fn show_in_proc(pid: Int, parent: Int, suspect: Suspect, legacy: Legacy) {
-  for name in ["fd", "fdinfo"] { io.make_folders("/proc/{pid}/{name}") }
+  io.make_folders("/proc/{pid}/fdinfo")
+  io.make_folders(system.any_path("{state_folder}2"))
   io.save("/proc/{pid}/status", "Name:\tdawdle\nState:\tS\nPPid:\t{parent}\nUid:\t0\n")
   environment: Text = if suspect.has_variables { legacy.environment } else { "" }
   io.save("/proc/{pid}/environ", "HOME=/home/ann\u{0}{environment}")
   if suspect.has_descriptor {
-    file_details.make_symlink(system.any_path(legacy.file), "/proc/{pid}/fd/3")
-    io.save("/proc/{pid}/fdinfo/3", "pos:\t{legacy.position}\nflags:\t0100002\n")
+    inode = io.open_to_write(system.any_path(legacy.file)).stat().inode
+    io.save("/proc/{pid}/fdinfo/3", "pos:\t{legacy.position}\nflags:\t0100002\nino:\t{inode}\n")
   }
 }
 
@@ -98,7 +100,7 @@ test "a new worker ends just what it can trace to the last one, and kills it aft
         is_traced = true
       }
 
-      code = if suspect.temper is :stubborn { 137 } else { 0 }
+      code = if suspect.temper is :polite { 0 } else { 137 }
       expected.push((process, if is_traced { code } else { none }))
       parent = pid
     }

@@ -19,6 +19,7 @@ import ./speech { Service }
 import ./speech_check { Check }
 import ./state { State }
 import ./strays
+import ./survivors
 import ./trial { Trial }
 
 pub data Config {
@@ -56,6 +57,10 @@ type Worker {
 pub fn run(config: Config) {
   claim before sockets.receive_signals(caught, _) { caught.has(:hup) and caught.has(:tstp) }
 
+  // A second worker ends nothing while the first is running.
+  claim before survivors.end_all(_, _) { io.lock returned _ }
+  claim never uses ProcessControl except [survivors.end_all]
+
   // Printing stops every task for as long as nobody reads it.
   claim never uses Stdout
   claim never uses Stderr
@@ -70,11 +75,14 @@ pub fn run(config: Config) {
     }
 
     relay_listener = net.listen_at(folder.relay_socket())
+
+    // A damaged state is found first, so that a surviving reader isn't ended for nothing.
+    saved = state.load(folder.state())
     var worker = Worker {
       config,
       signals,
-      programs: Programs.open(folder.programs_lock(), launch(config)),
-      state: state.load(folder.state()),
+      programs: take_over_programs(folder, launch(config)),
+      state: saved,
       starting_folder: placed.working_folder(),
       listener: net.listen_at(folder.control_socket()),
     }
@@ -85,11 +93,23 @@ pub fn run(config: Config) {
   })
 }
 
+fn take_over_programs(folder: Folder, given: Launch) -> Programs {
+  lock = io.stat(folder.programs_lock())
+  marks = survivors.Marks { state_folder: given.state_folder, lock }
+  count = survivors.end_all(marks, programs.grace)
+  if count > 0 {
+    folder.record(["The last worker had left {count.with_noun("process", "processes")} running."])
+  }
+
+  Programs.open(folder.programs_lock(), given)
+}
+
 // The relay's address is absolute, since a reader may change its working folder.
 fn launch(config: Config) -> Launch {
   path = config.folder.path
   match Disk.real_path(path) {
     :ok(absolute) => Launch {
+      state_folder: absolute,
       relay_address: "unix_socket:{absolute}/{folder.relay_socket_name}",
       other_readers: config.other_readers,
     }

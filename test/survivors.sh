@@ -51,6 +51,15 @@ recovers
 strand "trap '' TERM; "'env -i SPEECHD_ADDRESS=$SPEECHD_ADDRESS STRAY=$STRAY PATH=$PATH ./reader'
 recovers
 
+echo "So is one that has done both, if it's below a survivor."
+cat > bare <<'END'
+env -i SPEECHD_ADDRESS="$SPEECHD_ADDRESS" STRAY="$STRAY" PATH="$PATH" \
+  sh -c 'trap "" TERM; exec ./reader' 3>&-
+true
+END
+strand 'sh bare'
+recovers
+
 echo "A survivor has time to tidy up, even a frozen one."
 echo 'echo $$ > tidy.pid; trap "sleep 0.5 && touch tidied; exit" TERM; sleep 120 & wait' > tidy
 strand 'sh tidy & ./reader'
@@ -58,9 +67,21 @@ kill -STOP "$(cat tidy.pid)"
 recovers
 test -e tidied
 
+echo "A worker that a survivor starts doesn't end itself, or wait for itself."
+cat > relaunch <<'END'
+until test -e go; do sleep 0.1; done
+echo $$ > worker.pid
+exec "$PROGRAM" --state state run --speech-socket speechd.sock --settings-tool ./dconf
+END
+strand 'sh relaunch & ./reader'
+touch go
+wait_for test -s worker.pid
+worker=$(cat worker.pid)
+wait_for is_on_daily
+
 echo "The tester's own processes are left running, even one that holds the lock."
 kill $worker
-wait $worker
+wait_for flock -n state/worker.lock true
 survivor=$(cat reader.pid)
 sh -c 'exec 3<> state/programs.lock; flock 3; touch locked; sleep 2' &
 holder=$!
