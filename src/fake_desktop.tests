@@ -267,8 +267,12 @@ pub fn move_to(folder: Path) {
   })
 }
 
-pub fn remove_folder(folder: Path) {
-  main_host().run_function(() => io.remove(folder) catch e { panic("{e}") })
+pub fn remove(path: Path) {
+  main_host().run_function(() => io.remove(path) catch e { panic("{e}") })
+}
+
+pub fn exists(path: Path) -> Bool {
+  main_host().run_function(() => io.exists(path) catch e { panic("{e}") })
 }
 
 pub fn status() -> Text { run_command("status").stdout }

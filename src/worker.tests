@@ -6,8 +6,8 @@ import server/scenarios {
   write_file,
 }
 import ./fake_desktop {
-  Desk, DeskState, daily_settings, is_back_on_daily, kill_worker, log, move_to, on_desktop,
-  remove_folder, settings, start_worker, status, story, switch, with_daily, write_profile,
+  Desk, DeskState, daily_settings, exists, is_back_on_daily, kill_worker, log, move_to, on_desktop,
+  remove, settings, start_worker, status, story, switch, with_daily, write_profile,
 }
 import ./fake_speech { Loudspeaker, Voice, was_spoken }
 
@@ -933,9 +933,7 @@ test "a profile's programs and say command run in the folder of its trial, or el
           kill_worker(worker)
           here += 1
           move_to("/f{here}")
-          if move is :remove_trusted_folder and trusted.take() is some(gone) {
-            remove_folder("/f{gone}")
-          }
+          if move is :remove_trusted_folder and trusted.take() is some(gone) { remove("/f{gone}") }
 
           worker = start_worker()
         }
@@ -1049,5 +1047,54 @@ test "a helper is refused exactly if it has its own reader's command, or the tru
       expect run_command(if attempt.is_kept { "confirm" } else { "back" }).exit_code == 0
       if attempt.is_kept { trusted = attempt.reader }
     }
+  })
+}
+
+table Loss | sockets: List<Text> {
+  speech   | ["speech.sock"]
+  control  | ["control.sock"]
+  both     | ["speech.sock", "control.sock"]
+}
+
+type Losses = List<(Loss, u8)> where it.size <= 4
+type Activity = idle | on_trial | held_up
+
+test "a deleted socket is back in 5 seconds and costs nothing, whatever the worker is doing" (
+  activity: Activity,
+  losses: Losses,
+) {
+  set_time_limit(300s)
+  with_daily("--confirm-within 10m", _ => {
+    if activity is not :idle { _ = switch("next", ["odilia"], bold) }
+    var waiting: HostProcess? = none
+    if activity is :held_up {
+      // Going back now takes 8 seconds, and a command waits its turn meanwhile.
+      Desk.set_tool_stuck(true)
+      Loudspeaker.set_mood(:hung)
+      _ = start_command("back")
+      wait(100ms)
+      waiting = start_command("status")
+    }
+
+    for (loss, pause) in losses {
+      wait(100ms + 10ms * Int(pause))
+      for name in loss.sockets { remove("/home/ann/.local/state/safety-net/{name}") }
+      wait(5s)
+      for name in loss.sockets { expect exists("/home/ann/.local/state/safety-net/{name}") }
+    }
+
+    Desk.set_tool_stuck(false)
+    Loudspeaker.set_mood(:working)
+    match activity {
+      :idle => expect Desk.starts() == ["orca", "braille"]
+      :on_trial => expect run_command("confirm").exit_code == 0 and starts_of("odilia") == 1
+      :held_up => expect waiting?.wait_for_exit(10s) == 0
+    }
+
+    wait(30s)
+    checks = log().count("Heard")
+    expect run_command("back").exit_code == 0
+    wait(3s)
+    expect log().count("Heard") == checks + 1
   })
 }
