@@ -71,6 +71,9 @@
 - A trusted program that ends is started again, and a stop or a restore that fails is tried again,
   for as long as it takes. Tries are up to 5 seconds apart for the reader, and a minute for the rest.
   Each problem is announced once. A setting that hangs the settings tool is tried last the next time.
+- A deleted speech.sock or control.sock is put back within 5 seconds, as private as before. Connected
+  readers, waiting commands and any trial carry on. If the whole state folder has gone, it's made
+  again, but state.json only returns at the next save.
 - If Speech Dispatcher isn't running, the worker starts it.
 - A program gets 2 seconds between SIGTERM and SIGKILL, and all that it started ends with it.
   The last worker's survivors share those 2 seconds. One that can't be killed is given up on 3 seconds

@@ -2,6 +2,7 @@
 // Speaking the phrase ourselves would only show that the service works, and not the reader.
 import net
 import tasks
+import ./listener
 import ./speech { Service }
 import ./ssip { Accepted, Transcript }
 
@@ -58,8 +59,8 @@ pub fn wait_for_phrase() {
 
 shared port Conversation = Transcript { from_reader, from_service }
 
-// Relays each connection in a task of its own, until it's canceled.
-pub fn serve(listener: net.Conn, service: Service) {
+// Relays each of `listener.Clients` in a task of its own, until it's canceled.
+pub fn serve(service: Service) {
   // What the reader says is never saved or printed from here.
   claim never uses files except [Service.connect]
   claim never uses Log

@@ -1,6 +1,8 @@
 import exec { Script }
 import server/scenarios { CommandResult, run_command, start_command }
 import ./fake_speech { Loudspeaker, Voice, say, was_spoken }
+import ./folder { Folder }
+import ./listener { Clients, Listener }
 
 with scenarios, Loudspeaker = Voice.new()
 
@@ -16,8 +18,16 @@ fn on_machine(steps: concurrent fn() -> u8) {
 }
 
 fn beside_relay<E>(steps: fn() fails E) -> u8 {
-  listener = net.listen_at("relay.sock") catch _ { return 1 }
-  tasks.cancel_when(steps, () => serve(listener, service())) catch _ { return 1 }
+  socket = Listener.open(Folder { path: "." }, "relay.sock") catch _ { return 1 }
+  with Clients = listener.new_queue() {
+    tasks.cancel_when(
+      steps,
+      () => tasks.cancel_when(() => serve(service()), () => socket.serve()),
+    ) catch _ {
+      return 1
+    }
+  }
+
   0
 }
 

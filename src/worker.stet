@@ -9,6 +9,7 @@ import tasks
 import ./control
 import ./desktop { Dconf, Store }
 import ./folder { Folder }
+import ./listener { Clients, Listener }
 import ./pace { Pace }
 import ./placed { PlacedProfile, PlacedProgram }
 import ./plan { Plan }
@@ -37,7 +38,6 @@ pub data AlreadyRunning {}
 type Worker {
   config: Config,
   signals: read sockets.SignalQueue,
-  listener: net.Conn,
   programs: Programs,
   state: State,
   // The trusted profile runs here if the state has no folder for it.
@@ -74,7 +74,7 @@ pub fn run(config: Config) {
       fail AlreadyRunning {}
     }
 
-    relay_listener = net.listen_at(folder.relay_socket())
+    relay_listener = Listener.open(folder, folder.relay_socket())
 
     // A damaged state is found first, so that a surviving reader isn't ended for nothing.
     saved = state.load(folder.state())
@@ -84,13 +84,29 @@ pub fn run(config: Config) {
       programs: take_over_programs(folder, launch(config)),
       state: saved,
       starting_folder: placed.working_folder(),
-      listener: net.listen_at(folder.control_socket()),
     }
 
-    with Store = Dconf { tool: config.settings_tool }, Ear = Hearing.new() {
-      tasks.cancel_when(() => worker.serve(), () => relay.serve(relay_listener, config.service))
+    control_listener = Listener.open(folder, folder.control_socket())
+    with Store = Dconf { tool: config.settings_tool },
+        Ear = Hearing.new(),
+        Clients = listener.new_queue() {
+      tasks.cancel_when(
+        () => worker.serve(),
+        () => {
+          tasks.cancel_when(
+            () => control_listener.serve(),
+            () => serve_relay(relay_listener, config.service),
+          )
+        },
+      )
     }
   })
+}
+
+fn serve_relay(socket: Listener, service: Service) {
+  with Clients = listener.new_queue() {
+    tasks.cancel_when(() => relay.serve(service), () => socket.serve())
+  }
 }
 
 fn take_over_programs(folder: Folder, given: Launch) -> Programs {

@@ -21,7 +21,7 @@ fn Worker.wait(edit self, deadline: MonotonicTime, wants_phrase: Bool = false) {
   wake_at = min(min(deadline, confirm_by), @next_stray_search)
   (signal, accepted, _, _, _) = tasks.race(
     () => @signals.next(),
-    () => @listener.next_client(),
+    () => listener.next_client(),
     () => @programs.wait_for_exit(),
     () => if wants_phrase { relay.wait_for_phrase() } else { _ = tasks.sleep(forever) },
     () => tasks.sleep(wake_at - Clock.monotonic()),

@@ -32,6 +32,7 @@ fn Worker.run_trial(edit self, candidate: PlacedProfile) {
   // However the trial fails, it leaves the way back for all that it wrote.
   claim if fails { desktop.can_undo_writes(@state.undo) }
 
+  listener.check_now()
   @trial = Trial.new(candidate.profile.name)
   @record(["The trial of {candidate.profile.name} begins."])
   steps = @switch_to(candidate) catch e {

@@ -20,6 +20,7 @@ fn Worker.go_back(edit self, news: Text) {
     @programs.list().has(program) or Programs.start(_, program) failed _
   }
 
+  listener.check_now()
   @trial = none
   @record([news])
   wanted = @trusted_programs()
