@@ -1,40 +1,17 @@
 # Notes
 
 ## Open questions about the spec
-- **Which desktop?** The spec names none. This is for Linux, with Speech Dispatcher as the speech
-  service and dconf for settings. Settings that a program keeps in its own files aren't switched.
-- **What is there to go back to before any profile is trusted?** Nothing may be trusted without a
-  trial, so a first trial that fails goes back to the settings as they were found, with no programs.
-- **What about a screen reader that the worker didn't start?** The worker never kills one, and
-  doesn't start its own beside it. So if such a reader freezes, the tester has to end it. It can't
-  keep one from starting later, so rule 1 can be broken for the few seconds that it takes to notice
-  and stop its own. It knows them by process name: `orca`, and the file name of any
-  `--other-reader`. One that a profile's helper starts counts too, and ends that profile's trial. A
-  reader with any other name has to be marked `claims_speech` by whoever writes the profile.
-- **Should speech outlast the worker?** It doesn't, since it passes through the worker. A worker
-  that's told to stop undoes any trial, stops its programs and says so aloud.
-- **Which settings count as changed?** Only those that either profile names. One that a trial's
-  program changes by itself stays changed. And dconf shows an administrator's default as the value,
-  so going back leaves that as the user's own. Both fall short of rule 2. Meeting it would take a
-  copy of the user's whole database, which would also undo what other programs changed meanwhile.
-- **Should speech come back before the settings do?** It doesn't, since the trial's settings may be
-  what silenced it. So a slow settings tool prolongs the silence, by up to 10 seconds a setting.
-- **Is a greeting enough from a trusted reader?** Any speech during its check is, since it may be at
-  a locked screen. So one that greets and then freezes is left until `--check-after`, or `back`.
-- **Should a hung Speech Dispatcher be killed?** It isn't, since other programs use it. If a trial
-  hangs it, going back doesn't bring speech back, and no warning can be spoken.
-- **Should the relay check who connects?** It doesn't, so that a sandboxed reader can. Any of the
-  user's programs that speaks the phrase there passes a check, which falls short of rule 5.
-- **Should what the programs print be kept?** It's discarded, since a reader may die if its output
-  fails, and may print what it reads. So the log has a crashed reader's exit code, and no traceback.
+None.
 
 ## Rules that must always hold
 1. Two programs that claim the speech output never run together.
 2. Going back restores each changed setting exactly, and removes those that didn't exist before.
+   That covers the settings that either profile names.
 3. A profile becomes trusted only after both a speech check and my confirmation.
 4. If a trial goes silent, or I don't confirm it in time, I get my trusted profile back. That holds
    even if the worker was killed halfway, or the disk is full.
 5. A speech check passes only if my screen reader sent the phrase and the speech service took it.
+   Any program of mine at the relay counts as the reader.
 6. The log shows what was tried and why it ended, and never what my screen reader read to me.
 7. The trusted profile comes back with the programs that I confirmed, whatever folder the worker
    starts in.
@@ -42,8 +19,26 @@
 9. The worker never ends a process that didn't come from a worker with its state folder.
 
 ## Other rules
+- It's for Linux, with Speech Dispatcher as the speech service and dconf for settings. Settings that
+  a program keeps in its own files aren't switched.
+- A first trial that fails goes back to the settings as they were found, with no programs.
+- The worker never kills a reader that came from elsewhere, even a frozen one, and doesn't start its
+  own beside it. If one starts later, rule 1 is broken for the few seconds that it takes to notice
+  and stop its own. It knows them by process name: `orca`, and the file name of any
+  `--other-reader`. One that a helper starts counts too, and ends that profile's trial. A reader
+  with any other name has to be marked `claims_speech` by whoever writes the profile.
+- Speech doesn't outlast the worker. One that's told to stop undoes any trial, stops its programs
+  and says so aloud.
+- A setting that neither profile names stays as a trial's program left it. An administrator's
+  default comes back as the user's own value.
+- Settings come back before speech does, so a slow settings tool prolongs the silence, by up to 10
+  seconds a setting.
+- A hung Speech Dispatcher isn't killed. Going back then doesn't bring speech back, and no warning
+  can be spoken.
+- What programs print is discarded, so the log has a crashed reader's exit code, and no traceback.
 - Only the user who runs the worker can give it commands. Anyone else, even root, gets no answer.
-- `switch`, `confirm` and `back` wait for their outcome. `status` and `plan` give up after 2 minutes.
+- `switch`, `confirm` and `back` wait for their outcome. `status` and `plan` give up after 2
+  minutes.
 - There's one trial at a time. `switch` and `plan` are refused during one, and until its settings
   are all restored.
 - A program whose name or file name is `orca` or an `--other-reader` has to have `claims_speech`.
@@ -51,39 +46,41 @@
   Otherwise `switch` and `plan` are refused. If it's in the trusted profile, it isn't started, so
   `status` lists it as missing and `back` exits with 1. `validate` has no worker to ask, so it only
   knows `orca` and the profile's own reader.
-- A program that two profiles define alike, in the same folder, keeps running through a switch. Going
-  back always restarts the reader.
-- A trial's folder is remembered by its path, so one that's moved counts as gone. If the worker's own
-  folder has been deleted, a trial's is `/`. A state that was saved without a folder uses the one that
-  the worker started in, until the next confirmation.
+- A program that two profiles define alike, in the same folder, keeps running through a switch.
+  Going back always restarts the reader.
+- A trial's folder is remembered by its path, so one that's moved counts as gone. If the worker's
+  own folder has been deleted, a trial's is `/`. A state that was saved without a folder uses the
+  one that the worker started in, until the next confirmation.
 - A trial also ends if one of its programs ends, or a step of the switch fails.
 - While it waits for a confirmation, a reader that has been quiet for `--speech-within` is checked
   again. A confirmation is followed by one last check.
-- What's trusted is a copy of the profile as it was confirmed. Editing its file changes nothing until
-  the next switch, but replacing a program that it names does.
+- What's trusted is a copy of the profile as it was confirmed. Editing its file changes nothing
+  until the next switch, but replacing a program that it names does.
 - A setting that the old profile overrode, and the new one doesn't mention, gets back the value that
   it had before any profile did.
 - Going back restores the settings that either profile names, to their values when the trial began.
 - A trial fails before it changes anything if one of those values takes 128 KiB or more, since that
   couldn't be written back.
-- A trusted reader is checked when it starts, and after `--check-after` of quiet. It's restarted only
-  if it says nothing at all during the check.
+- A trusted reader is checked when it starts, and after `--check-after` of quiet. It's restarted
+  only if it says nothing at all during the check. So one that greets and then freezes is left until
+  `--check-after`, or `back`.
 - A trusted program that ends is started again, and a stop or a restore that fails is tried again,
-  for as long as it takes. Tries are up to 5 seconds apart for the reader, and a minute for the rest.
-  Each problem is announced once. A setting that hangs the settings tool is tried last the next time.
-- A deleted speech.sock or control.sock is put back within 5 seconds, as private as before. Connected
-  readers, waiting commands and any trial carry on. If the whole state folder has gone, it's made
-  again, but state.json only returns at the next save.
+  for as long as it takes. Tries are up to 5 seconds apart for the reader, and a minute for the
+  rest. Each problem is announced once. A setting that hangs the settings tool is tried last the
+  next time.
+- A deleted speech.sock or control.sock is put back within 5 seconds, as private as before.
+  Connected readers, waiting commands and any trial carry on. If the whole state folder has gone,
+  it's made again, but state.json only returns at the next save.
 - If Speech Dispatcher isn't running, the worker starts it.
-- A program gets 2 seconds between SIGTERM and SIGKILL, and all that it started ends with it.
-  The last worker's survivors share those 2 seconds. One that can't be killed is given up on 3 seconds
+- A program gets 2 seconds between SIGTERM and SIGKILL, and all that it started ends with it. The
+  last worker's survivors share those 2 seconds. One that can't be killed is given up on 3 seconds
   later, and is then treated like one that the worker can't tell.
 - A `say` command ends with its check. What it started ends then too, or a second after it exits.
 - The worker stops at SIGTERM or Ctrl-C, and ignores SIGHUP and Ctrl-Z. It refuses to start on a
   damaged state.json, and then leaves any survivors running.
-- A confirmed trial fails if it can't be saved. But if the failed save may have reached the disk, the
-  profile stays trusted and the save is tried again. `confirm` then exits with 1, and warns that a
-  restart may undo it.
+- A confirmed trial fails if it can't be saved. But if the failed save may have reached the disk,
+  the profile stays trusted and the save is tried again. `confirm` then exits with 1, and warns that
+  a restart may undo it.
 - A disk that stalls counts as failing, after 2 seconds for the log and 5 for the state.
 - Log lines that can't be saved go to standard error, unless that stalls too. The log is never
   trimmed.

@@ -21,8 +21,8 @@ Build it with `stet release -o out/safety-net`, and put out/ on your PATH. Then:
     safety-net validate examples/daily.json # needs no worker
 
 A command exits with 1 if it's refused or the trial fails, and with 2 for a mistake in its arguments
-or profile, or if there's no worker. `safety-net run --help` lists the time limits and other options.
-The log is ~/.local/state/safety-net/log.txt.
+or profile, or if there's no worker. `safety-net run --help` lists the time limits and other
+options. The log is ~/.local/state/safety-net/log.txt.
 
 Before you rely on it:
 
@@ -41,8 +41,8 @@ A profile is a JSON file such as [examples/daily.json](examples/daily.json).
   What programs print is discarded. To keep it, use a command like
   `["sh", "-c", "exec orca >~/orca.txt 2>&1"]`.
 - The other programs are helpers, and a profile is refused if one of them is a screen reader. That
-  means `orca`, a reader that you've named with `--other-reader`, or a helper whose whole command is,
-  word for word, that of its own profile's reader or the trusted profile's. This misses the same
+  means `orca`, a reader that you've named with `--other-reader`, or a helper whose whole command
+  is, word for word, that of its own profile's reader or the trusted profile's. This misses the same
   reader by another path, with other arguments or inside a script, and one that's no longer trusted.
 - `say` is a command that makes that reader speak `{phrase}`. Orca reads notifications aloud, so
   `notify-send` suits it while Do Not Disturb is off.
@@ -57,7 +57,7 @@ If the worker is killed together with its stet-exec processes, what its programs
 The next worker ends those survivors before it goes back. It can tell that a process is one if:
 
 - its environment has `SAFETY_NET_STARTED_BY`, set to this state folder's path, or
-- it still has the descriptor 3 that the worker passed on, for programs.lock (Linux 5.14 or later), or
+- it still has the worker's descriptor 3, for programs.lock (on Linux 5.14 or later), or
 - it's below a running process that has either.
 
 So don't set that variable yourself, or have a helper export it to your session. The worker can't
@@ -77,9 +77,11 @@ Each item says what's proved, and then where its proof stops.
 - **One reader.** The worker never has two of a profile's programs running that are marked
   `claims_speech`, or any that has a known reader's name without that mark. Both are checked at
   every start, and a program that's told to stop counts as running until it has been seen to end.
-  Only tested: matching the names, finding a reader that the desktop or a helper started, and
-  outlasting the programs of a worker that was killed. Nothing looks for a reader that has an
-  unknown name, or that a `say` command or the profile's own reader starts. But it's proved that
+  No trial begins with a helper that has its own reader's command or the trusted one's, and the
+  trusted profile never starts such a helper.
+  Only tested: matching the names, finding a reader that the desktop or a helper started, and ending
+  the survivors of a worker that was killed, and nothing else. Nothing looks for a reader that has
+  an unknown name, or that a `say` command or the profile's own reader starts. But it's proved that
   each program and `say` command is started so that its own processes end with it.
 - **The way back is saved first.** A trial writes a setting only after it has saved a value that it
   read for it from the desktop, and it does all its reading before its first write. However it
@@ -95,8 +97,9 @@ Each item says what's proved, and then where its proof stops.
   Only tested: that the ones that are left are tried again later. It doesn't restore a setting that
   neither profile names, and it can't tell an administrator's default from a value of yours.
 - **A failed trial goes back.** The worker goes back when it starts and after each trial that fails,
-  before it takes another command. If it's stopping, it still tries each setting. Whatever else fails,
-  going back tries to stop each program that isn't the trusted profile's, and to start each that is.
+  before it takes another command. If it's stopping, it still tries each setting. Whatever else
+  fails, going back tries to stop each program that isn't the trusted profile's, and to start each
+  that is.
   Only tested: that silence or a missed confirmation ends the trial, how soon, that the reader is
   restarted, and that a full or stalled disk doesn't keep it from coming back.
 - **Trust.** A profile becomes trusted only in a trial in which a confirmation was accepted. The
@@ -107,8 +110,9 @@ Each item says what's proved, and then where its proof stops.
   It's also only tested that a crash or a failed save leaves all of one profile or all of the other.
 - **Only your commands count.** A caller can only switch, confirm or go back by a request for just
   that, and only as the user who runs the worker. Who the caller is comes from Linux.
-- **Speech checks.** Of the messages that the relay reports, one passes a check exactly if it has the
-  words that the check listens for. The worker adds no variables to a `say` command's environment.
+- **Speech checks.** Of the messages that the relay reports, one passes a check exactly if it has
+  the words that the check listens for. The worker adds no variables to a `say` command's
+  environment.
   Only tested: that those words are the phrase's, that a phrase is one of 32,768 at random, and
   telling from the protocol which messages the speech service accepted. Only the reader is given the
   relay's address, but any program of yours that connects there would count as the reader.
@@ -116,9 +120,10 @@ Each item says what's proved, and then where its proof stops.
   Only tested: that nothing it passes on puts those words in the log, and that the log says why each
   trial ended.
 
-Looking after the trusted profile between trials is only tested, and so is outlasting Ctrl-Z and a
-closed or paused terminal. It's proved that the worker asks to catch both signals, and that no
-program that it starts prints to the worker's own output.
+Looking after the trusted profile between trials is only tested. So are the folder that programs run
+in, putting back a deleted socket, and outlasting Ctrl-Z and a closed or paused terminal. It's
+proved that the worker asks to catch both signals, and that no program that it starts prints to the
+worker's own output.
 
 The tests run on a simulated desktop with kills, power cuts, failing disks and races, and with real
 processes, sockets and signals in test/. They use stand-ins for Orca, Speech Dispatcher and dconf.
