@@ -79,8 +79,8 @@ Each item says what's proved, and then where its proof stops.
   every start, and a program that's told to stop counts as running until it has been seen to end.
   No trial begins with a helper that has its own reader's command or the trusted one's, and the
   trusted profile never starts such a helper.
-  Only tested: matching the names, finding a reader that the desktop or a helper started, and ending
-  the survivors of a worker that was killed, and nothing else. Nothing looks for a reader that has
+  Only tested: matching the names, finding a reader that the desktop or a helper started, and that a
+  new worker ends the last one's survivors and no other process. Nothing looks for a reader that has
   an unknown name, or that a `say` command or the profile's own reader starts. But it's proved that
   each program and `say` command is started so that its own processes end with it.
 - **The way back is saved first.** A trial writes a setting only after it has saved a value that it
