@@ -1,7 +1,11 @@
 # Notes
 
 ## Open questions about the spec
-None.
+1. Should `back` during a revert hold off the next one? It doesn't, since the revert was cut short
+   and didn't fail. So a reader that's still broken brings another within seconds. The other choice
+   leaves a tester who pressed `back` in the silence without speech for `--check-after`.
+2. Is a reader that a helper started "from outside the safety net"? It's taken to be, so it keeps
+   failures from counting, and the worker doesn't revert by itself to be rid of that helper.
 
 ## Rules that must always hold
 1. Two programs that claim the speech output never run together.
@@ -17,6 +21,10 @@ None.
    starts in.
 8. A command that the worker knows to be a reader's never runs as a helper.
 9. The worker never ends a process that didn't come from a worker with its state folder.
+10. A revert only ever trusts a profile that I confirmed, as I confirmed it, and only after a new
+    speech check.
+11. A revert that fails or is cut short, even by a kill, loses no profile and leaves my settings as
+    they were.
 
 ## Other rules
 - It's for Linux, with Speech Dispatcher as the speech service and dconf for settings. Settings that
@@ -37,10 +45,10 @@ None.
   can be spoken.
 - What programs print is discarded, so the log has a crashed reader's exit code, and no traceback.
 - Only the user who runs the worker can give it commands. Anyone else, even root, gets no answer.
-- `switch`, `confirm` and `back` wait for their outcome. `status` and `plan` give up after 2
-  minutes.
-- There's one trial at a time. `switch` and `plan` are refused during one, and until its settings
-  are all restored.
+- `switch`, `confirm`, `back` and `revert` wait for their outcome. `status` and `plan` give up after
+  2 minutes.
+- There's one trial at a time. `switch`, `plan` and `revert` are refused during one, and until its
+  settings are all restored.
 - A program whose name or file name is `orca` or an `--other-reader` has to have `claims_speech`.
   So does one with the command of its own profile's reader or the trusted one, in any folder.
   Otherwise `switch` and `plan` are refused. If it's in the trusted profile, it isn't started, so
@@ -50,7 +58,7 @@ None.
   Going back always restarts the reader.
 - A trial's folder is remembered by its path, so one that's moved counts as gone. If the worker's
   own folder has been deleted, a trial's is `/`. A state that was saved without a folder uses the
-  one that the worker started in, until the next confirmation.
+  one that the worker started in, until the next confirmation, which keeps its profile with that.
 - A trial also ends if one of its programs ends, or a step of the switch fails.
 - While it waits for a confirmation, a reader that has been quiet for `--speech-within` is checked
   again. A confirmation is followed by one last check.
@@ -65,9 +73,9 @@ None.
   only if it says nothing at all during the check. So one that greets and then freezes is left until
   `--check-after`, or `back`.
 - A trusted program that ends is started again, and a stop or a restore that fails is tried again,
-  for as long as it takes. Tries are up to 5 seconds apart for the reader, and a minute for the
-  rest. Each problem is announced once. A setting that hangs the settings tool is tried last the
-  next time.
+  for as long as it takes or until a revert. Tries are up to 5 seconds apart for the reader, and a
+  minute for the rest. Each problem is announced once. A setting that hangs the settings tool is
+  tried last the next time.
 - A deleted speech.sock or control.sock is put back within 5 seconds, as private as before.
   Connected readers, waiting commands and any trial carry on. If the whole state folder has gone,
   it's made again, but state.json only returns at the next save.
@@ -84,3 +92,24 @@ None.
 - A disk that stalls counts as failing, after 2 seconds for the log and 5 for the state.
 - Log lines that can't be saved go to standard error, unless that stalls too. The log is never
   trimmed.
+- A confirmation keeps the profile that it replaces, unless that's the same profile in the same
+  folder. The kept one displaces any earlier one of its name. There's no limit on how many are kept.
+- `revert` tries the earlier profiles, newest first, or just the one that's named. Each try is a
+  trial with a fresh reader and no question. The first to pass is trusted, and the newer ones are
+  forgotten, along with their trials. `back` ends the whole revert.
+- A try gives each setting that was covered by a confirmed trial, from the one that replaced its
+  profile onward, the value that it had when the first of those began. Displaced profiles' count.
+- Between tries, the last one's programs stop and its settings are restored, but the trusted profile
+  isn't started. If a setting can't be restored, the revert fails without trying the rest.
+- A try that passes and can't be saved is treated like a confirmed trial that can't be.
+- The worker reverts by itself after `--revert-after` failures of the trusted reader in a row: it
+  can't start, ends by itself, or is restarted for silence. Where `revert` would be refused, it says
+  nothing of that and goes on restarting the reader.
+- The count is cleared by a trusted reader that has spoken and lasted a minute, by a profile becoming
+  trusted, by any revert and by a restart of the worker. `back` leaves it alone. Nothing counts while
+  another reader is running, be it from elsewhere or a trial's that couldn't be stopped.
+- After any revert that fails, the worker starts none for `--check-after`. Failures still count
+  meanwhile, but only a new one starts a revert, so a reader that has recovered is left alone.
+- If the worker's own revert fails after another has, that's only logged, and `next keeps failing.`
+  isn't repeated. Both are news again once a reader has spoken and lasted a minute, or a profile has
+  become trusted.
