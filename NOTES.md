@@ -105,9 +105,9 @@
 - The worker reverts by itself after `--revert-after` failures of the trusted reader in a row: it
   can't start, ends by itself, or is restarted for silence. Where `revert` would be refused, it says
   nothing of that and goes on restarting the reader.
-- The count is cleared by a trusted reader that has spoken and lasted a minute, by a profile becoming
-  trusted, by any revert and by a restart of the worker. `back` leaves it alone. Nothing counts while
-  another reader is running, be it from elsewhere or a trial's that couldn't be stopped.
+- The count is cleared by a trusted reader that has spoken and lasted a minute, by a profile
+  becoming trusted, by any revert and by a restart of the worker. `back` leaves it alone. Nothing
+  counts while another reader runs, be it from elsewhere or a trial's that couldn't be stopped.
 - After any revert that fails, the worker starts none for `--check-after`. Failures still count
   meanwhile, but only a new one starts a revert, so a reader that has recovered is left alone.
 - If the worker's own revert fails after another has, that's only logged, and `next keeps failing.`

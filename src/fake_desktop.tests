@@ -275,6 +275,8 @@ pub fn exists(path: Path) -> Bool {
   main_host().run_function(() => io.exists(path) catch e { panic("{e}") })
 }
 
+pub fn starts_of(name: Str) -> Int { Desk.starts().count(started => started == name) }
+
 pub fn status() -> Text { run_command("status").stdout }
 
 pub fn log() -> Text {
@@ -304,6 +306,19 @@ pub fn write_profile(name: Str, programs: [Str], settings: Str) {
     name,
     "\{\"name\":\"{name}\",\"programs\":[{entries.join(",")}],\"settings\":{settings}}",
   )
+}
+
+pub fn trust(name: Str, programs: [Str], settings: Str = "\{}") {
+  expect switch(name, programs, settings).exit_code == 0 and run_command("confirm").exit_code == 0
+}
+
+// Writes a state that trusts daily, as the worker saved one before it recorded a trial's folder.
+pub fn write_earlier_state(reader: Str, helper: Str) {
+  entry = `{"name":"*","command":["*"],"claims_speech":true,"say":["tell","{phrase}"]}`
+  trusted =
+    `{"name":"daily","programs":[` + entry.replace("*", reader) + "," + helper + `],"settings":{}}`
+  saved = `{"trusted":` + trusted + `,"originals":{},"undo":{}}`
+  write_file("/home/ann/.local/state/safety-net/state.json", saved)
 }
 
 pub const daily_settings = "/rate=60 /theme='light'"

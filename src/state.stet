@@ -1,8 +1,10 @@
-// What the worker remembers across restarts: the trusted profile, and how to undo a trial.
+// What the worker remembers across restarts: the trusted profile, the earlier ones, and how to undo
+// a trial.
 import cores
 import io
 import json { Json }
 import ./desktop
+import ./history { Earlier }
 import ./placed { PlacedProfile }
 import ./plan { Changes, Settings }
 import ./profile { Key, Profile }
@@ -16,6 +18,7 @@ pub type State {
   pub readonly originals: Settings = Map(),
   // The settings of a trial, from before it touches them until it's trusted or they're restored.
   pub readonly undo: Changes = Map(),
+  pub readonly earlier: List<Earlier> = [],
 }
   // Only `trust` changes what's trusted.
   claim every method except [trust] { identical(@trusted, old @trusted) and @folder == old @folder }
@@ -74,8 +77,9 @@ pub fn State.postpone(edit self, key: Key) {
   @undo[key] = change
 }
 
-// Ends the trial by keeping its profile and settings.
-pub fn State.trust(edit self, candidate: PlacedProfile) {
+// Ends the trial by keeping its profile and settings. The profile that it replaces is kept too,
+// with `default_folder` if none was saved for it.
+pub fn State.trust(edit self, candidate: PlacedProfile, default_folder: Str) {
   claim identical(@trusted, some(candidate.profile)) and @folder == candidate.folder
 
   var originals = Settings()
@@ -84,5 +88,14 @@ pub fn State.trust(edit self, candidate: PlacedProfile) {
     originals[key] = if @originals.has(key) { @originals[key] } else { change.from }
   }
 
-  self = State { trusted: candidate.profile, folder: candidate.folder, originals }
+  var earlier = copy @earlier
+  folder = @folder else default_folder
+  if @trusted is some(replaced) and (replaced != candidate.profile or folder != candidate.folder) {
+    var before = Settings()
+    for key, change in @undo { before[key] = change.from }
+
+    history.keep(edit earlier, Earlier { profile: replaced, folder, originals: @originals, before })
+  }
+
+  self = State { trusted: candidate.profile, folder: candidate.folder, originals, earlier }
 }

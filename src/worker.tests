@@ -7,7 +7,8 @@ import server/scenarios {
 }
 import ./fake_desktop {
   Desk, DeskState, daily_settings, exists, is_back_on_daily, kill_worker, log, move_to, on_desktop,
-  remove, settings, start_worker, status, story, switch, with_daily, write_profile,
+  remove, settings, start_worker, starts_of, status, story, switch, with_daily, write_earlier_state,
+  write_profile,
 }
 import ./fake_speech { Loudspeaker, Voice, was_spoken }
 
@@ -85,7 +86,9 @@ test "a profile that speaks and is confirmed becomes trusted" {
     expect was_spoken("Keep next?") and status().starts_with("Trusted profile: daily.\nnext is on")
     expect run_command("confirm").exit_code == 0
     wait(1m)
-    expect status().starts_with("Trusted profile: next.\nRunning: braille, odilia, zoom.")
+    expect status().starts_with(
+      "Trusted profile: next.\nEarlier profiles: daily.\nRunning: braille, odilia, zoom."
+    )
     expect settings() == "/rate=90 /zoom=2"
 
     // Nothing of it lingers in a profile that has no settings.
@@ -312,8 +315,6 @@ test "a first trial that fails leaves the desktop as it was found" {
     expect settings() == "/rate=50 /theme='light'" and status().contains("Running: nothing.")
   })
 }
-
-fn starts_of(name: Str) -> Int { Desk.starts().count(started => started == name) }
 
 test "a trusted reader is checked when it's quiet, and restarted if it has frozen" {
   with_daily(_ => {
@@ -760,7 +761,7 @@ test "a trial's program that couldn't be stopped is stopped later" {
 }
 
 fn is_on_next() -> Bool {
-  status().starts_with("Trusted profile: next.\nRunning: odilia.\nLog")
+  status().starts_with("Trusted profile: next.\nEarlier profiles: daily.\nRunning: odilia.\nLog")
     and settings() == "/rate=90 /zoom=2"
 }
 
@@ -946,15 +947,6 @@ test "a profile's programs and say command run in the folder of its trial, or el
       for name in ["orca", "braille", "tell"] { expect Desk.folder_of(name) == expected }
     }
   })
-}
-
-// Writes a state that trusts daily, as the worker saved one before it recorded a trial's folder.
-fn write_earlier_state(reader: Str, helper: Str) {
-  entry = `{"name":"*","command":["*"],"claims_speech":true,"say":["tell","{phrase}"]}`
-  trusted =
-    `{"name":"daily","programs":[` + entry.replace("*", reader) + "," + helper + `],"settings":{}}`
-  saved = `{"trusted":` + trusted + `,"originals":{},"undo":{}}`
-  write_file("/home/ann/.local/state/safety-net/state.json", saved)
 }
 
 test "a state with no folder uses each worker's own, until the next confirmation" {

@@ -114,6 +114,11 @@ fn Worker.why_no_switch(self, candidate: Profile) -> Text? {
 fn Worker.status(self) -> List<Text> {
   names = @programs.list().map(each => copy each.program.name)
   var lines: List<Text> = ["Trusted profile: {@state.trusted?.name else "none yet"}."]
+  if not @state.earlier.is_empty() {
+    earlier = @state.earlier.map(each => copy each.profile.name)
+    lines.push("Earlier profiles: {earlier.join(", ")}.")
+  }
+
   if @trial is some(trial) {
     lines.push(trial.describe(Clock.monotonic()))
   } else {

@@ -184,13 +184,13 @@ fn Worker.is_state_on_disk(self) -> Bool {
 // have replaced the file all the same. Going back then could leave the new profile trusted after a
 // restart, with the old one's settings, so the profile stays and the save is tried again later.
 fn Worker.trust(edit self, candidate: PlacedProfile) {
-  claim before State.trust(_, trusted) { identical(trusted, candidate) }
+  claim before State.trust(_, trusted, _) { identical(trusted, candidate) }
   claim if fails {
     identical(@state, old @state) and last Worker.is_state_on_disk returned true
   }
 
   var next = copy @state
-  next.trust(candidate)
+  next.trust(candidate, default_folder: @starting_folder)
   var news = "{candidate.profile.name} is now trusted.", is_saved = true
   @save(next) catch e {
     if @is_state_on_disk() { fail Interruption.go_back(e.message) }
