@@ -12,7 +12,7 @@ import ./folder { Folder }
 import ./listener { Clients, Listener }
 import ./pace { Pace }
 import ./placed { PlacedProfile, PlacedProgram }
-import ./plan { Plan }
+import ./plan { Plan, Settings }
 import ./profile { Profile }
 import ./programs { Launch, Programs }
 import ./relay { Ear, Hearing }

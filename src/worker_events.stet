@@ -72,7 +72,7 @@ fn Worker.serve_caller(edit self, take caller: net.Conn) {
         return control.answer(caller, false, [reason])
       }
 
-      planned = @plan_for(placed.here(candidate)) catch e {
+      planned = @plan_for(@goal_for(placed.here(candidate))) catch e {
         return control.answer(caller, false, [e.message])
       }
 

@@ -32,16 +32,7 @@ fn Worker.run_trial(edit self, candidate: PlacedProfile) {
   // However the trial fails, it leaves the way back for all that it wrote.
   claim if fails { desktop.can_undo_writes(@state.undo) }
 
-  listener.check_now()
-  @trial = Trial.new(candidate.profile.name)
-  @record(["The trial of {candidate.profile.name} begins."])
-  steps = @switch_to(candidate) catch e {
-    fail Interruption.go_back(match e {
-      desktop.SettingError(failure) => failure.message
-      programs.ProgramError(failure) => failure.message
-      SaveError(failure) => failure.message
-    })
-  }
+  steps = @open_trial(Trial.new(candidate.profile.name), @goal_for(candidate))
 
   // Nothing below writes a setting or changes the undo. Saying so keeps the proof quick.
   prove desktop.can_undo_writes(@state.undo)
@@ -57,18 +48,41 @@ fn Worker.run_trial(edit self, candidate: PlacedProfile) {
   @trust(candidate)
 }
 
-fn Worker.plan_for(self, candidate: PlacedProfile) -> Plan {
-  wanted = plan.wanted_settings(@state.originals, candidate.profile)
-  wanted_programs = placed.programs_in(candidate.profile.programs, candidate.folder)
-  Plan {
-    stop: plan.to_stop(@programs.list(), wanted_programs),
-    changes: desktop.survey(wanted),
-    start: plan.to_start(@programs.list(), wanted_programs),
+// What a trial puts in place.
+data Goal { programs: List<PlacedProgram>, settings: Settings }
+
+fn Worker.goal_for(self, candidate: PlacedProfile) -> Goal {
+  Goal {
+    programs: placed.programs_in(candidate.profile.programs, candidate.folder),
+    settings: plan.wanted_settings(@state.originals, candidate.profile),
   }
 }
 
-// Returns the steps that it took.
-fn Worker.switch_to(edit self, candidate: PlacedProfile) -> List<Text> {
+fn Worker.plan_for(self, goal: Goal) -> Plan {
+  Plan {
+    stop: plan.to_stop(@programs.list(), goal.programs),
+    changes: desktop.survey(goal.settings),
+    start: plan.to_start(@programs.list(), goal.programs),
+  }
+}
+
+// This and the next function return the steps that they took.
+fn Worker.open_trial(edit self, take trial: Trial, goal: Goal) -> List<Text> {
+  proved require @state.undo.is_empty()
+
+  listener.check_now()
+  @record(["The trial of {trial.name} begins."])
+  @trial = trial
+  @switch_to(goal) catch e {
+    fail Interruption.go_back(match e {
+      desktop.SettingError(failure) => failure.message
+      programs.ProgramError(failure) => failure.message
+      SaveError(failure) => failure.message
+    })
+  }
+}
+
+fn Worker.switch_to(edit self, goal: Goal) -> List<Text> {
   proved require @state.undo.is_empty()
   claim before desktop.apply(changes) {
     last Worker.save(_, saved) returned _ and identical(saved.undo, changes)
@@ -81,7 +95,7 @@ fn Worker.switch_to(edit self, candidate: PlacedProfile) -> List<Text> {
   claim before Programs.start(_, _) { desktop.apply returned _ }
   claim if succeeds { desktop.apply returned _ }
 
-  planned = @plan_for(candidate)
+  planned = @plan_for(goal)
   steps = planned.steps()
   @record(steps)
 
@@ -180,9 +194,6 @@ fn Worker.is_state_on_disk(self) -> Bool {
   found == @state
 }
 
-// If this can't be saved, the trial fails, since a restart would undo it. But a save that fails may
-// have replaced the file all the same. Going back then could leave the new profile trusted after a
-// restart, with the old one's settings, so the profile stays and the save is tried again later.
 fn Worker.trust(edit self, candidate: PlacedProfile) {
   claim before State.trust(_, trusted, _) { identical(trusted, candidate) }
   claim if fails {
@@ -191,10 +202,19 @@ fn Worker.trust(edit self, candidate: PlacedProfile) {
 
   var next = copy @state
   next.trust(candidate, default_folder: @starting_folder)
-  var news = "{candidate.profile.name} is now trusted.", is_saved = true
+  @close_trial(next, subject: candidate.profile.name)
+}
+
+// Ends a trial that has passed. `subject` begins the sentence that says so.
+//
+// If this can't be saved, the trial fails, since a restart would undo it. But a save that fails may
+// have replaced the file all the same. Going back then could leave the new profile trusted after a
+// restart, with the old one's settings, so the profile stays and the save is tried again later.
+fn Worker.close_trial(edit self, take next: State, subject: Str) {
+  var news = "{subject} is now trusted.", is_saved = true
   @save(next) catch e {
     if @is_state_on_disk() { fail Interruption.go_back(e.message) }
-    news = "{candidate.profile.name} is trusted for now, but a restart may undo that: {e.message}."
+    news = "{subject} is trusted for now, but a restart may undo that: {e.message}."
     is_saved = false
   }
 
