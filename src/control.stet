@@ -7,9 +7,9 @@ import streams
 import system
 import tasks
 import unix
-import ./profile { Profile }
+import ./profile { Name, Profile }
 
-pub type Request = status | plan(Profile) | switch(Profile) | confirm | back
+pub type Request = status | plan(Profile) | switch(Profile) | confirm | back | revert(Name?)
 pub Request is Json
 
 pub data Reply { is_ok: Bool, lines: List<Text> }

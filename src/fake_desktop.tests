@@ -21,6 +21,8 @@ pub type DeskState {
   // The desktop's settings when the latest reader started.
   reader_settings: Text = "",
   is_frozen: Bool = false,
+  // These readers are frozen from the start.
+  muted: List<Text> = ["mute"],
   // The running reader says this, with what it's asked to say in place of any star.
   ramble: Text? = none,
   is_stuck: Bool = false,
@@ -42,6 +44,8 @@ pub shared port Desk = DeskState {
   settings_at_start,
   set_frozen,
   is_reader_frozen,
+  set_muted,
+  is_muted,
   set_ramble,
   current_ramble,
   set_tool_stuck,
@@ -64,6 +68,8 @@ fn DeskState.note_reader_settings(edit self, found: Text) { @reader_settings = f
 fn DeskState.settings_at_start(self) -> Text { @reader_settings }
 fn DeskState.set_frozen(edit self, is_frozen: Bool) { @is_frozen = is_frozen }
 fn DeskState.is_reader_frozen(self) -> Bool { @is_frozen }
+fn DeskState.set_muted(edit self, names: List<Text>) { @muted = names }
+fn DeskState.is_muted(self, name: Text) -> Bool { @muted.has(name) }
 fn DeskState.set_ramble(edit self, text: Text?) { @ramble = text }
 fn DeskState.current_ramble(self) -> Text? { @ramble }
 fn DeskState.set_tool_stuck(edit self, is_stuck: Bool) { @is_stuck = is_stuck }
@@ -101,10 +107,10 @@ fn dconf() -> u8 {
 // Only one reader can listen on this port, so a second one is noticed.
 const reader_port: net.Port = 7000
 
-// Speaks what `tell` sends it, unless it's the mute one, it's frozen, or /voice is set to 0.
+// Speaks what `tell` sends it, unless it's muted, it's frozen, or /voice is set to 0.
 fn reader(name: Str) -> u8 {
   Desk.note_start(name)
-  Desk.set_frozen(name == "mute")
+  Desk.set_frozen(Desk.is_muted(name))
   Desk.set_ramble(none)
   Desk.note_reader_settings(settings())
   if Desk.all_settings().get("/crash-after")?.to_int() is some(seconds) { return crash(seconds) }
@@ -213,7 +219,7 @@ fn other_program(name: Str) -> u8 {
     "linger" => linger()
     "loiter" => loiter()
     "spd-say" => spd_say()
-    "orca" | "odilia" | "mute" => reader(name)
+    "orca" | "odilia" | "fenrir" | "mute" => reader(name)
     "zoom" | "braille" => helper(name, forever)
     "python3" => if Env.get("SPEECHD_ADDRESS") is none {
       helper(name, forever)

@@ -1,6 +1,7 @@
 // The profiles that were trusted before this one. A list of them has the newest first.
+import ./placed { PlacedProfile }
 import ./plan { Settings }
-import ./profile { Profile }
+import ./profile { Name, Profile }
 
 pub data Earlier {
   profile: Profile,
@@ -11,6 +12,13 @@ pub data Earlier {
   // replaced a profile which has since been displaced add the settings that only they covered.
   before: Settings,
 }
+
+pub fn Earlier.placed(self) -> PlacedProfile {
+  PlacedProfile { profile: @profile, folder: @folder }
+}
+
+// A revert that names no profile may try any.
+pub fn Earlier.matches(self, name: Name?) -> Bool { name is none or name == @profile.name }
 
 // Adds a profile that has just been replaced, and displaces any that has its name.
 pub fn keep(edit earlier: List<Earlier>, take kept: Earlier) {
@@ -26,4 +34,14 @@ pub fn keep(edit earlier: List<Earlier>, take kept: Earlier) {
   }
 
   earlier.insert(0, kept)
+}
+
+// Returns the settings for a revert to the last of these profiles. The oldest value of each wins.
+pub fn settings_for(earlier: [Earlier]) -> Settings {
+  var wanted = Settings()
+  for each in earlier {
+    for key, value in each.before { wanted[key] = value }
+  }
+
+  wanted
 }

@@ -9,7 +9,7 @@ import system
 import ./control { Request }
 import ./desktop
 import ./folder { Folder }
-import ./profile { Profile }
+import ./profile { Name, Profile }
 import ./relay
 import ./speech { Service }
 import ./state
@@ -20,6 +20,7 @@ import ./worker
 // A trial is the only way for a profile to become trusted.
 claim never uses state.State.trust except [worker.Worker.trust]
 claim never uses worker.Worker.trust except [worker.Worker.run_trial]
+claim never uses state.State.revert except [worker.Worker.try_earlier]
 claim never uses trial.Trial.confirm except [worker.Worker.serve_caller]
 
 // Only speech that has come through the relay counts, and never the worker's own.
@@ -27,8 +28,8 @@ claim never uses relay.Ear.hear except [relay.pass_answers]
 
 // Only a trial changes a setting, and only its saved undo changes one back.
 claim never uses desktop.Store.put except [desktop.apply, desktop.restore]
-claim never uses desktop.apply except [worker.Worker.run_trial]
-claim never uses state.State.begin_trial except [worker.Worker.run_trial]
+claim never uses desktop.apply except [worker.Worker.run_trial, worker.Worker.try_earlier]
+claim never uses state.State.begin_trial except [worker.Worker.run_trial, worker.Worker.try_earlier]
 claim never uses desktop.restore except [worker.Worker.restore_settings]
 
 // A child can print whatever has become of the worker's terminal or disk, since it shares neither.
@@ -48,6 +49,7 @@ type Action =
   | switch(file: cli.File)    // put a profile on trial
   | confirm                   // keep the profile that's on trial
   | back                      // return to the trusted profile, with a fresh reader
+  | revert(name: Name?)       // return to the newest earlier profile that speaks, or to NAME
   | status                    // say what's trusted, on trial and running
   | validate(file: cli.File)  // look for mistakes in a profile
 
@@ -133,6 +135,7 @@ fn perform(options: Options) -> u8 {
     :switch(file) => ask_worker(state_folder(options), :switch(read_profile(file)))
     :confirm => ask_worker(state_folder(options), :confirm)
     :back => ask_worker(state_folder(options), :back)
+    :revert(name) => ask_worker(state_folder(options), :revert(name))
     :status => ask_worker(state_folder(options), :status)
     :validate(file) => {
       candidate = read_profile(file)

@@ -64,3 +64,17 @@ test "validate passes a helper whose command is only like the reader's" with sce
       == CommandResult { stdout: "next is a valid profile.\n" }
   })
 }
+
+test "revert checks its name before it looks for a worker" with scenarios {
+  (operands, message) = each(
+    ("", "no worker can be reached"),
+    ("daily-2.1_b", "no worker can be reached"),
+    (`"my setup"`, "must be letters, digits, dots, dashes or underscores"),
+    ("profiles/daily.json", "must be letters, digits, dots, dashes or underscores"),
+  )
+
+  scenarios.run(main, autostart: false, () => {
+    result = run_command("--state state revert {operands}")
+    expect result.exit_code == 2 and result.stdout == "" and result.stderr.contains(message)
+  })
+}

@@ -1,10 +1,10 @@
 // These tests of earlier profiles run the real worker and its commands on a simulated desktop.
-import server/scenarios { run_command }
+import server/scenarios { CommandResult, HostProcess, run_command, start_command, wait }
 import ./fake_desktop {
-  Desk, DeskState, kill_worker, move_to, on_desktop, start_worker, status, switch, trust,
-  with_daily, write_earlier_state,
+  Desk, DeskState, is_back_on_daily, kill_worker, log, move_to, on_desktop, settings, start_worker,
+  starts_of, status, story, switch, trust, with_daily, write_earlier_state, write_profile,
 }
-import ./fake_speech { Loudspeaker, Voice }
+import ./fake_speech { Loudspeaker, Voice, was_spoken }
 
 with scenarios, Loudspeaker = Voice.new(), Desk = DeskState.new()
 
@@ -62,5 +62,136 @@ test "a state from an older release has no earlier profiles until one is replace
     expect profiles() == "daily"
     trust("next", ["odilia"])
     expect profiles() == "next < daily"
+  })
+}
+
+fn reverted(name: Str) -> CommandResult {
+  CommandResult { stdout: "Reverted to {name}, which is now trusted.\n" }
+}
+
+fn refused(reason: Str) -> CommandResult { CommandResult { exit_code: 1, stdout: "{reason}\n" } }
+
+test "a revert brings back a profile with its folder, and the settings that it was left with" {
+  on_desktop(() => {
+    move_to("/a")
+    worker = start_worker()
+    trust("daily", ["orca", "braille"], `{"/rate":"60"}`)
+    Desk.put_setting("/rate", "65")
+    trust("next", ["odilia"], `{"/rate":"80","/new":"true"}`)
+    trust("third", ["fenrir"], `{"/pitch":"3"}`)
+    kill_worker(worker)
+    move_to("/b")
+    _ = start_worker()
+
+    expect run_command("revert daily") == reverted("daily")
+    expect was_spoken("Reverted to daily, which is now trusted.")
+    expect settings() == "/rate=65 /theme='light'" and profiles() == "daily"
+    for name in ["orca", "braille", "tell"] { expect Desk.folder_of(name) == "/a" }
+
+    write_profile("plain", ["orca"], "\{}")
+    expect run_command("plan plain").stdout.contains("Change /rate from 65 to 50.")
+  })
+}
+
+test "a revert undoes the trials of displaced profiles, and leaves other settings alone" {
+  with_daily(_ => {
+    Desk.put_setting("/zoom", "1")
+    trust("next", ["odilia"], `{"/rate":"71","/zoom":"2"}`)
+    for rate in [72, 73, 73] { trust("next", ["odilia"], "\{\"/rate\":\"{rate}\"}") }
+    Desk.put_setting("/zoom", "4")
+    expect profiles() == "next < next, daily"
+
+    expect run_command("revert") == reverted("next")
+    expect settings() == "/rate=72 /theme='light' /zoom=4" and starts_of("odilia") == 2
+    expect run_command("revert") == reverted("daily")
+    expect settings() == "/rate=60 /theme='light' /zoom=1"
+    expect run_command("revert") == refused("There's no earlier profile.")
+    expect run_command("revert next") == refused("No earlier profile is named next.")
+  })
+}
+
+// Runs a scene in which third has replaced next, which has replaced daily.
+fn with_third(options: Str = "", scene: fn(HostProcess)) {
+  with_daily(options, worker => {
+    trust("next", ["odilia", "zoom"], `{"/rate":"80","/zoom":"2"}`)
+    trust("third", ["fenrir"], `{"/theme":null}`)
+    scene(worker)
+  })
+}
+
+fn is_on_third() -> Bool {
+  profiles() == "third < next, daily"
+    and status().contains("daily.\nRunning: fenrir.\n")
+    and settings() == "/rate=50"
+}
+
+test "a revert passes over a silent profile, and the log has the evidence" {
+  with_third(_ => {
+    Desk.set_muted(["fenrir", "odilia"])
+    before = story().size
+    expect run_command("revert") == reverted("daily") and is_back_on_daily()
+    expect log().contains("\" from odilia in 10s.")
+    expect story()[before..].join("\n") == """
+      A revert begins, since you asked for one.
+      The trial of next begins.
+      Stop fenrir.
+      Change /rate from 50 to 80.
+      Change /zoom from unset to 2.
+      Change /theme from unset to 'light'.
+      Start odilia.
+      Start zoom.
+      The trial of next is over: it was silent.
+      Stopped zoom.
+      Stopped odilia.
+      Restored /rate to 50.
+      Restored /zoom to unset.
+      Restored /theme to unset.
+      The trial of daily begins.
+      Change /rate from 50 to 60.
+      Change /theme from unset to 'light'.
+      Start orca.
+      Start braille.
+      Reverted to daily, which is now trusted.
+      """
+  })
+}
+
+test "a revert that finds nothing that works goes back, and forgets nothing" {
+  with_third(_ => {
+    is_named = each(true, false)
+    Desk.set_muted(if is_named { ["fenrir", "odilia"] } else { ["odilia", "orca"] })
+    expect run_command(if is_named { "revert next" } else { "revert" })
+      == refused("No earlier profile worked.\nUsing the trusted profile, third.")
+    expect was_spoken("No earlier profile worked.") and is_on_third()
+    expect starts_of("orca") == if is_named { 1 } else { 2 }
+  })
+}
+
+test "other commands are refused during a revert, and back ends all of it" {
+  with_third(_ => {
+    Desk.set_muted(["odilia"])
+    revert = start_command("revert")
+    wait(3s)
+    for request in ["switch daily", "plan daily", "revert", "revert daily"] {
+      expect run_command(request) == refused("A revert is trying next. Wait or go back first.")
+    }
+
+    expect run_command("confirm").exit_code == 1
+    expect status().contains("next is on trial for a revert")
+
+    expect run_command("back").exit_code == 0 and revert.wait_for_exit(1s) == 1
+    wait(1m)
+    expect is_on_third() and starts_of("orca") == 1
+    expect story().has("The trial of next is over: you asked to go back.")
+  })
+}
+
+test "a revert is refused during a trial, and until its settings are restored" {
+  with_third(_ => {
+    _ = switch("fourth", ["orca"], `{"/zoom":"4"}`)
+    expect run_command("revert") == refused("fourth is on trial. Confirm it or go back first.")
+    Desk.set_locked(["/zoom"])
+    _ = run_command("back")
+    expect run_command("revert") == refused("The last trial's settings aren't all restored yet.")
   })
 }

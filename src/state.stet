@@ -20,8 +20,10 @@ pub type State {
   pub readonly undo: Changes = Map(),
   pub readonly earlier: List<Earlier> = [],
 }
-  // Only `trust` changes what's trusted.
-  claim every method except [trust] { identical(@trusted, old @trusted) and @folder == old @folder }
+  // Only `trust` and `revert` change what's trusted.
+  claim every method except [trust, revert] {
+    identical(@trusted, old @trusted) and @folder == old @folder
+  }
 
 State is Json { is_saved = true }
 
@@ -98,4 +100,14 @@ pub fn State.trust(edit self, candidate: PlacedProfile, default_folder: Str) {
   }
 
   self = State { trusted: candidate.profile, folder: candidate.folder, originals, earlier }
+}
+
+// Ends the trial of an earlier profile by trusting it again, and forgets the newer ones.
+pub fn State.revert(edit self, at: Int) {
+  Earlier { profile, folder, originals, .. } = @earlier.remove(at)
+  @earlier.remove_range(0, at)
+  @trusted = profile
+  @folder = folder
+  @originals = originals
+  @undo.clear()
 }

@@ -1,7 +1,8 @@
 // How far a trial has got, and when a confirmation counts.
 import ./profile { Name }
 
-pub type Stage = checking | asking(deadline: MonotonicTime) | confirmed
+// A revert's try has no question, and so has just one stage.
+pub type Stage = checking | asking(deadline: MonotonicTime) | confirmed | reverting
 
 pub type Trial { pub readonly name: Name, pub readonly stage: Stage = :checking }
 
@@ -10,6 +11,8 @@ pub fn Trial.new(name: Name) -> Trial {
 
   Trial { name }
 }
+
+pub fn Trial.for_revert(name: Name) -> Trial { Trial { name, stage: :reverting } }
 
 pub fn Trial.ask(edit self, deadline: MonotonicTime) { @stage = :asking(deadline) }
 
@@ -38,6 +41,7 @@ pub fn Trial.describe(self, now: MonotonicTime) -> Text {
       "{@name} is on trial, with {left} left to confirm."
     }
     :confirmed => "{@name} is confirmed, and its speech is being checked once more."
+    :reverting => "{@name} is on trial for a revert, and its speech is being checked."
   }
 }
 

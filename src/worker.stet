@@ -1,5 +1,5 @@
 // The worker. One task owns all of its state and makes every decision, while others relay speech.
-part worker_events, worker_guard, worker_trial, worker_trusted
+part worker_events, worker_guard, worker_revert, worker_trial, worker_trusted
 
 import cores
 import io
@@ -9,11 +9,12 @@ import tasks
 import ./control
 import ./desktop { Dconf, Store }
 import ./folder { Folder }
+import ./history
 import ./listener { Clients, Listener }
 import ./pace { Pace }
 import ./placed { PlacedProfile, PlacedProgram }
 import ./plan { Plan, Settings }
-import ./profile { Profile }
+import ./profile { Name, Profile }
 import ./programs { Launch, Programs }
 import ./relay { Ear, Hearing }
 import ./speech { Service }
@@ -47,7 +48,7 @@ type Worker {
   trial: Trial? = none,
   upkeep: Upkeep = Upkeep {},
   next_stray_search: MonotonicTime = MonotonicTime.distant_past(),
-  // The `switch` or `confirm` command that's waiting to hear how the trial goes.
+  // The `switch`, `confirm` or `revert` command that's waiting to hear how the trial goes.
   trial_caller: net.Conn? = none,
   // The `back` command that's waiting for the trusted profile.
   back_caller: net.Conn? = none,
@@ -145,11 +146,16 @@ fn Worker.serve(edit self) {
   loop {
     invariant after Worker.run_trial(left, _) failed _ { desktop.tried_to_restore(left.state.undo) }
 
-    @run_trial(placed.here(@guard_trusted())) catch interruption {
+    {
+      match @guard_trusted() {
+        :switch(candidate) => @run_trial(placed.here(candidate))
+        :revert(name) => @revert(name)
+      }
+    } catch interruption {
       match interruption {
         :go_back(reason) => @go_back(@explain(reason))
         :stop => return @shut_down()
-        :switch(_) => panic("a switch is refused during a trial")
+        :switch(_) | :revert(_) => panic("these are refused during a trial")
       }
     }
   }

@@ -2,7 +2,7 @@
 part of worker
 
 // Something that ends whatever the worker was doing.
-type Interruption = go_back(reason: Text) | switch(Profile) | stop
+type Interruption = go_back(reason: Text) | switch(Profile) | revert(Name?) | stop
 
 // Waits for one event and handles it, or returns by the deadline.
 fn Worker.wait(edit self, deadline: MonotonicTime, wants_phrase: Bool = false) {
@@ -99,15 +99,29 @@ fn Worker.serve_caller(edit self, take caller: net.Conn) {
       @back_caller = caller
       fail Interruption.go_back("you asked to go back")
     }
+    :revert(name) => {
+      if @why_no_revert(name) is some(reason) { return control.answer(caller, false, [reason]) }
+      @trial_caller = caller
+      fail Interruption.revert(name)
+    }
   }
 }
 
-fn Worker.why_no_switch(self, candidate: Profile) -> Text? {
+fn Worker.why_no_trial(self) -> Text? {
   if @trial is some(trial) {
+    if trial.stage is :reverting {
+      return "A revert is trying {trial.name}. Wait or go back first."
+    }
+
     return "{trial.name} is on trial. Confirm it or go back first."
   }
 
   if not @state.undo.is_empty() { return "The last trial's settings aren't all restored yet." }
+  none
+}
+
+fn Worker.why_no_switch(self, candidate: Profile) -> Text? {
+  if @why_no_trial() is some(reason) { return reason }
   "{try strays.unmarked_reader(candidate, @state.trusted, @config.other_readers)}."
 }
 

@@ -13,14 +13,22 @@ type Upkeep {
 
 type Chore = start_reader | repair | check
 
-// Returns the next profile that the tester wants to try.
-fn Worker.guard_trusted(edit self) -> Profile {
-  claim if succeeds {
-    @state.undo.is_empty() and profile.has_only_true_helpers(result, @state.trusted)
+type Departure = switch(Profile) | revert(Name?)
+
+// Returns when it's time to leave the trusted profile.
+fn Worker.guard_trusted(edit self) -> Departure {
+  claim if succeeds and result is :switch(candidate) {
+    @state.undo.is_empty() and profile.has_only_true_helpers(candidate, @state.trusted)
   }
 
   loop {
-    @do_next_chore() catch :switch(candidate) { return candidate }
+    @do_next_chore() catch interruption {
+      match interruption {
+        :switch(candidate) => return :switch(candidate)
+        :revert(name) => return :revert(name)
+        :go_back(_) | :stop => fail interruption
+      }
+    }
   }
 }
 

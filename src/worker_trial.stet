@@ -49,7 +49,7 @@ fn Worker.run_trial(edit self, candidate: PlacedProfile) {
 }
 
 // What a trial puts in place.
-data Goal { programs: List<PlacedProgram>, settings: Settings }
+data Goal { programs: List<PlacedProgram>, settings: Settings, needs_fresh_reader: Bool = false }
 
 fn Worker.goal_for(self, candidate: PlacedProfile) -> Goal {
   Goal {
@@ -59,10 +59,14 @@ fn Worker.goal_for(self, candidate: PlacedProfile) -> Goal {
 }
 
 fn Worker.plan_for(self, goal: Goal) -> Plan {
+  // These are left alone if they're running already.
+  reusable =
+    goal.programs.filter(each => not (goal.needs_fresh_reader and each.program.claims_speech))
+  stop = plan.to_stop(@programs.list(), reusable)
   Plan {
-    stop: plan.to_stop(@programs.list(), goal.programs),
+    stop,
     changes: desktop.survey(goal.settings),
-    start: plan.to_start(@programs.list(), goal.programs),
+    start: plan.to_start(@programs.list().filter(each => reusable.has(each)), goal.programs),
   }
 }
 

@@ -23,8 +23,7 @@ fn Worker.go_back(edit self, news: Text) {
   listener.check_now()
   @trial = none
   @record([news])
-  wanted = @trusted_programs()
-  var problems = @stop_programs(each => each.program.claims_speech or not wanted.has(each))
+  var problems = @stop_for_return()
   problems += @restore_settings()
   problems += @start_trusted(_ => true)
   @upkeep = Upkeep { reported: Set.of(problems) }
@@ -73,7 +72,13 @@ fn Worker.missing_programs(self) -> List<PlacedProgram> {
   plan.to_start(@programs.list(), @trusted_programs())
 }
 
-// This and the next two functions return what went wrong.
+// Stops the reader, and any helper that isn't the trusted profile's. This and the next three
+// functions return what went wrong.
+fn Worker.stop_for_return(edit self) -> List<Text> {
+  wanted = @trusted_programs()
+  @stop_programs(each => each.program.claims_speech or not wanted.has(each))
+}
+
 fn Worker.stop_programs(edit self, is_unwanted: fn(PlacedProgram) -> Bool) -> List<Text> {
   claim identical(@state, old @state)
   claim every program in old @programs.list() {
