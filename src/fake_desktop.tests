@@ -7,7 +7,7 @@ import system
 import tasks
 import unix
 import server/scenarios {
-  CommandResult, HostProcess, becomes_true, main_host, run_command, start_command, write_file,
+  CommandResult, HostProcess, becomes_true, main_host, run_command, start_command, wait, write_file,
 }
 import ./fake_speech { say }
 import ./main
@@ -226,7 +226,7 @@ fn other_program(name: Str) -> u8 {
     } else {
       reader(name)
     }
-    "brief" => helper(name, 15s)
+    "brief" => helper(name, 1s * (Desk.all_settings().get("/brief-for")?.to_int() else 15))
     else => 127
   }
 }
@@ -258,6 +258,14 @@ pub fn start_worker(options: Str = "") -> HostProcess {
 pub fn kill_worker(worker: HostProcess) {
   worker.signal(:kill)
   expect worker.wait_for_exit(1s) is not none
+}
+
+// Starts the worker again if a fault has ended it, and gives it time to finish any repairs. One
+// that has been told to stop may still answer a command, so an answer doesn't show that it's
+// staying.
+pub fn recover(worker: HostProcess) {
+  if worker.wait_for_exit(10s) is not none { _ = start_worker() }
+  wait(60s)
 }
 
 // Has commands start in a new folder from now on, and leaves an empty one at the old path.

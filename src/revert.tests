@@ -1,8 +1,12 @@
 // These tests of earlier profiles run the real worker and its commands on a simulated desktop.
-import server/scenarios { CommandResult, HostProcess, run_command, start_command, wait }
+import tasks
+import server/scenarios {
+  CommandResult, HostProcess, run_command, set_disk_fault, start_command, wait,
+}
 import ./fake_desktop {
-  Desk, DeskState, is_back_on_daily, kill_worker, log, move_to, on_desktop, settings, start_worker,
-  starts_of, status, story, switch, trust, with_daily, write_earlier_state, write_profile,
+  Desk, DeskState, is_back_on_daily, kill_worker, log, move_to, on_desktop, recover, settings,
+  start_worker, starts_of, status, story, switch, trust, with_daily, write_earlier_state,
+  write_profile,
 }
 import ./fake_speech { Loudspeaker, Voice, was_spoken }
 
@@ -193,5 +197,108 @@ test "a revert is refused during a trial, and until its settings are restored" {
     Desk.set_locked(["/zoom"])
     _ = run_command("back")
     expect run_command("revert") == refused("The last trial's settings aren't all restored yet.")
+  })
+}
+
+test "a revert that's cut short by the end of the worker loses nothing" {
+  with_third(worker => {
+    Desk.set_muted(["odilia", "orca"])
+    revert = start_command("revert")
+    wait(each(3s, 13s))
+    expect settings() != "/rate=50"
+    if each(true, false) { worker.signal(each(:kill, :term)) } else { scenarios.power_loss() }
+    expect revert.wait_for_exit(10s) != 0
+    _ = worker.wait_for_exit(10s)
+    _ = start_worker()
+    expect is_on_third()
+  })
+}
+
+test "a try fails if switch would refuse its profile, or one of its programs ends" {
+  with_daily(_ => {
+    is_refused = each(true, false)
+    trust("next", ["odilia", if is_refused { "python3" } else { "brief" }])
+    trust("third", ["fenrir"])
+    trust("fourth", ["python3"])
+    Desk.set_muted(["fenrir"])
+    if not is_refused { Desk.put_setting("/brief-for", "0") }
+
+    expect run_command("revert") == reverted("daily")
+    expect story().has(
+      if is_refused {
+        "next can't be tried. python3 is a screen reader, so it can't run beside odilia."
+      } else {
+        "The trial of next is over: brief exited with 3."
+      }
+    )
+  })
+}
+
+test "a revert stops if a try's settings can't be restored, and those follow later" {
+  with_third(_ => {
+    Desk.set_muted(["odilia"])
+    revert = start_command("revert")
+    wait(3s)
+    Desk.set_locked(["/zoom"])
+    expect revert.wait_for_exit(10s) == 1 and revert.stdout().contains("/zoom can't be changed")
+    expect starts_of("orca") == 1 and starts_of("fenrir") == 2
+
+    Desk.set_locked([])
+    wait(70s)
+    expect is_on_third()
+  })
+}
+
+test "a revert on a full disk fails, and one on a stalled disk warns and is saved later" {
+  with_third(worker => {
+    Desk.set_muted(["odilia"])
+    revert = start_command("revert next")
+    wait(3s)
+    is_full = each(true, false)
+    set_disk_fault(if is_full { :full } else { :stalled("/home/ann/.local/state/safety-net") })
+    Desk.set_frozen(false)
+    expect revert.wait_for_exit(30s) == 1
+    expect revert.stdout().contains(if is_full { "No earlier" } else { "a restart may undo that" })
+
+    set_disk_fault(:ok)
+    wait(70s)
+    kill_worker(worker)
+    _ = start_worker()
+    expect if is_full { is_on_third() } else { profiles() == "next < daily" }
+  })
+}
+
+// Runs a scene in which next has replaced daily.
+fn with_next(options: Str = "", scene: fn(HostProcess)) {
+  with_daily(options, worker => {
+    trust("next", ["odilia"], `{"/rate":"90","/zoom":"2"}`)
+    scene(worker)
+  })
+}
+
+fn is_on_next() -> Bool {
+  status().starts_with("Trusted profile: next.\nEarlier profiles: daily.\nRunning: odilia.\nLog")
+    and settings() == "/rate=90 /theme='light' /zoom=2"
+}
+
+test "whatever fails, a revert leaves all of one profile or all of the other" {
+  set_time_limit(300s)
+  with_next(worker => {
+    result = simulate(() => run_command("revert"))
+    recover(worker)
+    if result.stdout.contains("No earlier profile worked.") { expect is_on_next() }
+    if result.exit_code == 0 or not is_on_next() { expect is_back_on_daily() }
+  })
+}
+
+test "when revert races with back or a switch, its answer says what's trusted" {
+  with_next(_ => {
+    write_profile("mute", ["mute"], `{"/zoom":"3"}`)
+    rival = each("back", "switch mute")
+    (revert, _) = simulate(only: [], () => {
+      tasks.all(() => run_command("revert"), () => run_command(rival))
+    })
+
+    expect if revert.exit_code == 0 { is_back_on_daily() } else { is_on_next() }
   })
 }

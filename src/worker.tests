@@ -7,8 +7,8 @@ import server/scenarios {
 }
 import ./fake_desktop {
   Desk, DeskState, daily_settings, exists, is_back_on_daily, kill_worker, log, move_to, on_desktop,
-  remove, settings, start_worker, starts_of, status, story, switch, with_daily, write_earlier_state,
-  write_profile,
+  recover, remove, settings, start_worker, starts_of, status, story, switch, with_daily,
+  write_earlier_state, write_profile,
 }
 import ./fake_speech { Loudspeaker, Voice, was_spoken }
 
@@ -709,14 +709,6 @@ test "a confirmation on a stalled disk keeps the profile, warns, and is saved la
     _ = start_worker()
     expect is_on_next()
   })
-}
-
-// Starts the worker again if a fault has ended it, and gives it time to finish any repairs. One
-// that has been told to stop may still answer a command, so an answer doesn't show that it's
-// staying.
-fn recover(worker: HostProcess) {
-  if worker.wait_for_exit(10s) is not none { _ = start_worker() }
-  wait(60s)
 }
 
 test "a worker that's stopped while it logs a confirmation to a slow disk goes back" {
