@@ -23,6 +23,10 @@ pub type DeskState {
   is_frozen: Bool = false,
   // These readers are frozen from the start.
   muted: List<Text> = ["mute"],
+  // These ones exit at once.
+  broken: List<Text> = [],
+  // The latest reader's process id.
+  pid: Int = 0,
   // The running reader says this, with what it's asked to say in place of any star.
   ramble: Text? = none,
   is_stuck: Bool = false,
@@ -46,6 +50,10 @@ pub shared port Desk = DeskState {
   is_reader_frozen,
   set_muted,
   is_muted,
+  set_broken,
+  is_broken,
+  note_pid,
+  reader_pid,
   set_ramble,
   current_ramble,
   set_tool_stuck,
@@ -70,6 +78,10 @@ fn DeskState.set_frozen(edit self, is_frozen: Bool) { @is_frozen = is_frozen }
 fn DeskState.is_reader_frozen(self) -> Bool { @is_frozen }
 fn DeskState.set_muted(edit self, names: List<Text>) { @muted = names }
 fn DeskState.is_muted(self, name: Text) -> Bool { @muted.has(name) }
+fn DeskState.set_broken(edit self, names: List<Text>) { @broken = names }
+fn DeskState.is_broken(self, name: Text) -> Bool { @broken.has(name) }
+fn DeskState.note_pid(edit self, pid: Int) { @pid = pid }
+fn DeskState.reader_pid(self) -> Int { @pid }
 fn DeskState.set_ramble(edit self, text: Text?) { @ramble = text }
 fn DeskState.current_ramble(self) -> Text? { @ramble }
 fn DeskState.set_tool_stuck(edit self, is_stuck: Bool) { @is_stuck = is_stuck }
@@ -110,6 +122,9 @@ const reader_port: net.Port = 7000
 // Speaks what `tell` sends it, unless it's muted, it's frozen, or /voice is set to 0.
 fn reader(name: Str) -> u8 {
   Desk.note_start(name)
+  if Desk.is_broken(name) { return 1 }
+
+  Desk.note_pid(Process.pid())
   Desk.set_frozen(Desk.is_muted(name))
   Desk.set_ramble(none)
   Desk.note_reader_settings(settings())
@@ -259,6 +274,8 @@ pub fn kill_worker(worker: HostProcess) {
   worker.signal(:kill)
   expect worker.wait_for_exit(1s) is not none
 }
+
+pub fn kill_reader() { scenarios.process_with_pid(Desk.reader_pid()).signal(:kill) }
 
 // Starts the worker again if a fault has ended it, and gives it time to finish any repairs. One
 // that has been told to stop may still answer a command, so an answer doesn't show that it's

@@ -54,14 +54,16 @@ type Action =
   | validate(file: cli.File)  // look for mistakes in a profile
 
 type TimeLimit = Duration where it > 0s, "must be more than 0s"
+type Count = Int where it >= 0, "must be 0 or more"
 
 data RunOptions {
-  speech_within: TimeLimit = 10s,   // how long a test phrase may take to reach the speech service
+  speech_within: TimeLimit = 10s,  // how long a test phrase may take to reach the speech service
   confirm_within: TimeLimit = 30s,  // how long the tester has to confirm
-  check_after: TimeLimit = 5m,      // how long a trusted reader may be quiet before a check
-  speech_socket: cli.File?,         // where Speech Dispatcher listens, if not the usual place
-  settings_tool: Text = "dconf",    // a program with dconf's read, write and reset commands
-  other_readers: List<Text>,        // a reader that the desktop may start by itself, besides orca
+  check_after: TimeLimit = 5m,  // how long a trusted reader may be quiet before a check
+  revert_after: Count = 3,  // how many failures of that reader in a row bring a revert, or 0
+  speech_socket: cli.File?,  // where Speech Dispatcher listens, if not the usual place
+  settings_tool: Text = "dconf",  // a program with dconf's read, write and reset commands
+  other_readers: List<Text>,  // a reader that the desktop may start by itself, besides orca
 }
 
 Options is cli.Cli { state as "--state FOLDER", command as "COMMAND" }
@@ -92,6 +94,7 @@ fn run_worker(folder: Folder, options: RunOptions) -> u8 {
     speech_within: options.speech_within,
     confirm_within: options.confirm_within,
     check_after: options.check_after,
+    revert_after: options.revert_after,
     settings_tool: options.settings_tool,
     other_readers: options.other_readers + strays.usual_readers,
   }

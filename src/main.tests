@@ -78,3 +78,11 @@ test "revert checks its name before it looks for a worker" with scenarios {
     expect result.exit_code == 2 and result.stdout == "" and result.stderr.contains(message)
   })
 }
+
+test "--revert-after takes only a whole number" with scenarios {
+  option = each("--revert-after many", "--revert-after=-1", "--revert-after 1.5")
+  scenarios.run(main, autostart: false, () => {
+    result = run_command("--state state run --speech-socket speechd.sock {option}")
+    expect result.exit_code == 2 and result.stdout == "" and result.stderr.contains("revert-after")
+  })
+}

@@ -1,11 +1,12 @@
 // These tests of earlier profiles run the real worker and its commands on a simulated desktop.
 import tasks
 import server/scenarios {
-  CommandResult, HostProcess, run_command, set_disk_fault, start_command, wait,
+  CommandResult, HostProcess, becomes_true, remove_file, run_command, set_disk_fault, start_command,
+  wait, write_file,
 }
 import ./fake_desktop {
-  Desk, DeskState, is_back_on_daily, kill_worker, log, move_to, on_desktop, recover, settings,
-  start_worker, starts_of, status, story, switch, trust, with_daily, write_earlier_state,
+  Desk, DeskState, is_back_on_daily, kill_reader, kill_worker, log, move_to, on_desktop, recover,
+  settings, start_worker, starts_of, status, story, switch, trust, with_daily, write_earlier_state,
   write_profile,
 }
 import ./fake_speech { Loudspeaker, Voice, was_spoken }
@@ -300,5 +301,202 @@ test "when revert races with back or a switch, its answer says what's trusted" {
     })
 
     expect if revert.exit_code == 0 { is_back_on_daily() } else { is_on_next() }
+  })
+}
+
+fn times_spoken(text: Str) -> Int { Loudspeaker.all_spoken().count(each => each.contains(text)) }
+fn reverts_begun() -> Int { log().count("A revert begins") }
+
+// Kills the trusted reader, and gives the next one time to start and speak.
+fn fail_reader(times: Int = 1) {
+  for _ in 0..times {
+    kill_reader()
+    wait(8s)
+  }
+}
+
+test "the worker reverts by itself when the trusted reader keeps ending" {
+  (options, failures) = each(("", 3), ("--revert-after 1", 1), ("--revert-after 5", 5))
+  with_next(options, _ => {
+    Desk.set_broken(["odilia"])
+    kill_reader()
+    wait(20s)
+    expect is_back_on_daily() and starts_of("odilia") == failures
+    expect Loudspeaker.all_spoken().filter(text => not text.contains("Speech check")).last_items(2)
+      == ["next keeps failing.", "Reverted to daily, which is now trusted."]
+    expect log().contains("A revert begins, after {failures} failure")
+  })
+}
+
+test "a reader also fails if it's restarted for silence, or can't start" {
+  with_next("--check-after 1m", _ => {
+    if each(true, false) {
+      Desk.set_muted(["odilia"])
+      Desk.set_frozen(true)
+      wait(85s)
+      expect reverts_begun() == 0
+    } else {
+      for _ in 0..2 { Exec.spawn.answer_next(:failed(:missing)) }
+
+      kill_reader()
+    }
+
+    wait(10s)
+    expect is_back_on_daily() and was_spoken("next keeps failing.")
+  })
+}
+
+test "with --revert-after 0, only the tester reverts" {
+  with_next("--revert-after 0", _ => {
+    Desk.set_broken(["odilia"])
+    kill_reader()
+    wait(2m)
+    expect profiles() == "next < daily" and not was_spoken("keeps failing")
+    expect run_command("revert") == reverted("daily") and is_back_on_daily()
+  })
+}
+
+test "where a revert would be refused, the reader is only restarted" {
+  with_next(_ => {
+    _ = switch("third", ["fenrir"], `{"/pitch":"3"}`)
+    Desk.set_locked(["/pitch"])
+    Desk.set_broken(["odilia", "orca"])
+    _ = run_command("back")
+    wait(1m)
+    expect starts_of("odilia") > 10 and reverts_begun() == 0 and not was_spoken("keeps failing")
+
+    Desk.set_locked([])
+    Desk.set_broken(["odilia"])
+    wait(70s)
+    expect is_back_on_daily()
+
+    // Now there's no earlier profile.
+    Desk.set_broken(["orca"])
+    kill_reader()
+    wait(1m)
+    expect starts_of("orca") > 10 and reverts_begun() == 1 and times_spoken("keeps failing") == 1
+  })
+}
+
+test "a reader that speaks, and is killed every two minutes, is only ever restarted" {
+  with_next(_ => {
+    for _ in 0..5 {
+      kill_reader()
+      wait(2m)
+    }
+
+    expect is_on_next() and starts_of("odilia") == 6 and reverts_begun() == 0
+  })
+}
+
+test "nothing counts while the desktop's own reader runs" {
+  with_next("--revert-after 1", _ => {
+    write_file("/proc/77/status", "Name:\torca\nState:\tS\nUid:\t0\n")
+    if each(true, false) { kill_reader() }  // As `orca --replace` would.
+    wait(2m)
+    remove_file("/proc/77/status")
+    wait(10s)
+    expect is_on_next() and reverts_begun() == 0
+  })
+}
+
+test "the failures of helpers and trials never count" {
+  with_daily("--revert-after 1", _ => {
+    trust("next", ["odilia", "brief"])
+    wait(50s)
+    Desk.set_broken(["fenrir"])
+    for reader in ["fenrir", "mute"] { expect switch("third", [reader]).exit_code == 1 }
+
+    wait(10s)
+    expect starts_of("brief") > 3 and reverts_begun() == 0
+  })
+}
+
+table Interlude  | clears_count: Bool {
+  short_life     | false
+  long_life      | true
+  long_then_back | true
+  back           | false
+  failed_trial   | false
+  confirmation   | true
+  revert         | true
+}
+
+test "the count is cleared by a reader that lasts, a confirmation or a revert, and by no less" {
+  with_third(_ => {
+    fail_reader(times: 2)
+    interlude = each(Interlude.all)
+    match interlude {
+      :short_life => wait(45s)
+      :long_life => wait(1m)
+      :long_then_back => {
+        wait(1m)
+        _ = run_command("back")
+      }
+      :back => for _ in 0..3 { _ = run_command("back") }
+      :failed_trial => _ = switch("fourth", ["mute"])
+      :confirmation => trust("third", ["fenrir"], `{"/theme":null}`)
+      :revert => {
+        Desk.set_muted(["odilia"])
+        _ = start_command("revert")
+        wait(3s)
+        _ = run_command("back")
+        Desk.set_muted([])
+      }
+    }
+
+    wait(3s)
+    fail_reader(times: if interlude.clears_count { 2 } else { 0 })
+    expect is_on_third()
+    fail_reader()
+    expect profiles() == "next < daily"
+  })
+}
+
+test "a speech service that refuses for a while costs no profile, whenever it recovers" {
+  with_next(_ => {
+    Loudspeaker.set_mood(:refusing)
+    wait(each(6m, 10m, 10m + 30s, 12m))
+    expect reverts_begun() > 0 and not status().contains("on trial")
+    Loudspeaker.set_mood(:working)
+    wait(15m)
+    expect is_on_next()
+  })
+}
+
+test "after a failed revert the worker waits, and doesn't announce the same failure again" {
+  with_next("--check-after 2m", _ => {
+    Desk.set_broken(["odilia", "orca"])
+    is_asked = each(true, false)
+    if is_asked { _ = run_command("revert") } else { kill_reader() }
+    expect becomes_true(10s, () => was_spoken("No earlier profile worked."))
+    wait(119s)
+    expect reverts_begun() == 1
+
+    wait(10s)
+    spoken = Loudspeaker.all_spoken()
+    expect reverts_begun() == 2
+    wait(130s)
+    expect log().count("No earlier profile worked.") == 3 and Loudspeaker.all_spoken() == spoken
+    expect times_spoken("No earlier profile worked.") == 1 and times_spoken("keeps failing") == 1
+
+    // The tester always gets an answer, and a revert that passes is always news.
+    expect run_command("revert").exit_code == 1 and times_spoken("No earlier profile worked.") == 2
+    Desk.set_broken(["odilia"])
+    wait(130s)
+    expect is_back_on_daily() and was_spoken("Reverted to daily")
+  })
+}
+
+test "a failed revert is news again once the reader has been well" {
+  with_next("--check-after 1m", _ => {
+    for round in 1..=2 {
+      Desk.set_broken(["odilia", "orca"])
+      kill_reader()
+      wait(20s)
+      Desk.set_broken([])
+      wait(2m)
+      expect times_spoken("keeps failing") == round and times_spoken("No earlier") == round
+    }
   })
 }

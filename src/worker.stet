@@ -21,6 +21,7 @@ import ./speech { Service }
 import ./speech_check { Check }
 import ./state { State }
 import ./strays
+import ./streak { Streak }
 import ./survivors
 import ./trial { Trial }
 
@@ -30,6 +31,7 @@ pub data Config {
   speech_within: Duration,
   confirm_within: Duration,
   check_after: Duration,
+  revert_after: Int,
   settings_tool: Text,
   other_readers: List<Text>,
 }
@@ -43,6 +45,7 @@ type Worker {
   state: State,
   // The trusted profile runs here if the state has no folder for it.
   starting_folder: Text,
+  streak: Streak,
   // The state's file may differ from `state`.
   needs_save: Bool = false,
   trial: Trial? = none,
@@ -85,6 +88,7 @@ pub fn run(config: Config) {
       programs: take_over_programs(folder, launch(config)),
       state: saved,
       starting_folder: placed.working_folder(),
+      streak: Streak.new(config.revert_after),
     }
 
     control_listener = Listener.open(folder, folder.control_socket())
@@ -149,7 +153,7 @@ fn Worker.serve(edit self) {
     {
       match @guard_trusted() {
         :switch(candidate) => @run_trial(placed.here(candidate))
-        :revert(name) => @revert(name)
+        :revert(cause) => @revert(cause)
       }
     } catch interruption {
       match interruption {
@@ -175,5 +179,6 @@ fn Worker.tell(self, lines: [Text]) {
 }
 
 fn Worker.announce(self, lines: [Text]) {
+  if lines.is_empty() { return }
   @config.service.announce(lines.join(" ")) catch e { @record(["That couldn't be spoken: {e}."]) }
 }

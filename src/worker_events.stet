@@ -2,7 +2,7 @@
 part of worker
 
 // Something that ends whatever the worker was doing.
-type Interruption = go_back(reason: Text) | switch(Profile) | revert(Name?) | stop
+type Interruption = go_back(reason: Text) | switch(Profile) | revert(Cause) | stop
 
 // Waits for one event and handles it, or returns by the deadline.
 fn Worker.wait(edit self, deadline: MonotonicTime, wants_phrase: Bool = false) {
@@ -27,12 +27,17 @@ fn Worker.wait(edit self, deadline: MonotonicTime, wants_phrase: Bool = false) {
     () => tasks.sleep(wake_at - Clock.monotonic()),
   )
 
+  had_trusted_reader = @trial is none and @has_trusted_reader()
+  if had_trusted_reader { @streak.note_running(Clock.monotonic(), Ear.spoke_at()) }
+
   if signal is some(:term | :int) { fail Interruption.stop }
   if take accepted is :ok(caller) { @serve_caller(caller) }
   while @programs.take_exit() is some(ending) {
     if @trial is not none { fail Interruption.go_back(ending) }
     @report(["{ending}."])
   }
+
+  if had_trusted_reader and not @programs.has_reader() and @is_alone() { @count_failure() }
 }
 
 const stray_search_interval = 3s
@@ -102,7 +107,7 @@ fn Worker.serve_caller(edit self, take caller: net.Conn) {
     :revert(name) => {
       if @why_no_revert(name) is some(reason) { return control.answer(caller, false, [reason]) }
       @trial_caller = caller
-      fail Interruption.revert(name)
+      fail Interruption.revert(:asked(name))
     }
   }
 }

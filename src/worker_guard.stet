@@ -13,7 +13,7 @@ type Upkeep {
 
 type Chore = start_reader | repair | check
 
-type Departure = switch(Profile) | revert(Name?)
+type Departure = switch(Profile) | revert(Cause)
 
 // Returns when it's time to leave the trusted profile.
 fn Worker.guard_trusted(edit self) -> Departure {
@@ -25,7 +25,7 @@ fn Worker.guard_trusted(edit self) -> Departure {
     @do_next_chore() catch interruption {
       match interruption {
         :switch(candidate) => return :switch(candidate)
-        :revert(name) => return :revert(name)
+        :revert(cause) => return :revert(cause)
         :go_back(_) | :stop => fail interruption
       }
     }
@@ -38,8 +38,11 @@ fn Worker.do_next_chore(edit self) {
 
   match chore {
     :start_reader => {
+      // This comes first, since a reader that blocks the start may have gone just after it.
+      was_alone = @is_alone()
       @report(@put_programs_right(readers: true))
       @upkeep.reader_pace.note_attempt(Clock.monotonic())
+      if was_alone and not @programs.has_reader() { @count_failure() }
     }
     :repair => {
       @report(@restore_settings() + @put_programs_right(readers: false))
@@ -99,7 +102,22 @@ fn Worker.check_trusted(edit self) {
   } else {
     problems = @stop_programs(each => each.program.claims_speech)
     @report(["{trusted.reader().name} went silent, and is being restarted."] + problems)
+    if @is_alone() { @count_failure() }
   }
+}
+
+fn Worker.has_trusted_reader(self) -> Bool {
+  @programs.has_reader() and not @wrong_programs().any(each => each.program.claims_speech)
+}
+
+// Returns true if no other reader is running, which could be what makes the trusted one fail.
+fn Worker.is_alone(self) -> Bool {
+  (@programs.find_stray() catch _ { return false }) is none
+}
+
+fn Worker.count_failure(edit self) {
+  is_due = @streak.note_failure(Clock.monotonic())
+  if is_due and @why_no_revert(none) is none { fail Interruption.revert(:failures) }
 }
 
 // Tells the tester of each problem once, however often it recurs.

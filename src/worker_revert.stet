@@ -1,6 +1,9 @@
 // Reverting to an earlier profile, by giving each a trial until one passes.
 part of worker
 
+// The tester has asked for a revert, or the trusted reader has failed too often.
+type Cause = asked(Name?) | failures
+
 fn Worker.why_no_revert(self, name: Name?) -> Text? {
   if @why_no_trial() is some(reason) { return reason }
   if @state.earlier.any(each => each.matches(name)) { return none }
@@ -9,8 +12,10 @@ fn Worker.why_no_revert(self, name: Name?) -> Text? {
 }
 
 // It only fails if the tester goes back, or the worker is told to stop.
-fn Worker.revert(edit self, name: Name?) {
-  @record(["A revert begins, since you asked for one."])
+fn Worker.revert(edit self, cause: Cause) {
+  @explain_revert(cause)
+  @streak.note_revert()
+  name: Name? = if cause is :asked(given) { given } else { none }
   for at in 0..@state.earlier.size {
     if not @state.earlier[at].matches(name) { continue }
 
@@ -30,7 +35,22 @@ fn Worker.revert(edit self, name: Name?) {
     return
   }
 
-  @go_back("No earlier profile worked.")
+  @go_back(
+    "No earlier profile worked.",
+    is_repeat: cause is :failures and @streak.has_revert_failed,
+  )
+  @streak.note_failed_revert(wait_until: Clock.monotonic() + @config.check_after)
+}
+
+fn Worker.explain_revert(edit self, cause: Cause) {
+  if cause is :asked(_) {
+    return @record(["A revert begins, since you asked for one."])
+  }
+
+  warning = "{@state.trusted?.name else panic("only a trusted reader fails")} keeps failing."
+  failures = @streak.failures.with_noun("failure", "failures")
+  @record([warning, "A revert begins, after {failures} of its reader in a row."])
+  if @streak.note_warning() { @announce([warning]) }
 }
 
 // Undoes any try that has just failed, without starting the trusted profile.

@@ -226,6 +226,7 @@ fn Worker.close_trial(edit self, take next: State, subject: Str) {
   @needs_save = not is_saved
   @trial = none
   @upkeep = Upkeep { checked_at: Clock.monotonic() }
+  @streak.note_all_well()
 
   @tell([news])
   if @trial_caller.take() is some(caller) { control.answer(caller, is_saved, [news]) }

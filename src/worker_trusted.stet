@@ -3,7 +3,8 @@
 part of worker
 
 // Ends any trial. The reader is restarted even if both profiles use it, since it may be what froze.
-fn Worker.go_back(edit self, news: Text) {
+// A repeat only announces the problems that are new.
+fn Worker.go_back(edit self, news: Text, is_repeat: Bool = false) {
   claim desktop.tried_to_restore(old @state.undo)
   claim desktop.restored_or_kept(old @state.undo, @state.undo)
   claim before Store.put(key, value) {
@@ -26,7 +27,8 @@ fn Worker.go_back(edit self, news: Text) {
   var problems = @stop_for_return()
   problems += @restore_settings()
   problems += @start_trusted(_ => true)
-  @upkeep = Upkeep { reported: Set.of(problems) }
+  known = if is_repeat { copy @upkeep.reported } else { Set<Text>() }
+  @upkeep = Upkeep { reported: known.union(Set.of(problems)) }
 
   outcome = if @state.trusted is some(trusted) {
     "Using the trusted profile, {trusted.name}."
@@ -36,7 +38,7 @@ fn Worker.go_back(edit self, news: Text) {
 
   @record([outcome] + problems)
   report = [news, outcome] + problems
-  @announce(report)
+  @announce(if is_repeat { problems.filter(problem => not known.has(problem)) } else { report })
   @answer_callers(problems.is_empty(), report)
 }
 
@@ -178,7 +180,11 @@ fn Worker.start_trusted(edit self, is_wanted: fn(PlacedProgram) -> Bool) -> List
       continue
     }
 
-    if each.program.claims_speech { @upkeep.checked_at = none }
+    if each.program.claims_speech {
+      @upkeep.checked_at = none
+      @streak.note_start(Clock.monotonic())
+    }
+
     @record(["Started {each.program.name}."])
   }
 
