@@ -1,4 +1,5 @@
 // These tests run the real worker and its commands on a simulated desktop.
+import sim
 import sockets { Credentials }
 import tasks
 import server/scenarios {
@@ -724,17 +725,45 @@ test "a worker that's stopped while it logs a confirmation to a slow disk goes b
   })
 }
 
-test "whatever fails, an unconfirmed trial ends on the trusted profile" {
-  set_time_limit(300s)
+// One simulation tries only so many faults, which are fewer than a whole trial has. So the next
+// two tests divide them by kind, and the third mixes all the kinds in each half of the trial.
+const crashes: List<sim.FaultKind> = [:crash, :power_loss]
+
+fn expect_return_to_daily(steps: fn()) {
   with_daily(worker => {
     write_profile("next", ["odilia", "zoom"], bold)
-    simulate(() => {
-      _ = run_command("switch next")
-      _ = run_command("back")
-    })
-
+    steps()
     recover(worker)
     expect is_back_on_daily()
+  })
+}
+
+fn switch_and_go_back() {
+  _ = run_command("switch next")
+  _ = run_command("back")
+}
+
+test "whatever crashes, an unconfirmed trial ends on the trusted profile" {
+  set_time_limit(300s)
+  expect_return_to_daily(() => simulate(only: crashes, switch_and_go_back))
+}
+
+test "whatever else fails, an unconfirmed trial ends on the trusted profile" {
+  set_time_limit(300s)
+  expect_return_to_daily(() => simulate(except: crashes, switch_and_go_back))
+}
+
+test "whatever fails in either half, an unconfirmed trial ends on the trusted profile" {
+  set_time_limit(300s)
+  faulty = each("switch next", "back")
+  expect_return_to_daily(() => {
+    for request in ["switch next", "back"] {
+      _ = if request == faulty {
+        simulate(() => run_command(request))
+      } else {
+        run_command(request)
+      }
+    }
   })
 }
 
