@@ -21,6 +21,8 @@ import ./worker
 claim never uses state.State.trust except [worker.Worker.trust]
 claim never uses worker.Worker.trust except [worker.Worker.run_trial]
 claim never uses state.State.revert except [worker.Worker.try_earlier]
+claim never uses worker.Worker.close_trial except [worker.Worker.trust, worker.Worker.try_earlier]
+claim never uses worker.Worker.try_earlier except [worker.Worker.revert]
 claim never uses trial.Trial.confirm except [worker.Worker.serve_caller]
 
 // Only speech that has come through the relay counts, and never the worker's own.

@@ -20,10 +20,14 @@ pub type State {
   pub readonly undo: Changes = Map(),
   pub readonly earlier: List<Earlier> = [],
 }
-  // Only `trust` and `revert` change what's trusted.
-  claim every method except [trust, revert] {
-    identical(@trusted, old @trusted) and @folder == old @folder
-  }
+  // Only `trust` and `revert` change what's trusted, or the earlier profiles.
+  claim every method except [trust, revert] { has_same_profiles(self, old self) }
+
+pub spec fn has_same_profiles(one: State, other: State) -> Bool {
+  identical(one.trusted, other.trusted)
+    and one.folder == other.folder
+    and identical(one.earlier, other.earlier)
+}
 
 State is Json { is_saved = true }
 
@@ -84,6 +88,24 @@ pub fn State.postpone(edit self, key: Key) {
 pub fn State.trust(edit self, candidate: PlacedProfile, default_folder: Str) {
   claim identical(@trusted, some(candidate.profile)) and @folder == candidate.folder
 
+  // The only profile that joins the earlier ones is the one that was trusted, just as it was.
+  claim if old @trusted is some(replaced) {
+    spec folder = old @folder else default_folder
+    if replaced == candidate.profile and folder == candidate.folder {
+      identical(@earlier, old @earlier)
+    } else {
+      @earlier.size > 0
+        and identical(@earlier[0].profile, replaced)
+        and @earlier[0].folder == folder
+        and (every each in @earlier[1..] { history.holds(old @earlier, each) })
+        and every each in old @earlier {
+          each.profile.name == replaced.name or history.holds(@earlier, each)
+        }
+    }
+  } else {
+    identical(@earlier, old @earlier)
+  }
+
   var originals = Settings()
   for key, change in @undo {
     if not candidate.profile.settings.has(key) { continue }
@@ -104,6 +126,11 @@ pub fn State.trust(edit self, candidate: PlacedProfile, default_folder: Str) {
 
 // Ends the trial of an earlier profile by trusting it again, and forgets the newer ones.
 pub fn State.revert(edit self, at: Int) {
+  require 0 <= at < @earlier.size
+  claim identical(@trusted, some((old @earlier)[at].profile))
+  claim @folder == (old @earlier)[at].folder and identical(@originals, (old @earlier)[at].originals)
+  claim identical(@earlier[..], (old @earlier)[at + 1..]) and @undo.is_empty()
+
   Earlier { profile, folder, originals, .. } = @earlier.remove(at)
   @earlier.remove_range(0, at)
   @trusted = profile

@@ -144,11 +144,17 @@ fn Worker.serve(edit self) {
     Worker.go_back called and after Worker.run_trial(_, _) failed _ { Worker.go_back called }
   }
 
+  claim before Worker.guard_trusted(_) {
+    after Worker.revert(_, _) failed _ { Worker.go_back called }
+  }
+
   claim after Worker.run_trial(left, _) failed _ { desktop.tried_to_restore(left.state.undo) }
+  claim after Worker.revert(left, _) failed _ { desktop.tried_to_restore(left.state.undo) }
 
   @go_back("The safety net has started.")
   loop {
     invariant after Worker.run_trial(left, _) failed _ { desktop.tried_to_restore(left.state.undo) }
+    invariant after Worker.revert(left, _) failed _ { desktop.tried_to_restore(left.state.undo) }
 
     {
       match @guard_trusted() {

@@ -44,6 +44,8 @@ const stray_search_interval = 3s
 
 // Nothing can keep the desktop from starting a reader later, so ours stops when that's noticed.
 fn Worker.give_way_to_stray(edit self) {
+  claim identical(@state, old @state) and identical(@trial, old @trial)
+
   found = @programs.find_stray() catch e {
     @report(["Other readers can't be looked for: {e}."])
     none
@@ -58,9 +60,13 @@ fn Worker.give_way_to_stray(edit self) {
 }
 
 fn Worker.serve_caller(edit self, take caller: net.Conn) {
-  // A switch, a confirmation or a return takes a request for just that, which `receive` let in.
+  // Whatever changes something takes a request for just that, which `receive` let in.
   claim if fails Interruption.switch(candidate) {
     last control.receive returned some(:switch(asked)) and identical(asked, candidate)
+  }
+
+  claim if fails Interruption.revert(cause) {
+    last control.receive returned some(:revert(name)) and cause == :asked(name)
   }
 
   claim if fails Interruption.go_back(_) { control.receive returned some(:back) }

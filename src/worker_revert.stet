@@ -13,6 +13,16 @@ fn Worker.why_no_revert(self, name: Name?) -> Text? {
 
 // It only fails if the tester goes back, or the worker is told to stop.
 fn Worker.revert(edit self, cause: Cause) {
+  // Unless a try passes, no profile is lost, and it goes back or leaves that to its caller.
+  claim Worker.try_earlier returned _ or state.has_same_profiles(@state, old @state)
+  claim if succeeds { last Worker.try_earlier returned _ or Worker.go_back called }
+  claim before Worker.try_earlier(_, _) { Worker.go_back never called }
+
+  // With a name, it tries no other profile.
+  claim before Worker.try_earlier(_, at) {
+    if cause is :asked(some(name)) { (old @state.earlier)[at].profile.name == name }
+  }
+
   @explain_revert(cause)
   @streak.note_revert()
   name: Name? = if cause is :asked(given) { given } else { none }
@@ -62,6 +72,35 @@ fn Worker.clear_the_way(edit self) {
 }
 
 fn Worker.try_earlier(edit self, at: Int) {
+  proved require 0 <= at < @state.earlier.size and @state.undo.is_empty()
+  proved require profile.has_only_true_helpers(@state.earlier[at].profile, @state.trusted)
+
+  // It's the profile that has just passed a check which is trusted, as it was kept.
+  claim before Worker.close_trial(_, next, _) {
+    spec kept = (old @state.earlier)[at]
+    identical(next.trusted, some(kept.profile))
+      and next.folder == kept.folder
+      and last Worker.check_speech(_, checked) returned true
+      and identical(checked.profile, kept.profile)
+      and checked.folder == kept.folder
+  }
+
+  // Until then, whatever is saved has all the profiles, in case the worker is killed.
+  claim before Worker.save(_, saved) {
+    State.revert called or state.has_same_profiles(saved, old @state)
+  }
+
+  // As in any trial, the way back is saved first, and is left if the trial fails.
+  claim before Store.get(_) { Store.put never called }
+  claim before Store.put(key, _) {
+    last Worker.save(_, saved) returned _
+      and saved.undo.get(key) is some(change)
+      and desktop.was_read(key, change.from)
+  }
+
+  claim if fails { desktop.can_undo_writes(@state.undo) }
+  claim if fails { state.has_same_profiles(@state, old @state) }
+
   candidate = @state.earlier[at].placed()
   goal = Goal {
     programs: placed.programs_in(candidate.profile.programs, candidate.folder),

@@ -40,11 +40,13 @@ fn Worker.run_trial(edit self, candidate: PlacedProfile) {
   @require_speech(candidate)
   @ask_to_confirm(steps)
   @await_confirmation(candidate)
+  prove Trial.confirm returned true
 
   // The question didn't come through the reader, which may have frozen since its last check.
   prove desktop.can_undo_writes(@state.undo)
   @require_speech(candidate)
   @give_way_to_stray()
+  prove desktop.can_undo_writes(@state.undo)
   @trust(candidate)
 }
 
@@ -73,6 +75,7 @@ fn Worker.plan_for(self, goal: Goal) -> Plan {
 // This and the next function return the steps that they took.
 fn Worker.open_trial(edit self, take trial: Trial, goal: Goal) -> List<Text> {
   proved require @state.undo.is_empty()
+  claim desktop.can_undo_writes(@state.undo) and state.has_same_profiles(@state, old @state)
 
   listener.check_now()
   @record(["The trial of {trial.name} begins."])
@@ -215,6 +218,8 @@ fn Worker.trust(edit self, candidate: PlacedProfile) {
 // have replaced the file all the same. Going back then could leave the new profile trusted after a
 // restart, with the old one's settings, so the profile stays and the save is tried again later.
 fn Worker.close_trial(edit self, take next: State, subject: Str) {
+  claim identical(@state, if succeeds { old next } else { old @state })
+
   var news = "{subject} is now trusted.", is_saved = true
   @save(next) catch e {
     if @is_state_on_disk() { fail Interruption.go_back(e.message) }

@@ -12,7 +12,7 @@ fn Worker.go_back(edit self, news: Text, is_repeat: Bool = false) {
   }
 
   // Whatever else fails, it tries to stop the trial's programs and to start the trusted ones.
-  claim @trial is none and identical(@state.trusted, old @state.trusted)
+  claim @trial is none and state.has_same_profiles(@state, old @state)
   claim every program in old @programs.list() {
     @trusted_programs().has(program) or Programs.stop(_, program) called
   }
@@ -110,7 +110,7 @@ fn Worker.restore_settings(edit self) -> List<Text> {
     (old @state.undo).get(key) is some(change) and value == change.from
   }
 
-  claim identical(@state.trusted, old @state.trusted)
+  claim state.has_same_profiles(@state, old @state)
 
   // The tester is told if any setting is left.
   claim @state.undo.is_empty() or not result.is_empty()
