@@ -25,6 +25,10 @@ claim never uses worker.Worker.close_trial except [worker.Worker.trust, worker.W
 claim never uses worker.Worker.try_earlier except [worker.Worker.revert]
 claim never uses trial.Trial.confirm except [worker.Worker.serve_caller]
 
+// So that each trial or revert that fails is undone, they only start in one place.
+claim never uses worker.Worker.run_trial except [worker.Worker.serve_round]
+claim never uses worker.Worker.revert except [worker.Worker.serve_round]
+
 // Only speech that has come through the relay counts, and never the worker's own.
 claim never uses relay.Ear.hear except [relay.pass_answers]
 

@@ -139,36 +139,46 @@ fn launch(config: Config) -> Launch {
 }
 
 fn Worker.serve(edit self) {
-  // It goes back before it takes any other command, both at the start and after a trial that fails.
+  // It goes back before it takes any other command, both at the start and after a trial or a revert
+  // that fails.
   claim before Worker.guard_trusted(_) {
-    Worker.go_back called and after Worker.run_trial(_, _) failed _ { Worker.go_back called }
+    Worker.go_back called
+      and (after Worker.run_trial(_, _) failed _ { Worker.go_back called })
+      and after Worker.revert(_, _) failed _ { Worker.go_back called }
   }
 
-  claim before Worker.guard_trusted(_) {
-    after Worker.revert(_, _) failed _ { Worker.go_back called }
-  }
+  @go_back("The safety net has started.")
+  while @serve_round() {}
+}
 
+// Guards the trusted profile, and then sees a trial or a revert through. Returns false once the
+// worker has stopped.
+fn Worker.serve_round(edit self) -> Bool {
   claim after Worker.run_trial(left, _) failed _ { desktop.tried_to_restore(left.state.undo) }
   claim after Worker.revert(left, _) failed _ { desktop.tried_to_restore(left.state.undo) }
 
-  @go_back("The safety net has started.")
-  loop {
-    invariant after Worker.run_trial(left, _) failed _ { desktop.tried_to_restore(left.state.undo) }
-    invariant after Worker.revert(left, _) failed _ { desktop.tried_to_restore(left.state.undo) }
-
-    {
-      match @guard_trusted() {
-        :switch(candidate) => @run_trial(placed.here(candidate))
-        :revert(cause) => @revert(cause)
-      }
-    } catch interruption {
-      match interruption {
-        :go_back(reason) => @go_back(@explain(reason))
-        :stop => return @shut_down()
-        :switch(_) | :revert(_) => panic("these are refused during a trial")
-      }
+  departure = @guard_trusted() catch interruption { return @handle(interruption) }
+  match departure {
+    :switch(candidate) => @run_trial(placed.here(candidate)) catch interruption {
+      return @handle(interruption)
     }
+    :revert(cause) => @revert(cause) catch interruption { return @handle(interruption) }
   }
+
+  true
+}
+
+// Returns false if the worker has stopped.
+fn Worker.handle(edit self, interruption: Interruption) -> Bool {
+  claim desktop.tried_to_restore(old @state.undo)
+
+  match interruption {
+    :go_back(reason) => @go_back(@explain(reason))
+    :stop => @shut_down()
+    :switch(_) | :revert(_) => panic("these are refused during a trial")
+  }
+
+  interruption is not :stop
 }
 
 fn Worker.explain(self, reason: Str) -> Text {
