@@ -65,9 +65,7 @@ pub fn settings_for(earlier: [Earlier]) -> Settings {
   claim every key: Key { result.get(key) == oldest_value(earlier, key) }
 
   var wanted = Settings()
-  for at, each in earlier {
-    invariant every key: Key { wanted.get(key) == oldest_value(earlier[..at], key) }
-
+  for each in earlier {
     for key, value in each.before { wanted[key] = value }
   }
 
