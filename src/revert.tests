@@ -453,9 +453,9 @@ test "the count is cleared by a reader that lasts, a confirmation or a revert, a
   })
 }
 
-test "a speech service that refuses for a while costs no profile, whenever it recovers" {
+test "a speech service that refuses or hangs for a while costs no profile, whenever it recovers" {
   with_next(_ => {
-    Loudspeaker.set_mood(:refusing)
+    Loudspeaker.set_mood(each(:refusing, :hung))
     wait(each(6m, 10m, 10m + 30s, 12m))
     expect reverts_begun() > 0 and not status().contains("on trial")
     Loudspeaker.set_mood(:working)
