@@ -100,7 +100,8 @@
 - A try gives each setting that was covered by a confirmed trial, from the one that replaced its
   profile onward, the value that it had when the first of those began. Displaced profiles' count.
 - Between tries, the last one's programs stop and its settings are restored, but the trusted profile
-  isn't started. If a setting can't be restored, the revert fails without trying the rest.
+  isn't started. If a setting can't be restored, the remaining tries are refused. As in any trial, a
+  setting that a try doesn't cover stays as a program left it.
 - A try that passes and can't be saved is treated like a confirmed trial that can't be.
 - The worker reverts by itself after `--revert-after` failures of the trusted reader in a row: it
   can't start, ends by itself, or is restarted for silence. Where `revert` would be refused, it says

@@ -2,7 +2,7 @@
 
 `safety-net` switches a Linux desktop between profiles of assistive programs and settings. Each
 switch is a trial. If the new screen reader goes silent, or you don't confirm it in time, you get
-your trusted profile back.
+your trusted profile back. If that one goes bad later, it reverts to one that you trusted before.
 
 The worker starts your reader and relays its speech to Speech Dispatcher. To check speech, it asks
 the reader to say three random words, and watches for the service to accept them. It speaks its own
@@ -18,6 +18,7 @@ Build it with `stet release -o out/safety-net`, and put out/ on your PATH. Then:
     safety-net confirm                      # "daily is now trusted."
     safety-net status
     safety-net back                         # end a trial, or restart a frozen trusted reader
+    safety-net revert                       # return to the newest earlier profile that speaks
     safety-net validate examples/daily.json # needs no worker
 
 A command exits with 1 if it's refused or the trial fails, and with 2 for a mistake in its arguments
@@ -26,7 +27,8 @@ options. The log is ~/.local/state/safety-net/log.txt.
 
 Before you rely on it:
 
-- Bind `confirm` and `back` to keys, so that you can reach them without speech.
+- Bind `confirm`, `back` and `revert` to keys, so that you can reach them without speech. For
+  `revert`, try Ctrl+Alt+Shift+R. It forgets profiles, so it should be hard to press by accident.
 - The worker's programs end when it does. Run it as a user service with `Restart=always`. Each time
   it starts, it undoes any unfinished trial and starts the trusted profile.
 - Turn off the desktop's own start of Orca, since the worker won't run a reader beside that one.
@@ -50,6 +52,25 @@ A profile is a JSON file such as [examples/daily.json](examples/daily.json).
 
 A profile's programs and `say` command always run in the folder that the worker was in during its
 trial, so that's where relative paths start. If that folder is gone, they run in `/`.
+
+## Earlier profiles
+
+A confirmation keeps the profile that it replaces, in place of any earlier one of that name.
+`status` lists them, newest first. `revert` tries them in that order, and `revert NAME` tries just
+one. A try is a trial with a fresh reader and no question, and `back` ends the whole revert.
+
+The first profile to pass a speech check becomes trusted, and **all newer ones are forgotten**. Each
+setting that was covered by a trial that you've confirmed since then gets the value that it had
+before the first of those trials. Other settings stay. If no profile passes, you get the trusted one
+back, and nothing is forgotten.
+
+The worker reverts by itself when the trusted reader fails 3 times in a row: it can't start, ends by
+itself or is restarted for silence. A reader that has spoken and lasted a minute clears the count.
+`run --revert-after N` sets the number, and 0 turns this off. After a revert that fails, the worker
+waits `--check-after` before it starts another.
+
+It can't tell a silent reader from a speech service that refuses it. If the service recovers during
+a revert, or in the 2 seconds or so before one, an earlier profile passes and takes over.
 
 ## Programs that outlive the worker
 
@@ -96,20 +117,31 @@ Each item says what's proved, and then where its proof stops.
   answering. It forgets a saved value only once that has read back from the desktop.
   Only tested: that the ones that are left are tried again later. It doesn't restore a setting that
   neither profile names, and it can't tell an administrator's default from a value of yours.
-- **A failed trial goes back.** The worker goes back when it starts and after each trial that fails,
-  before it takes another command. If it's stopping, it still tries each setting. Whatever else
-  fails, going back tries to stop each program that isn't the trusted profile's, and to start each
-  that is.
+- **A failed trial goes back.** The worker goes back when it starts, and after each switch or whole
+  revert that fails, before it takes another command. If it's stopping, it still tries each setting.
+  Whatever else fails, going back tries to stop each program that isn't the trusted profile's, and
+  to start each that is.
   Only tested: that silence or a missed confirmation ends the trial, how soon, that the reader is
   restarted, and that a full or stalled disk doesn't keep it from coming back.
-- **Trust.** A profile becomes trusted only in a trial in which a confirmation was accepted. The
-  question follows a speech check that passed, another check begins after the answer, and the latest
-  one has to pass. A confirmation counts only if the worker reads it between the question and its
-  deadline. On a stalled disk, one that was sent a few seconds before the question can count.
+- **Trust.** Apart from a revert, a profile becomes trusted only in a trial in which a confirmation
+  was accepted. The question follows a speech check that passed, another check begins after the
+  answer, and the latest one has to pass. A confirmation counts only if the worker reads it between
+  the question and its deadline. On a stalled disk, one that was sent a few seconds before the
+  question can count.
   Only tested: that the deadline is the one that you set, and that a good profile does get trusted.
   It's also only tested that a crash or a failed save leaves all of one profile or all of the other.
-- **Only your commands count.** A caller can only switch, confirm or go back by a request for just
-  that, and only as the user who runs the worker. Who the caller is comes from Linux.
+- **A revert trusts only what you confirmed.** Only a confirmation adds an earlier profile. It adds
+  the one that was trusted, unchanged and with its folder, and drops none of another name. A revert
+  trusts only one of those, with that folder, after a speech check of it has passed in its own try.
+  Given a name, it tries no other.
+  Only tested: that a try runs that profile's programs with a fresh reader, the order of the tries,
+  and which values its settings get.
+- **A failed revert loses nothing.** Unless a try passes, the trusted profile and the earlier ones
+  stay as they were. What a try saves before its check has them all. A try counts as a trial in
+  what's said above of readers and settings.
+  Only tested: that this holds through a kill or a power cut, and that `back` ends the whole revert.
+- **Only your commands count.** A caller can only switch, confirm, go back or revert by a request
+  for just that, and only as the user who runs the worker. Who the caller is comes from Linux.
 - **Speech checks.** Of the messages that the relay reports, one passes a check exactly if it has
   the words that the check listens for. The worker adds no variables to a `say` command's
   environment.
@@ -120,10 +152,10 @@ Each item says what's proved, and then where its proof stops.
   Only tested: that nothing it passes on puts those words in the log, and that the log says why each
   trial ended.
 
-Looking after the trusted profile between trials is only tested. So are the folder that programs run
-in, putting back a deleted socket, and outlasting Ctrl-Z and a closed or paused terminal. It's
-proved that the worker asks to catch both signals, and that no program that it starts prints to the
-worker's own output.
+Looking after the trusted profile between trials is only tested, and that includes when the worker
+reverts by itself. So are the folder that programs run in, putting back a deleted socket, and
+outlasting Ctrl-Z and a closed or paused terminal. It's proved that the worker asks to catch both
+signals, and that no program that it starts prints to the worker's own output.
 
 The tests run on a simulated desktop with kills, power cuts, failing disks and races, and with real
 processes, sockets and signals in test/. They use stand-ins for Orca, Speech Dispatcher and dconf.
