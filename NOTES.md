@@ -1,11 +1,10 @@
 # Notes
 
 ## Open questions about the spec
-1. Should `back` during a revert hold off the next one? It doesn't, since the revert was cut short
-   and didn't fail. So a reader that's still broken brings another within seconds. The other choice
-   leaves a tester who pressed `back` in the silence without speech for `--check-after`.
-2. Is a reader that a helper started "from outside the safety net"? It's taken to be, so it keeps
-   failures from counting, and the worker doesn't revert by itself to be rid of that helper.
+1. May the log have what a crashed program printed, even where that repeats what the reader read to
+   you? It's taken that it may not, by rule 6, so those words become `[speech]`. That can also hide
+   a traceback's words that you happened to hear, and it misses speech that's printed in another
+   form. The other choices are to log the lines as they are, or none once the reader has spoken.
 
 ## Rules that must always hold
 1. Two programs that claim the speech output never run together.
@@ -25,6 +24,9 @@
     speech check.
 11. A revert that fails or is cut short, even by a kill, loses no profile and leaves my settings as
     they were.
+12. However much a program prints, it's never left stuck, the worker's memory stays bounded, and my
+    speech comes back no later for it.
+13. Nothing that a program prints can pass for one of the worker's own log entries.
 
 ## Other rules
 - It's for Linux, with Speech Dispatcher as the speech service and dconf for settings. Settings that
@@ -43,7 +45,15 @@
   seconds a setting.
 - A hung Speech Dispatcher isn't killed. Going back then doesn't bring speech back, and no warning
   can be spoken.
-- What programs print is discarded, so the log has a crashed reader's exit code, and no traceback.
+- When a profile's program ends by itself, the entry that says how is followed by the last
+  `--error-lines` lines that it wrote to standard error in that run. A repeat that isn't logged adds
+  none, even if they differ. Nor does a program that the worker stops, a `say` command or standard
+  output. They're never spoken, or printed by a command.
+- Of those lines, empty ones are skipped, and an unfinished last one counts. A tab becomes a space.
+  Any other control character, a line or paragraph separator, a direction mark and each byte that
+  isn't UTF-8 become `?`. A line is cut to 300 characters and `...`, before speech is hidden in it.
+- A program that turns out to have ended by itself, when the worker comes to stop it, is logged with
+  its ending and its lines, and not as stopped.
 - Only the user who runs the worker can give it commands. Anyone else, even root, gets no answer.
 - `switch`, `confirm`, `back` and `revert` wait for their outcome. `status` and `plan` give up after
   2 minutes.
@@ -108,7 +118,10 @@
   nothing of that and goes on restarting the reader.
 - The count is cleared by a trusted reader that has spoken and lasted a minute, by a profile
   becoming trusted, by any revert and by a restart of the worker. `back` leaves it alone. Nothing
-  counts while another reader runs, be it from elsewhere or a trial's that couldn't be stopped.
+  counts while another reader runs, be it from elsewhere, one that a helper started, or a trial's
+  that couldn't be stopped.
+- `back` during a revert doesn't hold off the next one, so a reader that's still broken brings
+  another within seconds.
 - After any revert that fails, the worker starts none for `--check-after`. Failures still count
   meanwhile, but only a new one starts a revert, so a reader that has recovered is left alone.
 - If the worker's own revert fails after another has, that's only logged, and `next keeps failing.`
