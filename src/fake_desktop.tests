@@ -25,6 +25,8 @@ pub type DeskState {
   muted: List<Text> = ["mute"],
   // These ones exit at once.
   broken: List<Text> = [],
+  // What each program writes to standard error when it starts.
+  errors: Map<Text, List<u8>> = Map(),
   // The latest reader's process id.
   pid: Int = 0,
   // The running reader says this, with what it's asked to say in place of any star.
@@ -52,6 +54,8 @@ pub shared port Desk = DeskState {
   is_muted,
   set_broken,
   is_broken,
+  set_errors,
+  errors_of,
   note_pid,
   reader_pid,
   set_ramble,
@@ -80,6 +84,8 @@ fn DeskState.set_muted(edit self, names: List<Text>) { @muted = names }
 fn DeskState.is_muted(self, name: Text) -> Bool { @muted.has(name) }
 fn DeskState.set_broken(edit self, names: List<Text>) { @broken = names }
 fn DeskState.is_broken(self, name: Text) -> Bool { @broken.has(name) }
+fn DeskState.set_errors(edit self, name: Text, printed: [u8]) { @errors[name] = printed }
+fn DeskState.errors_of(self, name: Text) -> List<u8>? { copy @errors.get(name) }
 fn DeskState.note_pid(edit self, pid: Int) { @pid = pid }
 fn DeskState.reader_pid(self) -> Int { @pid }
 fn DeskState.set_ramble(edit self, text: Text?) { @ramble = text }
@@ -206,6 +212,7 @@ fn helper(name: Str, lifetime: Duration) -> u8 {
 fn tidy() -> u8 {
   sockets.receive_signals([:term], signals => {
     _ = signals.next()
+    print_errors("tidy")
     Desk.put_setting("/zoom", none)
     0
   })
@@ -222,7 +229,14 @@ fn dawdle() -> u8 {
   })
 }
 
+fn print_errors(name: Str) {
+  printed = Desk.errors_of(name) else return
+  _ = Stderr.write(printed)
+  Console.print("hello")
+}
+
 fn other_program(name: Str) -> u8 {
+  print_errors(name)
   if name != "dconf" and Disk.real_path(".") is :ok(folder) { Desk.note_folder(name, folder) }
   match name {
     "speechd" => fake_speech.serve()

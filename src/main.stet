@@ -67,6 +67,7 @@ data RunOptions {
   confirm_within: TimeLimit = 30s,  // how long the tester has to confirm
   check_after: TimeLimit = 5m,  // how long a trusted reader may be quiet before a check
   revert_after: Count = 3,  // how many failures of that reader in a row bring a revert, or 0
+  error_lines: Count = 20,  // how many lines of standard error to log when a program ends, or 0
   speech_socket: cli.File?,  // where Speech Dispatcher listens, if not the usual place
   settings_tool: Text = "dconf",  // a program with dconf's read, write and reset commands
   other_readers: List<Text>,  // a reader that the desktop may start by itself, besides orca
@@ -101,6 +102,7 @@ fn run_worker(folder: Folder, options: RunOptions) -> u8 {
     confirm_within: options.confirm_within,
     check_after: options.check_after,
     revert_after: options.revert_after,
+    error_lines: options.error_lines,
     settings_tool: options.settings_tool,
     other_readers: options.other_readers + strays.usual_readers,
   }

@@ -86,3 +86,18 @@ test "--revert-after takes only a whole number" with scenarios {
     expect result.exit_code == 2 and result.stdout == "" and result.stderr.contains("revert-after")
   })
 }
+
+test "--error-lines takes only a whole number, from 0 up" with scenarios {
+  (options, message) = each(
+    ("--error-lines many", "integer"),
+    ("--error-lines=-1", "--error-lines: must be 0 or more"),
+    ("--error-lines 0", "the worker can't start"),
+    ("--error-lines 200 --revert-after 0", "the worker can't start"),
+  )
+
+  scenarios.run(main, autostart: false, other_programs: _ => 1, () => {
+    scenarios.write_file("state/state.json", "\{")
+    result = run_command("--state state run --speech-socket speechd.sock {options}")
+    expect result.exit_code == 2 and result.stdout == "" and result.stderr.contains(message)
+  })
+}

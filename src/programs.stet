@@ -3,10 +3,12 @@ import exec
 import io
 import net
 import tasks
+import ./capture { Capture }
 import ./placed { PlacedProgram }
 import ./profile { Name, Profile }
 import ./strays { Stray }
 import ./survivors
+import ./tail { Tail }
 
 // How long a program has between SIGTERM and SIGKILL. A frozen reader costs this much silence.
 pub const grace = 2s
@@ -18,9 +20,11 @@ pub data Launch {
   relay_address: Text,
   // The names of the readers that the desktop might start by itself.
   other_readers: List<Text>,
+  // How many of the last lines to keep from each program's standard error.
+  error_lines: Int,
 }
 
-type Running { placed: PlacedProgram, child: exec.Child }
+type Running { placed: PlacedProgram, child: exec.Child, stream_id: Int }
 
 pub type Programs {
   launch: Launch,
@@ -70,7 +74,7 @@ pub fn Programs.start(edit self, wanted: PlacedProgram, trusted: Profile?) {
     folder: placed.place_to_start(wanted.folder),
     env: [exec.Variable { name: survivors.variable, value: @launch.state_folder }],
     output: :discard,
-    error: :discard,
+    error: if @launch.error_lines > 0 { :pipe } else { :discard },
     // A reader may be a script, or leave helpers behind that go on speaking. They end with it.
     group: :tree(0s),
     extra_fds: [@lock.id()],
@@ -86,7 +90,10 @@ pub fn Programs.start(edit self, wanted: PlacedProgram, trusted: Profile?) {
   }
 
   match exec.start(exec.any_program(program.command[0], program.command[1..]), options) {
-    :started(child) => @running.push(Running { placed: wanted, child })
+    :started(child) => {
+      stream_id = Capture.add(Exec.stream(child, :error), Tail.new(@launch.error_lines))
+      @running.push(Running { placed: wanted, child, stream_id })
+    }
     :not_runnable => fail cannot_start(program.name, "it isn't a program")
     :failed(reason) => fail cannot_start(program.name, "{reason}")
   }
@@ -130,7 +137,7 @@ pub fn Programs.stop(edit self, unwanted: PlacedProgram) {
     fail ProgramError { message: "{unwanted.program.name} can't be stopped" }
   }
 
-  _ = @running.remove(at)
+  Capture.remove(@running.remove(at).stream_id)
 }
 
 // Waits until a program has ended by itself, or the task is canceled.
@@ -142,8 +149,14 @@ pub fn Programs.wait_for_exit(self) {
   })
 }
 
+pub data Exit {
+  ending: Text,
+  // The log's entries for the last lines that the program wrote to standard error.
+  printed: List<Text>,
+}
+
 // Forgets one program that has ended by itself, and says how it did.
-pub fn Programs.take_exit(edit self) -> Text? {
+pub fn Programs.take_exit(edit self) -> Exit? {
   claim identical(@list(), old @list()) or Exec.has_ended returned true
   claim every each in old @running {
     @list().has(each.placed)
@@ -152,7 +165,10 @@ pub fn Programs.take_exit(edit self) -> Text? {
 
   at = try @running.find_where(each => Exec.has_ended(each.child))
   ended = @running.remove(at)
-  "{ended.placed.program.name} {describe_ending(exec.wait_for_end(ended.child))}"
+  name = ended.placed.program.name
+  printed = Capture.last_lines(ended.stream_id).map(line => "{name} printed: {line}")
+  Capture.remove(ended.stream_id)
+  Exit { ending: "{name} {describe_ending(exec.wait_for_end(ended.child))}", printed }
 }
 
 pub fn describe_ending(ending: exec.StopResult) -> Text {

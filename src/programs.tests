@@ -1,8 +1,9 @@
 import exec { Script }
 import server/scenarios { CommandResult, run_command }
+import ./capture { Streams }
 import ./profile { Program }
 
-with scenarios
+with scenarios, Capture = Streams.new()
 
 fn reader(name: Name) -> PlacedProgram {
   program = Program { name, command: [name], claims_speech: true, say: ["tell", "\{phrase}"] }
@@ -18,6 +19,7 @@ fn open(other_readers: [Text] = []) -> Programs {
     state_folder: "/state",
     relay_address: "unix_socket:relay",
     other_readers,
+    error_lines: 2,
   })
 }
 
@@ -27,6 +29,7 @@ fn on_machine(steps: concurrent fn() -> u8) {
   scenarios.run(steps, autostart: false, files: [("/proc/77/status", orca)], () => {
     Exec.register("steady", Script { steps: [:sleep(24h)] })
     Exec.register("frozen", Script { steps: [:sleep(24h)], ignores_signals: true })
+    Exec.register("broken", Script { steps: [:stderr("a\nb\nc"), :stdout("d")], code: 1 })
     Exec.register("brief", Script { steps: [:sleep(5s)], code: 3 })
     expect run_command("") == CommandResult {}
   })
@@ -70,6 +73,29 @@ test "a program that ends by itself is noticed" {
     programs.start(zoom("brief"), trusted: none)
     expect programs.take_exit() is none
     programs.wait_for_exit()
-    expect programs.take_exit() == "zoom exited with 3" and programs.list() == [reader("steady")]
+    expect programs.take_exit() == Exit { ending: "zoom exited with 3", printed: [] }
+    expect programs.list() == [reader("steady")]
+  }))
+}
+
+test "a program's last lines are found even if nothing has read them by the time it ends" {
+  on_machine(() => passes(() => {
+    var programs = open()
+    programs.start(zoom("broken"), trusted: none)
+    programs.wait_for_exit()
+    expect programs.take_exit()
+      == Exit { ending: "zoom exited with 1", printed: ["zoom printed: b", "zoom printed: c"] }
+    expect Capture.open_pipes().is_empty()
+  }))
+}
+
+test "what was spoken during a program's run is hidden in its lines" {
+  on_machine(() => passes(() => {
+    var programs = open()
+    Capture.note_speech("b")
+    programs.start(zoom("broken"), trusted: none)
+    Capture.note_speech("c")
+    programs.wait_for_exit()
+    expect programs.take_exit()?.printed == ["zoom printed: b", "zoom printed: [speech]"]
   }))
 }

@@ -2,6 +2,7 @@
 // Speaking the phrase ourselves would only show that the service works, and not the reader.
 import net
 import tasks
+import ./capture { Capture }
 import ./listener
 import ./speech { Service }
 import ./ssip { Accepted, Transcript }
@@ -91,7 +92,9 @@ const last_answers_time = 30s
 
 fn pass_requests(reader: net.Conn, upstream: net.Conn) {
   while reader.next() is some(bytes) {
-    Conversation.from_reader(bytes)
+    // This doesn't wait for the service's answer, since the reader may crash before that.
+    for text in Conversation.from_reader(bytes) { Capture.note_speech(text) }
+
     upstream.add(bytes)
   }
 

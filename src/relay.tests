@@ -1,10 +1,11 @@
 import exec { Script }
 import server/scenarios { CommandResult, run_command, start_command }
+import ./capture { Capture, Streams }
 import ./fake_speech { Loudspeaker, Voice, say, was_spoken }
 import ./folder { Folder }
 import ./listener { Clients, Listener }
 
-with scenarios, Loudspeaker = Voice.new()
+with scenarios, Loudspeaker = Voice.new(), Capture = Streams.new()
 
 fn service() -> Service { Service { socket: "speechd.sock" } }
 

@@ -28,6 +28,21 @@ test "only the start of a very long text is kept" {
   expect transcript.from_service(receiving + queued(1))[0].letters.size == 4096
 }
 
+test "each line and key is reported as speech before it's answered, and no command is" {
+  sent = "SET self RATE 60\r\nCHAR é\r\nSPEAK\r\nPIN:\n47\r\n<b>\r\n.\r\nkey shift_a\r\n"
+  var transcript = Transcript.new(), speech = List<Text>()
+  for chunk in sent.bytes.chunks(each(1, 7, 100)) { speech += transcript.from_reader(chunk) }
+
+  expect speech == ["é", "PIN:", "47", "<b>", "shift_a"]
+}
+
+test "every phrase of a very long line is reported whole" {
+  phrases = List.filled_by(2000, at => "café {at};")
+  pieces = Transcript.new().from_reader("SPEAK\r\n{phrases.join("")}\r\n")
+  expect pieces.size > 1
+  for phrase in phrases { expect pieces.any(piece => piece.contains(phrase)) }
+}
+
 // What the reader sends, what the service answers, and the letters that should count as spoken.
 table Exchange | sent: Str                                  | answer: Str                            | spoken: Text? {
   text         | "SPEAK\r\nred fox\r\n.\r\n"                | "230 OK\r\n225-1\r\n225 OK\r\n"        | "redfox"

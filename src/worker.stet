@@ -6,6 +6,7 @@ import io
 import net
 import sockets
 import tasks
+import ./capture { Capture, Streams }
 import ./control
 import ./desktop { Dconf, Store }
 import ./folder { Folder }
@@ -32,6 +33,7 @@ pub data Config {
   confirm_within: Duration,
   check_after: Duration,
   revert_after: Int,
+  error_lines: Int,
   settings_tool: Text,
   other_readers: List<Text>,
 }
@@ -94,13 +96,15 @@ pub fn run(config: Config) {
     control_listener = Listener.open(folder, folder.control_socket())
     with Store = Dconf { tool: config.settings_tool },
         Ear = Hearing.new(),
+        Capture = Streams.new(),
         Clients = listener.new_queue() {
       tasks.cancel_when(
         () => worker.serve(),
         () => {
-          tasks.cancel_when(
+          _ = tasks.race(
             () => control_listener.serve(),
             () => serve_relay(relay_listener, config.service),
+            () => capture.serve(),
           )
         },
       )
@@ -133,6 +137,7 @@ fn launch(config: Config) -> Launch {
       state_folder: absolute,
       relay_address: "unix_socket:{absolute}/{folder.relay_socket_name}",
       other_readers: config.other_readers,
+      error_lines: config.error_lines,
     }
     :failed(reason) => fail io.error(path, reason)
   }

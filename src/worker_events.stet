@@ -32,9 +32,9 @@ fn Worker.wait(edit self, deadline: MonotonicTime, wants_phrase: Bool = false) {
 
   if signal is some(:term | :int) { fail Interruption.stop }
   if take accepted is :ok(caller) { @serve_caller(caller) }
-  while @programs.take_exit() is some(ending) {
-    if @trial is not none { fail Interruption.go_back(ending) }
-    @report(["{ending}."])
+  while @programs.take_exit() is some(exit) {
+    if @trial is not none { fail Interruption.go_back(exit.ending) }
+    @report(["{exit.ending}."])
   }
 
   if had_trusted_reader and not @programs.has_reader() and @is_alone() { @count_failure() }
