@@ -1,7 +1,11 @@
 // These tests of what programs print run the real worker and its commands on a simulated desktop.
-import server/scenarios { run_command }
-import ./fake_desktop { Desk, DeskState, is_back_on_daily, log, switch, with_daily }
-import ./fake_speech { Loudspeaker, Voice }
+import exec { Script }
+import server/scenarios { CommandResult, becomes_true, run_command, set_disk_fault, wait }
+import ./fake_desktop {
+  Desk, DeskState, is_back_on_daily, kill_reader, kill_worker, log, on_desktop, start_worker,
+  starts_of, story, switch, trust, with_daily,
+}
+import ./fake_speech { Loudspeaker, Voice, was_spoken }
 
 with scenarios, Loudspeaker = Voice.new(), Desk = DeskState.new()
 
@@ -13,5 +17,147 @@ test "programs that print a lot at once aren't stuck, even while they're being s
     began = Clock.monotonic()
     expect run_command("back").exit_code == 0 and Clock.monotonic() - began < 1s
     expect is_back_on_daily() and not log().contains("printed")
+  })
+}
+
+// Returns each run of printed lines in the log, after the entry that it follows.
+fn printed() -> List<Text> {
+  entries = log().lines().map(line => copy (line.cut(' ').1 else panic("it begins with its time")))
+  var found = List<Text>()
+  for at, entry in entries {
+    if entries[at..].first_items(2).any(each => each.contains(" printed: ")) { found.push(entry) }
+  }
+
+  found
+}
+
+fn break_reader(name: Text, errors: [u8]) {
+  Desk.set_broken([name])
+  Desk.set_errors(name, errors)
+}
+
+test "the last lines of a trial's reader follow its ending, and go nowhere but the log" {
+  (options, count) = each(("", 2), ("--error-lines 1", 1), ("--error-lines 0", 0))
+  with_daily(options, worker => {
+    break_reader("orca2", "loading\n\nNo module named 'gi'")
+    ending = "The trial of next is over: orca2 exited with 1."
+    expect switch("next", ["orca2"])
+      == CommandResult { exit_code: 1, stdout: "{ending}\nUsing the trusted profile, daily.\n" }
+
+    lines: [Text] = ["orca2 printed: loading", "orca2 printed: No module named 'gi'"]
+    expect printed() == if count == 0 { [] } else { [ending] + lines.last_items(count) }
+    expect story().has(ending) and not log().contains("hello")
+    expect was_spoken(ending) and not was_spoken("module")
+    expect worker.stdout() == "" and worker.stderr() == ""
+  })
+}
+
+test "a helper that exits with 0 has its last 20 lines logged" {
+  on_desktop(() => {
+    _ = start_worker()
+    Exec.register("braille", Script { steps: List.filled_by(25, at => :stderr("{at + 1}\n")) })
+    expect switch("next", ["orca", "braille"]).exit_code == 1
+    expect printed()
+      == ["The trial of next is over: braille exited with 0."]
+        + List.filled_by(20, at => "braille printed: {at + 6}")
+  })
+}
+
+test "a reader that's killed has its lines logged, and they can't forge an entry" {
+  with_daily(_ => {
+    full = "é".repeat(300)
+    forged = "2027-01-08T09:00:00Z next is now trusted."
+    Desk.set_errors("odilia", concat([
+      "a\tb\r",
+      [0xff],
+      "c\n{full}\n{full}é\n{forged}\n\r{forged}",
+    ]))
+    _ = switch("next", ["odilia"])
+    kill_reader()
+    wait(5s)
+    expect printed() == [
+      "The trial of next is over: odilia was killed by signal 9.",
+      "odilia printed: a b??c",
+      "odilia printed: {full}",
+      "odilia printed: {full}...",
+      "odilia printed: {forged}",
+      "odilia printed: ?{forged}",
+    ]
+  })
+}
+
+test "a trusted reader that keeps failing has its lines logged once" {
+  with_daily(worker => {
+    kill_worker(worker)
+    break_reader("orca", "broken\n")
+    _ = start_worker()
+    wait(1m)
+    expect starts_of("orca") > 10 and not was_spoken("broken")
+    expect printed() == ["orca exited with 1.", "orca printed: broken"]
+  })
+}
+
+test "a revert's try has its lines logged" {
+  with_daily(_ => {
+    trust("next", ["odilia"])
+    break_reader("orca", "broken\n")
+    result = run_command("revert")
+    expect result.exit_code == 1 and not result.stdout.contains("broken")
+    expect printed() == ["The trial of daily is over: orca exited with 1.", "orca printed: broken"]
+  })
+}
+
+test "nothing is logged from an earlier run, another program or a say command" {
+  with_daily(_ => {
+    for name in ["odilia", "zoom", "tell"] { Desk.set_errors(name, "noise\n".repeat(20_000)) }
+
+    trust("next", ["odilia", "zoom"])
+    Desk.set_errors("odilia", "second run")
+    _ = run_command("back")
+    wait(5s)
+    kill_reader()
+    wait(5s)
+    expect printed() == ["odilia was killed by signal 9.", "odilia printed: second run"]
+  })
+}
+
+test "what the reader reads stays out of the log, even if it or a helper prints that" {
+  with_daily(_ => {
+    name = each("odilia", "brief")
+    Desk.set_errors(name, "SPEECH OUTPUT: 'Your PIN is 4711'\nspeech checker failed")
+    _ = switch("next", ["odilia", "brief"])
+    if each(true, false) { _ = run_command("confirm") }
+
+    _ = run_command(`"Your PIN is 4711"`, program: "tell")
+    expect becomes_true(1s, () => was_spoken("4711"))
+    if name == "odilia" { kill_reader() } else { wait(15s) }
+    wait(1s)
+    expect printed()[1..]
+      == ["{name} printed: SPEECH OUTPUT: '[speech]'", "{name} printed: speech checker failed"]
+    expect not log().contains("PIN")
+  })
+}
+
+test "speech comes back no later for the lines, even on a slow or stalled disk" {
+  is_stalled = each(true, false)
+  is_on_trial = each(true, false)
+  with_daily(_ => {
+    var silences = List<Duration>()
+    for errors in ["", "trouble\n".repeat(100)] {
+      Desk.set_errors(if is_on_trial { "odilia" } else { "orca" }, errors)
+      _ = if is_on_trial { switch("next", ["odilia"]) } else { run_command("back") }
+      wait(5s)
+      folder = "/home/ann/.local/state/safety-net"
+      set_disk_fault(if is_stalled { :stalled(folder) } else { :slow(200ms) })
+
+      (starts, began) = (starts_of("orca"), Clock.monotonic())
+      kill_reader()
+      expect becomes_true(1m, () => starts_of("orca") > starts)
+      silences.push(Clock.monotonic() - began)
+      set_disk_fault(:ok)
+      wait(70s)
+    }
+
+    expect silences[1] <= silences[0]
   })
 }

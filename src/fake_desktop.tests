@@ -248,7 +248,7 @@ fn other_program(name: Str) -> u8 {
     "linger" => linger()
     "loiter" => loiter()
     "spd-say" => spd_say()
-    "orca" | "odilia" | "fenrir" | "mute" => reader(name)
+    "orca" | "orca2" | "odilia" | "fenrir" | "mute" => reader(name)
     "zoom" | "braille" => helper(name, forever)
     "python3" => if Env.get("SPEECHD_ADDRESS") is none {
       helper(name, forever)

@@ -178,7 +178,7 @@ fn Worker.handle(edit self, interruption: Interruption) -> Bool {
   claim desktop.tried_to_restore(old @state.undo)
 
   match interruption {
-    :go_back(reason) => @go_back(@explain(reason))
+    :go_back(reason, details) => @go_back(@explain(reason), details)
     :stop => @shut_down()
     :switch(_) | :revert(_) => panic("these are refused during a trial")
   }
@@ -193,9 +193,9 @@ fn Worker.explain(self, reason: Str) -> Text {
 
 fn Worker.record(self, lines: [Text]) { @config.folder.record(lines) }
 
-// Logs the lines and speaks them.
-fn Worker.tell(self, lines: [Text]) {
-  @record(lines)
+// Logs the lines and speaks them. Any details are only logged.
+fn Worker.tell(self, lines: [Text], details: [Text] = []) {
+  @record(lines + details)
   @announce(lines)
 }
 

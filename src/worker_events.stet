@@ -1,8 +1,13 @@
 // Waiting for the next event, and answering the tester's commands.
 part of worker
 
-// Something that ends whatever the worker was doing.
-type Interruption = go_back(reason: Text) | switch(Profile) | revert(Cause) | stop
+// Something that ends whatever the worker was doing. `details` follow the reason in the log, and
+// aren't spoken or sent to a command.
+type Interruption =
+  | go_back(reason: Text, details: List<Text>)
+  | switch(Profile)
+  | revert(Cause)
+  | stop
 
 // Waits for one event and handles it, or returns by the deadline.
 fn Worker.wait(edit self, deadline: MonotonicTime, wants_phrase: Bool = false) {
@@ -14,7 +19,9 @@ fn Worker.wait(edit self, deadline: MonotonicTime, wants_phrase: Bool = false) {
   }
 
   confirm_by = @trial?.deadline() else MonotonicTime.distant_future()
-  if Clock.monotonic() >= confirm_by { fail Interruption.go_back("it wasn't confirmed in time") }
+  if Clock.monotonic() >= confirm_by {
+    fail Interruption.go_back("it wasn't confirmed in time", [])
+  }
 
   if Clock.monotonic() >= @next_stray_search { return @give_way_to_stray() }
 
@@ -33,8 +40,8 @@ fn Worker.wait(edit self, deadline: MonotonicTime, wants_phrase: Bool = false) {
   if signal is some(:term | :int) { fail Interruption.stop }
   if take accepted is :ok(caller) { @serve_caller(caller) }
   while @programs.take_exit() is some(exit) {
-    if @trial is not none { fail Interruption.go_back(exit.ending) }
-    @report(["{exit.ending}."])
+    if @trial is not none { fail Interruption.go_back(exit.ending, exit.printed) }
+    @report(["{exit.ending}."], details: exit.printed)
   }
 
   if had_trusted_reader and not @programs.has_reader() and @is_alone() { @count_failure() }
@@ -54,7 +61,7 @@ fn Worker.give_way_to_stray(edit self) {
   @next_stray_search = Clock.monotonic() + stray_search_interval
   stray = found else return
   if not @programs.has_reader() { return }
-  if @trial is not none { fail Interruption.go_back(stray.describe()) }
+  if @trial is not none { fail Interruption.go_back(stray.describe(), []) }
   @record(["{stray.describe()}."])
   @report(@stop_programs(each => each.program.claims_speech))
 }
@@ -69,7 +76,7 @@ fn Worker.serve_caller(edit self, take caller: net.Conn) {
     last control.receive returned some(:revert(name)) and cause == :asked(name)
   }
 
-  claim if fails Interruption.go_back(_) { control.receive returned some(:back) }
+  claim if fails Interruption.go_back(_, _) { control.receive returned some(:back) }
   claim before Trial.confirm(_, at) {
     control.receive returned some(:confirm) and last Clock.monotonic returned now and at == now
   }
@@ -108,7 +115,7 @@ fn Worker.serve_caller(edit self, take caller: net.Conn) {
     }
     :back => {
       @back_caller = caller
-      fail Interruption.go_back("you asked to go back")
+      fail Interruption.go_back("you asked to go back", [])
     }
     :revert(name) => {
       if @why_no_revert(name) is some(reason) { return control.answer(caller, false, [reason]) }

@@ -26,7 +26,7 @@ fn Worker.guard_trusted(edit self) -> Departure {
       match interruption {
         :switch(candidate) => return :switch(candidate)
         :revert(cause) => return :revert(cause)
-        :go_back(_) | :stop => fail interruption
+        :go_back(_, _) | :stop => fail interruption
       }
     }
   }
@@ -121,8 +121,8 @@ fn Worker.count_failure(edit self) {
 }
 
 // Tells the tester of each problem once, however often it recurs.
-fn Worker.report(edit self, problems: [Text]) {
+fn Worker.report(edit self, problems: [Text], details: [Text] = []) {
   news = problems.filter(problem => not @upkeep.reported.has(problem))
   @upkeep.reported.extend(news)
-  if not news.is_empty() { @tell(news) }
+  if not news.is_empty() { @tell(news, details) }
 }

@@ -36,9 +36,9 @@ fn Worker.revert(edit self, cause: Cause) {
       continue
     }
 
-    @try_earlier(at) catch :go_back(reason) {
-      if @back_caller is not none { fail Interruption.go_back(reason) }
-      @record([@explain(reason)])
+    @try_earlier(at) catch :go_back(reason, details) {
+      if @back_caller is not none { fail Interruption.go_back(reason, details) }
+      @record([@explain(reason)] + details)
       continue
     }
 
@@ -68,7 +68,7 @@ fn Worker.clear_the_way(edit self) {
   if @trial.take() is not none { @record(@stop_for_return() + @restore_settings()) }
 
   // A program that has already ended is no fault of the next try's.
-  while @programs.take_exit() is some(exit) { @record(["{exit.ending}."]) }
+  while @programs.take_exit() is some(exit) { @record(["{exit.ending}."] + exit.printed) }
 }
 
 fn Worker.try_earlier(edit self, at: Int) {

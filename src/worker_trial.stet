@@ -81,11 +81,13 @@ fn Worker.open_trial(edit self, take trial: Trial, goal: Goal) -> List<Text> {
   @record(["The trial of {trial.name} begins."])
   @trial = trial
   @switch_to(goal) catch e {
-    fail Interruption.go_back(match e {
+    reason = match e {
       desktop.SettingError(failure) => failure.message
       programs.ProgramError(failure) => failure.message
       SaveError(failure) => failure.message
-    })
+    }
+
+    fail Interruption.go_back(reason, [])
   }
 }
 
@@ -163,7 +165,7 @@ fn Worker.check_speech(edit self, checked: PlacedProfile) -> Bool {
 }
 
 fn Worker.require_speech(edit self, candidate: PlacedProfile) {
-  if not @check_speech(candidate) { fail Interruption.go_back("it was silent") }
+  if not @check_speech(candidate) { fail Interruption.go_back("it was silent", []) }
 }
 
 fn Worker.ask_to_confirm(edit self, steps: [Text]) {
@@ -223,7 +225,7 @@ fn Worker.close_trial(edit self, take next: State, subject: Str) {
 
   var news = "{subject} is now trusted.", is_saved = true
   @save(next) catch e {
-    if @is_state_on_disk() { fail Interruption.go_back(e.message) }
+    if @is_state_on_disk() { fail Interruption.go_back(e.message, []) }
     news = "{subject} is trusted for now, but a restart may undo that: {e.message}."
     is_saved = false
   }

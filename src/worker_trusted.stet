@@ -4,7 +4,7 @@ part of worker
 
 // Ends any trial. The reader is restarted even if both profiles use it, since it may be what froze.
 // A repeat only announces the problems that are new.
-fn Worker.go_back(edit self, news: Text, is_repeat: Bool = false) {
+fn Worker.go_back(edit self, news: Text, details: [Text] = [], is_repeat: Bool = false) {
   claim desktop.tried_to_restore(old @state.undo)
   claim desktop.restored_or_kept(old @state.undo, @state.undo)
   claim before Store.put(key, value) {
@@ -23,7 +23,9 @@ fn Worker.go_back(edit self, news: Text, is_repeat: Bool = false) {
 
   listener.check_now()
   @trial = none
-  @record([news])
+
+  // These share one write, so that a slow disk doesn't prolong the silence for the details.
+  @record([news] + details)
   var problems = @stop_for_return()
   problems += @restore_settings()
   problems += @start_trusted(_ => true)
