@@ -1,9 +1,11 @@
 // These tests of what programs print run the real worker and its commands on a simulated desktop.
 import exec { Script }
-import server/scenarios { CommandResult, becomes_true, run_command, set_disk_fault, wait }
+import server/scenarios {
+  CommandResult, becomes_true, run_command, set_disk_fault, start_command, wait,
+}
 import ./fake_desktop {
   Desk, DeskState, is_back_on_daily, kill_reader, kill_worker, log, on_desktop, start_worker,
-  starts_of, story, switch, trust, with_daily,
+  starts_of, story, switch, trust, with_daily, write_profile,
 }
 import ./fake_speech { Loudspeaker, Voice, was_spoken }
 
@@ -104,6 +106,38 @@ test "a revert's try has its lines logged" {
     result = run_command("revert")
     expect result.exit_code == 1 and not result.stdout.contains("broken")
     expect printed() == ["The trial of daily is over: orca exited with 1.", "orca printed: broken"]
+  })
+}
+
+test "two programs that end together both have their lines logged" {
+  with_daily(_ => {
+    for name in ["odilia", "zoom"] {
+      Exec.register(name, Script { steps: [:stderr("no gi for {name}"), :sleep(1s)], code: 1 })
+    }
+
+    expect switch("next", ["odilia", "zoom"]).stdout
+      == "The trial of next is over: odilia exited with 1.\nUsing the trusted profile, daily.\n"
+    expect printed() == [
+      "The trial of next is over: odilia exited with 1.",
+      "odilia printed: no gi for odilia",
+      "zoom exited with 1.",
+      "zoom printed: no gi for zoom",
+    ]
+  })
+}
+
+test "a reader that ends just before a switch would stop it has its lines logged" {
+  with_daily(_ => {
+    Desk.set_errors("orca", "trouble")
+    _ = run_command("back")
+    wait(5s)
+    write_profile("next", ["odilia"], each(`{}`, `{"/locked":"1"}`))
+    set_disk_fault(:slow(200ms))
+    command = start_command("switch next")
+    wait(100ms)
+    kill_reader()
+    expect command.wait_for_exit(1m) is not none
+    expect printed() == ["orca was killed by signal 9.", "orca printed: trouble"]
   })
 }
 

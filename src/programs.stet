@@ -42,6 +42,15 @@ pub type Programs {
 
 pub data ProgramError { message: Text }
 
+// How a program ended by itself.
+pub data Exit {
+  ending: Text,
+  // The log's entries for the last lines that the program wrote to standard error.
+  printed: List<Text>,
+}
+
+pub fn Exit.entries(self) -> List<Text> { ["{@ending}."] + @printed }
+
 // The programs of a worker that was killed take a moment to die, so this waits until they have.
 pub fn Programs.open(lock_file: Path, launch: Launch) -> Programs {
   file = io.open_to_write(lock_file)
@@ -119,8 +128,9 @@ pub fn Programs.find_stray(self) -> Stray? {
   strays.find(@launch.other_readers, helpers)
 }
 
-// Stops the program if it's running, and kills it if it doesn't respond.
-pub fn Programs.stop(edit self, unwanted: PlacedProgram) {
+// Stops the program if it's running, and kills it if it doesn't respond. Returns its exit if it
+// had already ended by itself.
+pub fn Programs.stop(edit self, unwanted: PlacedProgram) -> Exit? {
   claim if not identical(@list(), old @list()) {
     last exec.stop returned ending and ending is not :timed_out
   }
@@ -132,12 +142,17 @@ pub fn Programs.stop(edit self, unwanted: PlacedProgram) {
 
   claim every other in old @list() { other == unwanted or @list().has(other) }
 
-  at = @running.find_where(each => each.placed == unwanted) else return
-  if exec.stop(@running[at].child, :term, grace) is :timed_out {
+  at = @running.find_where(each => each.placed == unwanted) else return none
+  had_ended = Exec.has_ended(@running[at].child)
+  outcome = exec.stop(@running[at].child, :term, grace)
+  if outcome is :timed_out {
     fail ProgramError { message: "{unwanted.program.name} can't be stopped" }
   }
 
-  Capture.remove(@running.remove(at).stream_id)
+  ended = @running.remove(at)
+  if had_ended { return ended.into_exit(outcome) }
+  Capture.remove(ended.stream_id)
+  none
 }
 
 // Waits until a program has ended by itself, or the task is canceled.
@@ -147,12 +162,6 @@ pub fn Programs.wait_for_exit(self) {
     _ = Exec.wait_without_reaping(@running[at].child)
     tasks.cancel_siblings()
   })
-}
-
-pub data Exit {
-  ending: Text,
-  // The log's entries for the last lines that the program wrote to standard error.
-  printed: List<Text>,
 }
 
 // Forgets one program that has ended by itself, and says how it did.
@@ -165,10 +174,15 @@ pub fn Programs.take_exit(edit self) -> Exit? {
 
   at = try @running.find_where(each => Exec.has_ended(each.child))
   ended = @running.remove(at)
-  name = ended.placed.program.name
-  printed = Capture.last_lines(ended.stream_id).map(line => "{name} printed: {line}")
-  Capture.remove(ended.stream_id)
-  Exit { ending: "{name} {describe_ending(exec.wait_for_end(ended.child))}", printed }
+  outcome = exec.wait_for_end(ended.child)
+  ended.into_exit(outcome)
+}
+
+fn Running.into_exit(take self, outcome: exec.StopResult) -> Exit {
+  name = @placed.program.name
+  printed = Capture.last_lines(@stream_id).map(line => "{name} printed: {line}")
+  Capture.remove(@stream_id)
+  Exit { ending: "{name} {describe_ending(outcome)}", printed }
 }
 
 pub fn describe_ending(ending: exec.StopResult) -> Text {

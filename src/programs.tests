@@ -49,7 +49,7 @@ test "a second reader has to wait until the first is stopped, even a frozen one"
     }
 
     began = Clock.monotonic()
-    programs.stop(reader("frozen"))
+    expect programs.stop(reader("frozen")) is none
     expect 2s <= Clock.monotonic() - began < 3s
 
     programs.start(reader("steady"), trusted: none)

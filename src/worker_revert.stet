@@ -68,7 +68,7 @@ fn Worker.clear_the_way(edit self) {
   if @trial.take() is not none { @record(@stop_for_return() + @restore_settings()) }
 
   // A program that has already ended is no fault of the next try's.
-  while @programs.take_exit() is some(exit) { @record(["{exit.ending}."] + exit.printed) }
+  while @programs.take_exit() is some(exit) { @record(exit.entries()) }
 }
 
 fn Worker.try_earlier(edit self, at: Int) {

@@ -80,18 +80,24 @@ fn Worker.open_trial(edit self, take trial: Trial, goal: Goal) -> List<Text> {
   listener.check_now()
   @record(["The trial of {trial.name} begins."])
   @trial = trial
-  @switch_to(goal) catch e {
+
+  // These are for old programs that had ended already. Logging them mustn't prolong the silence.
+  var endings = List<Text>()
+  steps = @switch_to(goal, edit endings) catch e {
     reason = match e {
       desktop.SettingError(failure) => failure.message
       programs.ProgramError(failure) => failure.message
       SaveError(failure) => failure.message
     }
 
-    fail Interruption.go_back(reason, [])
+    fail Interruption.go_back(reason, endings)
   }
+
+  @record(endings)
+  steps
 }
 
-fn Worker.switch_to(edit self, goal: Goal) -> List<Text> {
+fn Worker.switch_to(edit self, goal: Goal, edit endings: List<Text>) -> List<Text> {
   proved require @state.undo.is_empty()
   claim before desktop.apply(changes) {
     last Worker.save(_, saved) returned _ and identical(saved.undo, changes)
@@ -113,7 +119,9 @@ fn Worker.switch_to(edit self, goal: Goal) -> List<Text> {
   @needs_save = true
   @save(@state)
 
-  for program in reverse planned.stop { @programs.stop(program) }
+  for program in reverse planned.stop {
+    if @programs.stop(program) is some(exit) { endings += exit.entries() }
+  }
 
   desktop.apply(planned.changes)
   for program in planned.start { @programs.start(program, @state.trusted) }

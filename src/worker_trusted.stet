@@ -94,12 +94,12 @@ fn Worker.stop_programs(edit self, is_unwanted: fn(PlacedProgram) -> Bool) -> Li
   for at, each in reverse unwanted {
     invariant every done in at..unwanted.size { Programs.stop(_, unwanted[done]) called }
 
-    @programs.stop(each) catch e {
+    exit = @programs.stop(each) catch e {
       problems.push("{e.message}.")
       continue
     }
 
-    @record(["Stopped {each.program.name}."])
+    @record(exit?.entries() else ["Stopped {each.program.name}."])
   }
 
   problems
