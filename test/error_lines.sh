@@ -1,0 +1,110 @@
+#!/bin/sh
+# Tests what the worker, $PROGRAM, does with all that real programs write to standard error.
+. "$(dirname "$0")/desktop.sh"
+
+# helper NAME: makes a script of standard input, and prints a profile's entry for it.
+helper() {
+  cat > "$1.sh"
+  echo "{\"name\": \"$1\", \"command\": [\"sh\", \"$1.sh\"]}"
+}
+
+# logged_after ENTRY LINE...
+logged_after() {
+  wait_for grep -qF "$1" state/log.txt
+  cut -d ' ' -f 2- state/log.txt | grep -xF -A $(($# - 1)) "$1" > found
+  printf '%s\n' "$@" | diff - found
+}
+
+peak_kb() { awk '/^VmHWM/ { print $2 }' /proc/$worker/status; }
+cpu_ticks() { awk '{ print $14 + $15 }' /proc/$worker/stat; }
+
+profile daily '"/rate": "60"'
+start_worker
+net switch daily.json
+net confirm
+cp -r settings trusted-settings
+
+echo "A reader's lines are logged after its SIGSEGV, cleaned up and cut."
+full=$(printf 'é%.0s' $(seq 300))
+printf 'a\tb\r\377c\n%s\n%sé\n' "$full" "$full" > errors
+echo 'ulimit -c 0; echo hello; cat errors > /dev/stderr; kill -SEGV $$' > crash.sh
+sed 's/"python3", "fakes.py", "reader"/"sh", "crash.sh"/; s/daily/crash/g' daily.json > crash.json
+fails_with 'killed by signal 11' switch crash.json
+logged_after 'The trial of crash is over: crash was killed by signal 11.' \
+  'crash printed: a b??c' "crash printed: $full" "crash printed: $full..."
+if grep hello state/log.txt || grep printed out spoken; then exit 1; fi
+
+echo "A helper can write 200 MB on one line, and more as it's stopped, and none of it is kept."
+before=$(peak_kb)
+profile long '' "$(helper flood <<'END'
+trap 'head -c 1000000 /dev/zero >&2 && touch tidied; exit' TERM
+head -c 200000000 /dev/zero >&2 && touch flooded
+sleep 120 & wait
+END
+)"
+net switch long.json | grep 'Keep long?'
+wait_for test -e flooded
+net back
+test -e tidied
+test $(($(peak_kb) - before)) -lt 10000
+if grep 'flood printed' state/log.txt; then exit 1; fi
+
+echo "Speech is checked beside a helper that never stops printing, and no last line is lost."
+endless=$(echo 'yes >&2' | helper endless)
+counter=$(echo 'until test -e count; do sleep 0.1; done; seq 3000000 >&2' | helper counter)
+profile busy '' "$endless, $counter"
+net switch busy.json | grep 'Keep busy?'
+touch count
+logged_after 'The trial of busy is over: counter exited with 0.' 'counter printed: 2999981'
+grep -q 'counter printed: 3000000$' state/log.txt
+wait_for is_on_daily
+test $(($(peak_kb) - before)) -lt 10000
+
+echo "A process from elsewhere that keeps a program's pipe open, or full, doesn't hold up the return."
+for outsider in sleep yes; do
+  profile "$outsider" '' "$(echo 'echo $$ > held.pid; exec sleep 120' | helper held)"
+  rm -f held.pid opened
+  net switch "$outsider.json" > /dev/null
+  wait_for test -s held.pid
+  sh -c "touch opened; exec timeout 120 $outsider 120" > "/proc/$(cat held.pid)/fd/2" &
+  stray=$!
+  wait_for test -e opened
+  kill "$(cat held.pid)"
+  wait_for grep -q "$outsider is over: held was killed" state/log.txt
+  is_on_daily
+  kill $stray 2> /dev/null || true
+done
+
+echo "A program that closes its standard error doesn't keep the worker busy."
+profile closed '' "$(echo 'exec sleep 120 2>&-' | helper quiet)"
+net switch closed.json > /dev/null
+before=$(cpu_ticks)
+sleep 2
+test $(($(cpu_ticks) - before)) -lt 50
+net back
+
+echo "No pipe is left open after its program."
+pipes() { ls -l /proc/$worker/fd | grep -c pipe: || true; }
+before=$(pipes)
+for _ in $(seq 10); do fails_with 'killed by signal 11' switch crash.json; done
+test "$(pipes)" -lt $((before + 5))  # A say command may be running, with a few of its own.
+
+echo "What was read aloud is hidden, however long ago, and the traceback isn't."
+profile private '' "$(helper braille <<'END'
+until test -e crash-now; do sleep 0.1; done
+echo "BRAILLE LINE: 'Your password is swordfish'
+Traceback (most recent call last):
+KeyError: 'swordfish'" >&2
+exit 1
+END
+)"
+net switch private.json > /dev/null
+net confirm
+python3 fakes.py tell 'Your password is swordfish'
+seq 200000 | python3 fakes.py tell -
+wait_for grep -q '/>200000' spoken
+touch crash-now
+logged_after 'braille exited with 1.' "braille printed: BRAILLE LINE: '[speech]'" \
+  'braille printed: Traceback (most recent call last):' "braille printed: KeyError: '[speech]'"
+if grep -r swordfish state; then exit 1; fi
+test ! -e two-readers
