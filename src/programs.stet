@@ -179,6 +179,9 @@ pub fn Programs.take_exit(edit self) -> Exit? {
 }
 
 fn Running.into_exit(take self, outcome: exec.StopResult) -> Exit {
+  // Nothing that a program prints can pass for one of the worker's own entries.
+  claim every entry in result.printed { entry.starts_with("{old @placed.program.name} printed: ") }
+
   name = @placed.program.name
   printed = Capture.last_lines(@stream_id).map(line => "{name} printed: {line}")
   Capture.remove(@stream_id)

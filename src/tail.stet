@@ -13,7 +13,7 @@ pub type Tail {
 }
   // However much is printed, only this much is kept.
   claim @lines.size <= @limit
-  claim every at in 0..@lines.size { @lines[at].size <= 1201 }
+  claim every line in @lines.items() { line.size <= 1201 }
 
 pub fn Tail.new(limit: Int) -> Tail {
   require limit >= 0
@@ -22,13 +22,27 @@ pub fn Tail.new(limit: Int) -> Tail {
 }
 
 pub fn Tail.add(edit self, bytes: [u8]) {
-  var rest = bytes
+  var rest = bytes[@start_of_kept(bytes)..]
   loop {
     (piece, after) = rest.cut('\n')
     if not piece.is_empty() { @add_to_line(piece) }
-    rest = after else return
+    next = after else return
+    rest = next[next.skip(0, "\n")..]
     @is_unfinished = false
   }
+}
+
+// Returns where the last `limit` lines begin, with the newline before them. A flood of short lines
+// would delay speech if each were added, only to be dropped.
+fn Tail.start_of_kept(self, bytes: [u8]) -> Int {
+  var count = 0
+  for at in reverse 1..bytes.size {
+    if bytes[at - 1] != '\n' or bytes[at] == '\n' { continue }
+    count += 1
+    if count >= @limit { return at - 1 }
+  }
+
+  0
 }
 
 fn Tail.add_to_line(edit self, piece: [u8]) {
@@ -45,6 +59,9 @@ fn Tail.add_to_line(edit self, piece: [u8]) {
 pub fn Tail.list(self) -> List<Text> { @lines.map(line => printable(line)) }
 
 fn printable(line: [u8]) -> Text {
+  // So nothing that's printed can begin a line of the log, or rewrite one on a terminal.
+  claim every char in result.chars.remaining() { not char.is_unsafe_to_print() }
+
   var text = "", at = 0
   for _ in 0..max_chars {
     if at == line.size { break }
