@@ -4,8 +4,8 @@ import server/scenarios {
   CommandResult, becomes_true, run_command, set_disk_fault, start_command, wait,
 }
 import ./fake_desktop {
-  Desk, DeskState, is_back_on_daily, kill_reader, kill_worker, log, on_desktop, start_worker,
-  starts_of, story, switch, trust, with_daily, write_profile,
+  Desk, DeskState, is_back_on_daily, kill_reader, kill_worker, log, on_desktop, recover,
+  start_worker, starts_of, story, switch, trust, with_daily, write_profile,
 }
 import ./fake_speech { Loudspeaker, Voice, was_spoken }
 
@@ -193,5 +193,22 @@ test "speech comes back no later for the lines, even on a slow or stalled disk" 
     }
 
     expect silences[1] <= silences[0]
+  })
+}
+
+test "whatever fails, a reader that prints and crashes leaves the trusted profile and no speech" {
+  set_time_limit(300s)
+  with_daily(worker => {
+    Desk.set_errors("odilia", "SPEECH OUTPUT: swordfish")
+    _ = switch("next", ["odilia"])
+    _ = run_command("swordfish", program: "tell")
+    expect becomes_true(1s, () => was_spoken("swordfish"))
+    simulate(() => {
+      kill_reader()
+      wait(1s)
+    })
+
+    recover(worker)
+    expect is_back_on_daily() and not (log() + worker.stderr()).contains("swordfish")
   })
 }
