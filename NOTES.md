@@ -16,6 +16,7 @@
 5. A speech check passes only if my screen reader sent the phrase and the speech service took it.
    Any program of mine at the relay counts as the reader.
 6. The log shows what was tried and why it ended, and never what my screen reader read to me.
+   In a program's own lines, that's as far as the worker can recognize it, as README.md says.
 7. The trusted profile comes back with the programs that I confirmed, whatever folder the worker
    starts in.
 8. A command that the worker knows to be a reader's never runs as a helper.

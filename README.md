@@ -40,7 +40,7 @@ A profile is a JSON file such as [examples/daily.json](examples/daily.json).
 
 - `programs` are started in order, without a shell, and have to stay in the foreground. Exactly one
   has `claims_speech`, and it has to honor `SPEECHD_ADDRESS`, as Speech Dispatcher's libraries do.
-  What programs print is discarded. To keep it, use a command like
+  The log only gets the last of what they print, as below. To keep it all, use a command like
   `["sh", "-c", "exec orca >~/orca.txt 2>&1"]`.
 - The other programs are helpers, and a profile is refused if one of them is a screen reader. That
   means `orca`, a reader that you've named with `--other-reader`, or a helper whose whole command
@@ -52,6 +52,29 @@ A profile is a JSON file such as [examples/daily.json](examples/daily.json).
 
 A profile's programs and `say` command always run in the folder that the worker was in during its
 trial, so that's where relative paths start. If that folder is gone, they run in `/`.
+
+## When a program crashes
+
+If one of a profile's programs ends by itself, the log gets the last 20 lines that it wrote to
+standard error, each cut to 300 characters. An ending that's left out as a repeat adds none.
+
+    The trial of next is over: orca2 exited with 1.
+    orca2 printed: No module named 'gi'
+
+`run --error-lines N` sets how many, and 0 turns this off. The worker holds up to about 2 KB for
+each line, and logs them before it goes back, which takes a second for 100,000 long ones.
+
+A program may print what your reader reads to you. So where a line repeats what was spoken during
+that program's run, the log has `[speech]`. Ignoring case, punctuation and markup, that hides:
+
+- any 8 letters or digits in a row from a message, other than the test phrase
+- the whole of a shorter message, or of one of its lines, such as a key that was echoed
+- a word of 4 or more characters that has a digit, such as a PIN
+
+It can hide a word of a traceback that you also happened to hear, and hides more by chance once a
+run has had millions of letters of speech. It misses shorter parts of a message, punctuation, speech
+that's printed in another form such as hex, and text that wasn't spoken in that run. So read these
+lines before you share them.
 
 ## Earlier profiles
 
@@ -149,8 +172,14 @@ Each item says what's proved, and then where its proof stops.
   telling from the protocol which messages the speech service accepted. Only the reader is given the
   relay's address, but any program of yours that connects there would count as the reader.
 - **The log.** The relay, which sees what your reader says, saves and prints nothing.
-  Only tested: that nothing it passes on puts those words in the log, and that the log says why each
-  trial ended.
+  Only tested: that nothing it passes on puts those words in the log, that they're hidden in a
+  program's lines, and that the log says why each trial ended.
+- **A program's lines.** However much a program prints, the worker keeps no more lines than the
+  limit, and at most 1,201 bytes of each. Cleaning a line leaves no control character in it, and
+  each entry that's made for one begins with the program's name and `printed:`.
+  Only tested: that the limit is the one that you set, that they're the last lines and reach the log
+  after the right entry, that no program is left stuck, and that they add no wait for the disk. A
+  helper that floods without a pause was measured to delay going back by 10 to 25 ms.
 
 Looking after the trusted profile between trials is only tested, and that includes when the worker
 reverts by itself. So are the folder that programs run in, putting back a deleted socket, and
