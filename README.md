@@ -179,7 +179,7 @@ Each item says what's proved, and then where its proof stops.
   each entry that's made for one begins with the program's name and `printed:`.
   Only tested: that the limit is the one that you set, that they're the last lines and reach the log
   after the right entry, that no program is left stuck, and that they add no wait for the disk. A
-  helper that floods without a pause was measured to delay going back by 10 to 25 ms.
+  helper that floods without a pause was measured to delay going back by up to 25 ms.
 
 Looking after the trusted profile between trials is only tested, and that includes when the worker
 reverts by itself. So are the folder that programs run in, putting back a deleted socket, and

@@ -183,7 +183,7 @@ fn Running.into_exit(take self, outcome: exec.StopResult) -> Exit {
   claim every entry in result.printed { entry.starts_with("{old @placed.program.name} printed: ") }
 
   name = @placed.program.name
-  printed = Capture.last_lines(@stream_id).map(line => "{name} printed: {line}")
+  printed = capture.last_lines(@stream_id).map(line => "{name} printed: {line}")
   Capture.remove(@stream_id)
   Exit { ending: "{name} {describe_ending(outcome)}", printed }
 }

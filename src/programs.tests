@@ -1,4 +1,5 @@
 import exec { Script }
+import tasks
 import server/scenarios { CommandResult, run_command }
 import ./capture { Streams }
 import ./profile { Program }
@@ -36,7 +37,7 @@ fn on_machine(steps: concurrent fn() -> u8) {
 }
 
 fn passes<E>(steps: fn() fails E) -> u8 {
-  steps() catch _ { return 1 }
+  tasks.cancel_when(steps, () => capture.serve()) catch _ { return 1 }
   0
 }
 
@@ -78,7 +79,7 @@ test "a program that ends by itself is noticed" {
   }))
 }
 
-test "a program's last lines are found even if nothing has read them by the time it ends" {
+test "a program's last lines come with its exit, and its pipe is forgotten" {
   on_machine(() => passes(() => {
     var programs = open()
     programs.start(zoom("broken"), trusted: none)
