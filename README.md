@@ -116,25 +116,31 @@ reader outside the safety net, which is only noticed if its name is known.
 
 ## What's proved, and what's tested
 
-Each item says what's proved, and then where its proof stops.
+Each item says what's proved, and then where its proof stops. Two gaps apply throughout:
 
-- **One reader.** The worker never has two of a profile's programs running that are marked
-  `claims_speech`, or any that has a known reader's name without that mark. Both are checked at
-  every start, and a program that's told to stop counts as running until it has been seen to end.
+- The proofs are about one worker. That a second one is refused is only tested, and one can get in
+  just after the state folder has been moved or deleted. So stop the worker before you do that.
+- It's only tested that a trial, or a revert's try, is given the right things to do: which programs
+  to stop and start, which settings to cover, and their new values.
+
+The rules:
+
+- **One reader.** The worker never runs two programs at once that are marked `claims_speech`. Nor
+  does it run one that has a known reader's name without that mark. Both are checked at every
+  start, and a program that's told to stop counts as running until it has been seen to end.
   No trial begins with a helper that has its own reader's command or the trusted one's, and the
-  trusted profile never starts such a helper.
+  trusted profile never starts such a helper. Each program and `say` command is started so that its
+  own processes end with it.
   Only tested: matching the names, finding a reader that the desktop or a helper started, and that a
   new worker ends the last one's survivors and no other process. Nothing looks for a reader that has
-  an unknown name, or that a `say` command or the profile's own reader starts. But it's proved that
-  each program and `say` command is started so that its own processes end with it.
-- **The way back is saved first.** A trial writes a setting only after it has saved a value that it
-  read for it from the desktop, and it does all its reading before its first write. However it
-  fails, those values are left for every setting that it wrote, and no new trial starts while any
-  are left. Only tested: the calls to dconf, which settings a profile's trial has to cover, that
-  dconf can be given any value that's saved, and that the saved file holds them after a kill or a
-  power cut.
-- **A trial gets its settings.** After the old programs have stopped, and before the new ones start,
-  each setting that the trial covers is written, or read and found to be right already.
+  an unknown name, or that a `say` command or the profile's own reader starts.
+- **The way back is saved first.** A trial changes a setting only after it has read and saved the
+  old value, and it reads them all before it changes any. However it fails, the worker still has the
+  old value of each setting that it changed. No new trial starts until they're all restored.
+  Only tested: the calls to dconf, that dconf can be given any value that's saved, and that the
+  saved file holds them after a kill or a power cut.
+- **Settings change between the stops and the starts.** Each setting that a trial covers is written,
+  or found to be right already, after the switch's last stop and before its first start.
 - **Going back covers every setting.** It writes nothing but the saved values, and removes a setting
   that had none. It tries each one even if another is refused, unless the settings tool stops
   answering. It forgets a saved value only once that has read back from the desktop.
@@ -157,34 +163,40 @@ Each item says what's proved, and then where its proof stops.
   the one that was trusted, unchanged and with its folder, and drops none of another name. A revert
   trusts only one of those, with that folder, after a speech check of it has passed in its own try.
   Given a name, it tries no other.
-  Only tested: that a try runs that profile's programs with a fresh reader, the order of the tries,
-  and which values its settings get.
+  Only tested: that a try has a fresh reader, and the order of the tries.
 - **A failed revert loses nothing.** Unless a try passes, the trusted profile and the earlier ones
-  stay as they were. What a try saves before its check has them all. A try counts as a trial in
-  what's said above of readers and settings.
+  stay as they were, both in the worker and in what it saves. What's said above of a trial's readers
+  and settings holds for a try too.
   Only tested: that this holds through a kill or a power cut, and that `back` ends the whole revert.
-- **Only your commands count.** A caller can only switch, confirm, go back or revert by a request
-  for just that, and only as the user who runs the worker. Who the caller is comes from Linux.
-- **Speech checks.** Of the messages that the relay reports, one passes a check exactly if it has
-  the words that the check listens for. The worker adds no variables to a `say` command's
-  environment.
-  Only tested: that those words are the phrase's, that a phrase is one of 32,768 at random, and
-  telling from the protocol which messages the speech service accepted. Only the reader is given the
-  relay's address, but any program of yours that connects there would count as the reader.
-- **The log.** The relay, which sees what your reader says, saves and prints nothing.
-  Only tested: that nothing it passes on puts those words in the log, that they're hidden in a
-  program's lines, and that the log says why each trial ended.
+- **Only your commands count.** The worker only takes `switch`, `confirm`, `back` and `revert` from
+  the user who runs it, and no other request has their effect. It relies on Linux to say who sent a
+  command.
+- **Speech checks.** The relay is the part of the worker that passes your reader's speech on to the
+  service. A check passes only if the relay has reported a message with the words that the check
+  listens for. The worker adds no variables, such as the relay's address, for a `say` command.
+  Only tested: that such a message does pass the check, that those words are the phrase's, that a
+  phrase is one of 32,768 at random, and telling which messages the speech service accepted. Any
+  program of yours that connects to the relay counts as the reader.
+- **The log.** The relay itself writes nothing that your reader says to a file or a terminal.
+  It isn't proved that speech stays out of the log, and some gets in: a crashed program's lines can
+  have words that were read to you, even a password. Hiding speech in them is only tested, and
+  [REVIEWS.md](REVIEWS.md) has cases that it misses. `--error-lines 0` keeps those lines out.
+  Also only tested: that no other entry has what was read to you, and that the log says why each
+  trial ended.
 - **A program's lines.** However much a program prints, the worker keeps no more lines than the
-  limit, and at most 1,201 bytes of each. Cleaning a line leaves no control character in it, and
-  each entry that's made for one begins with the program's name and `printed:`.
-  Only tested: that the limit is the one that you set, that they're the last lines and reach the log
-  after the right entry, that no program is left stuck, and that they add no wait for the disk. A
-  helper that floods without a pause was measured to delay going back by up to 25 ms.
+  limit, and at most 1,201 bytes of each. Each line's entry begins with the program's name and
+  `printed:`. The step that replaces a line's control characters leaves none.
+  Only tested: that every line goes through that step, and so can't pass for an entry of the
+  worker's own. Also only tested: that the limit is the one that you set, that the last lines reach
+  the log after the right entry, that the worker's memory as a whole stays bounded, that no program
+  is left stuck, and that the lines add no wait for the disk. One helper that prints without a pause
+  was measured to delay going back by up to 25 ms.
 
 Looking after the trusted profile between trials is only tested, and that includes when the worker
 reverts by itself. So are the folder that programs run in, putting back a deleted socket, and
-outlasting Ctrl-Z and a closed or paused terminal. It's proved that the worker asks to catch both
-signals, and that no program that it starts prints to the worker's own output.
+outlasting Ctrl-Z and a closed or paused terminal. It's proved that the worker asks to catch the
+signals for Ctrl-Z and a closed terminal, and that a profile's programs and `say` commands aren't
+given the worker's own output to print to.
 
 The tests run on a simulated desktop with kills, power cuts, failing disks and races, and with real
 processes, sockets and signals in test/. They use stand-ins for Orca, Speech Dispatcher and dconf.
