@@ -172,6 +172,24 @@ test "what the reader reads stays out of the log, even if it or a helper prints 
   })
 }
 
+fn left_out(name: Str) -> Text { "{name}'s lines are left out, since they may repeat speech." }
+
+test "a password that the reader said before it crashed stays out of the log" {
+  with_daily(_ => {
+    Desk.set_errors("orca2", "KeyError: 'k9#Tz!4q'\n")
+    _ = switch("next", ["orca2"])
+    if each(true, false) {
+      _ = run_command(`"Your password is k9#Tz!4q"`, program: "tell")
+      expect becomes_true(1s, () => was_spoken("k9#"))
+    }
+
+    kill_reader()
+    wait(1s)
+    expect not log().contains("k9#")
+    expect story().has(left_out("orca2"))
+  })
+}
+
 test "speech comes back no later for the lines, even on a slow or stalled disk" {
   is_stalled = each(true, false)
   is_on_trial = each(true, false)
