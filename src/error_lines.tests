@@ -1,10 +1,10 @@
 // These tests of what programs print run the real worker and its commands on a simulated desktop.
 import exec { Script }
 import server/scenarios {
-  CommandResult, becomes_true, run_command, set_disk_fault, start_command, wait,
+  CommandResult, becomes_true, run_command, set_disk_fault, start_command, wait, write_file,
 }
 import ./fake_desktop {
-  Desk, DeskState, is_back_on_daily, kill_reader, kill_worker, log, on_desktop, recover,
+  Desk, DeskState, is_back_on_daily, kill_reader, kill_worker, log, on_desktop, recover, remove,
   start_worker, starts_of, story, switch, trust, with_daily, write_profile,
 }
 import ./fake_speech { Loudspeaker, Voice, was_spoken }
@@ -22,12 +22,15 @@ test "programs that print a lot at once aren't stuck, even while they're being s
   })
 }
 
-// Returns each run of printed lines in the log, after the entry that it follows.
+fn is_for_lines(entry: Str) -> Bool { entry.contains(" printed: ") or entry.contains("left out") }
+
+// Returns each run of printed lines in the log, or what replaces it, after the entry that it
+// follows.
 fn printed() -> List<Text> {
   entries = log().lines().map(line => copy (line.cut(' ').1 else panic("it begins with its time")))
   var found = List<Text>()
   for at, entry in entries {
-    if entries[at..].first_items(2).any(each => each.contains(" printed: ")) { found.push(entry) }
+    if entries[at..].first_items(2).any(each => is_for_lines(each)) { found.push(entry) }
   }
 
   found
@@ -187,6 +190,51 @@ test "a password that the reader said before it crashed stays out of the log" {
     wait(1s)
     expect not log().contains("k9#")
     expect story().has(left_out("orca2"))
+  })
+}
+
+table Request | json: Str                               | is_speech: Bool {
+  name        | `"SET self CLIENT_NAME speak:char:key"` | false
+  listing     | `"LIST VOICES"`                         | false
+  message     | `"SPEAK\r\nhello\r\n."`                 | true
+  unfinished  | `"speak"`                               | true
+  letter      | `"CHAR #"`                              | true
+  key         | `"key shift_a"`                         | true
+}
+
+type Requests = List<Request> where it.size <= 4
+type ServiceState = working | refusing | hung | gone
+
+test "a run's lines are logged exactly if nothing was to be spoken, whatever became of it" (
+  requests: Requests,
+  is_hasty: Bool,
+  service: ServiceState,
+) {
+  set_time_limit(300s)
+  on_desktop(() => {
+    _ = start_worker()
+    match service {
+      :working => {}
+      :refusing => Loudspeaker.set_mood(:refusing)
+      :hung => Loudspeaker.set_mood(:hung)
+      :gone => remove("speechd.sock")
+    }
+
+    var words: List<Text> = [`"blurt"`, if is_hasty { `"0"` } else { `"300"` }]
+    for request in requests { words.push(request.json) }
+
+    reader = `{"name":"blurt","claims_speech":true,"say":["tell","{phrase}"],"command":[*]}`
+    write_file("next", `{"name":"next","programs":[` + reader.replace("*", words.join(",")) + "]}")
+    Desk.set_errors("blurt", "one\ntwo")
+    _ = run_command("switch next")
+
+    lines: List<Text> = if requests.any(request => request.is_speech) {
+      [left_out("blurt")]
+    } else {
+      ["blurt printed: one", "blurt printed: two"]
+    }
+
+    expect printed() == ["The trial of next is over: blurt exited with 1."] + lines
   })
 }
 

@@ -159,9 +159,25 @@ fn crash(seconds: Int) -> u8 {
   1
 }
 
-fn speak(text: Str) {
+fn relay_socket() -> Path {
   socket = Env.get("SPEECHD_ADDRESS")?.after_prefix("unix_socket:") else panic("it has no address")
-  _ = say("{socket}", text)
+  "{socket}"
+}
+
+fn speak(text: Str) { _ = say(relay_socket(), text) }
+
+// Sends requests to the relay without reading any answer, and crashes. Its first argument is how
+// many milliseconds to pause after each, and the rest are the requests.
+fn blurt() -> u8 {
+  words = Env.args().map(word => "{word}")
+  pause = words[0].to_int() else return 2
+  connection = net.connect_at(relay_socket()) catch _ { return 2 }
+  for request in words[1..] {
+    connection.add("{request}\r\n") catch _ { break }
+    if pause > 0 { _ = tasks.sleep(1ms * pause) }
+  }
+
+  1
 }
 
 fn read_aloud(caller: net.Conn) {
@@ -242,6 +258,7 @@ fn other_program(name: Str) -> u8 {
     "speechd" => fake_speech.serve()
     "speech-dispatcher" => 1
     "dconf" => dconf()
+    "blurt" => blurt()
     "tell" => tell()
     "tidy" => tidy()
     "dawdle" => dawdle()
