@@ -1,10 +1,7 @@
 # Notes
 
 ## Open questions about the spec
-1. May the log have what a crashed program printed, even where that repeats what the reader read to
-   you? It's taken that it may not, by rule 6, so those words become `[speech]`. That can also hide
-   a traceback's words that you happened to hear, and it misses speech that's printed in another
-   form. The other choices are to log the lines as they are, or none once the reader has spoken.
+None.
 
 ## Rules that must always hold
 1. Two programs that claim the speech output never run together.
@@ -16,7 +13,7 @@
 5. A speech check passes only if my screen reader sent the phrase and the speech service took it.
    Any program of mine at the relay counts as the reader.
 6. The log shows what was tried and why it ended, and never what my screen reader read to me.
-   In a program's own lines, that's as far as the worker can recognize it, as README.md says.
+   Only `--log-private-lines` lets that in.
 7. The trusted profile comes back with the programs that I confirmed, whatever folder the worker
    starts in.
 8. A command that the worker knows to be a reader's never runs as a helper.
@@ -52,7 +49,11 @@
   output. They're never spoken, or printed by a command.
 - Of those lines, empty ones are skipped, and an unfinished last one counts. A tab becomes a space.
   Any other control character, a line or paragraph separator, a direction mark and each byte that
-  isn't UTF-8 become `?`. A line is cut to 300 characters and `...`, before speech is hidden in it.
+  isn't UTF-8 become `?`. A line is cut to 300 characters and `...`.
+- If a reader asked for a message or a key to be spoken during that run, one entry replaces those
+  lines, unless the worker has `--log-private-lines`. A sound icon isn't speech. They're also left
+  out if the worker can't tell within half a second, as when a hung speech service keeps it from
+  reading all that a reader has sent, or while speech.sock is missing.
 - A program that turns out to have ended by itself, when the worker comes to stop it, is logged with
   its ending and its lines, and not as stopped.
 - Only the user who runs the worker can give it commands. Anyone else, even root, gets no answer.

@@ -64,17 +64,17 @@ standard error, each cut to 300 characters. An ending that's left out as a repea
 `run --error-lines N` sets how many, and 0 turns this off. The worker holds up to about 2 KB for
 each line, and logs them before it goes back, which takes a second for 100,000 long ones.
 
-A program may print what your reader reads to you. So where a line repeats what was spoken during
-that program's run, the log has `[speech]`. Ignoring case, punctuation and markup, that hides:
+A program may print what your reader reads to you. So if a reader asked for any message or key to be
+spoken during that program's run, one entry takes the place of its lines:
 
-- any 8 letters or digits in a row from a message, other than the test phrase
-- the whole of a shorter message, or of one of its lines, such as a key that was echoed
-- a word of 4 or more characters that has a digit, such as a PIN
+    orca2's lines are left out, since they may repeat speech.
 
-It can hide a word of a traceback that you also happened to hear, and hides more by chance once a
-run has had millions of letters of speech. It misses shorter parts of a message, punctuation, speech
-that's printed in another form such as hex, and text that wasn't spoken in that run. So read these
-lines before you share them.
+Greetings, test phrases and refused messages count, and the worker's own announcements don't. A run
+without speech may still print private text from elsewhere, such as what a reader was about to say.
+So read its lines before you share them.
+
+**`run --log-private-lines` logs the lines anyway, with nothing hidden.** The log may then have
+anything that was read to you, even a password.
 
 ## Earlier profiles
 

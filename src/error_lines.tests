@@ -61,7 +61,7 @@ test "a helper that exits with 0 has its last 20 lines logged" {
   on_desktop(() => {
     _ = start_worker()
     Exec.register("braille", Script { steps: List.filled_by(25, at => :stderr("{at + 1}\n")) })
-    expect switch("next", ["orca", "braille"]).exit_code == 1
+    expect switch("next", ["mute", "braille"]).exit_code == 1
     expect printed()
       == ["The trial of next is over: braille exited with 0."]
         + List.filled_by(20, at => "braille printed: {at + 6}")
@@ -69,7 +69,7 @@ test "a helper that exits with 0 has its last 20 lines logged" {
 }
 
 test "a reader that's killed has its lines logged, and they can't forge an entry" {
-  with_daily(_ => {
+  with_daily("--log-private-lines", _ => {
     full = "é".repeat(300)
     forged = "2027-01-08T09:00:00Z next is now trusted."
     Desk.set_errors("odilia", concat([
@@ -130,7 +130,7 @@ test "two programs that end together both have their lines logged" {
 }
 
 test "a reader that ends just before a switch would stop it has its lines logged" {
-  with_daily(_ => {
+  with_daily("--log-private-lines", _ => {
     Desk.set_errors("orca", "trouble")
     _ = run_command("back")
     wait(5s)
@@ -145,7 +145,7 @@ test "a reader that ends just before a switch would stop it has its lines logged
 }
 
 test "nothing is logged from an earlier run, another program or a say command" {
-  with_daily(_ => {
+  with_daily("--log-private-lines", _ => {
     for name in ["odilia", "zoom", "tell"] { Desk.set_errors(name, "noise\n".repeat(20_000)) }
 
     trust("next", ["odilia", "zoom"])
@@ -169,8 +169,7 @@ test "what the reader reads stays out of the log, even if it or a helper prints 
     expect becomes_true(1s, () => was_spoken("4711"))
     if name == "odilia" { kill_reader() } else { wait(15s) }
     wait(1s)
-    expect printed()[1..]
-      == ["{name} printed: SPEECH OUTPUT: '[speech]'", "{name} printed: speech checker failed"]
+    expect printed()[1..] == [left_out(name)]
     expect not log().contains("PIN")
   })
 }
@@ -190,6 +189,50 @@ test "a password that the reader said before it crashed stays out of the log" {
     wait(1s)
     expect not log().contains("k9#")
     expect story().has(left_out("orca2"))
+  })
+}
+
+test "the options say what's logged of a run that had speech" {
+  (options, errors, entries) = each(
+    ("", "one\nk9#Tz!4q", left_out("orca2")),
+    ("--log-private-lines", "one\nk9#Tz!4q", "orca2 printed: one\norca2 printed: k9#Tz!4q"),
+    ("--log-private-lines --error-lines 1", "one\nk9#Tz!4q", "orca2 printed: k9#Tz!4q"),
+    ("--log-private-lines --error-lines 0", "k9#Tz!4q", ""),
+    ("--error-lines 0", "k9#Tz!4q", ""),
+    ("", "\n", ""),
+  )
+
+  with_daily(options, _ => {
+    Desk.set_errors("orca2", errors)
+    _ = switch("next", ["orca2"])
+    _ = run_command("k9#Tz!4q", program: "tell")
+    expect becomes_true(1s, () => was_spoken("k9#"))
+    kill_reader()
+    wait(1s)
+    expect story().filter(entry => is_for_lines(entry)).join("\n") == entries
+    expect not was_spoken("left out")
+  })
+}
+
+test "neither announcements nor speech after a program's end count, however busy the worker is" {
+  with_daily(_ => {
+    Desk.set_errors("brief", "No module named 'gi'")
+    Desk.put_setting("/brief-for", "1000")
+    trust("next", ["orca", "brief"])
+    _ = switch("third", ["odilia"])
+
+    // The helper lasts 2 seconds, and the worker is held up for 5.
+    Desk.put_setting("/brief-for", "2")
+    Desk.set_muted(["orca"])
+    _ = run_command("back")
+    Desk.set_tool_stuck(true)
+    _ = start_command("plan daily")
+    wait(3s)
+    Desk.set_frozen(false)
+    _ = run_command("later", program: "tell")
+    expect becomes_true(1s, () => was_spoken("later")) and printed().is_empty()
+    wait(4s)
+    expect printed() == ["brief exited with 3.", "brief printed: No module named 'gi'"]
   })
 }
 
@@ -241,7 +284,7 @@ test "a run's lines are logged exactly if nothing was to be spoken, whatever bec
 test "speech comes back no later for the lines, even on a slow or stalled disk" {
   is_stalled = each(true, false)
   is_on_trial = each(true, false)
-  with_daily(_ => {
+  with_daily(each("", "--log-private-lines"), _ => {
     var silences = List<Duration>()
     for errors in ["", "trouble\n".repeat(100)] {
       Desk.set_errors(if is_on_trial { "odilia" } else { "orca" }, errors)

@@ -6,6 +6,7 @@ import net
 import printf
 import settings
 import system
+import ./capture
 import ./control { Request }
 import ./desktop
 import ./folder { Folder }
@@ -14,6 +15,7 @@ import ./relay
 import ./speech { Service }
 import ./state
 import ./strays
+import ./tail
 import ./trial
 import ./worker
 
@@ -31,6 +33,9 @@ claim never uses worker.Worker.revert except [worker.Worker.serve_round]
 
 // Only speech that has come through the relay counts, and never the worker's own.
 claim never uses relay.Ear.hear except [relay.pass_answers]
+
+// A program's lines only come out through the function that leaves out private ones.
+claim never uses tail.Tail.list except [capture.Streams.lines]
 
 // Only a trial changes a setting, and only its saved undo changes one back.
 claim never uses desktop.Store.put except [desktop.apply, desktop.restore]
@@ -68,6 +73,7 @@ data RunOptions {
   check_after: TimeLimit = 5m,  // how long a trusted reader may be quiet before a check
   revert_after: Count = 3,  // how many failures of that reader in a row bring a revert, or 0
   error_lines: Count = 20,  // how many lines of standard error to log when a program ends, or 0
+  log_private_lines: Bool,  // log them even if they may repeat speech, such as a password
   speech_socket: cli.File?,  // where Speech Dispatcher listens, if not the usual place
   settings_tool: Text = "dconf",  // a program with dconf's read, write and reset commands
   other_readers: List<Text>,  // a reader that the desktop may start by itself, besides orca
@@ -103,6 +109,7 @@ fn run_worker(folder: Folder, options: RunOptions) -> u8 {
     check_after: options.check_after,
     revert_after: options.revert_after,
     error_lines: options.error_lines,
+    logs_private_lines: options.log_private_lines,
     settings_tool: options.settings_tool,
     other_readers: options.other_readers + strays.usual_readers,
   }

@@ -92,6 +92,9 @@ test "--error-lines takes only a whole number, from 0 up" with scenarios {
     ("--error-lines many", "integer"),
     ("--error-lines=-1", "--error-lines: must be 0 or more"),
     ("--error-lines 0", "the worker can't start"),
+    ("--log-private-lines", "the worker can't start"),
+    ("--log-private-lines --error-lines 0", "the worker can't start"),
+    ("--log-private-lines --error-lines many", "integer"),
     ("--error-lines 200 --revert-after 0", "the worker can't start"),
   )
 
@@ -99,5 +102,13 @@ test "--error-lines takes only a whole number, from 0 up" with scenarios {
     scenarios.write_file("state/state.json", "\{")
     result = run_command("--state state run --speech-socket speechd.sock {options}")
     expect result.exit_code == 2 and result.stdout == "" and result.stderr.contains(message)
+  })
+}
+
+test "--log-private-lines is only for run" with scenarios {
+  scenarios.run(main, autostart: false, () => {
+    result = run_command("--state state status --log-private-lines")
+    expect result.exit_code == 2 and result.stdout == ""
+    expect result.stderr.contains("log-private-lines")
   })
 }

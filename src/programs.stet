@@ -98,14 +98,21 @@ pub fn Programs.start(edit self, wanted: PlacedProgram, trusted: Profile?) {
     fail cannot_start(program.name, "it's a screen reader, and doesn't have \"claims_speech\"")
   }
 
-  match exec.start(exec.any_program(program.command[0], program.command[1..]), options) {
+  stream_id = Capture.add(Tail.new(@launch.error_lines))
+  reason: Text = match exec.start(
+    exec.any_program(program.command[0], program.command[1..]),
+    options,
+  ) {
     :started(child) => {
-      stream_id = Capture.add(Exec.stream(child, :error), Tail.new(@launch.error_lines))
-      @running.push(Running { placed: wanted, child, stream_id })
+      Capture.note_start(stream_id, Exec.stream(child, :error), Exec.pid(child))
+      return @running.push(Running { placed: wanted, child, stream_id })
     }
-    :not_runnable => fail cannot_start(program.name, "it isn't a program")
-    :failed(reason) => fail cannot_start(program.name, "{reason}")
+    :not_runnable => "it isn't a program"
+    :failed(cause) => "{cause}"
   }
+
+  Capture.remove(stream_id)
+  fail cannot_start(program.name, reason)
 }
 
 fn cannot_start(name: Name, reason: Str) -> ProgramError {
@@ -180,13 +187,22 @@ pub fn Programs.take_exit(edit self) -> Exit? {
 
 fn Running.into_exit(take self, outcome: exec.StopResult) -> Exit {
   // Nothing that a program prints can pass for one of the worker's own entries.
-  claim every entry in result.printed { entry.starts_with("{old @placed.program.name} printed: ") }
+  claim every entry in result.printed {
+    entry.starts_with("{old @placed.program.name} printed: ")
+      or entry == left_out(old @placed.program.name)
+  }
 
   name = @placed.program.name
-  printed = capture.last_lines(@stream_id).map(line => "{name} printed: {line}")
+  printed: List<Text> = match capture.last_lines(@stream_id) {
+    some(lines) => lines.map(line => "{name} printed: {line}")
+    none => [left_out(name)]
+  }
+
   Capture.remove(@stream_id)
   Exit { ending: "{name} {describe_ending(outcome)}", printed }
 }
+
+fn left_out(name: Name) -> Text { "{name}'s lines are left out, since they may repeat speech." }
 
 pub fn describe_ending(ending: exec.StopResult) -> Text {
   match ending {

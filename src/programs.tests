@@ -2,9 +2,13 @@ import exec { Script }
 import tasks
 import server/scenarios { CommandResult, run_command }
 import ./capture { Streams }
+import ./folder { Folder }
+import ./listener { Clients, Listener }
 import ./profile { Program }
+import ./relay { Ear, Hearing }
+import ./speech { Service }
 
-with scenarios, Capture = Streams.new()
+with scenarios, Capture = Streams.new(Folder { path: "." }), Ear = Hearing.new()
 
 fn reader(name: Name) -> PlacedProgram {
   program = Program { name, command: [name], claims_speech: true, say: ["tell", "\{phrase}"] }
@@ -37,7 +41,19 @@ fn on_machine(steps: concurrent fn() -> u8) {
 }
 
 fn passes<E>(steps: fn() fails E) -> u8 {
-  tasks.cancel_when(steps, () => capture.serve()) catch _ { return 1 }
+  socket = Listener.open(Folder { path: "." }, "speech.sock") catch _ { return 1 }
+  with Clients = listener.new_queue() {
+    tasks.cancel_when(steps, () => {
+      _ = tasks.race(
+        () => capture.serve(),
+        () => socket.serve(),
+        () => relay.serve(Service { socket: "speechd.sock" }),
+      )
+    }) catch _ {
+      return 1
+    }
+  }
+
   0
 }
 
@@ -90,13 +106,20 @@ test "a program's last lines come with its exit, and its pipe is forgotten" {
   }))
 }
 
-test "what was spoken during a program's run is hidden in its lines" {
+test "speech during a program's run leaves its lines out, and earlier speech doesn't" {
+  has_speech = each(true, false)
   on_machine(() => passes(() => {
     var programs = open()
-    Capture.note_speech("b")
+    Capture.note_requests(has_speech: true)
     programs.start(zoom("broken"), trusted: none)
-    Capture.note_speech("c")
+    Capture.note_requests(has_speech)
     programs.wait_for_exit()
-    expect programs.take_exit()?.printed == ["zoom printed: b", "zoom printed: [speech]"]
+    expected: List<Text> = if has_speech {
+      ["zoom's lines are left out, since they may repeat speech."]
+    } else {
+      ["zoom printed: b", "zoom printed: c"]
+    }
+
+    expect programs.take_exit()?.printed == expected
   }))
 }

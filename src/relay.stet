@@ -58,7 +58,7 @@ pub fn wait_for_phrase() {
   _ = Ear.notify().wait_until(() => Ear.phrase_id() is not none)
 }
 
-shared port Conversation = Transcript { from_reader, from_service }
+shared port Conversation = Transcript { from_reader, from_service, forget_unanswered }
 
 // Relays each of `listener.Clients` in a task of its own, until it's canceled.
 pub fn serve(service: Service) {
@@ -67,36 +67,58 @@ pub fn serve(service: Service) {
   claim never uses Log
   claim never uses Stdout
 
-  tasks.workers(
-    () => listener.next_client(),
-    reader => {
-      // The reader sees its connection close, just as if it had lost the service itself.
-      relay(reader, service) catch _ { return }
+  tasks.workers(() => listener.next_client(), reader => serve_reader(reader, service))
+}
+
+fn serve_reader(reader: net.Conn, service: Service) {
+  Capture.add_reader(reader.id())
+  with Conversation = Transcript.new() {
+    relay(reader, service) catch _ {}
+
+    // The reader sees its connection end, just as if it had lost the service itself. It may only
+    // notice when it next tries to speak, and then print what it couldn't say.
+    Net.shutdown(reader)
+    while (next_requests(reader) catch _ { none }) is some(sent) and not sent.has_speech {
+      Conversation.forget_unanswered()
+    }
+  }
+
+  Capture.remove_reader(reader.id())
+}
+
+data Requests { bytes: List<u8>, has_speech: Bool }
+
+fn next_requests(reader: net.Conn) -> Requests? {
+  // Speech counts as soon as it's read, since the reader may crash before the service answers.
+  claim after Conversation.from_reader(_) returned true { Capture.note_requests(true) called }
+
+  bytes = reader.next() else {
+    Capture.remove_reader(reader.id())
+    return none
+  }
+
+  has_speech = Conversation.from_reader(bytes)
+  Capture.note_requests(has_speech)
+  Requests { bytes, has_speech }
+}
+
+fn relay(reader: net.Conn, service: Service) {
+  // These are read first, since the service may take seconds to start.
+  first = next_requests(reader) else return
+  upstream = service.connect()
+  tasks.cancel_when(
+    () => pass_answers(upstream, reader),
+    () => {
+      pass_requests(first, reader, upstream) catch _ { return }
     },
   )
 }
 
-fn relay(reader: net.Conn, service: Service) {
-  upstream = service.connect()
-  with Conversation = Transcript.new() {
-    tasks.cancel_when(
-      () => pass_answers(upstream, reader),
-      () => {
-        pass_requests(reader, upstream) catch _ { return }
-      },
-    )
-  }
-}
-
 const last_answers_time = 30s
 
-fn pass_requests(reader: net.Conn, upstream: net.Conn) {
-  while reader.next() is some(bytes) {
-    // This doesn't wait for the service's answer, since the reader may crash before that.
-    for text in Conversation.from_reader(bytes) { Capture.note_speech(text) }
-
-    upstream.add(bytes)
-  }
+fn pass_requests(first: Requests, reader: net.Conn, upstream: net.Conn) {
+  upstream.add(first.bytes)
+  while next_requests(reader) is some(sent) { upstream.add(sent.bytes) }
 
   // The reader may still be listening. The service hangs up once it has answered, unless it's hung.
   Net.shutdown(upstream)

@@ -5,7 +5,7 @@ import ./fake_speech { Loudspeaker, Voice, say, was_spoken }
 import ./folder { Folder }
 import ./listener { Clients, Listener }
 
-with scenarios, Loudspeaker = Voice.new(), Capture = Streams.new()
+with scenarios, Loudspeaker = Voice.new(), Capture = Streams.new(Folder { path: "." })
 
 fn service() -> Service { Service { socket: "speechd.sock" } }
 

@@ -16,10 +16,6 @@ const max_letters = 4096
 // This is enough of a line to tell its command, or its code and message id.
 const max_line_start = 32
 
-// A longer line of speech is reported in pieces. They overlap, so that no phrase falls between two.
-const max_piece = 4096
-const piece_overlap = 512
-
 type Line { start: List<u8> = [], is_after_cr: Bool = false }
 
 // Returns the start of the line if this byte ends it.
@@ -35,23 +31,14 @@ fn Line.push(edit self, byte: u8) -> List<u8>? {
   none
 }
 
-type Utterance { letters: Text = "", is_in_tag: Bool = false, piece: List<u8> = [] }
+type Utterance { letters: Text = "", is_in_tag: Bool = false }
 
-// Returns a line of the text, or a piece of one, if this byte ends it.
-fn Utterance.push(edit self, byte: u8) -> Text? {
+fn Utterance.push(edit self, byte: u8) {
   if byte is '<' | '>' {
     @is_in_tag = byte == '<'
   } else if byte.is_letter() and not @is_in_tag and @letters.size < max_letters {
     @letters.push(byte.lower_ascii())
   }
-
-  if byte == '\n' { return replace(edit @piece, []).trim_end().utf8_lossy() }
-  @piece.push(byte)
-  if @piece.size < max_piece { return none }
-
-  text = @piece.utf8_lossy()
-  @piece.remove_range(0, max_piece - piece_overlap)
-  text
 }
 
 pub type Transcript {
@@ -65,16 +52,18 @@ pub type Transcript {
 
 pub fn Transcript.new() -> Transcript { Transcript {} }
 
-// Call this before the bytes are passed on, so that their answer can't come first. Returns the
-// lines and keys that the reader is asking to have spoken.
-pub fn Transcript.from_reader(edit self, bytes: [u8]) -> ignorable List<Text> {
-  var speech = List<Text>()
+// Call this before the bytes are passed on, so that their answer can't come first. Returns whether
+// they ask for a message or a key to be spoken, or have any of a message's text.
+pub fn Transcript.from_reader(edit self, bytes: [u8]) -> ignorable Bool {
+  var has_speech = false
   for byte in bytes {
-    if edit @utterance is some(utterance) and utterance.push(byte) is some(text) and text != "." {
-      speech.push(text)
+    if edit @utterance is some(utterance) {
+      utterance.push(byte)
+      has_speech = true
     }
 
     line = @reader_line.push(byte) else continue
+    if asks_to_speak(line) { has_speech = true }
     if @utterance is some(utterance) {
       if line != "." { continue }
       @unanswered.push_back(:text(utterance.letters))
@@ -84,21 +73,19 @@ pub fn Transcript.from_reader(edit self, bytes: [u8]) -> ignorable List<Text> {
       @utterance = Utterance {}
     } else {
       @unanswered.push_back(:other)
-      if echoed_key(line) is some(key) { speech.push(key) }
     }
   }
 
-  speech
+  has_speech
 }
 
-fn echoed_key(line: [u8]) -> Text? {
-  (command, key) = line.trim().cut(' ')
-  if command.equals_no_case_ascii("char") or command.equals_no_case_ascii("key") {
-    key?.utf8_lossy()
-  } else {
-    none
-  }
+fn asks_to_speak(line: [u8]) -> Bool {
+  command = line.trim().cut(' ').0
+  ["speak", "char", "key"].any(each => command.equals_no_case_ascii(each))
 }
+
+// This keeps requests from piling up once the service has gone.
+pub fn Transcript.forget_unanswered(edit self) { @unanswered.clear() }
 
 pub fn Transcript.from_service(edit self, bytes: [u8]) -> List<Accepted> {
   var accepted = List<Accepted>()

@@ -28,19 +28,29 @@ test "only the start of a very long text is kept" {
   expect transcript.from_service(receiving + queued(1))[0].letters.size == 4096
 }
 
-test "each line and key is reported as speech before it's answered, and no command is" {
-  sent = "SET self RATE 60\r\nCHAR é\r\nSPEAK\r\nPIN:\n47\r\n<b>\r\n.\r\nkey shift_a\r\n"
-  var transcript = Transcript.new(), speech = List<Text>()
-  for chunk in sent.bytes.chunks(each(1, 7, 100)) { speech += transcript.from_reader(chunk) }
+test "a message or a key is reported as speech before it's answered, and no other command is" {
+  (sent, is_speech) = each(
+    ("SET self RATE 60\r\nSOUND_ICON bell\r\nSPEAKER\r\n", false),
+    ("CHAR é\r\n", true),
+    ("SET self RATE 60\r\nkey shift_a\r\n", true),
+    ("KEY {"a".repeat(50)}\r\n", true),
+    ("SPEAK\r\n", true),
+  )
 
-  expect speech == ["é", "PIN:", "47", "<b>", "shift_a"]
+  var transcript = Transcript.new(), reports = List<Bool>()
+  for chunk in sent.bytes.chunks(each(1, 7, 100)) { reports.push(transcript.from_reader(chunk)) }
+
+  expect reports.has(true) == is_speech
 }
 
-test "every phrase of a very long line is reported whole" {
-  phrases = List.filled_by(2000, at => "café {at};")
-  pieces = Transcript.new().from_reader("SPEAK\r\n{phrases.join("")}\r\n")
-  expect pieces.size > 1
-  for phrase in phrases { expect pieces.any(piece => piece.contains(phrase)) }
+test "every part of a message is reported, since a program may start halfway through" {
+  var transcript = Transcript.new()
+  transcript.from_reader("SPEAK\r\n")
+  for byte in "PIN:\n47\r\n<b>{"a".repeat(5000)}\r\n.\r\n".bytes {
+    expect transcript.from_reader([byte])
+  }
+
+  expect not transcript.from_reader("CANCEL self\r\n")
 }
 
 // What the reader sends, what the service answers, and the letters that should count as spoken.

@@ -34,6 +34,7 @@ pub data Config {
   check_after: Duration,
   revert_after: Int,
   error_lines: Int,
+  logs_private_lines: Bool,
   settings_tool: Text,
   other_readers: List<Text>,
 }
@@ -96,7 +97,7 @@ pub fn run(config: Config) {
     control_listener = Listener.open(folder, folder.control_socket())
     with Store = Dconf { tool: config.settings_tool },
         Ear = Hearing.new(),
-        Capture = Streams.new(),
+        Capture = Streams.new(folder, config.logs_private_lines),
         Clients = listener.new_queue() {
       tasks.cancel_when(
         () => worker.serve(),

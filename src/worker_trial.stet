@@ -152,7 +152,6 @@ fn Worker.check_speech(edit self, checked: PlacedProfile) -> Bool {
   }
 
   var check = Check.begin(checked, @config.speech_within)
-  Capture.note_test_phrase(check.phrase)
   subject = "\"{check.phrase}\" from {checked.profile.reader().name}"
   while @programs.has_reader() {
     match check.advance() {

@@ -17,12 +17,12 @@ wait_for() {
 
 net() { "$PROGRAM" --state state "$@"; }
 
-# start_worker [terminal]
+# start_worker [terminal]: passes on any $options.
 start_worker() {
   desk=$(realpath --relative-to=. "$DESK")
   python3 "$desk/fakes.py" "${1:-job}" "$PROGRAM" --state "$desk/state" run \
     --speech-socket "$desk/speechd.sock" --settings-tool "$desk/dconf" --speech-within 6s \
-    --other-reader "stray$$" &
+    --other-reader "stray$$" ${options:-} &
   worker=$!
   wait_for "$PROGRAM" --state "$desk/state" status
 }

@@ -19,6 +19,7 @@ peak_kb() { awk '/^VmHWM/ { print $2 }' /proc/$worker/status; }
 cpu_ticks() { awk '{ print $14 + $15 }' /proc/$worker/stat; }
 
 profile daily '"/rate": "60"'
+options=--log-private-lines
 start_worker
 net switch daily.json
 net confirm
@@ -89,7 +90,13 @@ before=$(pipes)
 for _ in $(seq 10); do fails_with 'killed by signal 11' switch crash.json; done
 test "$(pipes)" -lt $((before + 5))  # A say command may be running, with a few of its own.
 
-echo "What was read aloud is hidden, however long ago, and the traceback isn't."
+kill $worker
+wait $worker
+rm state/log.txt
+options=
+start_worker
+
+echo "Without the option, a run that had speech has no lines in the log."
 profile private '' "$(helper braille <<'END'
 until test -e crash-now; do sleep 0.1; done
 echo "BRAILLE LINE: 'Your password is swordfish'
@@ -104,7 +111,27 @@ python3 fakes.py tell 'Your password is swordfish'
 seq 200000 | python3 fakes.py tell -
 wait_for grep -q '/>200000' spoken
 touch crash-now
-logged_after 'braille exited with 1.' "braille printed: BRAILLE LINE: '[speech]'" \
-  'braille printed: Traceback (most recent call last):' "braille printed: KeyError: '[speech]'"
+logged_after 'braille exited with 1.' "braille's lines are left out, since they may repeat speech."
+rm crash-now
+
+# crash_unseen REQUEST ENTRY: a reader sends many commands and that, and ends, while the worker sleeps.
+crash_unseen() {
+  rm state/log.txt
+  printf '%s\r\n' "$1" > request
+  sed "s/\"reader\", \"daily\"/\"blurt\", \"$worker\"/; s/daily/blurt/g" daily.json > blurt.json
+  net switch blurt.json > /dev/null &
+  wait_for test -s blurt.pid
+  wait_for test ! -e "/proc/$(cat blurt.pid)"
+  kill -CONT $worker
+  wait $! || true
+  rm blurt.pid
+  logged_after 'The trial of blurt is over: blurt exited with 1.' "$2"
+}
+
+echo "Speech counts even if its reader has ended before the worker reads it, and nothing else does."
 if grep -r swordfish state; then exit 1; fi
+for _ in 1 2 3; do
+  crash_unseen 'CHAR a' "blurt's lines are left out, since they may repeat speech."
+  crash_unseen 'LIST VOICES' 'blurt printed: trouble'
+done
 test ! -e two-readers

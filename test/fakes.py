@@ -1,5 +1,5 @@
 # Stand-ins for a desktop's programs, as real processes. Usage: python3 fakes.py ROLE [ARGUMENT...]
-import fcntl, itertools, os, pty, signal, socket, socketserver, subprocess, sys, termios
+import fcntl, itertools, os, pty, signal, socket, socketserver, subprocess, sys, termios, time
 
 role, arguments = sys.argv[1], sys.argv[2:]
 
@@ -70,6 +70,18 @@ def reader(name):
             next(line for line in answers if line.startswith(code))
 
 
+# Pauses the worker, sends more than it reads at once and then the file `request`, and crashes.
+def blurt(worker):
+    time.sleep(0.5)
+    os.kill(int(worker), signal.SIGSTOP)
+    service = socket.socket(socket.AF_UNIX)
+    service.connect(os.environ["SPEECHD_ADDRESS"].removeprefix("unix_socket:"))
+    service.sendall(b"SET self RATE 50\r\n" * 8000 + open("request", "rb").read())
+    with open("blurt.pid", "w") as pid:
+        pid.write(str(os.getpid()))
+    sys.exit("trouble")
+
+
 def tell(text):
     greet()
     connection = socket.socket(socket.AF_UNIX)
@@ -112,6 +124,7 @@ def terminal(*command):
 roles = {
     "speech-service": speech_service,
     "reader": reader,
+    "blurt": blurt,
     "tell": tell,
     "job": job,
     "terminal": terminal,
