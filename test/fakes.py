@@ -35,6 +35,7 @@ def speech_service():
 
 # Speaks each line that's sent to reader.sock, in the markup that Orca uses.
 def reader(name):
+    signal.alarm(600)
     greet()
     lock = open("speaker.lock", "w")
     try:
