@@ -16,13 +16,13 @@ try_next() {
 }
 
 is_replaced() {
-  wait_for sh -c "test -e two-readers || test \$(cat reader.pid) != $old"
+  wait_for sh -c "test -e two-readers || grep outside state/log.txt || test \$(cat reader.pid) != $old"
   if [ -e two-readers ] || is_running "$old"; then echo "the old reader ran on"; exit 1; fi
 }
 
 printf '#!/bin/sh\nexec python3 fakes.py reader next\n' > reader
 chmod +x reader
-echo 'echo $$ > braille.pid; sleep 300' > braille.sh
+echo 'echo $$ > braille.pid; (env -i sleep 300 & echo $! > orphan.pid); sleep 300' > braille.sh
 braille='{"name": "braille", "command": ["sh", "braille.sh"]}'
 profile daily '"/rate": "60"' "$braille"
 profile next '"/rate": "90"' "$braille"
@@ -32,8 +32,54 @@ net switch daily.json
 net confirm
 helper=$(cat braille.pid)
 
-echo "A trial's reader ends if its script's parent is killed."
+cleared='env -i SPEECHD_ADDRESS=$SPEECHD_ADDRESS STRAY=$STRAY PATH=$PATH'
+for line in ./reader '(setsid ./reader 3>&- &); sleep 300' "$cleared ./reader" \
+    "$cleared"' SAFETY_NET_STARTED_BY="$SAFETY_NET_STARTED_BY" ./reader 3>&-'; do
+  echo "However its program ends, on trial or trusted, so does the reader of: $line"
+  for ending in 'kill -KILL $(keeper next)' 'kill -STOP $old; kill -KILL $(keeper next)' \
+      'kill -KILL $(cat next.pid)' 'net back'; do
+    try_next "$line"
+    eval "$ending" > /dev/null
+    is_replaced
+  done
+
+  try_next "$line"
+  net confirm
+  kill -KILL "$(keeper next)"
+  is_replaced
+  net revert
+  is_running "$helper"
+done
+
+echo "So does one whose script's parent is killed while it's being stopped."
+try_next "trap 'kill -KILL \$PPID' TERM; (trap '' TERM; exec ./reader) & wait"
+net back
+is_replaced
+
+echo "A helper's own orphans are left alone, and so is a process that it gave its variables to."
+xargs -0 -a "/proc/$helper/environ" sh -c 'echo $$ > guest.pid; exec env "$@" sleep 300' sh &
+wait_for test -s guest.pid
+stray=$(cat guest.pid)
 try_next ./reader
 kill -KILL "$(keeper next)"
 is_replaced
-is_running "$helper"
+for pid in "$helper" "$stray" "$(cat orphan.pid)"; do is_running "$pid"; done
+
+echo "If a helper ends along with the reader, what it started ends before the next reader starts."
+try_next ./reader
+orphan=$(cat orphan.pid)
+kill -STOP $worker
+kill -KILL "$(keeper next)" "$(keeper braille)"
+kill -CONT $worker
+is_replaced
+has_ended "$orphan"
+
+echo "None outlasts the worker."
+try_next ./reader
+kill -STOP $worker
+kill -KILL "$(keeper next)"
+kill -TERM $worker
+kill -CONT $worker
+wait $worker
+has_ended "$old"
+if grep 'outside the safety net' state/log.txt; then exit 1; fi
