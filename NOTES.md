@@ -92,9 +92,10 @@ None.
   Connected readers, waiting commands and any trial carry on. If the whole state folder has gone,
   it's made again, but state.json only returns at the next save.
 - If Speech Dispatcher isn't running, the worker starts it.
-- A program gets 2 seconds between SIGTERM and SIGKILL, and all that it started ends with it. The
-  last worker's survivors share those 2 seconds. One that can't be killed is given up on 3 seconds
-  later, and is then treated like one that the worker can't tell.
+- A program gets 2 seconds between SIGTERM and SIGKILL, and all that it started ends with it, however
+  it ends, before any reader starts. The survivors of a killed stet-exec, or of the last worker,
+  share 2 seconds. One that can't be killed is given up on 3 seconds later, and is then treated like
+  one that the worker can't tell.
 - A `say` command ends with its check. What it started ends then too, or a second after it exits.
 - The worker stops at SIGTERM or Ctrl-C, and ignores SIGHUP and Ctrl-Z. It refuses to start on a
   damaged state.json, and then leaves any survivors running.

@@ -95,17 +95,19 @@ waits `--check-after` before it starts another.
 It can't tell a silent reader from a speech service that refuses it. If the service recovers during
 a revert, or in the 2 seconds or so before one, an earlier profile passes and takes over.
 
-## Programs that outlive the worker
+## Processes that outlive their program
 
-If the worker is killed together with its stet-exec processes, what its programs started may run on.
-The next worker ends those survivors before it goes back. It can tell that a process is one if:
+Each program runs below a process named stet-exec, which ends all that the program started. If that
+one is killed, the worker ends the survivors before it starts any reader. If the worker is killed
+too, the next worker does so before it goes back. It can tell that a process is one if:
 
 - its environment has `SAFETY_NET_STARTED_BY`, set to this state folder's path, or
 - it still has the worker's descriptor 3, for programs.lock (on Linux 5.14 or later), or
 - it's below a running process that has either.
 
-So don't set that variable yourself, or have a helper export it to your session. The worker can't
-tell these survivors, and leaves them running:
+So don't set that variable yourself, or have a helper export it to your session. A second one,
+`SAFETY_NET_RUN`, tells one program's processes from another's. The worker can't tell these
+survivors, and leaves them running:
 
 - an orphan that has lost both marks, or whose details Linux hides, as for one under `sudo`
 - what a `say` command left, or what another service started at a program's request

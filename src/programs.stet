@@ -3,6 +3,7 @@ import exec
 import io
 import net
 import tasks
+import unix
 import ./capture { Capture }
 import ./placed { PlacedProgram }
 import ./profile { Name, Profile }
@@ -30,8 +31,11 @@ pub type Programs {
   launch: Launch,
   // Every program holds a copy of this lock until it and all that it started have ended.
   lock: net.Conn,
+  marks: survivors.Marks,
   // A program stays here until it has been seen to end.
   running: List<Running> = [],
+  // These runs have ended, but what they started may not have yet.
+  killed_runs: List<Text> = [],
 }
   claim @running.count(each => each.placed.program.claims_speech) <= 1
   // A reader that the worker knows by name can't get past that count as a helper.
@@ -55,8 +59,10 @@ pub fn Exit.entries(self) -> List<Text> { ["{@ending}."] + @printed }
 pub fn Programs.open(lock_file: Path, launch: Launch) -> Programs {
   file = io.open_to_write(lock_file)
   file.lock(wait: 30s)
-  match Exec.from_file(file.handle, survivors.lock_position(file.stat())) {
-    :ok(lock) => Programs { launch, lock }
+  stat = file.stat()
+  marks = survivors.Marks { state_folder: launch.state_folder, lock: stat }
+  match Exec.from_file(file.handle, survivors.lock_position(stat)) {
+    :ok(lock) => Programs { launch, lock, marks }
     :failed(reason) => fail file.error(reason)
   }
 }
@@ -70,6 +76,7 @@ pub fn Programs.start(edit self, wanted: PlacedProgram, trusted: Profile?) {
   claim before exec.start(_, _) {
     if wanted.program.claims_speech {
       (every each in old @running { not each.placed.program.claims_speech })
+        and last Programs.end_leftovers returned _
         and last strays.find returned none
     }
   }
@@ -99,6 +106,7 @@ pub fn Programs.start(edit self, wanted: PlacedProgram, trusted: Profile?) {
   }
 
   stream_id = Capture.add(Tail.new(@launch.error_lines))
+  options.env.push(exec.Variable { name: survivors.run_variable, value: run_name(stream_id) })
   reason: Text = match exec.start(
     exec.any_program(program.command[0], program.command[1..]),
     options,
@@ -115,14 +123,38 @@ pub fn Programs.start(edit self, wanted: PlacedProgram, trusted: Profile?) {
   fail cannot_start(program.name, reason)
 }
 
+// A worker may have inherited the name of an earlier one's run, and passed it to the speech
+// service.
+fn run_name(stream_id: Int) -> Text { "{Process.pid()}.{stream_id}" }
+
 fn cannot_start(name: Name, reason: Str) -> ProgramError {
   ProgramError { message: "{name} can't start: {reason}" }
 }
 
-fn Programs.check_speech_is_free(self, name: Name) {
+fn Programs.check_speech_is_free(edit self, name: Name) {
   if @has_reader() { fail cannot_start(name, "the last reader hasn't ended") }
+  @end_leftovers() catch e { fail cannot_start(name, "{e}") }
   found = @find_stray() catch e { fail cannot_start(name, "{e}") }
   if found is some(stray) { fail cannot_start(name, stray.describe()) }
+}
+
+// A program's stet-exec ends all that it started, unless that's killed itself. The program then
+// seems to have been killed by SIGKILL.
+pub fn Programs.end_leftovers(edit self) {
+  var runs = copy @killed_runs
+  for each in @running {
+    if Exec.has_ended(each.child) { runs.push(run_name(each.stream_id)) }
+  }
+
+  if not runs.is_empty() { survivors.end_runs(@marks, runs, grace) }
+  @killed_runs.clear()
+}
+
+// If that fails, it's tried again before any reader starts.
+fn Programs.clean_up_after(edit self, ended: Running, outcome: exec.StopResult) {
+  if outcome is not :killed(9) | :gone { return }
+  @killed_runs.push(run_name(ended.stream_id))
+  @end_leftovers() catch _ { return }
 }
 
 // A helper may be a script that starts a reader, which its name doesn't show.
@@ -157,6 +189,7 @@ pub fn Programs.stop(edit self, unwanted: PlacedProgram) -> Exit? {
   }
 
   ended = @running.remove(at)
+  @clean_up_after(ended, outcome)
   if had_ended { return ended.into_exit(outcome) }
   Capture.remove(ended.stream_id)
   none
@@ -182,6 +215,7 @@ pub fn Programs.take_exit(edit self) -> Exit? {
   at = try @running.find_where(each => Exec.has_ended(each.child))
   ended = @running.remove(at)
   outcome = exec.wait_for_end(ended.child)
+  @clean_up_after(ended, outcome)
   ended.into_exit(outcome)
 }
 

@@ -18,12 +18,7 @@ pub fn find(names: [Text], helpers: [Int]) -> Stray? {
     pid = entry.parse_digits(10) else continue
     status = read_status(pid) else continue
     name = matching_name(status, names, Process.user()) else continue
-
-    // A parent that ends during the first look hides whose the process is. By the second, the
-    // process has a new parent, or has ended too.
-    var origin = origin_of(pid)
-    if origin is :outside { origin = origin_of(pid) }
-
+    origin = settled_origin_of(pid)
     if origin is :outside { return Stray { name, pid, is_from_helper: false } }
     if origin is :worker(_) and helpers.any(helper => origin_of(helper) == origin) {
       return Stray { name, pid, is_from_helper: true }
@@ -82,6 +77,15 @@ pub fn parent_of(pid: Int) -> Int? {
 // `branch` is the worker's child that a process is below. Each program has a branch of its own,
 // which also adopts that program's orphans.
 type Origin = worker(branch: Int) | outside | ended
+
+pub fn is_outside_worker(pid: Int) -> Bool { settled_origin_of(pid) is :outside }
+
+// A parent that ends during the first look hides whose the process is. By the second, the process
+// has a new parent, or has ended too.
+fn settled_origin_of(pid: Int) -> Origin {
+  origin = origin_of(pid)
+  if origin is :outside { origin_of(pid) } else { origin }
+}
 
 fn origin_of(pid: Int) -> Origin {
   var branch = pid, status = read_status(pid) else return :ended

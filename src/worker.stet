@@ -66,7 +66,7 @@ pub fn run(config: Config) {
 
   // A second worker ends nothing while the first is running.
   claim before survivors.end_all(_, _) { io.lock returned _ }
-  claim never uses ProcessControl except [survivors.end_all]
+  claim never uses ProcessControl except [survivors.end_all, survivors.end_runs]
 
   // Printing stops every task for as long as nobody reads it.
   claim never uses Stdout

@@ -53,7 +53,11 @@ const stray_search_interval = 3s
 fn Worker.give_way_to_stray(edit self) {
   claim identical(@state, old @state) and identical(@trial, old @trial)
 
-  found = @programs.find_stray() catch e {
+  found = {
+    // What a program has just left behind mustn't be taken for a reader from elsewhere.
+    @programs.end_leftovers()
+    @programs.find_stray()
+  } catch e {
     @report(["Other readers can't be looked for: {e}."])
     none
   }

@@ -8,9 +8,10 @@ keeper() { awk '/^PPid/ { print $2 }' "/proc/$(cat "$1.pid")/status"; }
 is_running() { grep -q '^State:.[^Z]' "/proc/$1/status" 2> /dev/null; }
 has_ended() { ! is_running "$1"; }
 
-# try_next LINE: puts a reader on trial that this shell line starts.
+# try_next LINE: puts a reader on trial that this shell line starts. It ignores SIGHUP, which Linux
+# sends to a frozen orphan, so that it's up to the worker to end it.
 try_next() {
-  printf 'echo $$ > next.pid\n%s\ntrue\n' "$1" > next.sh
+  printf 'trap "" HUP\necho $$ > next.pid\n%s\ntrue\n' "$1" > next.sh
   net switch next.json > /dev/null
   old=$(cat reader.pid)
 }
@@ -27,6 +28,10 @@ braille='{"name": "braille", "command": ["sh", "braille.sh"]}'
 profile daily '"/rate": "60"' "$braille"
 profile next '"/rate": "90"' "$braille"
 sed -i 's/"python3", "fakes.py", "reader", "next"/"sh", "next.sh"/' next.json
+
+# This say command waits for a reader that's starting, which saves 2 seconds a trial.
+echo 'until python3 fakes.py tell "$1"; do sleep 0.05; done' > say.sh
+sed -i 's/"python3", "fakes.py", "tell"/"sh", "say.sh"/' daily.json next.json
 start_worker
 net switch daily.json
 net confirm
@@ -54,6 +59,13 @@ done
 echo "So does one whose script's parent is killed while it's being stopped."
 try_next "trap 'kill -KILL \$PPID' TERM; (trap '' TERM; exec ./reader) & wait"
 net back
+is_replaced
+try_next "(trap '' TERM; exec ./reader)"
+parent=$(keeper next)
+net back &
+wait_for has_ended "$(cat next.pid)"
+kill -KILL "$parent" || true  # On a slow machine, the stop may be over by now.
+wait $!
 is_replaced
 
 echo "A helper's own orphans are left alone, and so is a process that it gave its variables to."
