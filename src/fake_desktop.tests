@@ -32,6 +32,8 @@ pub type DeskState {
   // The running reader says this, with what it's asked to say in place of any star.
   ramble: Text? = none,
   is_stuck: Bool = false,
+  // How long the settings tool takes to write a value.
+  write_time: Duration = 0s,
   // The settings tool refuses to change these.
   locked: List<Text> = ["/locked"],
   // It never answers about these.
@@ -62,6 +64,8 @@ pub shared port Desk = DeskState {
   current_ramble,
   set_tool_stuck,
   is_tool_stuck,
+  set_write_time,
+  time_to_write,
   set_locked,
   is_locked,
   set_hanging,
@@ -92,6 +96,8 @@ fn DeskState.set_ramble(edit self, text: Text?) { @ramble = text }
 fn DeskState.current_ramble(self) -> Text? { @ramble }
 fn DeskState.set_tool_stuck(edit self, is_stuck: Bool) { @is_stuck = is_stuck }
 fn DeskState.is_tool_stuck(self) -> Bool { @is_stuck }
+fn DeskState.set_write_time(edit self, time: Duration) { @write_time = time }
+fn DeskState.time_to_write(self) -> Duration { @write_time }
 fn DeskState.set_locked(edit self, keys: List<Text>) { @locked = keys }
 fn DeskState.is_locked(self, key: Text) -> Bool { @locked.has(key) }
 fn DeskState.set_hanging(edit self, keys: List<Text>) { @hanging = keys }
@@ -114,7 +120,10 @@ fn dconf() -> u8 {
     [_, key, ..] if Desk.hangs_on(key) => _ = tasks.sleep(forever)
     ["read", key] => if Desk.all_settings().get(key) is some(value) { Console.print(value) }
     [_, key, ..] if Desk.is_locked(key) => return 1
-    ["write", key, value] => Desk.put_setting(key, value)
+    ["write", key, value] => {
+      if Desk.time_to_write() > 0s { _ = tasks.sleep(Desk.time_to_write()) }
+      Desk.put_setting(key, value)
+    }
     ["reset", key] => Desk.put_setting(key, none)
     else => return 2
   }
