@@ -1,7 +1,9 @@
 // These tests of when a confirmation counts run the real worker on a simulated desktop.
-import server/scenarios { CommandResult, HostProcess, run_command, start_command, wait }
+import server/scenarios {
+  CommandResult, HostProcess, run_command, set_disk_fault, start_command, wait,
+}
 import ./fake_desktop { Desk, DeskState, status, with_daily, write_profile }
-import ./fake_speech { Loudspeaker, Voice }
+import ./fake_speech { Loudspeaker, Voice, was_spoken }
 
 with scenarios, Loudspeaker = Voice.new(), Desk = DeskState.new()
 
@@ -24,6 +26,39 @@ test "a key that's held during a slow switch doesn't confirm it" {
       confirms.push(start_command("confirm"))
     }
 
+    expect_none_counted(confirms, switch)
+  })
+}
+
+type Delay = nothing | slow_tool | slow_disk | stalled_log | paused_worker
+type Milliseconds = Int where 50 <= it <= 1000
+
+test "no confirmation from before the question counts, whatever holds the worker up" (
+  delay: Delay,
+  onset: Milliseconds,
+  gap: Milliseconds,
+) {
+  set_time_limit(300s)
+  with_daily(worker => {
+    write_profile("next", ["orca", "braille"], `{"/rate":"90"}`)
+    Desk.set_write_time(if delay is :slow_tool { 4s } else { 1s })
+    switch = start_command("switch next")
+    wait(1ms * onset)
+    match delay {
+      :nothing | :slow_tool => {}
+      :slow_disk => set_disk_fault(:slow(200ms))
+      :stalled_log => set_disk_fault(:stalled("/home/ann/.local/state/safety-net/log.txt"))
+      :paused_worker => worker.signal(:stop)
+    }
+
+    var confirms = List<HostProcess>()
+    while not was_spoken("Keep next?") and switch.exit_code() is none {
+      confirms.push(start_command("confirm"))
+      wait(1ms * gap)
+      if confirms.size == 3 { worker.signal(:cont) }
+    }
+
+    set_disk_fault(:ok)
     expect_none_counted(confirms, switch)
   })
 }
