@@ -25,6 +25,7 @@ None.
 12. However much a program prints, it's never left stuck, the worker's memory stays bounded, and my
     speech comes back no later for it.
 13. Nothing that a program prints can pass for one of the worker's own log entries.
+14. A confirmation from before the question never counts.
 
 ## Other rules
 - It's for Linux, with Speech Dispatcher as the speech service and dconf for settings. Settings that
@@ -72,6 +73,8 @@ None.
   own folder has been deleted, a trial's is `/`. A state that was saved without a folder uses the
   one that the worker started in, until the next confirmation, which keeps its profile with that.
 - A trial also ends if one of its programs ends, or a step of the switch fails.
+- A `confirm` counts if it's sent once the speech service has taken the question, or the worker has
+  given up on speaking it. An earlier one exits with 1, and the trial goes on.
 - While it waits for a confirmation, a reader that has been quiet for `--speech-within` is checked
   again. A confirmation is followed by one last check.
 - What's trusted is a copy of the profile as it was confirmed. Editing its file changes nothing

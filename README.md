@@ -31,6 +31,7 @@ Before you rely on it:
   `revert`, try Ctrl+Alt+Shift+R. It forgets profiles, so it should be hard to press by accident.
 - The worker's programs end when it does. Run it as a user service with `Restart=always`. Each time
   it starts, it undoes any unfinished trial and starts the trusted profile.
+- Restart the worker after an upgrade. One from another release may not understand `confirm`.
 - Turn off the desktop's own start of Orca, since the worker won't run a reader beside that one.
   Nothing is trusted at first, so quit Orca and make the first switch in one command line.
 

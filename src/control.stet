@@ -8,8 +8,16 @@ import system
 import tasks
 import unix
 import ./profile { Name, Profile }
+import ./trial { Uptime }
 
-pub type Request = status | plan(Profile) | switch(Profile) | confirm | back | revert(Name?)
+pub type Request =
+  | status
+  | plan(Profile)
+  | switch(Profile)
+  | confirm(sent_at: Uptime)
+  | back
+  | revert(Name?)
+
 pub Request is Json
 
 pub data Reply { is_ok: Bool, lines: List<Text> }

@@ -25,6 +25,7 @@ claim never uses worker.Worker.trust except [worker.Worker.run_trial]
 claim never uses state.State.revert except [worker.Worker.try_earlier]
 claim never uses worker.Worker.close_trial except [worker.Worker.trust, worker.Worker.try_earlier]
 claim never uses worker.Worker.try_earlier except [worker.Worker.revert]
+claim never uses trial.Trial.ask except [worker.Worker.ask_to_confirm]
 claim never uses trial.Trial.confirm except [worker.Worker.serve_caller]
 
 // So that each trial or revert that fails is undone, they only start in one place.
@@ -151,7 +152,7 @@ fn perform(options: Options) -> u8 {
     :run(run_options) => run_worker(state_folder(options), run_options)
     :plan(file) => ask_worker(state_folder(options), :plan(read_profile(file)))
     :switch(file) => ask_worker(state_folder(options), :switch(read_profile(file)))
-    :confirm => ask_worker(state_folder(options), :confirm)
+    :confirm => ask_worker(state_folder(options), :confirm(trial.uptime()))
     :back => ask_worker(state_folder(options), :back)
     :revert(name) => ask_worker(state_folder(options), :revert(name))
     :status => ask_worker(state_folder(options), :status)

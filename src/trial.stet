@@ -1,8 +1,18 @@
 // How far a trial has got, and when a confirmation counts.
+import unix
 import ./profile { Name }
 
+// Nanoseconds since the machine started. Unlike a MonotonicTime, it's the same in every process.
+pub type Uptime = Int
+
+pub fn uptime() -> Uptime { Process.read_clock(:since_boot) }
+
 // A revert's try has no question, and so has just one stage.
-pub type Stage = checking | asking(deadline: MonotonicTime) | confirmed | reverting
+pub type Stage =
+  | checking
+  | asking(asked_at: Uptime, deadline: MonotonicTime)
+  | confirmed
+  | reverting
 
 pub type Trial { pub readonly name: Name, pub readonly stage: Stage = :checking }
 
@@ -14,29 +24,34 @@ pub fn Trial.new(name: Name) -> Trial {
 
 pub fn Trial.for_revert(name: Name) -> Trial { Trial { name, stage: :reverting } }
 
-pub fn Trial.ask(edit self, deadline: MonotonicTime) { @stage = :asking(deadline) }
+pub fn Trial.ask(edit self, asked_at: Uptime, deadline: MonotonicTime) {
+  claim @stage == :asking(asked_at, deadline)
 
-// A confirmation counts only between the question and its deadline, so one that was meant for an
-// earlier trial isn't saved up for this one.
-pub fn Trial.confirm(edit self, now: MonotonicTime) -> Bool {
-  claim result == (old @stage is :asking(deadline) and now < deadline)
+  @stage = :asking(asked_at, deadline)
+}
+
+// A confirmation counts only if it was sent after the question, however long it has waited to be
+// read, and is read before the deadline.
+pub fn Trial.confirm(edit self, sent_at: Uptime, now: MonotonicTime) -> Bool {
+  claim result
+    == (old @stage is :asking(asked_at, deadline) and asked_at < sent_at and now < deadline)
   claim if result { @stage is :confirmed } else { @stage == old @stage }
 
-  :asking(deadline) = @stage else return false
-  if now >= deadline { return false }
+  :asking(asked_at, deadline) = @stage else return false
+  if sent_at <= asked_at or now >= deadline { return false }
   @stage = :confirmed
   true
 }
 
 // Returns the time by which the tester has to confirm, while that's being asked for.
 pub fn Trial.deadline(self) -> MonotonicTime? {
-  if @stage is :asking(deadline) { deadline } else { none }
+  if @stage is :asking(_, deadline) { deadline } else { none }
 }
 
 pub fn Trial.describe(self, now: MonotonicTime) -> Text {
   match @stage {
     :checking => "{@name} is on trial, and its speech is being checked."
-    :asking(deadline) => {
+    :asking(_, deadline) => {
       left = max(deadline - now, 0s).seconds().with_noun("second", "seconds")
       "{@name} is on trial, with {left} left to confirm."
     }
@@ -48,10 +63,10 @@ pub fn Trial.describe(self, now: MonotonicTime) -> Text {
 test "a confirmation counts only after the question and before its deadline" {
   now = Clock.monotonic()
   var trial = Trial.new("next")
-  expect not trial.confirm(now)
+  expect not trial.confirm(100, now)
 
-  trial.ask(now + 30s)
+  trial.ask(100, now + 30s)
   expect trial.describe(now) == "next is on trial, with 30 seconds left to confirm."
-  expect not trial.confirm(now + 30s)
-  expect trial.confirm(now + 29s) and trial.deadline() is none
+  expect not trial.confirm(100, now) and not trial.confirm(101, now + 30s)
+  expect trial.confirm(101, now + 29s) and trial.deadline() is none
 }

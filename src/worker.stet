@@ -6,6 +6,7 @@ import io
 import net
 import sockets
 import tasks
+import unix
 import ./capture { Capture, Streams }
 import ./control
 import ./desktop { Dconf, Store }
@@ -24,7 +25,7 @@ import ./state { State }
 import ./strays
 import ./streak { Streak }
 import ./survivors
-import ./trial { Trial }
+import ./trial { Trial, uptime }
 
 pub data Config {
   folder: Folder,

@@ -81,8 +81,11 @@ fn Worker.serve_caller(edit self, take caller: net.Conn) {
   }
 
   claim if fails Interruption.go_back(_, _) { control.receive returned some(:back) }
-  claim before Trial.confirm(_, at) {
-    control.receive returned some(:confirm) and last Clock.monotonic returned now and at == now
+  claim before Trial.confirm(_, sent_at, at) {
+    last control.receive returned some(:confirm(given))
+      and sent_at == given
+      and last Clock.monotonic returned now
+      and at == now
   }
 
   request = control.receive(caller) else return
@@ -108,10 +111,10 @@ fn Worker.serve_caller(edit self, take caller: net.Conn) {
       @trial_caller = caller
       fail Interruption.switch(candidate)
     }
-    :confirm => {
+    :confirm(sent_at) => {
       edit trial = @trial else return control.answer(caller, false, ["No profile is on trial."])
       now = Clock.monotonic()
-      if not trial.confirm(now) {
+      if not trial.confirm(sent_at, now) {
         return control.answer(caller, false, ["That doesn't count now.", trial.describe(now)])
       }
 

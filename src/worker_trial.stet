@@ -16,9 +16,9 @@ fn Worker.run_trial(edit self, candidate: PlacedProfile) {
   }
 
   // The question follows a speech check, and another follows the answer.
-  claim before Trial.ask(_, _) { last Worker.check_speech(_, _) returned true }
+  claim before Trial.ask(_, _, _) { last Worker.check_speech(_, _) returned true }
   claim before Worker.trust(_, _) {
-    after Trial.confirm(_, _) returned true { Check.begin called }
+    after Trial.confirm(_, _, _) returned true { Check.begin called }
   }
 
   // A setting is only written once the value that the desktop had for it has been saved.
@@ -176,11 +176,22 @@ fn Worker.require_speech(edit self, candidate: PlacedProfile) {
 }
 
 fn Worker.ask_to_confirm(edit self, steps: [Text]) {
-  edit trial = @trial else panic("a trial is under way")
+  // The question counts as asked once the worker has tried to speak it, and before it's printed.
+  claim before Process.read_clock(_) { Service.announce called and control.answer never called }
+
+  claim before Trial.ask(_, asked_at, _) {
+    last Process.read_clock returned now and asked_at == now
+  }
+
+  name = copy (@trial?.name else panic("a trial is under way"))
   limit = @config.confirm_within
-  question = "Keep {trial.name}? Confirm within {limit.seconds().with_noun("second", "seconds")}."
-  trial.ask(Clock.monotonic() + limit)
+  question = "Keep {name}? Confirm within {limit.seconds().with_noun("second", "seconds")}."
+  deadline = Clock.monotonic() + limit
   @tell([question])
+  if edit @trial is some(trial) { trial.ask(uptime(), deadline) }
+
+  // However coarse the clock is, an answer to the printed question gets a later reading.
+  _ = tasks.sleep(1ms)
   if @trial_caller.take() is some(caller) { control.answer(caller, true, steps + [question]) }
 }
 
