@@ -38,3 +38,19 @@ echo "They return in a private folder if theirs has gone too."
 mv state removed
 wait_for modes
 comes_back
+
+echo "A second worker is refused just after the folder is moved, deleted or emptied."
+for loss in 'mv state moved' 'rm -r state' 'rm state/*'; do
+  reader=$(cat reader.pid)
+  kill -STOP $worker
+  eval "$loss"
+  code=0
+  timeout 20 "$PROGRAM" --state state run --speech-socket speechd.sock 2> out || code=$?
+  kill -CONT $worker
+  grep 'a worker is already running' out
+  test $code = 2
+  wait_for net status
+  net status | grep -x 'Trusted profile: daily.'
+  test "$(cat reader.pid)" = "$reader"
+  kill -0 "$reader"
+done
