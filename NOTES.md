@@ -94,6 +94,10 @@ None.
 - A deleted speech.sock or control.sock is put back within 5 seconds, as private as before.
   Connected readers, waiting commands and any trial carry on. If the whole state folder has gone,
   it's made again, but state.json only returns at the next save.
+- A second `run` is refused while a worker has the same state folder, or started with the same path,
+  whatever has become of that folder. Links count both as written and as resolved. If another user
+  has taken the abstract socket that reserves the path, or the two are in different network
+  namespaces, only worker.lock keeps the second one out.
 - If Speech Dispatcher isn't running, the worker starts it.
 - A program gets 2 seconds between SIGTERM and SIGKILL, and all that it started ends with it, however
   it ends, before any reader starts. The survivors of a killed stet-exec, or of the last worker,

@@ -4,7 +4,8 @@ stet 55 sha384:26ddffcae810c9e652173bd82c143449b901fbec22662ef3d37be99e9c436ea6b
 limits src/main.stet
   may connect to $--state, $XDG_STATE_HOME/safety-net, $HOME/.local/state/safety-net
   may connect to $--speech-socket, $XDG_RUNTIME_DIR/speech-dispatcher/speechd.sock
-  may listen on $--state, $XDG_STATE_HOME/safety-net, $HOME/.local/state/safety-net
+  // It listens in the state folder, and binds an abstract socket whose name depends on that folder.
+  may listen on anything
   // Starting a program in a folder counts as reading it, and a trial may have run in any folder.
   may read anything
   may edit $--state, $XDG_STATE_HOME/safety-net, $HOME/.local/state/safety-net, /dev/stderr
@@ -12,3 +13,5 @@ limits src/main.stet
   may run anything
   only src/desktop, src/programs, src/speech_check may use exec.any_program
   only src/placed may use system.any_path
+  only src/only_worker may use net.any_named_socket
+  only src/listener may use net.listen_at

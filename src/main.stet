@@ -10,6 +10,7 @@ import ./capture
 import ./control { Request }
 import ./desktop
 import ./folder { Folder }
+import ./only_worker
 import ./profile { Name, Profile }
 import ./relay
 import ./speech { Service }
@@ -116,7 +117,9 @@ fn run_worker(folder: Folder, options: RunOptions) -> u8 {
   }
 
   worker.run(config) catch e {
-    if e is worker.AlreadyRunning(_) { fail Failure { message: "a worker is already running" } }
+    if e is only_worker.AlreadyRunning(_) {
+      fail Failure { message: "a worker is already running" }
+    }
 
     // At login there's no reader yet to read the message out, so it's spoken too if that's
     // possible.

@@ -72,6 +72,7 @@ test "of several workers that start together, one runs for each folder" {
       started
     })
 
+    wait(10s)  // The simulation may have held one back all that time.
     expect workers[..3].count(worker => worker.exit_code() == 2) == 2
     for folder in folders { expect run_command("--state {folder} status").exit_code == 0 }
   })

@@ -13,6 +13,7 @@ import ./desktop { Dconf, Store }
 import ./folder { Folder }
 import ./history
 import ./listener { Clients, Listener }
+import ./only_worker
 import ./pace { Pace }
 import ./placed { PlacedProfile, PlacedProgram }
 import ./plan { Plan, Settings }
@@ -40,8 +41,6 @@ pub data Config {
   other_readers: List<Text>,
 }
 
-pub data AlreadyRunning {}
-
 type Worker {
   config: Config,
   signals: read sockets.SignalQueue,
@@ -65,8 +64,9 @@ type Worker {
 pub fn run(config: Config) {
   claim before sockets.receive_signals(caught, _) { caught.has(:hup) and caught.has(:tstp) }
 
-  // A second worker ends nothing while the first is running.
-  claim before survivors.end_all(_, _) { io.lock returned _ }
+  // A second worker ends, starts and changes nothing while the first is running.
+  claim before survivors.end_all(_, _) { only_worker.reserve returned _ and io.lock returned _ }
+  claim before Worker.serve(_) { only_worker.reserve returned _ }
   claim never uses ProcessControl except [survivors.end_all, survivors.end_runs]
 
   // Printing stops every task for as long as nobody reads it.
@@ -77,11 +77,7 @@ pub fn run(config: Config) {
   // Closing the terminal, or Ctrl-Z, would end speech. So those signals are caught and ignored.
   sockets.receive_signals([:term, :int, :hup, :tstp], signals => {
     folder = config.folder
-    io.make_private_folders(folder.path)
-    _lock = io.lock(folder.worker_lock(), 0s) catch io.Error { reason: :busy, .. } {
-      fail AlreadyRunning {}
-    }
-
+    _reservation = only_worker.reserve(folder)
     relay_listener = Listener.open(folder, folder.relay_socket())
 
     // A damaged state is found first, so that a surviving reader isn't ended for nothing.

@@ -83,6 +83,16 @@ def blurt(worker):
     sys.exit("trouble")
 
 
+# Holds an abstract socket where /proc doesn't show it, which is how another user's would look.
+def squat(name):
+    pair = socket.socketpair()
+    with socket.socket(socket.AF_UNIX) as held:
+        held.bind("\0" + name)
+        socket.send_fds(pair[0], [b"x"], [held.fileno()])
+    open("squatting", "w")
+    time.sleep(120)
+
+
 def tell(text):
     greet()
     connection = socket.socket(socket.AF_UNIX)
@@ -126,6 +136,7 @@ roles = {
     "speech-service": speech_service,
     "reader": reader,
     "blurt": blurt,
+    "squat": squat,
     "tell": tell,
     "job": job,
     "terminal": terminal,
