@@ -64,3 +64,40 @@ for name in faster newer; do
   restart
   stays_restored
 done
+
+unmarked='setsid env -i ./slow "$@" 3>&- > /dev/null 2>&1'
+
+echo "Nor does one that's in a session of its own and has no marks, however its call ends."
+for ending in restart 'kill -KILL $(cat tool.pid)' ': the call times out'; do
+  begin_write "$unmarked & wait" faster
+  eval "$ending"
+  stays_restored
+done
+
+echo "Nor does one that's left in the background."
+begin_write "$unmarked &" faster
+wait $switch || true
+net back > /dev/null
+stays_restored
+
+echo "Nor does one with either mark, if the tool's stet-exec is killed, with the worker or alone."
+for line in './slow "$@" 3>&-' 'env -i ./slow "$@"'; do
+  begin_write "$line" faster
+  kill -KILL "$(cat parent.pid)"
+  stays_restored
+
+  begin_write "$line" faster
+  kill -STOP $worker
+  kill -KILL "$(cat parent.pid)"
+  restart
+  stays_restored
+done
+
+echo "A tool may still finish a write in the background, or leave a daemon."
+for line in '(sleep 0.5; ./quick "$@") > /dev/null 2>&1 &' './quick "$@"; sleep 60 > /dev/null 2>&1 &'; do
+  echo "$line" > how
+  net switch faster.json > /dev/null
+  wait_for grep -qx 90 settings/rate
+  net back > /dev/null
+  is_on_daily
+done
