@@ -4,9 +4,10 @@
 None.
 
 ## Rules that must always hold
-1. Two programs that claim the speech output never run together.
+1. Two programs that claim the speech output never run together, even after a kill.
 2. Going back restores each changed setting exactly, and removes those that didn't exist before.
-   That covers the settings that either profile names.
+   That covers the settings that either profile names, even after a kill. Nothing that the settings
+   tool started changes one afterward.
 3. A profile becomes trusted only after both a speech check and my confirmation.
 4. If a trial goes silent, or I don't confirm it in time, I get my trusted profile back. That holds
    even if the worker was killed halfway, or the disk is full.
@@ -42,6 +43,9 @@ None.
   default comes back as the user's own value.
 - Settings come back before speech does, so a slow settings tool prolongs the silence, by up to 10
   seconds a setting.
+- What the settings tool starts for a write gets 3 seconds more after the tool exits, and is then
+  killed. That write fails unless its value reads back. What a read starts is ended before the next
+  restore, or by the next worker.
 - A hung Speech Dispatcher isn't killed. Going back then doesn't bring speech back, and no warning
   can be spoken.
 - When a profile's program ends by itself, the entry that says how is followed by the last

@@ -117,6 +117,11 @@ survivors, and leaves them running:
 If one of those holds programs.lock, the worker waits 30 seconds and exits. Otherwise it's like any
 reader outside the safety net, which is only noticed if its name is known.
 
+The settings tool gets the same marks, and whatever it has left running is ended before any setting
+is restored. So a slow write can't land afterward, even if the worker was killed. The exceptions are
+a survivor that can't be told, and a write that the tool has handed to another service, such as
+dconf's. The worker can't know when that lands, so it could still change a restored setting.
+
 ## What's proved, and what's tested
 
 Each item says what's proved, and then where its proof stops. Two gaps apply throughout:

@@ -146,27 +146,47 @@ pub fn restore(key: Key, change: Change) {
 }
 
 // `tool` is dconf, or another program that has its `read`, `write` and `reset` commands.
-pub data Dconf { tool: Text }
+// `marked` gives it the marks by which a worker finds what it has left running.
+pub data Dconf { tool: Text, marked: exec.Start = exec.Start {} }
+
+// A tool may leave its write to a background process, which is killed if it takes longer than this.
+const background_time = 3s
 
 pub Dconf is Store {
-  fn get(self, key: Key) -> Store.get {
-    output = @run(["read", key]) catch e { return :failed(e.reason) }
-    if output.is_blank() { return :found(none) }
-    value = Value.of(output.trim_suffix("\n")) else return :failed("its value has a NUL")
-    :found(value)
-  }
+  fn get(self, key: Key) -> Store.get { @read_value(key) }
 
   fn put(self, key: Key, value: Value?) -> Store.put {
+    // A write is only over once all that it started has ended. The only other run is a read-back.
+    claim before exec.run(options: given) { given.group is :tree(_) or exec.run failed _ }
+
     words: List<Text> = if value is some(text) { ["write", key, text] } else { ["reset", key] }
-    _ = @run(words) catch e { return :failed(e.reason) }
+    result = @run(words, :tree(background_time)) catch e {
+      // What had to be killed may only have been a daemon.
+      if e.reason is :output_incomplete and @read_value(key) == :found(value) { return :done }
+      return :failed("{e}")
+    }
+
+    _ = @output_of(result) catch e { return :failed(e.reason) }
     :done
   }
 }
 
+fn Dconf.read_value(self, key: Key) -> Store.get {
+  result = @run(["read", key], :new_group) catch e { return :failed("{e}") }
+  output = @output_of(result) catch e { return :failed(e.reason) }
+  if output.is_blank() { return :found(none) }
+  value = Value.of(output.trim_suffix("\n")) else return :failed("its value has a NUL")
+  :found(value)
+}
+
+fn Dconf.run(self, words: [Text], group: exec.ProcessGroup) -> exec.RunResult {
+  options = exec.Start { ..@marked, output: :pipe, error: :pipe, group }
+  exec.run(exec.any_program(@tool, words), options, stop: exec.StopOptions { grace: 1s })
+}
+
 data ToolFailed { reason: Text }
 
-fn Dconf.run(self, words: [Text]) -> Text {
-  result = exec.run(exec.any_program(@tool, words)) catch e { fail ToolFailed { reason: "{e}" } }
+fn Dconf.output_of(self, result: exec.RunResult) -> Text {
   output = result.output_if_ok() else fail ToolFailed {
     reason: "{@tool} exited with {result.code()} {result.error.utf8_lossy().trim()}".trim(),
   }

@@ -87,13 +87,12 @@ pub fn Programs.start(edit self, wanted: PlacedProgram, trusted: Profile?) {
 
   program = wanted.program
   var options = exec.Start {
+    ..@marked_start(),
     folder: placed.place_to_start(wanted.folder),
-    env: [exec.Variable { name: survivors.variable, value: @launch.state_folder }],
     output: :discard,
     error: if @launch.error_lines > 0 { :pipe } else { :discard },
     // A reader may be a script, or leave helpers behind that go on speaking. They end with it.
     group: :tree(0s),
-    extra_fds: [@lock.id()],
   }
 
   if program.claims_speech {
@@ -123,9 +122,28 @@ pub fn Programs.start(edit self, wanted: PlacedProgram, trusted: Profile?) {
   fail cannot_start(program.name, reason)
 }
 
+fn Programs.marked_start(self) -> exec.Start {
+  exec.Start {
+    env: [exec.Variable { name: survivors.variable, value: @launch.state_folder }],
+    extra_fds: [@lock.id()],
+  }
+}
+
 // A worker may have inherited the name of an earlier one's run, and passed it to the speech
 // service.
 fn run_name(stream_id: Int) -> Text { "{Process.pid()}.{stream_id}" }
+
+// All the calls of the settings tool count as one run.
+fn tool_run_name() -> Text { "{Process.pid()}.settings" }
+
+pub fn Programs.tool_start(self) -> exec.Start {
+  var options = @marked_start()
+  options.env.push(exec.Variable { name: survivors.run_variable, value: tool_run_name() })
+  options
+}
+
+// The tool may have left something running after a read, or a write whose stet-exec was killed.
+pub fn Programs.end_tool_leftovers(self) { survivors.end_runs(@marks, [tool_run_name()], grace) }
 
 fn cannot_start(name: Name, reason: Str) -> ProgramError {
   ProgramError { message: "{name} can't start: {reason}" }

@@ -92,7 +92,7 @@ pub fn run(config: Config) {
     }
 
     control_listener = Listener.open(folder, folder.control_socket())
-    with Store = Dconf { tool: config.settings_tool },
+    with Store = Dconf { tool: config.settings_tool, marked: worker.programs.tool_start() },
         Ear = Hearing.new(),
         Capture = Streams.new(folder, config.logs_private_lines),
         Clients = listener.new_queue() {

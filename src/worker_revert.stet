@@ -27,6 +27,8 @@ fn Worker.revert(edit self, cause: Cause) {
   @streak.note_revert()
   name: Name? = if cause is :asked(given) { given } else { none }
   for at in 0..@state.earlier.size {
+    invariant state.has_same_profiles(@state, old @state)
+
     if not @state.earlier[at].matches(name) { continue }
 
     @clear_the_way()

@@ -117,8 +117,17 @@ fn Worker.restore_settings(edit self) -> List<Text> {
   // The tester is told if any setting is left.
   claim @state.undo.is_empty() or not result.is_empty()
 
+  // Whatever might still write a trial's value is dealt with first.
+  claim before desktop.restore(_, _) { Programs.end_tool_leftovers called }
+
   var problems = List<Text>(), restored = List<Text>()
   undo = @state.undo
+  if not undo.is_empty() {
+    @programs.end_tool_leftovers() catch e {
+      problems.push("What the settings tool left running can't be looked for: {e}.")
+    }
+  }
+
   for key, change in undo {
     invariant every other, saved in old @state.undo {
       _rest.has(other) or desktop.restore(other, saved) called
