@@ -71,8 +71,8 @@ spoken during that program's run, one entry takes the place of its lines:
     orca2's lines are left out, since they may repeat speech.
 
 Greetings, test phrases and refused messages count, and the worker's own announcements don't. A run
-without speech may still print private text from elsewhere, such as what a reader was about to say.
-So read its lines before you share them.
+without speech may still print private text from elsewhere, such as what a reader was about to say,
+or said without going through the worker. So read its lines before you share them.
 
 **`run --log-private-lines` logs the lines anyway, with nothing hidden.** The log may then have
 anything that was read to you, even a password.
@@ -126,8 +126,8 @@ dconf's. The worker can't know when that lands, so it could still change a resto
 
 Each item says what's proved, and then where its proof stops. Two gaps apply throughout:
 
-- The proofs are about one worker. That a second one is refused is only tested, and one can get in
-  just after the state folder has been moved or deleted. So stop the worker before you do that.
+- The proofs are about one worker. That a second one is refused, even after the state folder has
+  been moved, deleted or emptied, is only tested.
 - It's only tested that a trial, or a revert's try, is given the right things to do: which programs
   to stop and start, which settings to cover, and their new values.
 
@@ -138,10 +138,11 @@ The rules:
   start, and a program that's told to stop counts as running until it has been seen to end.
   No trial begins with a helper that has its own reader's command or the trusted one's, and the
   trusted profile never starts such a helper. Each program and `say` command is started so that its
-  own processes end with it.
+  own processes end with it, and the step that ends a killed program's survivors comes before every
+  reader's start.
   Only tested: matching the names, finding a reader that the desktop or a helper started, and that a
-  new worker ends the last one's survivors and no other process. Nothing looks for a reader that has
-  an unknown name, or that a `say` command or the profile's own reader starts.
+  worker finds and ends the survivors and no other process. Nothing looks for a reader that has an
+  unknown name, or that a `say` command or the profile's own reader starts.
 - **The way back is saved first.** A trial changes a setting only after it has read and saved the
   old value, and it reads them all before it changes any. However it fails, the worker still has the
   old value of each setting that it changed. No new trial starts until they're all restored.
@@ -152,8 +153,10 @@ The rules:
 - **Going back covers every setting.** It writes nothing but the saved values, and removes a setting
   that had none. It tries each one even if another is refused, unless the settings tool stops
   answering. It forgets a saved value only once that has read back from the desktop.
-  Only tested: that the ones that are left are tried again later. It doesn't restore a setting that
-  neither profile names, and it can't tell an administrator's default from a value of yours.
+  Before any of that, it tries to end what the settings tool has left running.
+  Only tested: that this stops a late write, and that the settings that are left are tried again
+  later. It doesn't restore a setting that neither profile names, and it can't tell an
+  administrator's default from a value of yours.
 - **A failed trial goes back.** The worker goes back when it starts, and after each switch or whole
   revert that fails, before it takes another command. If it's stopping, it still tries each setting.
   Whatever else fails, going back tries to stop each program that isn't the trusted profile's, and
@@ -162,10 +165,10 @@ The rules:
   restarted, and that a full or stalled disk doesn't keep it from coming back.
 - **Trust.** Apart from a revert, a profile becomes trusted only in a trial in which a confirmation
   was accepted. The question follows a speech check that passed, another check begins after the
-  answer, and the latest one has to pass. A confirmation counts only if the worker reads it between
-  the question and its deadline. On a stalled disk, one that was sent a few seconds before the
-  question can count.
-  Only tested: that the deadline is the one that you set, and that a good profile does get trusted.
+  answer, and the latest one has to pass. A confirmation counts only if the time that it carries is
+  after the worker has tried to speak the question, and the worker reads it before the deadline.
+  Only tested: that `confirm` gives the time when it was sent, that the deadline is the one that you
+  set, and that a good profile does get trusted.
   It's also only tested that a crash or a failed save leaves all of one profile or all of the other.
 - **A revert trusts only what you confirmed.** Only a confirmation adds an earlier profile. It adds
   the one that was trusted, unchanged and with its folder, and drops none of another name. A revert
@@ -186,11 +189,11 @@ The rules:
   phrase is one of 32,768 at random, and telling which messages the speech service accepted. Any
   program of yours that connects to the relay counts as the reader.
 - **The log.** The relay itself writes nothing that your reader says to a file or a terminal.
-  It isn't proved that speech stays out of the log, and some gets in: a crashed program's lines can
-  have words that were read to you, even a password. Hiding speech in them is only tested, and
-  [REVIEWS.md](REVIEWS.md) has cases that it misses. `--error-lines 0` keeps those lines out.
-  Also only tested: that no other entry has what was read to you, and that the log says why each
-  trial ended.
+  Once it has recognized a request for speech, every run that hasn't ended is marked. Unless private
+  lines are on, none of a marked run's lines are given out for the log.
+  Only tested: recognizing those requests, that none is missed when a reader crashes, that the mark
+  stays, and that only your option turns private lines on. Also only tested: that no other entry has
+  what was read to you, and that the log says why each trial ended.
 - **A program's lines.** However much a program prints, the worker keeps no more lines than the
   limit, and at most 1,201 bytes of each. Each line's entry begins with the program's name and
   `printed:`. The step that replaces a line's control characters leaves none.

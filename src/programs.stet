@@ -106,10 +106,8 @@ pub fn Programs.start(edit self, wanted: PlacedProgram, trusted: Profile?) {
 
   stream_id = Capture.add(Tail.new(@launch.error_lines))
   options.env.push(exec.Variable { name: survivors.run_variable, value: run_name(stream_id) })
-  reason: Text = match exec.start(
-    exec.any_program(program.command[0], program.command[1..]),
-    options,
-  ) {
+  command = exec.any_program(program.command[0], program.command[1..])
+  reason: Text = match exec.start(command, options) {
     :started(child) => {
       Capture.note_start(stream_id, Exec.stream(child, :error), Exec.pid(child))
       return @running.push(Running { placed: wanted, child, stream_id })
