@@ -46,7 +46,6 @@ fn Worker.run_trial(edit self, candidate: PlacedProfile) {
   prove desktop.can_undo_writes(@state.undo)
   @require_speech(candidate)
   @give_way_to_stray()
-  prove desktop.can_undo_writes(@state.undo)
   @trust(candidate)
 }
 
