@@ -6,11 +6,11 @@ import net
 import printf
 import settings
 import system
-import ./capture
 import ./control { Request }
 import ./desktop
 import ./folder { Folder }
 import ./only_worker
+import ./privacy
 import ./profile { Name, Profile }
 import ./relay
 import ./speech { Service }
@@ -37,7 +37,7 @@ claim never uses worker.Worker.revert except [worker.Worker.serve_round]
 claim never uses relay.Ear.hear except [relay.pass_answers]
 
 // A program's lines only come out through the function that leaves out private ones.
-claim never uses tail.Tail.list except [capture.Streams.lines]
+claim never uses tail.Tail.list except [privacy.Runs.screen]
 
 // Only a trial changes a setting, and only its saved undo changes one back.
 claim never uses desktop.Store.put except [desktop.apply, desktop.restore]

@@ -6,7 +6,9 @@ import tasks
 import unix
 import ./capture { Capture }
 import ./placed { PlacedProgram }
+import ./privacy { Privacy }
 import ./profile { Name, Profile }
+import ./run_id { RunId }
 import ./strays { Stray }
 import ./survivors
 import ./tail { Tail }
@@ -25,7 +27,7 @@ pub data Launch {
   error_lines: Int,
 }
 
-type Running { placed: PlacedProgram, child: exec.Child, stream_id: Int }
+type Running { placed: PlacedProgram, child: exec.Child, run: RunId }
 
 pub type Programs {
   launch: Launch,
@@ -36,6 +38,7 @@ pub type Programs {
   running: List<Running> = [],
   // These runs have ended, but what they started may not have yet.
   killed_runs: List<Text> = [],
+  run_count: Int = 0,
 }
   claim @running.count(each => each.placed.program.claims_speech) <= 1
   // A reader that the worker knows by name can't get past that count as a helper.
@@ -104,19 +107,21 @@ pub fn Programs.start(edit self, wanted: PlacedProgram, trusted: Profile?) {
     fail cannot_start(program.name, "it's a screen reader, and doesn't have \"claims_speech\"")
   }
 
-  stream_id = Capture.add(Tail.new(@launch.error_lines))
-  options.env.push(exec.Variable { name: survivors.run_variable, value: run_name(stream_id) })
+  @run_count += 1
+  run = RunId { number: @run_count }
+  Privacy.watch(run)  // This comes before the start, since a reader may speak at once.
+  options.env.push(exec.Variable { name: survivors.run_variable, value: run_name(run) })
   command = exec.any_program(program.command[0], program.command[1..])
   reason: Text = match exec.start(command, options) {
     :started(child) => {
-      Capture.note_start(stream_id, Exec.stream(child, :error), Exec.pid(child))
-      return @running.push(Running { placed: wanted, child, stream_id })
+      Capture.add(run, Exec.stream(child, :error), Exec.pid(child), Tail.new(@launch.error_lines))
+      return @running.push(Running { placed: wanted, child, run })
     }
     :not_runnable => "it isn't a program"
     :failed(cause) => "{cause}"
   }
 
-  Capture.remove(stream_id)
+  Privacy.forget(run)
   fail cannot_start(program.name, reason)
 }
 
@@ -129,7 +134,7 @@ fn Programs.marked_start(self) -> exec.Start {
 
 // A worker may have inherited the name of an earlier one's run, and passed it to the speech
 // service.
-fn run_name(stream_id: Int) -> Text { "{Process.pid()}.{stream_id}" }
+fn run_name(run: RunId) -> Text { "{Process.pid()}.{run.number}" }
 
 // All the calls of the settings tool count as one run.
 fn tool_run_name() -> Text { "{Process.pid()}.settings" }
@@ -159,7 +164,7 @@ fn Programs.check_speech_is_free(edit self, name: Name) {
 pub fn Programs.end_leftovers(edit self) {
   var runs = copy @killed_runs
   for each in @running {
-    if Exec.has_ended(each.child) { runs.push(run_name(each.stream_id)) }
+    if Exec.has_ended(each.child) { runs.push(run_name(each.run)) }
   }
 
   if not runs.is_empty() { survivors.end_runs(@marks, runs, grace) }
@@ -169,7 +174,7 @@ pub fn Programs.end_leftovers(edit self) {
 // If that fails, it's tried again before any reader starts.
 fn Programs.clean_up_after(edit self, ended: Running, outcome: exec.StopResult) {
   if outcome is not :killed(9) | :gone { return }
-  @killed_runs.push(run_name(ended.stream_id))
+  @killed_runs.push(run_name(ended.run))
   @end_leftovers() catch _ { return }
 }
 
@@ -207,7 +212,8 @@ pub fn Programs.stop(edit self, unwanted: PlacedProgram) -> Exit? {
   ended = @running.remove(at)
   @clean_up_after(ended, outcome)
   if had_ended { return ended.into_exit(outcome) }
-  Capture.remove(ended.stream_id)
+  _ = Capture.remove(ended.run)
+  Privacy.forget(ended.run)
   none
 }
 
@@ -236,23 +242,13 @@ pub fn Programs.take_exit(edit self) -> Exit? {
 }
 
 fn Running.into_exit(take self, outcome: exec.StopResult) -> Exit {
-  // Nothing that a program prints can pass for one of the worker's own entries.
   claim every entry in result.printed {
-    entry.starts_with("{old @placed.program.name} printed: ")
-      or entry == left_out(old @placed.program.name)
+    privacy.is_entry_for_lines(entry, old @placed.program.name)
   }
 
   name = @placed.program.name
-  printed: List<Text> = match capture.last_lines(@stream_id) {
-    some(lines) => lines.map(line => "{name} printed: {line}")
-    none => [left_out(name)]
-  }
-
-  Capture.remove(@stream_id)
-  Exit { ending: "{name} {describe_ending(outcome)}", printed }
+  Exit { ending: "{name} {describe_ending(outcome)}", printed: privacy.take_entries(@run, name) }
 }
-
-fn left_out(name: Name) -> Text { "{name}'s lines are left out, since they may repeat speech." }
 
 pub fn describe_ending(ending: exec.StopResult) -> Text {
   match ending {

@@ -1,14 +1,17 @@
 import exec { Script }
 import tasks
 import server/scenarios { CommandResult, run_command }
+import ./backlog { Backlog, Connections }
 import ./capture { Streams }
 import ./folder { Folder }
 import ./listener { Clients, Listener }
+import ./privacy { Runs }
 import ./profile { Program }
 import ./relay { Ear, Hearing }
 import ./speech { Service }
 
-with scenarios, Capture = Streams.new(Folder { path: "." }), Ear = Hearing.new()
+with scenarios, Capture = Streams.new(), Privacy = Runs.new()
+with Backlog = Connections.new(Folder { path: "." }), Ear = Hearing.new()
 
 fn reader(name: Name) -> PlacedProgram {
   program = Program { name, command: [name], claims_speech: true, say: ["tell", "\{phrase}"] }
@@ -45,7 +48,7 @@ fn passes<E>(steps: fn() fails E) -> u8 {
   with Clients = listener.new_queue() {
     tasks.cancel_when(steps, () => {
       _ = tasks.race(
-        () => capture.serve(),
+        () => capture.serve(on_end: run => privacy.end_run(run)),
         () => socket.serve(),
         () => relay.serve(Service { socket: "speechd.sock" }),
       )
@@ -110,9 +113,9 @@ test "speech during a program's run leaves its lines out, and earlier speech doe
   has_speech = each(true, false)
   on_machine(() => passes(() => {
     var programs = open()
-    Capture.note_requests(has_speech: true)
+    Privacy.note_speech()
     programs.start(zoom("broken"), trusted: none)
-    Capture.note_requests(has_speech)
+    if has_speech { Privacy.note_speech() }
     programs.wait_for_exit()
     expected: List<Text> = if has_speech {
       ["zoom's lines are left out, since they may repeat speech."]

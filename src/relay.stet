@@ -2,8 +2,9 @@
 // Speaking the phrase ourselves would only show that the service works, and not the reader.
 import net
 import tasks
-import ./capture { Capture }
+import ./backlog { Backlog }
 import ./listener
+import ./privacy { Privacy }
 import ./speech { Service }
 import ./ssip { Accepted, Transcript }
 
@@ -71,7 +72,7 @@ pub fn serve(service: Service) {
 }
 
 fn serve_reader(reader: net.Conn, service: Service) {
-  Capture.add_reader(reader.id())
+  Backlog.add_reader(reader.id())
   with Conversation = Transcript.new() {
     relay(reader, service) catch _ {}
 
@@ -83,22 +84,25 @@ fn serve_reader(reader: net.Conn, service: Service) {
     }
   }
 
-  Capture.remove_reader(reader.id())
+  // The connection is about to close, and may not have been read to its end.
+  Backlog.remove_reader(reader.id())
 }
 
 data Requests { bytes: List<u8>, has_speech: Bool }
 
 fn next_requests(reader: net.Conn) -> Requests? {
   // Speech counts as soon as it's read, since the reader may crash before the service answers.
-  claim after Conversation.from_reader(_) returned true { Capture.note_requests(true) called }
+  claim after Conversation.from_reader(_) returned true { Privacy.note_speech called }
 
   bytes = reader.next() else {
-    Capture.remove_reader(reader.id())
+    // The end would look like unread input for as long as the service's answers are awaited.
+    Backlog.remove_reader(reader.id())
     return none
   }
 
   has_speech = Conversation.from_reader(bytes)
-  Capture.note_requests(has_speech)
+  if has_speech { Privacy.note_speech() }
+  Backlog.note_read()
   Requests { bytes, has_speech }
 }
 

@@ -1,11 +1,15 @@
 import exec { Script }
 import server/scenarios { CommandResult, run_command, start_command }
-import ./capture { Capture, Streams }
+import ./backlog { Connections }
 import ./fake_speech { Loudspeaker, Voice, say, was_spoken }
 import ./folder { Folder }
 import ./listener { Clients, Listener }
+import ./privacy { Runs }
 
-with scenarios, Loudspeaker = Voice.new(), Capture = Streams.new(Folder { path: "." })
+with scenarios,
+  Loudspeaker = Voice.new(),
+  Backlog = Connections.new(Folder { path: "." }),
+  Privacy = Runs.new()
 
 fn service() -> Service { Service { socket: "speechd.sock" } }
 

@@ -7,6 +7,7 @@ import net
 import sockets
 import tasks
 import unix
+import ./backlog { Backlog, Connections }
 import ./capture { Capture, Streams }
 import ./control
 import ./desktop { Dconf, Store }
@@ -17,6 +18,7 @@ import ./only_worker
 import ./pace { Pace }
 import ./placed { PlacedProfile, PlacedProgram }
 import ./plan { Plan, Settings }
+import ./privacy { Privacy, Runs }
 import ./profile { Name, Profile }
 import ./programs { Launch, Programs }
 import ./relay { Ear, Hearing }
@@ -94,7 +96,9 @@ pub fn run(config: Config) {
     control_listener = Listener.open(folder, folder.control_socket())
     with Store = Dconf { tool: config.settings_tool, marked: worker.programs.tool_start() },
         Ear = Hearing.new(),
-        Capture = Streams.new(folder, config.logs_private_lines),
+        Backlog = Connections.new(folder),
+        Capture = Streams.new(),
+        Privacy = Runs.new(config.logs_private_lines),
         Clients = listener.new_queue() {
       tasks.cancel_when(
         () => worker.serve(),
@@ -102,7 +106,7 @@ pub fn run(config: Config) {
           _ = tasks.race(
             () => control_listener.serve(),
             () => serve_relay(relay_listener, config.service),
-            () => capture.serve(),
+            () => capture.serve(on_end: run => privacy.end_run(run)),
           )
         },
       )
