@@ -1,24 +1,19 @@
 // Starts and stops the programs of a profile. No other module does.
 import exec
-import io
-import net
 import tasks
-import unix
 import ./capture { Capture }
 import ./placed { PlacedProgram }
 import ./privacy { Privacy }
 import ./profile { Name, Profile }
 import ./run_id { RunId }
 import ./strays { Stray }
-import ./survivors
+import ./survivors { Source, Tracker }
 import ./tail { Tail }
 
 // How long a program has between SIGTERM and SIGKILL. A frozen reader costs this much silence.
-pub const grace = 2s
+const grace = 2s
 
 pub data Launch {
-  // The absolute path of the worker's state folder, by which a later worker knows its programs.
-  state_folder: Text,
   // A reader finds the relay at this address, and takes it for the speech service.
   relay_address: Text,
   // The names of the readers that the desktop might start by itself.
@@ -31,13 +26,11 @@ type Running { placed: PlacedProgram, child: exec.Child, run: RunId }
 
 pub type Programs {
   launch: Launch,
-  // Every program holds a copy of this lock until it and all that it started have ended.
-  lock: net.Conn,
-  marks: survivors.Marks,
+  tracker: read Tracker,
   // A program stays here until it has been seen to end.
   running: List<Running> = [],
   // These runs have ended, but what they started may not have yet.
-  killed_runs: List<Text> = [],
+  killed_runs: List<RunId> = [],
   run_count: Int = 0,
 }
   claim @running.count(each => each.placed.program.claims_speech) <= 1
@@ -58,17 +51,7 @@ pub data Exit {
 
 pub fn Exit.entries(self) -> List<Text> { ["{@ending}."] + @printed }
 
-// The programs of a worker that was killed take a moment to die, so this waits until they have.
-pub fn Programs.open(lock_file: Path, launch: Launch) -> Programs {
-  file = io.open_to_write(lock_file)
-  file.lock(wait: 30s)
-  stat = file.stat()
-  marks = survivors.Marks { state_folder: launch.state_folder, lock: stat }
-  match Exec.from_file(file.handle, survivors.lock_position(stat)) {
-    :ok(lock) => Programs { launch, lock, marks }
-    :failed(reason) => fail file.error(reason)
-  }
-}
+pub fn Programs.new(launch: Launch, tracker: Tracker) -> Programs { Programs { launch, tracker } }
 
 pub fn Programs.list(self) -> List<PlacedProgram> { @running.map(each => each.placed) }
 
@@ -79,7 +62,7 @@ pub fn Programs.start(edit self, wanted: PlacedProgram, trusted: Profile?) {
   claim before exec.start(_, _) {
     if wanted.program.claims_speech {
       (every each in old @running { not each.placed.program.claims_speech })
-        and last Programs.end_leftovers returned _
+        and last Programs.end_survivors returned _
         and last strays.find returned none
     }
   }
@@ -89,8 +72,10 @@ pub fn Programs.start(edit self, wanted: PlacedProgram, trusted: Profile?) {
   claim @list() == if succeeds { old @list() + [wanted] } else { old @list() }
 
   program = wanted.program
+  @run_count += 1
+  run = RunId { number: @run_count }
   var options = exec.Start {
-    ..@marked_start(),
+    ..@tracker.marked_start(:program(run)),
     folder: placed.place_to_start(wanted.folder),
     output: :discard,
     error: if @launch.error_lines > 0 { :pipe } else { :discard },
@@ -107,10 +92,7 @@ pub fn Programs.start(edit self, wanted: PlacedProgram, trusted: Profile?) {
     fail cannot_start(program.name, "it's a screen reader, and doesn't have \"claims_speech\"")
   }
 
-  @run_count += 1
-  run = RunId { number: @run_count }
   Privacy.watch(run)  // This comes before the start, since a reader may speak at once.
-  options.env.push(exec.Variable { name: survivors.run_variable, value: run_name(run) })
   command = exec.any_program(program.command[0], program.command[1..])
   reason: Text = match exec.start(command, options) {
     :started(child) => {
@@ -125,57 +107,34 @@ pub fn Programs.start(edit self, wanted: PlacedProgram, trusted: Profile?) {
   fail cannot_start(program.name, reason)
 }
 
-fn Programs.marked_start(self) -> exec.Start {
-  exec.Start {
-    env: [exec.Variable { name: survivors.variable, value: @launch.state_folder }],
-    extra_fds: [@lock.id()],
-  }
-}
-
-// A worker may have inherited the name of an earlier one's run, and passed it to the speech
-// service.
-fn run_name(run: RunId) -> Text { "{Process.pid()}.{run.number}" }
-
-// All the calls of the settings tool count as one run.
-fn tool_run_name() -> Text { "{Process.pid()}.settings" }
-
-pub fn Programs.tool_start(self) -> exec.Start {
-  var options = @marked_start()
-  options.env.push(exec.Variable { name: survivors.run_variable, value: tool_run_name() })
-  options
-}
-
-// The tool may have left something running after a read, or a write whose stet-exec was killed.
-pub fn Programs.end_tool_leftovers(self) { survivors.end_runs(@marks, [tool_run_name()], grace) }
-
 fn cannot_start(name: Name, reason: Str) -> ProgramError {
   ProgramError { message: "{name} can't start: {reason}" }
 }
 
 fn Programs.check_speech_is_free(edit self, name: Name) {
   if @has_reader() { fail cannot_start(name, "the last reader hasn't ended") }
-  @end_leftovers() catch e { fail cannot_start(name, "{e}") }
+  @end_survivors() catch e { fail cannot_start(name, "{e}") }
   found = @find_stray() catch e { fail cannot_start(name, "{e}") }
   if found is some(stray) { fail cannot_start(name, stray.describe()) }
 }
 
 // A program's stet-exec ends all that it started, unless that's killed itself. The program then
 // seems to have been killed by SIGKILL.
-pub fn Programs.end_leftovers(edit self) {
+pub fn Programs.end_survivors(edit self) {
   var runs = copy @killed_runs
   for each in @running {
-    if Exec.has_ended(each.child) { runs.push(run_name(each.run)) }
+    if Exec.has_ended(each.child) { runs.push(each.run) }
   }
 
-  if not runs.is_empty() { survivors.end_runs(@marks, runs, grace) }
+  if not runs.is_empty() { @tracker.end_survivors(runs.map(run => Source.program(run))) }
   @killed_runs.clear()
 }
 
 // If that fails, it's tried again before any reader starts.
 fn Programs.clean_up_after(edit self, ended: Running, outcome: exec.StopResult) {
   if outcome is not :killed(9) | :gone { return }
-  @killed_runs.push(run_name(ended.run))
-  @end_leftovers() catch _ { return }
+  @killed_runs.push(ended.run)
+  @end_survivors() catch _ { return }
 }
 
 // A helper may be a script that starts a reader, which its name doesn't show.

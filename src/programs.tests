@@ -22,13 +22,10 @@ fn zoom(file: Text) -> PlacedProgram {
   PlacedProgram { program: Program { name: "zoom", command: [file] }, folder: "/" }
 }
 
-fn open(other_readers: [Text] = []) -> Programs {
-  Programs.open("lock", Launch {
-    state_folder: "/state",
-    relay_address: "unix_socket:relay",
-    other_readers,
-    error_lines: 2,
-  })
+fn take_over() -> Tracker { survivors.take_over(Folder { path: "." }, "/state") }
+
+fn launch(other_readers: [Text] = []) -> Launch {
+  Launch { relay_address: "unix_socket:relay", other_readers, error_lines: 2 }
 }
 
 // Runs the steps as a program of their own, on a machine with a few others installed.
@@ -62,7 +59,8 @@ fn passes<E>(steps: fn() fails E) -> u8 {
 
 test "a second reader has to wait until the first is stopped, even a frozen one" {
   on_machine(() => passes(() => {
-    var programs = open()
+    tracker = take_over()
+    var programs = Programs.new(launch(), tracker)
     programs.start(reader("frozen"), trusted: none)
     expect programs.start(reader("steady"), trusted: none) fails ProgramError {
       message: "steady can't start: the last reader hasn't ended",
@@ -79,7 +77,8 @@ test "a second reader has to wait until the first is stopped, even a frozen one"
 
 test "no reader starts beside one that the desktop started" {
   on_machine(() => passes(() => {
-    var programs = open(["orca"])
+    tracker = take_over()
+    var programs = Programs.new(launch(["orca"]), tracker)
     expect programs.start(reader("steady"), trusted: none) fails e
       and e.message.ends_with("as process 77")
     expect programs.start(zoom("steady"), trusted: none) succeeds
@@ -88,7 +87,8 @@ test "no reader starts beside one that the desktop started" {
 
 test "a program that ends by itself is noticed" {
   on_machine(() => passes(() => {
-    var programs = open()
+    tracker = take_over()
+    var programs = Programs.new(launch(), tracker)
     programs.start(reader("steady"), trusted: none)
     programs.start(zoom("brief"), trusted: none)
     expect programs.take_exit() is none
@@ -100,7 +100,8 @@ test "a program that ends by itself is noticed" {
 
 test "a program's last lines come with its exit, and its pipe is forgotten" {
   on_machine(() => passes(() => {
-    var programs = open()
+    tracker = take_over()
+    var programs = Programs.new(launch(), tracker)
     programs.start(zoom("broken"), trusted: none)
     programs.wait_for_exit()
     expect programs.take_exit()
@@ -112,7 +113,8 @@ test "a program's last lines come with its exit, and its pipe is forgotten" {
 test "speech during a program's run leaves its lines out, and earlier speech doesn't" {
   has_speech = each(true, false)
   on_machine(() => passes(() => {
-    var programs = open()
+    tracker = take_over()
+    var programs = Programs.new(launch(), tracker)
     Privacy.note_speech()
     programs.start(zoom("broken"), trusted: none)
     if has_speech { Privacy.note_speech() }

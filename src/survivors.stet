@@ -1,27 +1,97 @@
-// Ends what programs have left running, as they do if their stet-exec is killed. Each program
-// starts with two marks, which its own processes inherit. There are two because a script may clear
-// its variables, or close its files.
+// Marks the processes that the worker starts, and ends their survivors. A survivor is a process
+// that has outlived its program or its worker, as one does if its stet-exec is killed.
+//
+// A process inherits two marks from its program. There are two because a script may clear its
+// variables, or close its files.
 import exec
 import io
+import net
 import system
 import tasks
 import unix
+import ./folder { Folder }
+import ./run_id { RunId }
 import ./strays
 
 // One mark is this variable, which has the absolute path of the state folder.
-pub const variable: Setting = "SAFETY_NET_STARTED_BY"
+const folder_variable: Setting = "SAFETY_NET_STARTED_BY"
 
 // The other is descriptor 3, which has the programs' lock open at this position. Anyone may open or
 // lock that file, but it's empty, so nobody else has a reason to be there.
 // Linux shows a descriptor's inode and not its device, so the position gives that.
-pub fn lock_position(lock: io.Stat) -> Int { 715_827 + lock.device }
+fn lock_position(lock: io.Stat) -> Int { 715_827 + lock.device }
 
-// This variable says which run of a program a marked process came from.
-pub const run_variable: Setting = "SAFETY_NET_RUN"
+type Marks { state_folder: Text, lock: io.Stat? }
 
-pub data Marks { state_folder: Text, lock: io.Stat? }
+// What a marked process came from. All the calls of the settings tool count as one source.
+pub type Source = program(RunId) | settings_tool
 
-type Scope = earlier_worker | runs(List<Text>)
+// This variable has the label of a marked process's source.
+const source_variable: Setting = "SAFETY_NET_RUN"
+
+// The label has the worker's process id, since a worker may have inherited an earlier one's label,
+// and passed it on to the speech service.
+fn Source.label(self) -> Text {
+  match self {
+    :program(run) => "{Process.pid()}.{run.number}"
+    :settings_tool => "{Process.pid()}.settings"
+  }
+}
+
+// Gives this worker's processes their marks, and finds them again by those.
+pub type Tracker {
+  marks: Marks,
+  // Every program holds a copy of this lock until it and all that it started have ended.
+  lock: net.Conn,
+}
+
+// Ends the last worker's survivors, and waits for its programs, which take a moment to die if it
+// was killed. `state_folder` is the folder's absolute path. Only call this with the worker's lock.
+pub fn take_over(folder: Folder, state_folder: Str) -> Tracker {
+  var marks = Marks { state_folder, lock: io.stat(folder.programs_lock()) }
+  count = end_earlier_survivors(marks)
+  if count > 0 {
+    folder.record(["The last worker had left {count.with_noun("process", "processes")} running."])
+  }
+
+  file = io.open_to_write(folder.programs_lock())
+  file.lock(wait: 30s)
+  stat = file.stat()
+  marks.lock = stat  // The file may only just have been made.
+  match Exec.from_file(file.handle, lock_position(stat)) {
+    :ok(lock) => Tracker { marks, lock }
+    :failed(reason) => fail file.error(reason)
+  }
+}
+
+// Returns how many it found.
+fn end_earlier_survivors(marks: Marks) -> Int {
+  // This worker may have been started by a survivor, and mustn't wait for a lock that it inherited.
+  if has_lock(Process.pid(), marks) { _ = Exec.inherited("3") }
+
+  end(marks, :earlier_worker)
+}
+
+// Returns the options that start a process with the marks.
+pub fn Tracker.marked_start(self, source: Source) -> exec.Start {
+  exec.Start {
+    env: [
+      exec.Variable { name: folder_variable, value: @marks.state_folder },
+      exec.Variable { name: source_variable, value: source.label() },
+    ],
+    extra_fds: [@lock.id()],
+  }
+}
+
+// Ends all that's still running of these sources.
+pub fn Tracker.end_survivors(self, sources: [Source]) {
+  _ = end(@marks, :labels(sources.map(source => source.label())))
+}
+
+type Scope = earlier_worker | labels(List<Text>)
+
+// How long survivors have, all together, between SIGTERM and SIGKILL.
+const grace = 2s
 
 // How long to go on killing. A process may be another user's, or be stuck on a disk.
 const kill_time = 3s
@@ -29,19 +99,8 @@ const kill_time = 3s
 // The start time tells it from a later process that has the same id.
 data ProcessId { pid: Int, start_time: Int } where pid > 1
 
-// Returns how many it found. Only call this before starting any program, and with the worker's
-// lock.
-pub fn end_all(marks: Marks, grace: Duration) -> Int {
-  // This worker may have been started by a survivor, and mustn't wait for a lock that it inherited.
-  if has_lock(Process.pid(), marks) { _ = Exec.inherited("3") }
-
-  end(marks, :earlier_worker, grace)
-}
-
-// Ends what's left of some of this worker's own runs.
-pub fn end_runs(marks: Marks, runs: [Text], grace: Duration) { _ = end(marks, :runs(runs), grace) }
-
-fn end(marks: Marks, scope: Scope, grace: Duration) -> Int {
+// Returns how many it found at first.
+fn end(marks: Marks, scope: Scope) -> Int {
   var left = find(marks, scope, [])
   count = left.size
   signal(left, :term)
@@ -104,15 +163,15 @@ fn find(marks: Marks, scope: Scope, earlier: [ProcessId]) -> List<ProcessId> {
 // A process may end at any moment, or hide its details. Then it has neither mark.
 fn is_in_scope(pid: Int, marks: Marks, scope: Scope) -> Bool {
   environment = io.read("/proc/{pid}/environ") catch _ { List<u8>() }
-  if value_of(variable, environment) != marks.state_folder and not has_lock(pid, marks) {
+  if value_of(folder_variable, environment) != marks.state_folder and not has_lock(pid, marks) {
     return false
   }
 
-  :runs(runs) = scope else return true
+  :labels(labels) = scope else return true
 
   // A process stays below the worker for as long as its own program's stet-exec lives.
-  run = value_of(run_variable, environment) else return strays.is_outside_worker(pid)
-  runs.has(run)
+  label = value_of(source_variable, environment) else return strays.is_outside_worker(pid)
+  labels.has(label)
 }
 
 fn value_of(name: Str, environment: [u8]) -> Text? {

@@ -12,14 +12,15 @@ with scenarios, Loudspeaker = Voice.new(), Desk = DeskState.new()
 
 const state_folder = "/home/ann/.local/state/safety-net"
 
-type Source = this_worker | other_worker | tester
+type Starter = this_worker | other_worker | tester
 
-// In the simulator, the worker's SIGCONT doesn't wake a frozen one. test/survivors.sh covers that.
+// In the simulator, the worker's SIGCONT doesn't wake a frozen one. test/survivors_of_worker.sh
+// covers that.
 type Temper = polite | frozen | stubborn
 
 data Suspect {
   // This is none for a child of the one before.
-  source: Source?,
+  starter: Starter?,
   has_variables: Bool,
   has_descriptor: Bool,
   temper: Temper,
@@ -40,8 +41,8 @@ fn latest_reader_legacy() -> Legacy {
   }
 }
 
-fn legacy_from(source: Source, ours: Legacy) -> Legacy {
-  match source {
+fn legacy_from(starter: Starter, ours: Legacy) -> Legacy {
+  match starter {
     :this_worker => ours
     :other_worker => Legacy {
       environment: ours.environment.replace(state_folder, "{state_folder}2"),
@@ -79,10 +80,10 @@ test "a new worker ends just what it can trace to the last one, and kills it aft
     kill_worker(worker)
 
     var expected = List<(HostProcess, Int?)>()
-    var source = Source.tester, parent = 1, is_traced = false
+    var starter = Starter.tester, parent = 1, is_traced = false
     for suspect in suspects {
-      if suspect.source is some(given) {
-        source = given
+      if suspect.starter is some(given) {
+        starter = given
         parent = 1
         is_traced = false
       }
@@ -92,11 +93,11 @@ test "a new worker ends just what it can trace to the last one, and kills it aft
       wait(100ms)
       pid = process.stdout().trim().to_int() else panic("it prints its id")
       main_host().run_function(() => {
-        show_in_proc(pid, parent, suspect, legacy_from(source, ours)) catch e { panic("{e}") }
+        show_in_proc(pid, parent, suspect, legacy_from(starter, ours)) catch e { panic("{e}") }
       })
 
       if suspect.temper is :frozen { process.signal(:stop) }
-      if source is :this_worker and (suspect.has_variables or suspect.has_descriptor) {
+      if starter is :this_worker and (suspect.has_variables or suspect.has_descriptor) {
         is_traced = true
       }
 

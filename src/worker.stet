@@ -27,7 +27,7 @@ import ./speech_check { Check }
 import ./state { State }
 import ./strays
 import ./streak { Streak }
-import ./survivors
+import ./survivors { Tracker }
 import ./trial { Trial, uptime }
 
 pub data Config {
@@ -46,6 +46,7 @@ pub data Config {
 type Worker {
   config: Config,
   signals: read sockets.SignalQueue,
+  tracker: read Tracker,
   programs: Programs,
   state: State,
   // The trusted profile runs here if the state has no folder for it.
@@ -67,9 +68,9 @@ pub fn run(config: Config) {
   claim before sockets.receive_signals(caught, _) { caught.has(:hup) and caught.has(:tstp) }
 
   // A second worker ends, starts and changes nothing while the first is running.
-  claim before survivors.end_all(_, _) { only_worker.reserve returned _ and io.lock returned _ }
+  claim before survivors.take_over(_, _) { only_worker.reserve returned _ and io.lock returned _ }
   claim before Worker.serve(_) { only_worker.reserve returned _ }
-  claim never uses ProcessControl except [survivors.end_all, survivors.end_runs]
+  claim never uses ProcessControl except [survivors.end_earlier_survivors, Tracker.end_survivors]
 
   // Printing stops every task for as long as nobody reads it.
   claim never uses Stdout
@@ -84,17 +85,20 @@ pub fn run(config: Config) {
 
     // A damaged state is found first, so that a surviving reader isn't ended for nothing.
     saved = state.load(folder.state())
+    state_folder = absolute_path(folder)
+    tracker = survivors.take_over(folder, state_folder)
     var worker = Worker {
       config,
       signals,
-      programs: take_over_programs(folder, launch(config)),
+      tracker,
+      programs: Programs.new(launch(config, state_folder), tracker),
       state: saved,
       starting_folder: placed.working_folder(),
       streak: Streak.new(config.revert_after),
     }
 
     control_listener = Listener.open(folder, folder.control_socket())
-    with Store = Dconf { tool: config.settings_tool, marked: worker.programs.tool_start() },
+    with Store = Dconf { tool: config.settings_tool, marked: tracker.marked_start(:settings_tool) },
         Ear = Hearing.new(),
         Backlog = Connections.new(folder),
         Capture = Streams.new(),
@@ -120,28 +124,19 @@ fn serve_relay(socket: Listener, service: Service) {
   }
 }
 
-fn take_over_programs(folder: Folder, given: Launch) -> Programs {
-  lock = io.stat(folder.programs_lock())
-  marks = survivors.Marks { state_folder: given.state_folder, lock }
-  count = survivors.end_all(marks, programs.grace)
-  if count > 0 {
-    folder.record(["The last worker had left {count.with_noun("process", "processes")} running."])
+fn absolute_path(folder: Folder) -> Text {
+  match Disk.real_path(folder.path) {
+    :ok(absolute) => absolute
+    :failed(reason) => fail io.error(folder.path, reason)
   }
-
-  Programs.open(folder.programs_lock(), given)
 }
 
 // The relay's address is absolute, since a reader may change its working folder.
-fn launch(config: Config) -> Launch {
-  path = config.folder.path
-  match Disk.real_path(path) {
-    :ok(absolute) => Launch {
-      state_folder: absolute,
-      relay_address: "unix_socket:{absolute}/{folder.relay_socket_name}",
-      other_readers: config.other_readers,
-      error_lines: config.error_lines,
-    }
-    :failed(reason) => fail io.error(path, reason)
+fn launch(config: Config, state_folder: Str) -> Launch {
+  Launch {
+    relay_address: "unix_socket:{state_folder}/{folder.relay_socket_name}",
+    other_readers: config.other_readers,
+    error_lines: config.error_lines,
   }
 }
 

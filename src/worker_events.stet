@@ -55,7 +55,7 @@ fn Worker.give_way_to_stray(edit self) {
 
   found = {
     // What a program has just left behind mustn't be taken for a reader from elsewhere.
-    @programs.end_leftovers()
+    @programs.end_survivors()
     @programs.find_stray()
   } catch e {
     @report(["Other readers can't be looked for: {e}."])

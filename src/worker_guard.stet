@@ -54,8 +54,8 @@ fn Worker.do_next_chore(edit self) {
 
 // Deals with either the readers or the helpers. One of a trial's may have resisted being stopped.
 fn Worker.put_programs_right(edit self, readers: Bool) -> List<Text> {
-  leftovers = @leftover_programs().filter(each => each.program.claims_speech == readers)
-  @stop_programs(program => leftovers.has(program))
+  extras = @extra_programs().filter(each => each.program.claims_speech == readers)
+  @stop_programs(program => extras.has(program))
     + @start_trusted(each => each.program.claims_speech == readers)
 }
 
@@ -73,11 +73,12 @@ fn Worker.due(self, chore: Chore) -> MonotonicTime {
   }
 }
 
-fn Worker.leftover_programs(self) -> List<PlacedProgram> {
+// Returns the programs that are running, and aren't the trusted profile's.
+fn Worker.extra_programs(self) -> List<PlacedProgram> {
   plan.to_stop(@programs.list(), @trusted_programs())
 }
 
-fn Worker.wrong_programs(self) -> List<PlacedProgram> { @missing_programs() + @leftover_programs() }
+fn Worker.wrong_programs(self) -> List<PlacedProgram> { @missing_programs() + @extra_programs() }
 
 fn Worker.needs_repair(self) -> Bool {
   @needs_save

@@ -118,12 +118,12 @@ fn Worker.restore_settings(edit self) -> List<Text> {
   claim @state.undo.is_empty() or not result.is_empty()
 
   // Whatever might still write a trial's value is dealt with first.
-  claim before desktop.restore(_, _) { Programs.end_tool_leftovers called }
+  claim before desktop.restore(_, _) { Worker.end_tool_survivors called }
 
   var problems = List<Text>(), restored = List<Text>()
   undo = @state.undo
   if not undo.is_empty() {
-    @programs.end_tool_leftovers() catch e {
+    @end_tool_survivors() catch e {
       problems.push("What the settings tool left running can't be looked for: {e}.")
     }
   }
@@ -166,6 +166,9 @@ fn Worker.restore_settings(edit self) -> List<Text> {
 
   problems
 }
+
+// The tool may have left something running after a read, or a write whose stet-exec was killed.
+fn Worker.end_tool_survivors(self) { @tracker.end_survivors([:settings_tool]) }
 
 fn Worker.start_trusted(edit self, is_wanted: fn(PlacedProgram) -> Bool) -> List<Text> {
   claim identical(@state, old @state)
