@@ -9,13 +9,13 @@ import system
 import ./control { Request }
 import ./desktop
 import ./folder { Folder }
+import ./known_readers
 import ./only_worker
 import ./privacy
 import ./profile { Name, Profile }
 import ./relay
 import ./speech { Service }
 import ./state
-import ./strays
 import ./tail
 import ./trial
 import ./worker
@@ -113,7 +113,7 @@ fn run_worker(folder: Folder, options: RunOptions) -> u8 {
     error_lines: options.error_lines,
     logs_private_lines: options.log_private_lines,
     settings_tool: options.settings_tool,
-    other_readers: options.other_readers + strays.usual_readers,
+    other_readers: options.other_readers + known_readers.usual_names,
   }
 
   worker.run(config) catch e {
@@ -161,7 +161,8 @@ fn perform(options: Options) -> u8 {
     :status => ask_worker(state_folder(options), :status)
     :validate(file) => {
       candidate = read_profile(file)
-      if strays.unmarked_reader(candidate, none, strays.usual_readers) is some(mistake) {
+      if known_readers.unmarked_reader(candidate, none, known_readers.usual_names)
+          is some(mistake) {
         fail Failure { message: "{file}: {mistake}" }
       }
 

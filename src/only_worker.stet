@@ -8,6 +8,7 @@ import sockets
 import unix
 import ./folder { Folder }
 import ./placed
+import ./processes
 
 pub data AlreadyRunning {}
 
@@ -67,15 +68,14 @@ fn is_held_by_another_user(name: Str) -> Bool {
   listing = (io.read("/proc/net/unix") catch _ { return false }).utf8_lossy()
   entry = listing.lines().first_where(line => line.ends_with(" {name}")) else return false
   inode = entry.words().get(6) else return false
-  processes = io.list_names("/proc") catch _ { return false }
-  not processes.any(each => each.parse_digits(10) is some(pid) and may_hold(pid, inode))
+  pids = processes.all_ids() catch _ { return false }
+  not pids.any(pid => may_hold(pid, inode))
 }
 
-// Linux only shows a descriptor's inode from 5.14 on.
+// A descriptor whose inode isn't shown could be the one.
 fn may_hold(pid: Int, inode: Str) -> Bool {
-  descriptors = io.list_names("/proc/{pid}/fdinfo") catch _ { return false }
-  descriptors.any(number => {
-    details = io.read("/proc/{pid}/fdinfo/{number}") catch _ { return false }
-    details.contains("\nino:\t{inode}\n") or not details.contains("\nino:")
+  processes.descriptor_numbers(pid).any(number => {
+    held = processes.read_descriptor(pid, number) else return false
+    held.inode is none or held.inode == inode
   })
 }

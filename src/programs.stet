@@ -2,6 +2,7 @@
 import exec
 import tasks
 import ./capture { Capture }
+import ./known_readers
 import ./placed { PlacedProgram }
 import ./privacy { Privacy }
 import ./profile { Name, Profile }
@@ -37,7 +38,7 @@ pub type Programs {
   // A reader that the worker knows by name can't get past that count as a helper.
   claim every each in @running {
     each.placed.program.claims_speech
-      or not strays.has_reader_name(each.placed.program, @launch.other_readers)
+      or not known_readers.has_reader_name(each.placed.program, @launch.other_readers)
   }
 
 pub data ProgramError { message: Text }
@@ -86,8 +87,7 @@ pub fn Programs.start(edit self, wanted: PlacedProgram, trusted: Profile?) {
   if program.claims_speech {
     @check_speech_is_free(program.name)
     options.env.push(exec.Variable { name: "SPEECHD_ADDRESS", value: @launch.relay_address })
-  } else if strays.has_reader_name(program, @launch.other_readers)
-      or strays.has_reader_command(program, trusted) {
+  } else if known_readers.is_reader(program, trusted, @launch.other_readers) {
     // A profile may have become trusted before the worker knew that this is a reader.
     fail cannot_start(program.name, "it's a screen reader, and doesn't have \"claims_speech\"")
   }

@@ -1,7 +1,11 @@
+import io
 import system { FakeDisk }
+import ./known_readers { has_reader_name }
+import ./profile { Program }
 
-fn status(name: Str, state: Str, user: Int) -> Text {
-  "Name:\t{name}\nUmask:\t0022\nState:\t{state}\nUid:\t{user}\t{user}\t{user}\t{user}\n"
+fn status(name: Str, state: Str, user: Int) -> Status {
+  users = "{user}\t{user}\t{user}\t{user}"
+  Status { text: "Name:\t{name}\nUmask:\t0022\nState:\t{state}\nUid:\t{users}\n" }
 }
 
 test "only this user's living readers count" {
@@ -12,25 +16,12 @@ test "only this user's living readers count" {
   expect matching_name(status("orca", "Z (zombie)", 1000), names, 1000) is none
   expect matching_name(status("orca", "S (sleeping)", 120), names, 1000) is none
   expect matching_name(status("orcas", "S (sleeping)", 1000), names, 1000) is none
-  expect matching_name("", names, 1000) is none
-}
-
-test "a program is known as a reader by its own name, or by its file's" {
-  names: List<Text> = ["orca", "experimental-re"]
-  for file in ["orca", "./orca", "/usr/bin/orca", "bin/experimental-reader"] {
-    expect has_reader_name(Program { name: "zoom", command: [file, "--replace"] }, names)
-  }
-
-  for file in ["orcas", "/opt/orca/zoom", "/usr/bin/", "not-orca"] {
-    expect not has_reader_name(Program { name: "zoom", command: [file, "orca"] }, names)
-  }
-
-  expect has_reader_name(Program { name: "orca", command: ["flatpak", "run", "x"] }, names)
+  expect matching_name(Status { text: "" }, names, 1000) is none
 }
 
 fn add_process(pid: Int, name: Str, parent: Int) {
   io.make_folders("/proc/{pid}")
-  io.save("/proc/{pid}/status", status(name, "S", Process.user()) + "PPid:\t{parent}\n")
+  io.save("/proc/{pid}/status", status(name, "S", Process.user()).text + "PPid:\t{parent}\n")
 }
 
 test "a reader is a stray unless it's below the worker, and isn't below a helper"
@@ -58,7 +49,7 @@ test "the worker's own reader isn't a stray if its parent ends during the search
   add_process(9020, "stet-exec", parent: Process.pid())
 
   // Its first two reads still show the parent that has gone.
-  earlier = status("orca", "S", Process.user()) + "PPid:\t9010\n"
+  earlier = status("orca", "S", Process.user()).text + "PPid:\t9010\n"
   for _ in 0..2 { Fs.read.answer_next(:ok(copy earlier.bytes)) }
 
   expect find(["orca"], []) is none

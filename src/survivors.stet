@@ -6,12 +6,11 @@
 import exec
 import io
 import net
-import system
 import tasks
 import unix
 import ./folder { Folder }
+import ./processes
 import ./run_id { RunId }
-import ./strays
 
 // One mark is this variable, which has the absolute path of the state folder.
 const folder_variable: Setting = "SAFETY_NET_STARTED_BY"
@@ -119,15 +118,15 @@ fn end(marks: Marks, scope: Scope) -> Int {
 }
 
 // One that has just ended can't be signaled, and any other that can't is found again.
-fn signal(processes: [ProcessId], kind: unix.SignalKind) {
-  for each in processes {
+fn signal(targets: [ProcessId], kind: unix.SignalKind) {
+  for each in targets {
     _ = ProcessControl.signal_exact(each.pid, each.start_time, kind)
   }
 }
 
-fn wait_for_all(processes: [ProcessId], time_limit: Duration) {
+fn wait_for_all(targets: [ProcessId], time_limit: Duration) {
   tasks.limit_waits(time_limit, () => {
-    for each in processes { _ = ProcessControl.wait_for_exit(each.pid, each.start_time) }
+    for each in targets { _ = ProcessControl.wait_for_exit(each.pid, each.start_time) }
   })
 }
 
@@ -136,8 +135,7 @@ fn wait_for_all(processes: [ProcessId], time_limit: Duration) {
 fn find(marks: Marks, scope: Scope, earlier: [ProcessId]) -> List<ProcessId> {
   known = Set.of(earlier)
   var found = List<ProcessId>(), others_by_parent = Map<Int, List<ProcessId>>()
-  for entry in io.list_names("/proc") {
-    pid = entry.parse_digits(10) else continue
+  for pid in processes.all_ids() {
     if pid <= 1 or pid == Process.pid() { continue }
 
     // This comes before the marks, so if the id is reused in between, no process gets the signal.
@@ -146,7 +144,7 @@ fn find(marks: Marks, scope: Scope, earlier: [ProcessId]) -> List<ProcessId> {
     process = ProcessId { pid, start_time }
     if known.has(process) or is_in_scope(pid, marks, scope) {
       found.push(process)
-    } else if strays.parent_of(pid) is some(parent) {
+    } else if processes.read_status(pid)?.parent() is some(parent) {
       others_by_parent.get_or_insert(parent, []).push(process)
     }
   }
@@ -160,29 +158,22 @@ fn find(marks: Marks, scope: Scope, earlier: [ProcessId]) -> List<ProcessId> {
   found
 }
 
-// A process may end at any moment, or hide its details. Then it has neither mark.
+// A process that has ended, or that hides its details, has neither mark.
 fn is_in_scope(pid: Int, marks: Marks, scope: Scope) -> Bool {
-  environment = io.read("/proc/{pid}/environ") catch _ { List<u8>() }
-  if value_of(folder_variable, environment) != marks.state_folder and not has_lock(pid, marks) {
+  environment = processes.read_environment(pid)
+  if environment?.get(folder_variable) != marks.state_folder and not has_lock(pid, marks) {
     return false
   }
 
   :labels(labels) = scope else return true
+  if environment?.get(source_variable) is some(label) { return labels.has(label) }
 
   // A process stays below the worker for as long as its own program's stet-exec lives.
-  label = value_of(source_variable, environment) else return strays.is_outside_worker(pid)
-  labels.has(label)
-}
-
-fn value_of(name: Str, environment: [u8]) -> Text? {
-  start = "{name}="
-  entry = try environment.split(0).first_where(each => each.starts_with(start))
-  system.decode_file_name(entry[start.size..])
+  processes.settled_origin_of(pid) is :outside
 }
 
 fn has_lock(pid: Int, marks: Marks) -> Bool {
   lock = marks.lock else return false
-  details = io.read("/proc/{pid}/fdinfo/3") catch _ { return false }
-  details.starts_with("pos:\t{lock_position(lock)}\n")
-    and details.contains("\nino:\t{lock.inode}\n")
+  held = processes.read_descriptor(pid, 3) else return false
+  held.position == lock_position(lock) and held.inode == "{lock.inode}"
 }

@@ -13,6 +13,7 @@ import ./control
 import ./desktop { Dconf, Store }
 import ./folder { Folder }
 import ./history
+import ./known_readers
 import ./listener { Clients, Listener }
 import ./only_worker
 import ./pace { Pace }
@@ -25,7 +26,6 @@ import ./relay { Ear, Hearing }
 import ./speech { Service }
 import ./speech_check { Check }
 import ./state { State }
-import ./strays
 import ./streak { Streak }
 import ./survivors { Tracker }
 import ./trial { Trial, uptime }

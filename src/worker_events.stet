@@ -147,7 +147,7 @@ fn Worker.why_no_trial(self) -> Text? {
 
 fn Worker.why_no_switch(self, candidate: Profile) -> Text? {
   if @why_no_trial() is some(reason) { return reason }
-  "{try strays.unmarked_reader(candidate, @state.trusted, @config.other_readers)}."
+  "{try known_readers.unmarked_reader(candidate, @state.trusted, @config.other_readers)}."
 }
 
 fn Worker.status(self) -> List<Text> {
