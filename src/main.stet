@@ -27,7 +27,7 @@ claim never uses state.State.revert except [worker.Worker.try_earlier]
 claim never uses worker.Worker.close_trial except [worker.Worker.trust, worker.Worker.try_earlier]
 claim never uses worker.Worker.try_earlier except [worker.Worker.revert]
 claim never uses trial.Trial.ask except [worker.Worker.ask_to_confirm]
-claim never uses trial.Trial.confirm except [worker.Worker.serve_caller]
+claim never uses trial.Trial.confirm except [worker.Worker.serve_during_trial]
 
 // So that each trial or revert that fails is undone, they only start in one place.
 claim never uses worker.Worker.run_trial except [worker.Worker.serve_round]

@@ -48,6 +48,12 @@ pub fn Trial.deadline(self) -> MonotonicTime? {
   if @stage is :asking(_, deadline) { deadline } else { none }
 }
 
+// Returns the answer to a command that would begin another trial.
+pub fn Trial.why_no_other(self) -> Text {
+  if @stage is :reverting { return "A revert is trying {@name}. Wait or go back first." }
+  "{@name} is on trial. Confirm it or go back first."
+}
+
 pub fn Trial.describe(self, now: MonotonicTime) -> Text {
   match @stage {
     :checking => "{@name} is on trial, and its speech is being checked."

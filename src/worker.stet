@@ -26,6 +26,7 @@ import ./relay { Ear, Hearing }
 import ./speech { Service }
 import ./speech_check { Check }
 import ./state { State }
+import ./strays { Stray }
 import ./streak { Streak }
 import ./survivors { Tracker }
 import ./trial { Trial, uptime }
@@ -177,7 +178,6 @@ fn Worker.handle(edit self, interruption: Interruption) -> Bool {
   match interruption {
     :go_back(reason, details) => @go_back(@explain(reason), details)
     :stop => @shut_down()
-    :switch(_) | :revert(_) => panic("these are refused during a trial")
   }
 
   interruption is not :stop

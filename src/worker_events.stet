@@ -1,31 +1,18 @@
-// Waiting for the next event, and answering the tester's commands.
+// Waiting for the next event, and acting on it. That differs during a trial and between trials, so
+// each has its own function to watch, and its own to answer the tester's commands.
 part of worker
 
 // Something that ends whatever the worker was doing. `details` follow the reason in the log, and
 // aren't spoken or sent to a command.
-type Interruption =
-  | go_back(reason: Text, details: List<Text>)
-  | switch(Profile)
-  | revert(Cause)
-  | stop
+type Interruption = go_back(reason: Text, details: List<Text>) | stop
 
-// Waits for one event and handles it, or returns by the deadline.
-fn Worker.wait(edit self, deadline: MonotonicTime, wants_phrase: Bool = false) {
-  claim if is_confirmed(@trial) { is_confirmed(old @trial) or Trial.confirm returned true }
-  claim if is_confirmed(old @trial) { is_confirmed(@trial) and Trial.confirm never returned true }
-  claim identical(@state, old @state)
-  claim if fails Interruption.switch(candidate) {
-    @state.undo.is_empty() and profile.has_only_true_helpers(candidate, @state.trusted)
-  }
+// A reason to leave the trusted profile, which can only come up between trials.
+type Departure = switch(Profile) | revert(Cause)
 
-  confirm_by = @trial?.deadline() else MonotonicTime.distant_future()
-  if Clock.monotonic() >= confirm_by {
-    fail Interruption.go_back("it wasn't confirmed in time", [])
-  }
-
-  if Clock.monotonic() >= @next_stray_search { return @give_way_to_stray() }
-
-  wake_at = min(min(deadline, confirm_by), @next_stray_search)
+// Waits until the deadline at most, or until there may be something to do, and returns any command
+// that has come. It fails if the worker is told to stop.
+fn Worker.wait(self, deadline: MonotonicTime, wants_phrase: Bool) -> net.Conn? {
+  wake_at = min(deadline, @next_stray_search)
   (signal, accepted, _, _, _) = tasks.race(
     () => @signals.next(),
     () => listener.next_client(),
@@ -34,27 +21,59 @@ fn Worker.wait(edit self, deadline: MonotonicTime, wants_phrase: Bool = false) {
     () => tasks.sleep(wake_at - Clock.monotonic()),
   )
 
-  had_trusted_reader = @trial is none and @has_trusted_reader()
-  if had_trusted_reader { @streak.note_running(Clock.monotonic(), Ear.spoke_at()) }
-
   if signal is some(:term | :int) { fail Interruption.stop }
-  if take accepted is :ok(caller) { @serve_caller(caller) }
-  while @programs.take_exit() is some(exit) {
-    if @trial is not none { fail Interruption.go_back(exit.ending, exit.printed) }
-    @report(["{exit.ending}."], details: exit.printed)
+  if take accepted is :ok(caller) { caller } else { none }
+}
+
+// Deals with one event during a trial, or returns by the deadline. A missed confirmation, a stray
+// reader or a program's exit ends the trial.
+fn Worker.watch_trial(edit self, deadline: MonotonicTime, wants_phrase: Bool = false) {
+  claim if is_confirmed(@trial) { is_confirmed(old @trial) or Trial.confirm returned true }
+  claim if is_confirmed(old @trial) { is_confirmed(@trial) and Trial.confirm never returned true }
+  claim identical(@state, old @state)
+
+  confirm_by = @trial?.deadline() else MonotonicTime.distant_future()
+  if Clock.monotonic() >= confirm_by {
+    fail Interruption.go_back("it wasn't confirmed in time", [])
   }
 
-  if had_trusted_reader and not @programs.has_reader() and @is_alone() { @count_failure() }
+  if Clock.monotonic() >= @next_stray_search { return @require_no_stray() }
+
+  if take @wait(min(deadline, confirm_by), wants_phrase) is some(caller) {
+    @serve_during_trial(caller)
+  }
+
+  if @programs.take_exit() is some(exit) { fail Interruption.go_back(exit.ending, exit.printed) }
+}
+
+// Deals with one event between trials, or returns by the deadline. It gives way to a stray reader,
+// reports each program's exit, and counts the trusted reader's as a failure.
+fn Worker.watch_trusted(edit self, deadline: MonotonicTime, wants_phrase: Bool = false) {
+  claim identical(@state, old @state) and identical(@trial, old @trial)
+  claim if fails Departure.switch(candidate) {
+    @state.undo.is_empty() and profile.has_only_true_helpers(candidate, @state.trusted)
+  }
+
+  if Clock.monotonic() >= @next_stray_search { return @give_way_to_stray() }
+
+  accepted = @wait(deadline, wants_phrase)
+  had_reader = @has_trusted_reader()
+  if had_reader { @streak.note_running(Clock.monotonic(), Ear.spoke_at()) }
+  if take accepted is some(caller) { @serve_between_trials(caller) }
+  while @programs.take_exit() is some(exit) { @report(["{exit.ending}."], details: exit.printed) }
+
+  if had_reader and not @programs.has_reader() and @is_alone() { @count_failure() }
 }
 
 const stray_search_interval = 3s
 
-// Nothing can keep the desktop from starting a reader later, so ours stops when that's noticed.
-fn Worker.give_way_to_stray(edit self) {
+// Returns a reader that's running beside the worker's own. Nothing can keep the desktop from
+// starting one later, so this is repeated.
+fn Worker.search_for_stray(edit self) -> Stray? {
   claim identical(@state, old @state) and identical(@trial, old @trial)
 
   found = {
-    // What a program has just left behind mustn't be taken for a reader from elsewhere.
+    // A program's survivor mustn't be taken for a reader from elsewhere.
     @programs.end_survivors()
     @programs.find_stray()
   } catch e {
@@ -63,23 +82,23 @@ fn Worker.give_way_to_stray(edit self) {
   }
 
   @next_stray_search = Clock.monotonic() + stray_search_interval
-  stray = found else return
-  if not @programs.has_reader() { return }
-  if @trial is not none { fail Interruption.go_back(stray.describe(), []) }
+  if @programs.has_reader() { found } else { none }
+}
+
+fn Worker.require_no_stray(edit self) {
+  if @search_for_stray() is some(stray) { fail Interruption.go_back(stray.describe(), []) }
+}
+
+fn Worker.give_way_to_stray(edit self) {
+  claim identical(@state, old @state) and identical(@trial, old @trial)
+
+  stray = @search_for_stray() else return
   @record(["{stray.describe()}."])
   @report(@stop_programs(each => each.program.claims_speech))
 }
 
-fn Worker.serve_caller(edit self, take caller: net.Conn) {
+fn Worker.serve_during_trial(edit self, take caller: net.Conn) {
   // Whatever changes something takes a request for just that, which `receive` let in.
-  claim if fails Interruption.switch(candidate) {
-    last control.receive returned some(:switch(asked)) and identical(asked, candidate)
-  }
-
-  claim if fails Interruption.revert(cause) {
-    last control.receive returned some(:revert(name)) and cause == :asked(name)
-  }
-
   claim if fails Interruption.go_back(_, _) { control.receive returned some(:back) }
   claim before Trial.confirm(_, sent_at, at) {
     last control.receive returned some(:confirm(given))
@@ -89,10 +108,39 @@ fn Worker.serve_caller(edit self, take caller: net.Conn) {
   }
 
   request = control.receive(caller) else return
+  edit trial = @trial else panic("a trial is under way")
+  match request {
+    :status => control.answer(caller, true, @status())
+    // Even a plan reads the settings, which takes time and would delay the trial's deadline.
+    :plan(_) | :switch(_) | :revert(_) => control.answer(caller, false, [trial.why_no_other()])
+    :confirm(sent_at) => {
+      now = Clock.monotonic()
+      if not trial.confirm(sent_at, now) {
+        return control.answer(caller, false, ["That doesn't count now.", trial.describe(now)])
+      }
+
+      @trial_caller = caller
+    }
+    :back => fail @take_back_request(caller)
+  }
+}
+
+fn Worker.serve_between_trials(edit self, take caller: net.Conn) {
+  // Whatever changes something takes a request for just that, which `receive` let in.
+  claim if fails Departure.switch(candidate) {
+    last control.receive returned some(:switch(asked)) and identical(asked, candidate)
+  }
+
+  claim if fails Departure.revert(cause) {
+    last control.receive returned some(:revert(name)) and cause == :asked(name)
+  }
+
+  claim if fails Interruption.go_back(_, _) { control.receive returned some(:back) }
+
+  request = control.receive(caller) else return
   match request {
     :status => control.answer(caller, true, @status())
     :plan(candidate) => {
-      // Reading the settings takes time, which would also delay a trial's deadline.
       if @why_no_switch(candidate) is some(reason) {
         return control.answer(caller, false, [reason])
       }
@@ -109,40 +157,26 @@ fn Worker.serve_caller(edit self, take caller: net.Conn) {
       }
 
       @trial_caller = caller
-      fail Interruption.switch(candidate)
+      fail Departure.switch(candidate)
     }
-    :confirm(sent_at) => {
-      edit trial = @trial else return control.answer(caller, false, ["No profile is on trial."])
-      now = Clock.monotonic()
-      if not trial.confirm(sent_at, now) {
-        return control.answer(caller, false, ["That doesn't count now.", trial.describe(now)])
-      }
-
-      @trial_caller = caller
-    }
-    :back => {
-      @back_caller = caller
-      fail Interruption.go_back("you asked to go back", [])
-    }
+    :confirm(_) => control.answer(caller, false, ["No profile is on trial."])
+    :back => fail @take_back_request(caller)
     :revert(name) => {
       if @why_no_revert(name) is some(reason) { return control.answer(caller, false, [reason]) }
       @trial_caller = caller
-      fail Interruption.revert(:asked(name))
+      fail Departure.revert(:asked(name))
     }
   }
 }
 
+fn Worker.take_back_request(edit self, take caller: net.Conn) -> Interruption {
+  @back_caller = caller
+  :go_back("you asked to go back", [])
+}
+
+// This is only asked between trials.
 fn Worker.why_no_trial(self) -> Text? {
-  if @trial is some(trial) {
-    if trial.stage is :reverting {
-      return "A revert is trying {trial.name}. Wait or go back first."
-    }
-
-    return "{trial.name} is on trial. Confirm it or go back first."
-  }
-
-  if not @state.undo.is_empty() { return "The last trial's settings aren't all restored yet." }
-  none
+  if @state.undo.is_empty() { none } else { "The last trial's settings aren't all restored yet." }
 }
 
 fn Worker.why_no_switch(self, candidate: Profile) -> Text? {

@@ -13,8 +13,6 @@ type Upkeep {
 
 type Chore = start_reader | repair | check
 
-type Departure = switch(Profile) | revert(Cause)
-
 // Returns when it's time to leave the trusted profile.
 fn Worker.guard_trusted(edit self) -> Departure {
   claim if succeeds and result is :switch(candidate) {
@@ -22,19 +20,13 @@ fn Worker.guard_trusted(edit self) -> Departure {
   }
 
   loop {
-    @do_next_chore() catch interruption {
-      match interruption {
-        :switch(candidate) => return :switch(candidate)
-        :revert(cause) => return :revert(cause)
-        :go_back(_, _) | :stop => fail interruption
-      }
-    }
+    @do_next_chore() catch Departure(departure) { return departure }
   }
 }
 
 fn Worker.do_next_chore(edit self) {
   chore = Chore.all.min_by(each => @due(each)) else panic("there are chores")
-  if Clock.monotonic() < @due(chore) { return @wait(@due(chore)) }
+  if Clock.monotonic() < @due(chore) { return @watch_trusted(@due(chore)) }
 
   match chore {
     :start_reader => {
@@ -92,7 +84,9 @@ fn Worker.check_trusted(edit self) {
   trusted = copy (@state.trusted else panic("a check is only due for a trusted profile"))
   began = Clock.monotonic()
   checked = PlacedProfile { profile: trusted, folder: @trusted_folder() }
-  has_spoken = @check_speech(checked) or Ear.spoke_at() > began
+  has_passed =
+    @check_speech(checked, (edit worker, until) => worker.watch_trusted(until, wants_phrase: true))
+  has_spoken = has_passed or Ear.spoke_at() > began
 
   // A reader that has ended meanwhile isn't well, whatever it said. That's been reported already.
   if not @programs.has_reader() { return }
@@ -118,7 +112,7 @@ fn Worker.is_alone(self) -> Bool {
 
 fn Worker.count_failure(edit self) {
   is_due = @streak.note_failure(Clock.monotonic())
-  if is_due and @why_no_revert(none) is none { fail Interruption.revert(:failures) }
+  if is_due and @why_no_revert(none) is none { fail Departure.revert(:failures) }
 }
 
 // Tells the tester of each problem once, however often it recurs.

@@ -82,7 +82,7 @@ fn Worker.try_earlier(edit self, at: Int) {
     spec kept = (old @state.earlier)[at]
     identical(next.trusted, some(kept.profile))
       and next.folder == kept.folder
-      and last Worker.check_speech(_, checked) returned true
+      and last Worker.check_speech(_, checked, _) returned true
       and identical(checked.profile, kept.profile)
       and checked.folder == kept.folder
   }
@@ -112,7 +112,7 @@ fn Worker.try_earlier(edit self, at: Int) {
 
   _ = @open_trial(Trial.for_revert(candidate.profile.name), goal)
   @require_speech(candidate)
-  @give_way_to_stray()
+  @require_no_stray()
 
   var next = copy @state
   next.revert(at)

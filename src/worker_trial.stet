@@ -11,12 +11,12 @@ fn Worker.run_trial(edit self, candidate: PlacedProfile) {
   claim before Worker.trust(_, trusted) {
     identical(trusted, candidate)
       and Trial.confirm returned true
-      and last Worker.check_speech(_, checked) returned true
+      and last Worker.check_speech(_, checked, _) returned true
       and identical(checked, candidate)
   }
 
   // The question follows a speech check, and another follows the answer.
-  claim before Trial.ask(_, _, _) { last Worker.check_speech(_, _) returned true }
+  claim before Trial.ask(_, _, _) { last Worker.check_speech(_, _, _) returned true }
   claim before Worker.trust(_, _) {
     after Trial.confirm(_, _, _) returned true { Check.begin called }
   }
@@ -45,7 +45,7 @@ fn Worker.run_trial(edit self, candidate: PlacedProfile) {
   // The question didn't come through the reader, which may have frozen since its last check.
   prove desktop.can_undo_writes(@state.undo)
   @require_speech(candidate)
-  @give_way_to_stray()
+  @require_no_stray()
   @trust(candidate)
 }
 
@@ -140,21 +140,20 @@ fn Worker.save(self, saved: State) {
   }
 }
 
-// Returns whether a new test phrase got from the profile's reader to the speech service.
-fn Worker.check_speech(edit self, checked: PlacedProfile) -> Bool {
+// Returns whether a new test phrase got from the profile's reader to the speech service. Meanwhile,
+// `watch` deals with other events, until the phrase is heard or the time that it's given.
+fn Worker.check_speech<E>(
+  edit self,
+  checked: PlacedProfile,
+  watch: fn(edit Worker, MonotonicTime) fails E,
+) -> Bool {
   claim if succeeds and result { Check.begin called and last Check.advance returned :heard(_) }
-  claim if is_confirmed(@trial) { is_confirmed(old @trial) or Trial.confirm returned true }
-  claim if is_confirmed(old @trial) { is_confirmed(@trial) and Trial.confirm never returned true }
-  claim identical(@state, old @state)
-  claim if fails Interruption.switch(candidate) {
-    @state.undo.is_empty() and profile.has_only_true_helpers(candidate, @state.trusted)
-  }
 
   var check = Check.begin(checked, @config.speech_within)
   subject = "\"{check.phrase}\" from {checked.profile.reader().name}"
   while @programs.has_reader() {
     match check.advance() {
-      :waiting(until) => @wait(until, wants_phrase: true)
+      :waiting(until) => watch(edit self, until)
       :heard(id) => {
         @record(["Heard {subject}. The speech service queued it as message {id}."])
         return true
@@ -171,7 +170,13 @@ fn Worker.check_speech(edit self, checked: PlacedProfile) -> Bool {
 }
 
 fn Worker.require_speech(edit self, candidate: PlacedProfile) {
-  if not @check_speech(candidate) { fail Interruption.go_back("it was silent", []) }
+  claim if is_confirmed(@trial) { is_confirmed(old @trial) or Trial.confirm returned true }
+  claim if is_confirmed(old @trial) { is_confirmed(@trial) and Trial.confirm never returned true }
+  claim identical(@state, old @state)
+
+  has_passed =
+    @check_speech(candidate, (edit worker, until) => worker.watch_trial(until, wants_phrase: true))
+  if not has_passed { fail Interruption.go_back("it was silent", []) }
 }
 
 fn Worker.ask_to_confirm(edit self, steps: [Text]) {
@@ -205,7 +210,11 @@ fn Worker.await_confirmation(edit self, candidate: PlacedProfile) {
     invariant if is_confirmed(@trial) { is_confirmed(old @trial) or Trial.confirm returned true }
 
     next_check = Ear.spoke_at() + @config.speech_within
-    if Clock.monotonic() >= next_check { @require_speech(candidate) } else { @wait(next_check) }
+    if Clock.monotonic() >= next_check {
+      @require_speech(candidate)
+    } else {
+      @watch_trial(next_check)
+    }
   }
 
   @record(["The tester confirmed {candidate.profile.name}."])
