@@ -38,13 +38,14 @@ pub fn Listener.serve(self) {
   loop { current = current.serve_until_replaced() else return }
 }
 
-// This and the next function return the new listener, or none if they're canceled.
+// Returns the new listener, or none if it's canceled.
 fn Listener.serve_until_replaced(self) -> Listener? {
   next = tasks.cancel_when(() => @replace_when_lost(), () => @accept_all())
   Net.close(@socket)
   next
 }
 
+// Returns the new listener, or none if it's canceled.
 fn Listener.replace_when_lost(self) -> Listener? {
   var has_failed = false
   loop {

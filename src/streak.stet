@@ -9,8 +9,9 @@ pub type Streak {
   pub readonly failures: Int = 0,
   reader_started_at: MonotonicTime = MonotonicTime.distant_future(),
   no_revert_before: MonotonicTime = MonotonicTime.distant_past(),
-  // These two are about the time since all was last well.
+  // A revert has failed since all was last well.
   pub readonly has_revert_failed: Bool = false,
+  // The tester has been told that the reader keeps failing, since all was last well.
   has_warned: Bool = false,
 }
 

@@ -69,7 +69,10 @@ pub fn run(config: Config) {
   claim before sockets.receive_signals(caught, _) { caught.has(:hup) and caught.has(:tstp) }
 
   // A second worker ends, starts and changes nothing while the first is running.
-  claim before survivors.take_over(_, _) { only_worker.reserve returned _ and io.lock returned _ }
+  claim before survivors.end_earlier_survivors(_) {
+    only_worker.reserve returned _ and io.lock returned _
+  }
+
   claim before Worker.serve(_) { only_worker.reserve returned _ }
   claim never uses ProcessControl except [survivors.end_earlier_survivors, Tracker.end_survivors]
 

@@ -37,7 +37,7 @@ fn Worker.do_next_chore(edit self) {
       if was_alone and not @programs.has_reader() { @count_failure() }
     }
     :repair => {
-      @report(@restore_settings() + @put_programs_right(readers: false))
+      @report(@restore_settings() + @save_if_needed() + @put_programs_right(readers: false))
       @upkeep.repair_pace.note_attempt(Clock.monotonic())
     }
     :check => @check_trusted()

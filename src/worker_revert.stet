@@ -67,7 +67,9 @@ fn Worker.explain_revert(edit self, cause: Cause) {
 
 // Undoes any try that has just failed, without starting the trusted profile.
 fn Worker.clear_the_way(edit self) {
-  if @trial.take() is not none { @record(@stop_for_return() + @restore_settings()) }
+  if @trial.take() is not none {
+    @record(@stop_for_return() + @restore_settings() + @save_if_needed())
+  }
 
   // A program that has already ended is no fault of the next try's.
   while @programs.take_exit() is some(exit) { @record(exit.entries()) }

@@ -71,7 +71,7 @@ fn Worker.plan_for(self, goal: Goal) -> Plan {
   }
 }
 
-// This and the next function return the steps that they took.
+// Begins a trial, and returns the steps that it took.
 fn Worker.open_trial(edit self, take trial: Trial, goal: Goal) -> List<Text> {
   proved require @state.undo.is_empty()
   claim desktop.can_undo_writes(@state.undo) and state.has_same_profiles(@state, old @state)
@@ -96,6 +96,7 @@ fn Worker.open_trial(edit self, take trial: Trial, goal: Goal) -> List<Text> {
   steps
 }
 
+// Returns the steps that it took.
 fn Worker.switch_to(edit self, goal: Goal, edit endings: List<Text>) -> List<Text> {
   proved require @state.undo.is_empty()
   claim before desktop.apply(changes) {

@@ -28,6 +28,7 @@ fn Worker.go_back(edit self, news: Text, details: [Text] = [], is_repeat: Bool =
   @record([news] + details)
   var problems = @stop_for_return()
   problems += @restore_settings()
+  problems += @save_if_needed()
   problems += @start_trusted(_ => true)
   known = if is_repeat { copy @upkeep.reported } else { Set<Text>() }
   @upkeep = Upkeep { reported: known.union(Set.of(problems)) }
@@ -49,7 +50,7 @@ fn Worker.shut_down(edit self) {
   claim desktop.restored_or_kept(old @state.undo, @state.undo)
 
   if @trial is not none { @record([@explain("the safety net was told to stop")]) }
-  problems = @stop_programs(_ => true) + @restore_settings()
+  problems = @stop_programs(_ => true) + @restore_settings() + @save_if_needed()
   report = ["The safety net has stopped, and so have its programs."] + problems
   @tell(report)
   @answer_callers(false, report)
@@ -76,13 +77,13 @@ fn Worker.missing_programs(self) -> List<PlacedProgram> {
   plan.to_start(@programs.list(), @trusted_programs())
 }
 
-// Stops the reader, and any helper that isn't the trusted profile's. This and the next three
-// functions return what went wrong.
+// Stops the reader, and any helper that isn't the trusted profile's. Returns what went wrong.
 fn Worker.stop_for_return(edit self) -> List<Text> {
   wanted = @trusted_programs()
   @stop_programs(each => each.program.claims_speech or not wanted.has(each))
 }
 
+// Returns what went wrong.
 fn Worker.stop_programs(edit self, is_unwanted: fn(PlacedProgram) -> Bool) -> List<Text> {
   claim identical(@state, old @state)
   claim every program in old @programs.list() {
@@ -105,6 +106,8 @@ fn Worker.stop_programs(edit self, is_unwanted: fn(PlacedProgram) -> Bool) -> Li
   problems
 }
 
+// Undoes a trial's settings, and returns what went wrong. Follow it with `save_if_needed`, or a
+// restart would undo them again.
 fn Worker.restore_settings(edit self) -> List<Text> {
   claim desktop.tried_to_restore(old @state.undo)
   claim desktop.restored_or_kept(old @state.undo, @state.undo)
@@ -156,20 +159,22 @@ fn Worker.restore_settings(edit self) -> List<Text> {
   }
 
   @record(restored)
-  if @needs_save {
-    @save(@state) catch e {
-      return problems + ["The trial isn't closed yet: {e.message}."]
-    }
-
-    @needs_save = false
-  }
-
   problems
+}
+
+// Saves what a restore has changed, and retries any save that failed, even a confirmed trial's.
+// Returns what went wrong.
+fn Worker.save_if_needed(edit self) -> List<Text> {
+  if not @needs_save { return [] }
+  @save(@state) catch e { return ["The trial isn't closed yet: {e.message}."] }
+  @needs_save = false
+  []
 }
 
 // The tool may have left something running after a read, or a write whose stet-exec was killed.
 fn Worker.end_tool_survivors(self) { @tracker.end_survivors([:settings_tool]) }
 
+// Returns what went wrong.
 fn Worker.start_trusted(edit self, is_wanted: fn(PlacedProgram) -> Bool) -> List<Text> {
   claim identical(@state, old @state)
   claim every program in @trusted_programs() {
