@@ -8,6 +8,7 @@ import ./fake_desktop {
   start_worker, starts_of, story, switch, trust, with_daily, write_profile,
 }
 import ./fake_speech { Loudspeaker, Voice, was_spoken }
+import ./sample_profiles { profile_json, reader_json }
 
 with scenarios, Loudspeaker = Voice.new(), Desk = DeskState.new()
 
@@ -236,13 +237,13 @@ test "neither announcements nor speech after a program's end count, however busy
   })
 }
 
-table Request | json: Str                               | is_speech: Bool {
-  name        | `"SET self CLIENT_NAME speak:char:key"` | false
-  listing     | `"LIST VOICES"`                         | false
-  message     | `"SPEAK\r\nhello\r\n."`                 | true
-  unfinished  | `"speak"`                               | true
-  letter      | `"CHAR #"`                              | true
-  key         | `"key shift_a"`                         | true
+table Request | text: Str                             | is_speech: Bool {
+  name        | "SET self CLIENT_NAME speak:char:key" | false
+  listing     | "LIST VOICES"                         | false
+  message     | "SPEAK\r\nhello\r\n."                 | true
+  unfinished  | "speak"                               | true
+  letter      | "CHAR #"                              | true
+  key         | "key shift_a"                         | true
 }
 
 type Requests = List<Request> where it.size <= 4
@@ -263,11 +264,10 @@ test "a run's lines are logged exactly if nothing was to be spoken, whatever bec
       :gone => remove("speechd.sock")
     }
 
-    var words: List<Text> = [`"blurt"`, if is_hasty { `"0"` } else { `"300"` }]
-    for request in requests { words.push(request.json) }
+    var command: List<Text> = ["blurt", if is_hasty { "0" } else { "300" }]
+    for request in requests { command.push(request.text) }
 
-    reader = `{"name":"blurt","claims_speech":true,"say":["tell","{phrase}"],"command":[*]}`
-    write_file("next", `{"name":"next","programs":[` + reader.replace("*", words.join(",")) + "]}")
+    write_file("next", profile_json("next", [reader_json("blurt", command)]))
     Desk.set_errors("blurt", "one\ntwo")
     _ = run_command("switch next")
 

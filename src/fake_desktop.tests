@@ -11,6 +11,7 @@ import server/scenarios {
 }
 import ./fake_speech { say }
 import ./main
+import ./sample_profiles { helper_json, profile_json, reader_json }
 
 pub type DeskState {
   settings: Map<Text, Text> = Map(),
@@ -367,16 +368,8 @@ pub fn switch(name: Str, programs: [Str], settings: Str = "\{}") -> CommandResul
 }
 
 pub fn write_profile(name: Str, programs: [Str], settings: Str) {
-  var entries = List<Text>()
-  for at, program in programs {
-    speech = if at == 0 { `,"claims_speech":true,"say":["tell","{phrase}"]` } else { "" }
-    entries.push("\{\"name\":\"{program}\",\"command\":[\"{program}\"]{speech}}")
-  }
-
-  write_file(
-    name,
-    "\{\"name\":\"{name}\",\"programs\":[{entries.join(",")}],\"settings\":{settings}}",
-  )
+  helpers = programs[1..].map(helper => helper_json(helper))
+  write_file(name, profile_json(name, [reader_json(programs[0])] + helpers, settings))
 }
 
 pub fn trust(name: Str, programs: [Str], settings: Str = "\{}") {
@@ -384,10 +377,8 @@ pub fn trust(name: Str, programs: [Str], settings: Str = "\{}") {
 }
 
 // Writes a state that trusts daily, as the worker saved one before it recorded a trial's folder.
-pub fn write_earlier_state(reader: Str, helper: Str) {
-  entry = `{"name":"*","command":["*"],"claims_speech":true,"say":["tell","{phrase}"]}`
-  trusted =
-    `{"name":"daily","programs":[` + entry.replace("*", reader) + "," + helper + `],"settings":{}}`
+pub fn write_earlier_state(programs: [Text]) {
+  trusted = profile_json("daily", programs, "\{}")
   saved = `{"trusted":` + trusted + `,"originals":{},"undo":{}}`
   write_file("/home/ann/.local/state/safety-net/state.json", saved)
 }

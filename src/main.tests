@@ -1,13 +1,9 @@
 // These tests run the real main on a simulated machine.
 import server/scenarios { CommandResult, run_command }
-
-const daily = """
-  \{"name": "daily", "programs": [
-    \{"name": "orca", "command": ["orca"], "claims_speech": true, "say": ["tell", "\{phrase}"]}
-  ]}
-  """
+import ./sample_profiles { helper_json, profile_json, reader_json }
 
 test "validate reports on a profile" with scenarios {
+  daily = profile_json("daily", [reader_json("orca")])
   scenarios.run(main, autostart: false, files: [("daily", daily), ("bad", "\{}")], () => {
     expect run_command("validate daily") == CommandResult { stdout: "daily is a valid profile.\n" }
     expect run_command("validate bad").exit_code == 2
@@ -17,7 +13,7 @@ test "validate reports on a profile" with scenarios {
 }
 
 test "validate refuses Orca as a helper" with scenarios {
-  both = daily.replace("orca", "odilia").replace("[\n", `[{"name": "x", "command": ["/bin/orca"]},`)
+  both = profile_json("daily", [helper_json("x", ["/bin/orca"]), reader_json("odilia")])
   scenarios.run(main, autostart: false, files: [("both", both)], () => {
     expect run_command("validate both") == CommandResult {
       exit_code: 2,
@@ -26,14 +22,10 @@ test "validate refuses Orca as a helper" with scenarios {
   })
 }
 
-fn mine(command: Str) -> Text {
-  `{"name":"mine","claims_speech":true,"say":["notify-send","{phrase}"],"command":` + command + "}"
-}
-
-fn helper(name: Str, command: Str) -> Text { "\{\"name\":\"{name}\",\"command\":{command}}" }
+fn mine(command: [Text]) -> Text { reader_json("mine", command, ["notify-send", "\{phrase}"]) }
 
 fn validate(programs: [Text]) -> CommandResult {
-  scenarios.write_file("p.json", `{"name":"next","programs":[` + programs.join(",") + "]}")
+  scenarios.write_file("p.json", profile_json("next", programs))
   run_command("validate p.json")
 }
 
@@ -44,23 +36,23 @@ test "validate refuses a helper that has the reader's command" with scenarios {
       stderr: "safety-net: p.json: spare is a screen reader, so it can't run beside mine\n",
     }
 
-    expect validate([mine(`["./reader"]`), helper("spare", `["./reader"]`)]) == refusal
+    expect validate([mine(["./reader"]), helper_json("spare", ["./reader"])]) == refusal
 
-    fast = `["python3","reader.py","--fast"]`
-    braille = helper("braille", `["brltty","-n"]`)
-    expect validate([helper("spare", fast), braille, mine(fast)]) == refusal
+    fast: List<Text> = ["python3", "reader.py", "--fast"]
+    braille = helper_json("braille", ["brltty", "-n"])
+    expect validate([helper_json("spare", fast), braille, mine(fast)]) == refusal
   })
 }
 
 test "validate passes a helper whose command is only like the reader's" with scenarios {
-  (reader, other) = each(
-    (`["python3","reader.py"]`, `["python3","braille.py"]`),
-    (`["./reader"]`, `["./reader","--braille-only"]`),
-    (`["./run","a b"]`, `["./run","a","b"]`),
+  (reader, other): (List<Text>, List<Text>) = each(
+    (["python3", "reader.py"], ["python3", "braille.py"]),
+    (["./reader"], ["./reader", "--braille-only"]),
+    (["./run", "a b"], ["./run", "a", "b"]),
   )
 
   scenarios.run(main, autostart: false, () => {
-    expect validate([mine(reader), helper("braille", other)])
+    expect validate([mine(reader), helper_json("braille", other)])
       == CommandResult { stdout: "next is a valid profile.\n" }
   })
 }

@@ -1,7 +1,9 @@
-const orca = `{"name":"orca","command":["orca"],"claims_speech":true,"say":["tell","-m={phrase}"]}`
+import ./sample_profiles { helper_json, profile_json, reader_json }
 
-fn source(programs: [Str], settings: Str = "") -> Text {
-  `{"name":"daily","programs":[` + programs.join(",") + `],"settings":{` + settings + "}}"
+const orca = reader_json("orca", say: ["tell", "-m=\{phrase}"])
+
+fn source(programs: [Text], settings: Str = "") -> Text {
+  profile_json("daily", programs, "\{{settings}}")
 }
 
 fn problem(text: Str) -> Text {
@@ -10,7 +12,7 @@ fn problem(text: Str) -> Text {
 }
 
 test "a profile has programs, values and settings that must be absent" {
-  profile = parse(source([`{"name":"zoom","command":["zoom"]}`, orca], `"/a/b":"'x'","/a/c":null`))
+  profile = parse(source([helper_json("zoom"), orca], `"/a/b":"'x'","/a/c":null`))
   expect profile.reader().name == "orca"
   expect profile.say_command("red fox") == ["tell", "-m=red fox"]
   expect profile.settings["/a/b"] == "'x'" and profile.settings["/a/c"] is none
@@ -19,12 +21,12 @@ test "a profile has programs, values and settings that must be absent" {
 
 test "a profile needs exactly one reader" {
   expect problem(source([])).contains("exactly one program")
-  expect problem(source([orca, orca.replace("orca", "odilia")])).contains("exactly one program")
+  expect problem(source([orca, reader_json("odilia")])).contains("exactly one program")
 }
 
 test "mistakes in a program are refused" {
-  expect problem(source([orca, `{"name":"orca","command":["zoom"]}`])).contains("same name")
-  expect problem(source([orca, `{"name":"a b","command":["zoom"]}`])).contains("letters")
+  expect problem(source([orca, helper_json("orca", ["zoom"])])).contains("same name")
+  expect problem(source([orca, helper_json("a b", ["zoom"])])).contains("letters")
   expect problem(source([orca, `{"name":"zoom","command":[]}`])).contains("followed by")
   expect problem(source([orca.replace("\{phrase}", "hello")])).contains("in an argument")
   expect problem(source([orca.replace("true", "false")])).contains("go together")

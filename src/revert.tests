@@ -10,6 +10,7 @@ import ./fake_desktop {
   write_profile,
 }
 import ./fake_speech { Loudspeaker, Voice, was_spoken }
+import ./sample_profiles { helper_json, reader_json }
 
 with scenarios, Loudspeaker = Voice.new(), Desk = DeskState.new()
 
@@ -61,7 +62,7 @@ test "confirming the trusted profile again keeps it only if it or its folder has
 
 test "a state from an older release has no earlier profiles until one is replaced" {
   on_desktop(() => {
-    write_earlier_state("orca", `{"name":"braille","command":["braille"]}`)
+    write_earlier_state([reader_json("orca"), helper_json("braille")])
     _ = start_worker()
     trust("daily", ["orca", "braille"])
     expect profiles() == "daily"

@@ -3,14 +3,14 @@ import system { Disks, FakeDisk }
 import tasks
 import ./profile
 import ./relay { Hearing }
+import ./sample_profiles { profile_json, reader_json }
 import ./ssip { Accepted }
 
 with Fs, Disk, Disks, FileInfo, FileControl = FakeDisk.new()
 with Exec, Scripts = FakeExec.new(), Net = FakeStreams.new(), Ear = Hearing.new()
 
 fn begin() -> Check {
-  reader = `{"name":"orca","command":["orca"],"claims_speech":true,"say":["tell","{phrase}"]}`
-  daily = profile.parse(`{"name":"daily","programs":[` + reader + "]}")
+  daily = profile.parse(profile_json("daily", [reader_json("orca")]))
   Check.begin(PlacedProfile { profile: daily, folder: "/" }, 5s)
 }
 

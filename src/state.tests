@@ -1,12 +1,12 @@
 import system { FakeDisk }
 import ./plan { Change }
 import ./profile
+import ./sample_profiles { profile_json, reader_json }
 
 with Fs, Disk, FileInfo, FileControl = FakeDisk.new()
 
 fn profile_with(settings: Str) -> PlacedProfile {
-  reader = `{"name":"orca","command":["orca"],"claims_speech":true,"say":["tell","{phrase}"]}`
-  parsed = profile.parse(`{"name":"p","programs":[` + reader + `],"settings":` + settings + "}")
+  parsed = profile.parse(profile_json("p", [reader_json("orca")], settings))
   PlacedProfile { profile: parsed, folder: "/a" }
 }
 

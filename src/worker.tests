@@ -12,6 +12,7 @@ import ./fake_desktop {
   write_earlier_state, write_profile,
 }
 import ./fake_speech { Loudspeaker, Voice, was_spoken }
+import ./sample_profiles { helper_json, profile_json, reader_json }
 
 with scenarios, Loudspeaker = Voice.new(), Desk = DeskState.new()
 
@@ -230,8 +231,7 @@ test "a reader that only repeats the phrase of an earlier check is never trusted
 
 test "a say command that speaks by itself doesn't pass for the reader" {
   with_daily(_ => {
-    reader = `{"name":"mute","command":["mute"],"claims_speech":true,"say":["spd-say","{phrase}"]}`
-    write_file("next", `{"name":"next","programs":[` + reader + "]}")
+    write_file("next", profile_json("next", [reader_json("mute", say: ["spd-say", "\{phrase}"])]))
     expect run_command("switch next").exit_code == 1 and is_back_on_daily()
     expect log().contains("from mute in 10s. Its say command exited with 0.")
   })
@@ -972,7 +972,7 @@ test "a profile's programs and say command run in the folder of its trial, or el
 
 test "a state with no folder uses each worker's own, until the next confirmation" {
   on_desktop(() => {
-    write_earlier_state("orca", `{"name":"braille","command":["braille"]}`)
+    write_earlier_state([reader_json("orca"), helper_json("braille")])
     move_to("/a")
     var worker = start_worker()
     expect Desk.folder_of("orca") == "/a"
@@ -990,22 +990,21 @@ test "a state with no folder uses each worker's own, until the next confirmation
   })
 }
 
-// Writes a profile with a reader and any one helper, named spare. The commands are JSON.
-fn write_commands(name: Str, reader: Str, helper: Str? = none) {
-  speech = `"claims_speech":true,"say":["tell","{phrase}"]`
-  var entries = "\{\"name\":\"{name}\",\"command\":{reader},{speech}}"
-  if helper is some(command) { entries += `,{"name":"spare","command":` + command + "}" }
-  write_file(name, "\{\"name\":\"{name}\",\"programs\":[{entries}]}")
+// Writes a profile with a reader and any one helper, named spare.
+fn write_commands(name: Str, reader: [Text], helper: [Text]? = none) {
+  var programs: List<Text> = [reader_json(name, reader)]
+  if helper is some(command) { programs.push(helper_json("spare", command)) }
+  write_file(name, profile_json(name, programs))
 }
 
 test "a profile that has the trusted reader as a helper is refused, and nothing changes" {
   on_desktop(() => {
     _ = start_worker()
-    write_commands("old", `["python3","old.py"]`)
+    write_commands("old", ["python3", "old.py"])
     expect run_command("switch old").exit_code == 0 and run_command("confirm").exit_code == 0
     before = (story(), status(), Desk.starts())
 
-    write_commands("new", `["python3","new.py"]`, `["python3","old.py"]`)
+    write_commands("new", ["python3", "new.py"], ["python3", "old.py"])
     refusal = CommandResult {
       exit_code: 1,
       stdout: "spare is a screen reader, so it can't run beside new.\n",
@@ -1019,7 +1018,7 @@ test "a profile that has the trusted reader as a helper is refused, and nothing 
 
 test "a trusted helper that has its reader's command is left out" {
   on_desktop(() => {
-    write_earlier_state("odilia", `{"name":"spare","command":["odilia"]}`)
+    write_earlier_state([reader_json("odilia"), helper_json("spare", ["odilia"])])
     _ = start_worker()
     wait(2m)
     expect status().contains("Running: odilia.") and Desk.starts() == ["odilia"]
@@ -1027,10 +1026,10 @@ test "a trusted helper that has its reader's command is left out" {
   })
 }
 
-table Script | command: Str {
-  plain      | `["python3","a"]`
-  longer     | `["python3","a","b"]`
-  joined     | `["python3","a b"]`
+table Script | command: List<Text> {
+  plain      | ["python3", "a"]
+  longer     | ["python3", "a", "b"]
+  joined     | ["python3", "a b"]
 }
 
 data Attempt { reader: Script, helper: Script, is_kept: Bool }
