@@ -2,7 +2,7 @@
 import server/scenarios {
   CommandResult, HostProcess, run_command, set_disk_fault, start_command, wait,
 }
-import ./fake_desktop { Desk, DeskState, status, with_daily, write_profile }
+import ./fake_desktop { Desk, DeskState, state_folder, status, with_daily, write_profile }
 import ./fake_speech { Loudspeaker, Voice, was_spoken }
 
 with scenarios, Loudspeaker = Voice.new(), Desk = DeskState.new()
@@ -47,7 +47,7 @@ test "no confirmation from before the question counts, whatever holds the worker
     match delay {
       :nothing | :slow_tool => {}
       :slow_disk => set_disk_fault(:slow(200ms))
-      :stalled_log => set_disk_fault(:stalled("/home/ann/.local/state/safety-net/log.txt"))
+      :stalled_log => set_disk_fault(:stalled("{state_folder}/log.txt"))
       :paused_worker => worker.signal(:stop)
     }
 

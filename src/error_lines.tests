@@ -4,8 +4,9 @@ import server/scenarios {
   CommandResult, becomes_true, run_command, set_disk_fault, start_command, wait, write_file,
 }
 import ./fake_desktop {
-  Desk, DeskState, is_back_on_daily, kill_reader, kill_worker, log, on_desktop, recover, remove,
-  start_worker, starts_of, story, switch, trust, with_daily, write_profile,
+  Desk, DeskState, is_back_on_daily, kill_reader, kill_worker, log, log_entries, on_desktop,
+  recover, remove, start_worker, starts_of, state_folder, story, switch, trust, with_daily,
+  write_profile,
 }
 import ./fake_speech { Loudspeaker, Voice, was_spoken }
 import ./sample_profiles { profile_json, reader_json }
@@ -28,7 +29,7 @@ fn is_for_lines(entry: Str) -> Bool { entry.contains(" printed: ") or entry.cont
 // Returns each run of printed lines in the log, or what replaces it, after the entry that it
 // follows.
 fn printed() -> List<Text> {
-  entries = log().lines().map(line => copy (line.cut(' ').1 else panic("it begins with its time")))
+  entries = log_entries()
   var found = List<Text>()
   for at, entry in entries {
     if entries[at..].first_items(2).any(each => is_for_lines(each)) { found.push(entry) }
@@ -290,8 +291,7 @@ test "speech comes back no later for the lines, even on a slow or stalled disk" 
       Desk.set_errors(if is_on_trial { "odilia" } else { "orca" }, errors)
       _ = if is_on_trial { switch("next", ["odilia"]) } else { run_command("back") }
       wait(5s)
-      folder = "/home/ann/.local/state/safety-net"
-      set_disk_fault(if is_stalled { :stalled(folder) } else { :slow(200ms) })
+      set_disk_fault(if is_stalled { :stalled(state_folder) } else { :slow(200ms) })
 
       (starts, began) = (starts_of("orca"), Clock.monotonic())
       kill_reader()

@@ -13,6 +13,10 @@ import ./fake_speech { say }
 import ./main
 import ./sample_profiles { helper_json, profile_json, reader_json }
 
+pub const state_folder = "/home/ann/.local/state/safety-net"
+
+pub fn state_path() -> Path { system.any_path(state_folder) }
+
 pub type DeskState {
   settings: Map<Text, Text> = Map(),
   // Every reader and helper that has been started, in order.
@@ -214,7 +218,7 @@ fn spd_say() -> u8 {
 
 // Sends the worker half a request, and then nothing.
 fn loiter() -> u8 {
-  worker = net.connect_at("/home/ann/.local/state/safety-net/control.sock") catch _ { return 1 }
+  worker = net.connect_at("{state_path()}/control.sock") catch _ { return 1 }
   worker.add(`"conf`) catch _ { return 1 }
   _ = tasks.sleep(forever)
   0
@@ -222,7 +226,7 @@ fn loiter() -> u8 {
 
 // Holds the programs' lock for a while, as one of a killed worker's does if it's slow to die.
 fn linger() -> u8 {
-  _lock = io.lock("/home/ann/.local/state/safety-net/programs.lock") catch _ { return 1 }
+  _lock = io.lock("{state_path()}/programs.lock") catch _ { return 1 }
   _ = tasks.sleep(8s)
   0
 }
@@ -351,14 +355,17 @@ pub fn starts_of(name: Str) -> Int { Desk.starts().count(started => started == n
 
 pub fn status() -> Text { run_command("status").stdout }
 
-pub fn log() -> Text {
-  scenarios.read_file("/home/ann/.local/state/safety-net/log.txt") else ""
+pub fn log() -> Text { scenarios.read_file("{state_folder}/log.txt") else "" }
+
+// Returns the log's lines without their times.
+pub fn log_entries() -> List<Text> {
+  text = log()
+  text.lines().map(line => copy (line.cut(' ').1 else panic("a line begins with its time")))
 }
 
-// Returns the log without its times, and without the lines that have a random phrase.
+// Returns the log's entries, except those that have a random phrase.
 pub fn story() -> List<Text> {
-  lines = log().lines().filter(line => not line.contains("Speech check"))
-  lines.map(line => copy (line.cut(' ').1 else panic("a line begins with its time")))
+  log_entries().filter(entry => not entry.contains("Speech check"))
 }
 
 // Puts a profile on trial. The first of its programs is the reader, and `settings` is JSON.
@@ -380,7 +387,7 @@ pub fn trust(name: Str, programs: [Str], settings: Str = "\{}") {
 pub fn write_earlier_state(programs: [Text]) {
   trusted = profile_json("daily", programs, "\{}")
   saved = `{"trusted":` + trusted + `,"originals":{},"undo":{}}`
-  write_file("/home/ann/.local/state/safety-net/state.json", saved)
+  write_file("{state_folder}/state.json", saved)
 }
 
 pub const daily_settings = "/rate=60 /theme='light'"

@@ -3,7 +3,8 @@ import io
 import tasks
 import server/scenarios { CommandResult, main_host, run_command, start_command, wait }
 import ./fake_desktop {
-  Desk, DeskState, on_desktop, settings, start_worker, status, switch, with_daily,
+  Desk, DeskState, on_desktop, settings, start_worker, state_folder, state_path, status, switch,
+  with_daily,
 }
 import ./fake_speech { Loudspeaker, Voice }
 
@@ -14,7 +15,7 @@ const run = "run --speech-socket speechd.sock"
 type Loss = nothing | moved | deleted | emptied | lock_deleted | parent_deleted
 
 fn lose_folder(loss: Loss) {
-  folder: Path = "/home/ann/.local/state/safety-net"
+  folder = state_path()
   match loss {
     :nothing => {}
     :moved => {
@@ -30,7 +31,7 @@ fn lose_folder(loss: Loss) {
 
 table Spelling | option: Str {
   usual        | ""
-  named        | "--state /home/ann/.local/state/safety-net"
+  named        | "--state {state_folder}"
   padded       | "--state /home/ann//.local/./state/safety-net/"
 }
 

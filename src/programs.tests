@@ -3,15 +3,13 @@ import tasks
 import server/scenarios { CommandResult, run_command }
 import ./backlog { Backlog, Connections }
 import ./capture { Streams }
-import ./folder { Folder }
-import ./listener { Clients, Listener }
 import ./privacy { Runs }
 import ./profile { Program }
 import ./relay { Ear, Hearing }
-import ./speech { Service }
+import ./relay_helpers { beside_relay, relay_folder }
 
 with scenarios, Capture = Streams.new(), Privacy = Runs.new()
-with Backlog = Connections.new(Folder { path: "." }), Ear = Hearing.new()
+with Backlog = Connections.new(relay_folder()), Ear = Hearing.new()
 
 fn reader(name: Name) -> PlacedProgram {
   program = Program { name, command: [name], claims_speech: true, say: ["tell", "\{phrase}"] }
@@ -22,7 +20,7 @@ fn zoom(file: Text) -> PlacedProgram {
   PlacedProgram { program: Program { name: "zoom", command: [file] }, folder: "/" }
 }
 
-fn take_over() -> Tracker { survivors.take_over(Folder { path: "." }, "/state") }
+fn take_over() -> Tracker { survivors.take_over(relay_folder(), "/state") }
 
 fn launch(other_readers: [Text] = []) -> Launch {
   Launch { relay_address: "unix_socket:relay", other_readers, error_lines: 2 }
@@ -40,25 +38,13 @@ fn on_machine(steps: concurrent fn() -> u8) {
   })
 }
 
-fn passes<E>(steps: fn() fails E) -> u8 {
-  socket = Listener.open(Folder { path: "." }, "speech.sock") catch _ { return 1 }
-  with Clients = listener.new_queue() {
-    tasks.cancel_when(steps, () => {
-      _ = tasks.race(
-        () => capture.serve(on_end: run => privacy.end_run(run)),
-        () => socket.serve(),
-        () => relay.serve(Service { socket: "speechd.sock" }),
-      )
-    }) catch _ {
-      return 1
-    }
-  }
-
-  0
+// Returns an exit code, as `beside_relay` does. Programs also need their pipes to be read.
+fn beside_capture<E>(steps: fn() fails E) -> u8 {
+  beside_relay(() => tasks.cancel_when(steps, () => capture.serve(run => privacy.end_run(run))))
 }
 
 test "a second reader has to wait until the first is stopped, even a frozen one" {
-  on_machine(() => passes(() => {
+  on_machine(() => beside_capture(() => {
     tracker = take_over()
     var programs = Programs.new(launch(), tracker)
     programs.start(reader("frozen"), trusted: none)
@@ -76,7 +62,7 @@ test "a second reader has to wait until the first is stopped, even a frozen one"
 }
 
 test "no reader starts beside one that the desktop started" {
-  on_machine(() => passes(() => {
+  on_machine(() => beside_capture(() => {
     tracker = take_over()
     var programs = Programs.new(launch(["orca"]), tracker)
     expect programs.start(reader("steady"), trusted: none) fails e
@@ -86,7 +72,7 @@ test "no reader starts beside one that the desktop started" {
 }
 
 test "a program that ends by itself is noticed" {
-  on_machine(() => passes(() => {
+  on_machine(() => beside_capture(() => {
     tracker = take_over()
     var programs = Programs.new(launch(), tracker)
     programs.start(reader("steady"), trusted: none)
@@ -99,7 +85,7 @@ test "a program that ends by itself is noticed" {
 }
 
 test "a program's last lines come with its exit, and its pipe is forgotten" {
-  on_machine(() => passes(() => {
+  on_machine(() => beside_capture(() => {
     tracker = take_over()
     var programs = Programs.new(launch(), tracker)
     programs.start(zoom("broken"), trusted: none)
@@ -112,7 +98,7 @@ test "a program's last lines come with its exit, and its pipe is forgotten" {
 
 test "speech during a program's run leaves its lines out, and earlier speech doesn't" {
   has_speech = each(true, false)
-  on_machine(() => passes(() => {
+  on_machine(() => beside_capture(() => {
     tracker = take_over()
     var programs = Programs.new(launch(), tracker)
     Privacy.note_speech()

@@ -2,18 +2,15 @@ import exec { Script }
 import server/scenarios { CommandResult, run_command, start_command }
 import ./backlog { Connections }
 import ./fake_speech { Loudspeaker, Voice, say, was_spoken }
-import ./folder { Folder }
-import ./listener { Clients, Listener }
 import ./privacy { Runs }
+import ./relay_helpers { beside_relay, relay_folder, service }
 
 with scenarios,
   Loudspeaker = Voice.new(),
-  Backlog = Connections.new(Folder { path: "." }),
+  Backlog = Connections.new(relay_folder()),
   Privacy = Runs.new()
 
-fn service() -> Service { Service { socket: "speechd.sock" } }
-
-// Runs the steps beside the relay, as a program on a machine that has a speech service.
+// Runs the steps as a program on a machine that has a speech service.
 fn on_machine(steps: concurrent fn() -> u8) {
   scenarios.run(steps, autostart: false, other_programs: _ => fake_speech.serve(), () => {
     Exec.register("speech-dispatcher", Script {})
@@ -22,28 +19,14 @@ fn on_machine(steps: concurrent fn() -> u8) {
   })
 }
 
-fn beside_relay<E>(steps: fn() fails E) -> u8 {
-  socket = Listener.open(Folder { path: "." }, "relay.sock") catch _ { return 1 }
-  with Clients = listener.new_queue() {
-    tasks.cancel_when(
-      steps,
-      () => tasks.cancel_when(() => serve(service()), () => socket.serve()),
-    ) catch _ {
-      return 1
-    }
-  }
-
-  0
-}
-
 test "only the awaited phrase counts, when several clients speak at once" with Ear = Hearing.new() {
   on_machine(() => beside_relay(() => {
     Ear.listen_for(["red", "fox"])
-    answers = tasks.map_index(3, index => say("relay.sock", "red herring {index}"))
+    answers = tasks.map_index(3, index => say("speech.sock", "red herring {index}"))
     expect answers.all(answer => answer == "225 OK MESSAGE QUEUED") and was_spoken("herring 2")
     expect Ear.phrase_id() is none
 
-    _ = say("relay.sock", "Notification: Red, fox.")
+    _ = say("speech.sock", "Notification: Red, fox.")
     expect Ear.phrase_id() == "4"
   }))
 }
@@ -56,7 +39,7 @@ test "a phrase that's refused, or that the reader didn't send, doesn't count"
     expect was_spoken("red fox")
 
     Loudspeaker.set_mood(:refusing)
-    expect say("relay.sock", "red fox") == "300 ERR INTERNAL"
+    expect say("speech.sock", "red fox") == "300 ERR INTERNAL"
     expect Ear.phrase_id() is none
   }))
 }
@@ -75,7 +58,7 @@ fn send_all(socket: Path, requests: Str) -> Text {
 test "a reader that has finished sending is still heard and answered" with Ear = Hearing.new() {
   on_machine(() => beside_relay(() => {
     Ear.listen_for(["red", "fox"])
-    expect send_all("relay.sock", "SPEAK\r\nred fox\r\n.\r\n").ends_with("MESSAGE QUEUED\r\n")
+    expect send_all("speech.sock", "SPEAK\r\nred fox\r\n.\r\n").ends_with("MESSAGE QUEUED\r\n")
     expect Ear.phrase_id() == "1"
   }))
 }
@@ -97,7 +80,7 @@ fn converse(socket: Path, requests: [Request]) -> (List<Text>, List<Text>) {
 test "a reader gets the same from the relay as from the service itself" (requests: List<Request>)
     with Ear = Hearing.new() {
   on_machine(() => beside_relay(() => {
-    expect converse("relay.sock", requests) == converse("speechd.sock", requests)
+    expect converse("speech.sock", requests) == converse("speechd.sock", requests)
   }))
 }
 

@@ -6,8 +6,8 @@ import server/scenarios {
 }
 import ./fake_desktop {
   Desk, DeskState, is_back_on_daily, kill_reader, kill_worker, log, move_to, on_desktop, recover,
-  settings, start_worker, starts_of, status, story, switch, trust, with_daily, write_earlier_state,
-  write_profile,
+  settings, start_worker, starts_of, state_folder, status, story, switch, trust, with_daily,
+  write_earlier_state, write_profile,
 }
 import ./fake_speech { Loudspeaker, Voice, was_spoken }
 import ./sample_profiles { helper_json, reader_json }
@@ -257,7 +257,7 @@ test "a revert on a full disk fails, and one on a stalled disk warns and is save
     revert = start_command("revert next")
     wait(3s)
     is_full = each(true, false)
-    set_disk_fault(if is_full { :full } else { :stalled("/home/ann/.local/state/safety-net") })
+    set_disk_fault(if is_full { :full } else { :stalled(state_folder) })
     Desk.set_frozen(false)
     expect revert.wait_for_exit(30s) == 1
     expect revert.stdout().contains(if is_full { "No earlier" } else { "a restart may undo that" })

@@ -4,13 +4,11 @@ import io
 import system
 import server/scenarios { HostProcess, main_host, start_command, wait }
 import ./fake_desktop {
-  Desk, DeskState, is_back_on_daily, kill_worker, start_worker, switch, with_daily,
+  Desk, DeskState, is_back_on_daily, kill_worker, start_worker, state_folder, switch, with_daily,
 }
 import ./fake_speech { Loudspeaker, Voice }
 
 with scenarios, Loudspeaker = Voice.new(), Desk = DeskState.new()
-
-const state_folder = "/home/ann/.local/state/safety-net"
 
 type Starter = this_worker | other_worker | tester
 

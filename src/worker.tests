@@ -8,8 +8,8 @@ import server/scenarios {
 }
 import ./fake_desktop {
   Desk, DeskState, daily_settings, exists, is_back_on_daily, kill_worker, log, move_to, on_desktop,
-  recover, remove, settings, start_worker, starts_of, status, story, switch, with_daily,
-  write_earlier_state, write_profile,
+  recover, remove, settings, start_worker, starts_of, state_folder, state_path, status, story,
+  switch, with_daily, write_earlier_state, write_profile,
 }
 import ./fake_speech { Loudspeaker, Voice, was_spoken }
 import ./sample_profiles { helper_json, profile_json, reader_json }
@@ -23,7 +23,7 @@ test "the worker answers until it's told to stop" {
     expect status() == """
       Trusted profile: none yet.
       Running: nothing.
-      Log: /home/ann/.local/state/safety-net/log.txt
+      Log: {state_folder}/log.txt
 
       """
 
@@ -64,7 +64,7 @@ test "a request from another user, or an unknown one, gets no answer and changes
 
 test "a damaged state stops the worker from starting" {
   on_desktop(() => {
-    write_file("/home/ann/.local/state/safety-net/state.json", "\{")
+    write_file("{state_folder}/state.json", "\{")
     expect run_command("run --speech-socket speechd.sock").stderr.contains("can't start")
     expect was_spoken("the worker can't start")
   })
@@ -689,7 +689,7 @@ test "a trial that was undone after a crash or on a full disk isn't undone again
 test "a disk that stalls only delays the trusted reader" {
   with_daily(_ => {
     _ = switch("next", ["odilia"], bold)
-    set_disk_fault(:stalled("/home/ann/.local/state/safety-net"))
+    set_disk_fault(:stalled(state_folder))
     _ = start_command("back")
     wait(20s)
     expect starts_of("orca") == 2 and settings() == daily_settings
@@ -700,7 +700,7 @@ test "a disk that stalls only delays the trusted reader" {
 test "a confirmation on a stalled disk keeps the profile, warns, and is saved later" {
   with_daily(worker => {
     _ = switch("next", ["odilia"], bold)
-    set_disk_fault(:stalled("/home/ann/.local/state/safety-net"))
+    set_disk_fault(:stalled(state_folder))
     confirm = start_command("confirm")
     expect confirm.wait_for_exit(30s) == 1 and confirm.stdout().contains("a restart may undo that")
 
@@ -822,7 +822,7 @@ test "a profile that's trusted despite a failed save is saved once the disk is b
       set_disk_fault(:error_after(5), checks_next_run: false)
     } else {
       // A file that can't be read back doesn't show whether the save reached it.
-      write_file("/home/ann/.local/state/safety-net/state.json", "\{")
+      write_file("{state_folder}/state.json", "\{")
       set_disk_fault(:full)
     }
 
@@ -1090,9 +1090,9 @@ test "a deleted socket is back in 5 seconds and costs nothing, whatever the work
 
     for (loss, pause) in losses {
       wait(100ms + 10ms * Int(pause))
-      for name in loss.sockets { remove("/home/ann/.local/state/safety-net/{name}") }
+      for name in loss.sockets { remove("{state_path()}/{name}") }
       wait(5s)
-      for name in loss.sockets { expect exists("/home/ann/.local/state/safety-net/{name}") }
+      for name in loss.sockets { expect exists("{state_path()}/{name}") }
     }
 
     Desk.set_tool_stuck(false)
