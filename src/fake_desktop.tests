@@ -409,3 +409,13 @@ pub fn is_back_on_daily() -> Bool {
     and lines[1] is "Running: orca, braille." | "Running: braille, orca."
     and settings() == daily_settings
 }
+
+// A trial with these changes one of daily's settings, adds one and removes one.
+pub const bold = `{"/rate":"90","/zoom":"2","/theme":null}`
+pub const bold_settings = "/rate=90 /zoom=2"
+
+// Returns whether next has replaced daily, with odilia as its only program and these settings.
+pub fn is_on_next(expected_settings: Str) -> Bool {
+  status().starts_with("Trusted profile: next.\nEarlier profiles: daily.\nRunning: odilia.\nLog")
+    and settings() == expected_settings
+}

@@ -5,9 +5,9 @@ import server/scenarios {
   wait, write_file,
 }
 import ./fake_desktop {
-  Desk, DeskState, is_back_on_daily, kill_reader, kill_worker, log, move_to, on_desktop, recover,
-  settings, start_worker, starts_of, state_folder, status, story, switch, trust, with_daily,
-  write_earlier_state, write_profile,
+  Desk, DeskState, is_back_on_daily, is_on_next, kill_reader, kill_worker, log, move_to, on_desktop,
+  recover, settings, start_worker, starts_of, state_folder, status, story, switch, trust,
+  with_daily, write_earlier_state, write_profile,
 }
 import ./fake_speech { Loudspeaker, Voice, was_spoken }
 import ./sample_profiles { helper_json, reader_json }
@@ -278,18 +278,15 @@ fn with_next(options: Str = "", scene: fn(HostProcess)) {
   })
 }
 
-fn is_on_next() -> Bool {
-  status().starts_with("Trusted profile: next.\nEarlier profiles: daily.\nRunning: odilia.\nLog")
-    and settings() == "/rate=90 /theme='light' /zoom=2"
-}
+const next_settings = "/rate=90 /theme='light' /zoom=2"
 
 test "whatever fails, a revert leaves all of one profile or all of the other" {
   set_time_limit(300s)
   with_next(worker => {
     result = simulate(() => run_command("revert"))
     recover(worker)
-    if result.stdout.contains("No earlier profile worked.") { expect is_on_next() }
-    if result.exit_code == 0 or not is_on_next() { expect is_back_on_daily() }
+    if result.stdout.contains("No earlier profile worked.") { expect is_on_next(next_settings) }
+    if result.exit_code == 0 or not is_on_next(next_settings) { expect is_back_on_daily() }
   })
 }
 
@@ -301,7 +298,7 @@ test "when revert races with back or a switch, its answer says what's trusted" {
       tasks.all(() => run_command("revert"), () => run_command(rival))
     })
 
-    expect if revert.exit_code == 0 { is_back_on_daily() } else { is_on_next() }
+    expect if revert.exit_code == 0 { is_back_on_daily() } else { is_on_next(next_settings) }
   })
 }
 
@@ -386,7 +383,7 @@ test "a reader that speaks, and is killed every two minutes, is only ever restar
       wait(2m)
     }
 
-    expect is_on_next() and starts_of("odilia") == 6 and reverts_begun() == 0
+    expect is_on_next(next_settings) and starts_of("odilia") == 6 and reverts_begun() == 0
   })
 }
 
@@ -397,7 +394,7 @@ test "nothing counts while the desktop's own reader runs" {
     wait(2m)
     remove_file("/proc/77/status")
     wait(10s)
-    expect is_on_next() and reverts_begun() == 0
+    expect is_on_next(next_settings) and reverts_begun() == 0
   })
 }
 
@@ -461,7 +458,7 @@ test "a speech service that refuses or hangs for a while costs no profile, whene
     expect reverts_begun() > 0 and not status().contains("on trial")
     Loudspeaker.set_mood(:working)
     wait(15m)
-    expect is_on_next()
+    expect is_on_next(next_settings)
   })
 }
 

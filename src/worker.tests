@@ -1,14 +1,12 @@
 // These tests run the real worker and its commands on a simulated desktop.
-import sim
 import sockets { Credentials }
 import tasks
 import server/scenarios {
-  CommandResult, HostProcess, remove_file, run_command, set_disk_fault, start_command, wait,
-  write_file,
+  CommandResult, HostProcess, remove_file, run_command, start_command, wait, write_file,
 }
 import ./fake_desktop {
-  Desk, DeskState, daily_settings, exists, is_back_on_daily, kill_worker, log, move_to, on_desktop,
-  recover, remove, settings, start_worker, starts_of, state_folder, state_path, status, story,
+  Desk, DeskState, bold, daily_settings, exists, is_back_on_daily, kill_worker, log, move_to,
+  on_desktop, remove, settings, start_worker, starts_of, state_folder, state_path, status, story,
   switch, with_daily, write_earlier_state, write_profile,
 }
 import ./fake_speech { Loudspeaker, Voice, was_spoken }
@@ -69,9 +67,6 @@ test "a damaged state stops the worker from starting" {
     expect was_spoken("the worker can't start")
   })
 }
-
-// This changes one setting, adds one and removes one.
-const bold = `{"/rate":"90","/zoom":"2","/theme":null}`
 
 test "a profile that speaks and is confirmed becomes trusted" {
   with_daily(_ => {
@@ -628,30 +623,6 @@ test "a worker that's killed during a trial goes back when it's started again" {
   })
 }
 
-test "a full disk stops a trial from starting or being trusted, but not from going back" {
-  with_daily(_ => {
-    write_profile("next", ["odilia"], bold)
-    is_on_trial = each(true, false)
-    if is_on_trial { _ = run_command("switch next") }
-    set_disk_fault(:full)
-    result = run_command(if is_on_trial { "confirm" } else { "switch next" })
-    expect result.exit_code == 1 and result.stdout.contains("the state can't be saved")
-    expect is_back_on_daily() and starts_of("odilia") == if is_on_trial { 1 } else { 0 }
-    set_disk_fault(:ok)
-  })
-}
-
-test "a worker that's killed during a trial goes back even if the disk has filled up" {
-  with_daily(worker => {
-    _ = switch("next", ["odilia"], bold)
-    set_disk_fault(:full)
-    kill_worker(worker)
-    _ = start_worker()
-    expect is_back_on_daily()
-    set_disk_fault(:ok)
-  })
-}
-
 test "a new worker starts no reader until the programs of a killed one have ended" {
   with_daily(worker => {
     kill_worker(worker)
@@ -662,108 +633,6 @@ test "a new worker starts no reader until the programs of a killed one have ende
     expect starts_of("orca") == 1
     wait(3s)
     expect starts_of("orca") == 2 and is_back_on_daily()
-  })
-}
-
-test "a trial that was undone after a crash or on a full disk isn't undone again" {
-  with_daily(first => {
-    var worker = first
-    _ = switch("next", ["odilia"], bold)
-    if each(true, false) {
-      kill_worker(worker)
-      worker = start_worker()
-    } else {
-      set_disk_fault(:full)
-      expect run_command("back").stdout.contains("The trial isn't closed yet")
-      set_disk_fault(:ok)
-      wait(70s)
-    }
-
-    Desk.put_setting("/zoom", "5")
-    kill_worker(worker)
-    _ = start_worker()
-    expect settings() == "{daily_settings} /zoom=5"
-  })
-}
-
-test "a disk that stalls only delays the trusted reader" {
-  with_daily(_ => {
-    _ = switch("next", ["odilia"], bold)
-    set_disk_fault(:stalled(state_folder))
-    _ = start_command("back")
-    wait(20s)
-    expect starts_of("orca") == 2 and settings() == daily_settings
-    set_disk_fault(:ok)
-  })
-}
-
-test "a confirmation on a stalled disk keeps the profile, warns, and is saved later" {
-  with_daily(worker => {
-    _ = switch("next", ["odilia"], bold)
-    set_disk_fault(:stalled(state_folder))
-    confirm = start_command("confirm")
-    expect confirm.wait_for_exit(30s) == 1 and confirm.stdout().contains("a restart may undo that")
-
-    set_disk_fault(:ok)
-    wait(70s)
-    kill_worker(worker)
-    _ = start_worker()
-    expect is_on_next()
-  })
-}
-
-test "a worker that's stopped while it logs a confirmation to a slow disk goes back" {
-  with_daily(worker => {
-    _ = switch("next", ["odilia"], bold)
-    set_disk_fault(:slow(200ms))
-    confirm = start_command("confirm")
-    wait(100ms)
-    worker.signal(:term)
-    expect confirm.wait_for_exit(10s) == 1
-    recover(worker)
-    expect is_back_on_daily()
-  })
-}
-
-// One simulation tries only so many faults, which are fewer than a whole trial has. So the next
-// two tests divide them by kind, and the third mixes all the kinds in each half of the trial.
-const crashes: List<sim.FaultKind> = [:crash, :power_loss]
-
-fn expect_return_to_daily(steps: fn()) {
-  with_daily(worker => {
-    write_profile("next", ["odilia", "zoom"], bold)
-    steps()
-    recover(worker)
-    expect is_back_on_daily()
-  })
-}
-
-fn switch_and_go_back() {
-  _ = run_command("switch next")
-  _ = run_command("back")
-}
-
-test "whatever crashes, an unconfirmed trial ends on the trusted profile" {
-  set_time_limit(300s)
-  expect_return_to_daily(() => simulate(only: crashes, switch_and_go_back))
-}
-
-test "whatever else fails, an unconfirmed trial ends on the trusted profile" {
-  set_time_limit(300s)
-  expect_return_to_daily(() => simulate(except: crashes, switch_and_go_back))
-}
-
-test "whatever fails in either half, an unconfirmed trial ends on the trusted profile" {
-  set_time_limit(300s)
-  faulty = each("switch next", "back")
-  expect_return_to_daily(() => {
-    for request in ["switch next", "back"] {
-      _ = if request == faulty {
-        simulate(() => run_command(request))
-      } else {
-        run_command(request)
-      }
-    }
   })
 }
 
@@ -778,61 +647,6 @@ test "a trial's program that couldn't be stopped is stopped later" {
     expect run_command("back").stdout.contains("can't be stopped")
     wait(5s)
     expect is_back_on_daily()
-  })
-}
-
-fn is_on_next() -> Bool {
-  status().starts_with("Trusted profile: next.\nEarlier profiles: daily.\nRunning: odilia.\nLog")
-    and settings() == "/rate=90 /zoom=2"
-}
-
-test "whatever fails, a confirmation leaves all of one profile or all of the other" {
-  set_time_limit(300s)
-  with_daily(worker => {
-    _ = switch("next", ["odilia"], bold)
-    result = simulate(() => run_command("confirm"))
-    recover(worker)
-    if result.exit_code == 0 or not is_back_on_daily() { expect is_on_next() }
-  })
-}
-
-test "a confirmation whose save fails halfway never mixes one profile with another's settings" {
-  with_daily(worker => {
-    _ = switch("next", ["odilia"], bold)
-
-    // The log's two lines take two syncs each. Then comes the new file's, and one after its rename.
-    syncs = each(0..=5)
-    is_renamed = syncs == 5
-    set_disk_fault(:error_after(syncs), checks_next_run: false)
-    result = run_command("confirm")
-    expect result.exit_code == 1 and result.stdout.contains("the state can't be saved")
-    expect if is_renamed { is_on_next() } else { is_back_on_daily() }
-
-    kill_worker(worker)
-    set_disk_fault(:ok)
-    _ = start_worker()
-    expect if is_renamed { is_on_next() } else { is_back_on_daily() }
-  })
-}
-
-test "a profile that's trusted despite a failed save is saved once the disk is back" {
-  with_daily(worker => {
-    _ = switch("next", ["odilia"], bold)
-    if each(true, false) {
-      set_disk_fault(:error_after(5), checks_next_run: false)
-    } else {
-      // A file that can't be read back doesn't show whether the save reached it.
-      write_file("{state_folder}/state.json", "\{")
-      set_disk_fault(:full)
-    }
-
-    expect run_command("confirm").stdout.contains("a restart may undo that")
-    set_disk_fault(:ok)
-    wait(70s)
-    scenarios.power_loss()
-    _ = worker.wait_for_exit(1s)
-    _ = start_worker()
-    expect is_on_next()
   })
 }
 

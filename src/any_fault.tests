@@ -1,0 +1,62 @@
+// These tests put the real worker through a trial once for each fault that a simulation knows.
+import sim
+import server/scenarios { run_command }
+import ./fake_desktop {
+  Desk, DeskState, bold, bold_settings, is_back_on_daily, is_on_next, recover, switch, with_daily,
+  write_profile,
+}
+import ./fake_speech { Loudspeaker, Voice }
+
+with scenarios, Loudspeaker = Voice.new(), Desk = DeskState.new()
+
+// One simulation tries only so many faults, which are fewer than a whole trial has. So the next
+// two tests divide them by kind, and the third mixes all the kinds in each half of the trial.
+const crashes: List<sim.FaultKind> = [:crash, :power_loss]
+
+fn expect_return_to_daily(steps: fn()) {
+  with_daily(worker => {
+    write_profile("next", ["odilia", "zoom"], bold)
+    steps()
+    recover(worker)
+    expect is_back_on_daily()
+  })
+}
+
+fn switch_and_go_back() {
+  _ = run_command("switch next")
+  _ = run_command("back")
+}
+
+test "whatever crashes, an unconfirmed trial ends on the trusted profile" {
+  set_time_limit(300s)
+  expect_return_to_daily(() => simulate(only: crashes, switch_and_go_back))
+}
+
+test "whatever else fails, an unconfirmed trial ends on the trusted profile" {
+  set_time_limit(300s)
+  expect_return_to_daily(() => simulate(except: crashes, switch_and_go_back))
+}
+
+test "whatever fails in either half, an unconfirmed trial ends on the trusted profile" {
+  set_time_limit(300s)
+  faulty = each("switch next", "back")
+  expect_return_to_daily(() => {
+    for request in ["switch next", "back"] {
+      _ = if request == faulty {
+        simulate(() => run_command(request))
+      } else {
+        run_command(request)
+      }
+    }
+  })
+}
+
+test "whatever fails, a confirmation leaves all of one profile or all of the other" {
+  set_time_limit(300s)
+  with_daily(worker => {
+    _ = switch("next", ["odilia"], bold)
+    result = simulate(() => run_command("confirm"))
+    recover(worker)
+    if result.exit_code == 0 or not is_back_on_daily() { expect is_on_next(bold_settings) }
+  })
+}
