@@ -1,11 +1,60 @@
 // These tests of when a confirmation counts run the real worker on a simulated desktop.
+import tasks
 import server/scenarios {
   CommandResult, HostProcess, run_command, set_disk_fault, start_command, wait,
 }
-import ./fake_desktop { Desk, DeskState, state_folder, status, with_daily, write_profile }
+import ./fake_desktop {
+  Desk, DeskState, bold, daily_settings, is_back_on_daily, settings, state_folder, status, switch,
+  with_daily, write_profile,
+}
 import ./fake_speech { Loudspeaker, Voice, was_spoken }
 
 with scenarios, Loudspeaker = Voice.new(), Desk = DeskState.new()
+
+test "a missed confirmation goes back, and a late one is refused" {
+  with_daily(_ => {
+    _ = switch("next", ["odilia", "zoom"], bold)
+    wait(29s)
+    expect status().contains("next is on trial")
+    wait(2s)
+    expect run_command("confirm")
+      == CommandResult { exit_code: 1, stdout: "No profile is on trial.\n" }
+    expect is_back_on_daily() and was_spoken("it wasn't confirmed in time")
+  })
+}
+
+test "callers that stall can't put off the end of an unconfirmed trial" {
+  with_daily(_ => {
+    _ = switch("next", ["odilia"], bold)
+    wait(29s)
+    callers = List.filled_by(10, _ => start_command("", program: "loiter"))
+    wait(2500ms)
+    expect settings() == daily_settings and was_spoken("it wasn't confirmed in time")
+    expect callers.all(caller => caller.exit_code() is none)
+  })
+}
+
+test "when confirm and back race, the answer to confirm says what's trusted" {
+  with_daily(_ => {
+    _ = switch("next", ["odilia"], bold)
+    (confirm, back) = simulate(only: [], () => {
+      tasks.all(() => run_command("confirm"), () => run_command("back"))
+    })
+
+    expect back.exit_code == 0 and is_back_on_daily() == (confirm.exit_code != 0)
+  })
+}
+
+test "a confirmation that comes before the speech check has passed isn't kept" {
+  with_daily(_ => {
+    write_profile("next", ["mute"], bold)
+    _ = start_command("switch next")
+    wait(3s)
+    expect run_command("confirm").stdout.starts_with("That doesn't count now.")
+    wait(10s)
+    expect is_back_on_daily()
+  })
+}
 
 fn expect_none_counted(confirms: [HostProcess], switch: HostProcess) {
   for confirm in confirms { expect confirm.wait_for_exit(1m) == 1 }

@@ -1,6 +1,5 @@
 // These tests start two real workers on a simulated desktop.
 import io
-import tasks
 import server/scenarios { CommandResult, main_host, run_command, start_command, wait }
 import ./fake_desktop {
   Desk, DeskState, on_desktop, settings, start_worker, state_folder, state_path, status, switch,
@@ -9,6 +8,15 @@ import ./fake_desktop {
 import ./fake_speech { Loudspeaker, Voice }
 
 with scenarios, Loudspeaker = Voice.new(), Desk = DeskState.new()
+
+test "a second worker refuses to start" {
+  on_desktop(() => {
+    _ = start_worker()
+    expect run_command("run --speech-socket speechd.sock")
+      == CommandResult { exit_code: 2, stderr: "safety-net: a worker is already running\n" }
+    expect run_command("status").exit_code == 0
+  })
+}
 
 const run = "run --speech-socket speechd.sock"
 

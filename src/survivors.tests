@@ -4,7 +4,8 @@ import io
 import system
 import server/scenarios { HostProcess, main_host, start_command, wait }
 import ./fake_desktop {
-  Desk, DeskState, is_back_on_daily, kill_worker, start_worker, state_folder, switch, with_daily,
+  Desk, DeskState, is_back_on_daily, kill_worker, start_worker, starts_of, state_folder, switch,
+  with_daily,
 }
 import ./fake_speech { Loudspeaker, Voice }
 
@@ -110,5 +111,18 @@ test "a new worker ends just what it can trace to the last one, and kills it aft
       for (process, code) in expected { expect process.exit_code() == code }
       wait(5s)
     }
+  })
+}
+
+test "a new worker starts no reader until the programs of a killed one have ended" {
+  with_daily(worker => {
+    kill_worker(worker)
+    _ = start_command("", program: "linger")
+    wait(1s)
+    _ = start_command("run --speech-socket speechd.sock")
+    wait(6s)
+    expect starts_of("orca") == 1
+    wait(3s)
+    expect starts_of("orca") == 2 and is_back_on_daily()
   })
 }

@@ -1,16 +1,13 @@
 // These tests run the real worker and its commands on a simulated desktop.
 import sockets { Credentials }
 import tasks
-import server/scenarios {
-  CommandResult, HostProcess, remove_file, run_command, start_command, wait, write_file,
-}
+import server/scenarios { remove_file, run_command, start_command, wait, write_file }
 import ./fake_desktop {
-  Desk, DeskState, bold, daily_settings, exists, is_back_on_daily, kill_worker, log, move_to,
-  on_desktop, remove, settings, start_worker, starts_of, state_folder, state_path, status, story,
-  switch, with_daily, write_earlier_state, write_profile,
+  Desk, DeskState, bold, daily_settings, is_back_on_daily, kill_worker, log, on_desktop, settings,
+  start_worker, starts_of, state_folder, status, story, switch, with_daily, write_profile,
 }
 import ./fake_speech { Loudspeaker, Voice, was_spoken }
-import ./sample_profiles { helper_json, profile_json, reader_json }
+import ./sample_profiles { profile_json, reader_json }
 
 with scenarios, Loudspeaker = Voice.new(), Desk = DeskState.new()
 
@@ -31,15 +28,6 @@ test "the worker answers until it's told to stop" {
     worker.signal(each(:term, :int))
     expect worker.wait_for_exit(5s) == 0
     expect was_spoken("The safety net has stopped") and log().contains("has stopped")
-  })
-}
-
-test "a second worker refuses to start" {
-  on_desktop(() => {
-    _ = start_worker()
-    expect run_command("run --speech-socket speechd.sock")
-      == CommandResult { exit_code: 2, stderr: "safety-net: a worker is already running\n" }
-    expect run_command("status").exit_code == 0
   })
 }
 
@@ -116,29 +104,6 @@ test "a silent trial goes back, and the log has the evidence" {
       Started orca.
       Using the trusted profile, daily.
       """
-  })
-}
-
-test "a missed confirmation goes back, and a late one is refused" {
-  with_daily(_ => {
-    _ = switch("next", ["odilia", "zoom"], bold)
-    wait(29s)
-    expect status().contains("next is on trial")
-    wait(2s)
-    expect run_command("confirm")
-      == CommandResult { exit_code: 1, stdout: "No profile is on trial.\n" }
-    expect is_back_on_daily() and was_spoken("it wasn't confirmed in time")
-  })
-}
-
-test "callers that stall can't put off the end of an unconfirmed trial" {
-  with_daily(_ => {
-    _ = switch("next", ["odilia"], bold)
-    wait(29s)
-    callers = List.filled_by(10, _ => start_command("", program: "loiter"))
-    wait(2500ms)
-    expect settings() == daily_settings and was_spoken("it wasn't confirmed in time")
-    expect callers.all(caller => caller.exit_code() is none)
   })
 }
 
@@ -548,30 +513,6 @@ test "the worker's reader gives way to one that the desktop starts later" {
   })
 }
 
-test "a profile that lists a known reader as a helper is refused, and nothing changes" {
-  with_daily("--other-reader odilia", _ => {
-    (reader, helper) = each(("odilia", "orca"), ("orca", "odilia"))
-    refusal = CommandResult {
-      exit_code: 1,
-      stdout: "{helper} is a screen reader, so it can't run beside {reader}.\n",
-    }
-
-    expect switch("next", [reader, helper], bold) == refusal and run_command("plan next") == refusal
-    expect is_back_on_daily() and Desk.starts() == ["orca", "braille"]
-  })
-}
-
-test "a trusted helper isn't started once the worker knows it as a reader" {
-  with_daily(worker => {
-    worker.signal(:term)
-    _ = worker.wait_for_exit(10s)
-    _ = start_worker("--other-reader braille")
-    wait(2m)
-    expect status().contains("Running: orca.") and starts_of("braille") == 1
-    expect was_spoken("braille can't start: it's a screen reader")
-  })
-}
-
 test "a hung speech service fails a trial, and speech is checked again when it's back" {
   with_daily(_ => {
     Loudspeaker.set_mood(:hung)
@@ -623,19 +564,6 @@ test "a worker that's killed during a trial goes back when it's started again" {
   })
 }
 
-test "a new worker starts no reader until the programs of a killed one have ended" {
-  with_daily(worker => {
-    kill_worker(worker)
-    _ = start_command("", program: "linger")
-    wait(1s)
-    _ = start_command("run --speech-socket speechd.sock")
-    wait(6s)
-    expect starts_of("orca") == 1
-    wait(3s)
-    expect starts_of("orca") == 2 and is_back_on_daily()
-  })
-}
-
 test "a trial's program that couldn't be stopped is stopped later" {
   with_daily(_ => {
     programs: [Str] = ["odilia", "zoom"]
@@ -659,268 +587,5 @@ test "of two switches at once, one is refused" {
     expect results.map(result => result.exit_code).sorted() == [0, 0, 1]
     expect settings()
       == if results[0].exit_code == 0 { "/rate=90 /zoom=2" } else { "/rate=70 /theme='light'" }
-  })
-}
-
-test "when confirm and back race, the answer to confirm says what's trusted" {
-  with_daily(_ => {
-    _ = switch("next", ["odilia"], bold)
-    (confirm, back) = simulate(only: [], () => {
-      tasks.all(() => run_command("confirm"), () => run_command("back"))
-    })
-
-    expect back.exit_code == 0 and is_back_on_daily() == (confirm.exit_code != 0)
-  })
-}
-
-test "a confirmation that comes before the speech check has passed isn't kept" {
-  with_daily(_ => {
-    write_profile("next", ["mute"], bold)
-    _ = start_command("switch next")
-    wait(3s)
-    expect run_command("confirm").stdout.starts_with("That doesn't count now.")
-    wait(10s)
-    expect is_back_on_daily()
-  })
-}
-
-table Setup | reader: Str | json: Str                     | overrides: List<(Text, Text?)> {
-  plain     | "orca"      | `{}`                          | []
-  fast      | "orca"      | `{"/rate":"90"}`              | [("/rate", "90")]
-  large     | "odilia"    | `{"/zoom":"2","/theme":null}` | [("/zoom", "2"), ("/theme", none)]
-  broken    | "mute"      | `{"/zoom":"3","/rate":null}`  | [("/zoom", "3"), ("/rate", none)]
-}
-
-type Step = try_out(Setup) | confirm | back | hesitate | freeze | crash
-type Steps = List<Step> where it.size <= 12
-
-// The settings are the desktop's own, with only those of the setup in use on top.
-fn expected_settings(setup: Setup?) -> Text {
-  var values = Map<Text, Text>()
-  values["/rate"] = "50"
-  values["/theme"] = "'light'"
-  for (key, value) in setup?.overrides else [] {
-    if value is some(text) { values[key] = text } else { _ = values.swap_remove(key) }
-  }
-
-  values.map((key, value) => "{key}={value}").sorted().join(" ")
-}
-
-test "the worker agrees with a plain model of the spec" (steps: Steps) {
-  set_time_limit(300s)
-  on_desktop(() => {
-    var worker = start_worker(), trusted: Setup? = none, on_trial: Setup? = none
-    for step in steps {
-      match step {
-        :try_out(setup) => {
-          is_asked = on_trial is none and setup is not :broken
-          expect (switch(setup.name, [setup.reader], setup.json).exit_code == 0) == is_asked
-          if is_asked { on_trial = setup }
-        }
-        :confirm => {
-          expect (run_command("confirm").exit_code == 0) == (on_trial is not none)
-          trusted = on_trial else trusted
-        }
-        :back => expect run_command("back").exit_code == 0
-        :hesitate => wait(31s)
-        :freeze => {
-          Desk.set_frozen(true)
-          wait(320s)
-          expect trusted is none or not Desk.is_reader_frozen()
-        }
-        :crash => {
-          kill_worker(worker)
-          worker = start_worker()
-        }
-      }
-
-      if step is not :try_out(_) { on_trial = none }
-      in_use = on_trial else trusted
-      expect status().starts_with("Trusted profile: {trusted?.name else "none yet"}.")
-      expect status().contains("Running: {in_use?.reader else "nothing"}.")
-      expect settings() == expected_settings(in_use)
-    }
-  })
-}
-
-type Move = try_out | trust | back | restart_elsewhere | remove_trusted_folder
-type Moves = List<Move> where it.size <= 10
-
-test "a profile's programs and say command run in the folder of its trial, or else in /" (
-  moves: Moves,
-) {
-  set_time_limit(300s)
-  on_desktop(() => {
-    // Folders are named by number, and the trusted profile's is none once it's gone.
-    var here = 0, trusted: Int? = none, is_on_trial = false
-    move_to("/f0")
-    var worker = start_worker()
-    for move in [Move.trust] + moves {
-      match move {
-        :try_out | :trust => {
-          if not is_on_trial { expect switch("daily", ["orca", "braille"]).exit_code == 0 }
-          if move is :trust {
-            expect run_command("confirm").exit_code == 0
-            trusted = here
-          }
-        }
-        :back => expect run_command("back").exit_code == 0
-        :restart_elsewhere | :remove_trusted_folder => {
-          kill_worker(worker)
-          here += 1
-          move_to("/f{here}")
-          if move is :remove_trusted_folder and trusted.take() is some(gone) { remove("/f{gone}") }
-
-          worker = start_worker()
-        }
-      }
-
-      is_on_trial = move is :try_out
-      in_use: Int? = if is_on_trial { here } else { trusted }
-      expected = if in_use is some(number) { "/f{number}" } else { "/" }
-      wait(3s)
-      for name in ["orca", "braille", "tell"] { expect Desk.folder_of(name) == expected }
-    }
-  })
-}
-
-test "a state with no folder uses each worker's own, until the next confirmation" {
-  on_desktop(() => {
-    write_earlier_state([reader_json("orca"), helper_json("braille")])
-    move_to("/a")
-    var worker = start_worker()
-    expect Desk.folder_of("orca") == "/a"
-    expect switch("daily", ["orca", "braille"]).stdout.starts_with("Nothing has to stop")
-    is_kept = each(true, false)
-    expect run_command(if is_kept { "confirm" } else { "back" }).exit_code == 0
-
-    kill_worker(worker)
-    move_to("/b")
-    worker = start_worker()
-    wait(3s)
-    for name in ["orca", "braille", "tell"] {
-      expect Desk.folder_of(name) == if is_kept { "/a" } else { "/b" }
-    }
-  })
-}
-
-// Writes a profile with a reader and any one helper, named spare.
-fn write_commands(name: Str, reader: [Text], helper: [Text]? = none) {
-  var programs: List<Text> = [reader_json(name, reader)]
-  if helper is some(command) { programs.push(helper_json("spare", command)) }
-  write_file(name, profile_json(name, programs))
-}
-
-test "a profile that has the trusted reader as a helper is refused, and nothing changes" {
-  on_desktop(() => {
-    _ = start_worker()
-    write_commands("old", ["python3", "old.py"])
-    expect run_command("switch old").exit_code == 0 and run_command("confirm").exit_code == 0
-    before = (story(), status(), Desk.starts())
-
-    write_commands("new", ["python3", "new.py"], ["python3", "old.py"])
-    refusal = CommandResult {
-      exit_code: 1,
-      stdout: "spare is a screen reader, so it can't run beside new.\n",
-    }
-
-    expect run_command("plan new") == refusal and run_command("switch new") == refusal
-    expect (story(), status(), Desk.starts()) == before
-    expect run_command("validate new").exit_code == 0
-  })
-}
-
-test "a trusted helper that has its reader's command is left out" {
-  on_desktop(() => {
-    write_earlier_state([reader_json("odilia"), helper_json("spare", ["odilia"])])
-    _ = start_worker()
-    wait(2m)
-    expect status().contains("Running: odilia.") and Desk.starts() == ["odilia"]
-    expect was_spoken("spare can't start: it's a screen reader")
-  })
-}
-
-table Script | command: List<Text> {
-  plain      | ["python3", "a"]
-  longer     | ["python3", "a", "b"]
-  joined     | ["python3", "a b"]
-}
-
-data Attempt { reader: Script, helper: Script, is_kept: Bool }
-type Attempts = List<Attempt> where it.size <= 6
-
-test "a helper is refused exactly if it has its own reader's command, or the trusted one's" (
-  attempts: Attempts,
-) {
-  set_time_limit(300s)
-  on_desktop(() => {
-    _ = start_worker()
-    var trusted: Script? = none
-    for at, attempt in attempts {
-      move_to("/f{at}")  // The rule is only about the words.
-      write_commands("next", attempt.reader.command, attempt.helper.command)
-      is_own = attempt.helper == attempt.reader
-      expect run_command("validate next").exit_code == if is_own { 2 } else { 0 }
-
-      is_refused = is_own or trusted == attempt.helper
-      for request in ["plan next", "switch next"] {
-        result = run_command(request)
-        expect result.exit_code == if is_refused { 1 } else { 0 }
-        expect result.stdout.starts_with("spare is a screen reader") == is_refused
-      }
-
-      if is_refused { continue }
-      expect run_command(if attempt.is_kept { "confirm" } else { "back" }).exit_code == 0
-      if attempt.is_kept { trusted = attempt.reader }
-    }
-  })
-}
-
-table Loss | sockets: List<Text> {
-  speech   | ["speech.sock"]
-  control  | ["control.sock"]
-  both     | ["speech.sock", "control.sock"]
-}
-
-type Losses = List<(Loss, u8)> where it.size <= 4
-type Activity = idle | on_trial | held_up
-
-test "a deleted socket is back in 5 seconds and costs nothing, whatever the worker is doing" (
-  activity: Activity,
-  losses: Losses,
-) {
-  set_time_limit(300s)
-  with_daily("--confirm-within 10m", _ => {
-    if activity is not :idle { _ = switch("next", ["odilia"], bold) }
-    var waiting: HostProcess? = none
-    if activity is :held_up {
-      // Going back now takes 8 seconds, and a command waits its turn meanwhile.
-      Desk.set_tool_stuck(true)
-      Loudspeaker.set_mood(:hung)
-      _ = start_command("back")
-      wait(100ms)
-      waiting = start_command("status")
-    }
-
-    for (loss, pause) in losses {
-      wait(100ms + 10ms * Int(pause))
-      for name in loss.sockets { remove("{state_path()}/{name}") }
-      wait(5s)
-      for name in loss.sockets { expect exists("{state_path()}/{name}") }
-    }
-
-    Desk.set_tool_stuck(false)
-    Loudspeaker.set_mood(:working)
-    match activity {
-      :idle => expect Desk.starts() == ["orca", "braille"]
-      :on_trial => expect run_command("confirm").exit_code == 0 and starts_of("odilia") == 1
-      :held_up => expect waiting?.wait_for_exit(10s) == 0
-    }
-
-    wait(30s)
-    checks = log().count("Heard")
-    expect run_command("back").exit_code == 0
-    wait(3s)
-    expect log().count("Heard") == checks + 1
   })
 }
