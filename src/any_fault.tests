@@ -1,9 +1,10 @@
-// These tests put the real worker through a trial once for each fault that a simulation knows.
+// These tests put the real worker through a trial once for each fault that a simulation knows, and
+// for the faults of the speech service, which it doesn't.
 import sim
-import server/scenarios { run_command }
+import server/scenarios { run_command, wait }
 import ./fake_desktop {
-  Desk, DeskState, bold, bold_settings, is_back_on_daily, is_on_next, recover, switch, with_daily,
-  write_profile,
+  Desk, DeskState, bold, bold_settings, is_back_on_daily, is_on_next, log, recover, switch,
+  with_daily, write_profile,
 }
 import ./fake_speech { Loudspeaker, Voice }
 
@@ -58,5 +59,25 @@ test "whatever fails, a confirmation leaves all of one profile or all of the oth
     result = simulate(() => run_command("confirm"))
     recover(worker)
     if result.exit_code == 0 or not is_back_on_daily() { expect is_on_next(bold_settings) }
+  })
+}
+
+test "a trial whose phrase the speech service refuses goes back" {
+  with_daily(_ => {
+    Loudspeaker.set_mood(:refusing)
+    expect switch("next", ["odilia"], bold).stdout.contains("it was silent")
+    expect is_back_on_daily()
+  })
+}
+
+test "a hung speech service fails a trial, and speech is checked again when it's back" {
+  with_daily(_ => {
+    Loudspeaker.set_mood(:hung)
+    expect switch("next", ["odilia"], bold).exit_code == 1
+    expect log().contains("That couldn't be spoken")
+
+    Loudspeaker.set_mood(:working)
+    wait(30s)
+    expect is_back_on_daily() and log().count("Heard") == 3
   })
 }
