@@ -10,8 +10,9 @@ import ./fake_speech { Loudspeaker, Voice }
 
 with scenarios, Loudspeaker = Voice.new(), Desk = DeskState.new()
 
-// One simulation tries only so many faults, which are fewer than a whole trial has. So the next
-// two tests divide them by kind, and the third mixes all the kinds in each half of the trial.
+// One simulation tries only so many faults, which are fewer than a whole trial has. So a trial is
+// tried both whole, with its faults divided by kind, and a half at a time, with all kinds mixed.
+// `stet test --thorough` says "Partly tested" if one of them has outgrown its simulation.
 const crashes: List<sim.FaultKind> = [:crash, :power_loss]
 
 fn expect_return_to_daily(steps: fn()) {
@@ -30,7 +31,10 @@ fn switch_and_go_back() {
 
 test "whatever crashes, an unconfirmed trial ends on the trusted profile" {
   set_time_limit(300s)
-  expect_return_to_daily(() => simulate(only: crashes, switch_and_go_back))
+
+  // Even the crashes are too many. Each of these kinds is tried when the other is left out.
+  left_out = each(sim.FaultKind.process_crash, sim.FaultKind.power_loss)
+  expect_return_to_daily(() => simulate(only: crashes, except: [left_out], switch_and_go_back))
 }
 
 test "whatever else fails, an unconfirmed trial ends on the trusted profile" {
