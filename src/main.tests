@@ -57,6 +57,39 @@ test "validate passes a helper whose command is only like the reader's" with sce
   })
 }
 
+test "validate passes settings, and a reader that isn't there yet" with scenarios {
+  reader = reader_json("mine", ["./no-such-reader"], ["tell", "--text=\{phrase}"])
+  source = profile_json("next", [reader], `{"/a/rate":"60","/a/theme":null,"/a/name":"''"}`)
+  scenarios.run(main, autostart: false, files: [("p.json", source)], () => {
+    expect run_command("validate p.json") == CommandResult { stdout: "next is a valid profile.\n" }
+  })
+}
+
+test "validate says what's wrong with a profile's programs" with scenarios {
+  reader = mine(["./reader"])
+  (programs, message): (List<Text>, Str) = each(
+    ([reader, reader_json("second", ["./other"])], "exactly"),
+    ([reader, helper_json("zoom", ["/usr/bin/orca", "--replace"])], "beside"),
+    ([reader, `{"name":"zoom","command":["zoom"],"claim_speech":true}`], "claim_speech"),
+    ([reader_json("mine", ["./reader"], ["\{phrase}", "hello"])], "argument"),
+  )
+
+  scenarios.run(main, autostart: false, () => {
+    result = validate(programs)
+    expect result.exit_code == 2 and result.stdout == "" and result.stderr.contains(message)
+  })
+}
+
+test "switch checks its profile before it looks for a worker, and confirm needs one"
+    with scenarios {
+  (request, message) = each(("switch p.json", "dconf"), ("confirm", "no worker can be reached"))
+  source = profile_json("next", [mine(["./reader"])], `{"/a/":"60"}`)
+  scenarios.run(main, autostart: false, files: [("p.json", source)], () => {
+    result = run_command("--state state {request}")
+    expect result.exit_code == 2 and result.stdout == "" and result.stderr.contains(message)
+  })
+}
+
 test "revert checks its name before it looks for a worker" with scenarios {
   (operands, message) = each(
     ("", "no worker can be reached"),
@@ -79,22 +112,38 @@ test "--revert-after takes only a whole number" with scenarios {
   })
 }
 
-test "--error-lines takes only a whole number, from 0 up" with scenarios {
-  (options, message) = each(
-    ("--error-lines many", "integer"),
-    ("--error-lines=-1", "--error-lines: must be 0 or more"),
-    ("--error-lines 0", "the worker can't start"),
-    ("--log-private-lines", "the worker can't start"),
-    ("--log-private-lines --error-lines 0", "the worker can't start"),
-    ("--log-private-lines --error-lines many", "integer"),
-    ("--error-lines 200 --revert-after 0", "the worker can't start"),
-  )
-
+// The state is damaged, so a worker whose options are accepted says that it can't start.
+fn expect_run_to_say(options: Str, message: Str) {
   scenarios.run(main, autostart: false, other_programs: _ => 1, () => {
     scenarios.write_file("state/state.json", "\{")
     result = run_command("--state state run --speech-socket speechd.sock {options}")
     expect result.exit_code == 2 and result.stdout == "" and result.stderr.contains(message)
   })
+}
+
+test "a time limit has to be more than 0" with scenarios {
+  expect_run_to_say("--confirm-within 0s", "--confirm-within: must be more than 0s")
+}
+
+test "--error-lines takes only a whole number, from 0 up" with scenarios {
+  (options, message) = each(
+    ("--error-lines many", "integer"),
+    ("--error-lines=-1", "--error-lines: must be 0 or more"),
+    ("--error-lines 0", "the worker can't start"),
+    ("--error-lines 200 --revert-after 0", "the worker can't start"),
+  )
+
+  expect_run_to_say(options, message)
+}
+
+test "--log-private-lines is a flag, and can go with --error-lines" with scenarios {
+  (options, message) = each(
+    ("--log-private-lines", "the worker can't start"),
+    ("--log-private-lines --error-lines 0", "the worker can't start"),
+    ("--log-private-lines --error-lines many", "integer"),
+  )
+
+  expect_run_to_say(options, message)
 }
 
 test "--log-private-lines is only for run" with scenarios {

@@ -101,7 +101,7 @@ data Step { by_hand: Setting?, action: Action }
 type Action = trust(Version) | revert(named: Version?, muted: Version?) | restart
 type Steps = List<Step> where it.size <= 6
 
-test "confirmations and reverts agree with a plain model of the ticket" (
+test "confirmations and reverts agree with a plain model of the confirmed trials" (
   first: [(Setting?, Version); 5],
   rest: Steps,
 ) {
