@@ -27,14 +27,48 @@ start_worker() {
   wait_for "$PROGRAM" --state "$desk/state" status
 }
 
-# profile NAME SETTINGS [HELPER]
+# profile [--name NAME] [--reader WORDS] [--say WORDS] FILE SETTINGS [HELPERS]: writes FILE.json.
+# The profile and its reader are named FILE too, unless they're given a name. WORDS, SETTINGS and
+# HELPERS are JSON without its outer brackets, and the phrase is added to the say command.
 profile() {
+  local name= reader= say='"python3", "fakes.py", "tell"'
+  while true; do
+    case $1 in
+      --name) name=$2 ;;
+      --reader) reader=$2 ;;
+      --say) say=$2 ;;
+      *) break ;;
+    esac
+    shift 2
+  done
+  name=${name:-$1}
+  if [ -z "$reader" ]; then reader="\"python3\", \"fakes.py\", \"reader\", \"$name\""; fi
   cat > "$1.json" <<END
-{"name": "$1", "settings": {$2}, "programs": [{"name": "$1", "claims_speech": true,
-  "command": ["python3", "fakes.py", "reader", "$1"],
-  "say": ["python3", "fakes.py", "tell", "{phrase}"]}${3:+, $3}]}
+{"name": "$name", "settings": {$2}, "programs": [{"name": "$name", "claims_speech": true,
+  "command": [$reader], "say": [$say, "{phrase}"]}${3:+, $3}]}
 END
 }
+
+# trust FILE
+trust() {
+  net switch "$1.json" > /dev/null
+  net confirm
+}
+
+# start_on_daily [terminal]: starts a worker, trusts daily.json, and keeps a copy of the settings.
+start_on_daily() {
+  start_worker "$@"
+  trust daily
+  cp -r settings trusted-settings
+}
+
+kill_worker() {
+  kill -KILL $worker
+  wait $worker || true
+}
+
+# kill_at_exit PID
+kill_at_exit() { background="$background $1"; }
 
 # fails_with TEXT COMMAND...
 fails_with() {
@@ -68,7 +102,10 @@ printf '#!/bin/sh\ncd "$DESK"\nexec python3 fakes.py speech-service\n' > program
 chmod +x programs/speech-dispatcher
 PATH=$PWD/programs:$PATH
 
+profile daily '"/rate": "60"'
+
+# This sleeps under a name that the worker takes for a reader's.
 export STRAY="./stray$$"
 ln -s "$(command -v sleep)" "$STRAY"
-worker= stray=
-trap 'kill $(cat service.pid terminal.pid 2> /dev/null) $worker $stray 2> /dev/null || true' EXIT
+worker= background=
+trap 'kill $(cat service.pid terminal.pid 2> /dev/null) $worker $background 2> /dev/null || true' EXIT

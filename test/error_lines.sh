@@ -18,18 +18,14 @@ logged_after() {
 peak_kb() { awk '/^VmHWM/ { print $2 }' /proc/$worker/status; }
 cpu_ticks() { awk '{ print $14 + $15 }' /proc/$worker/stat; }
 
-profile daily '"/rate": "60"'
 options=--log-private-lines
-start_worker
-net switch daily.json
-net confirm
-cp -r settings trusted-settings
+start_on_daily
 
 echo "A reader's lines are logged after its SIGSEGV, cleaned up and cut."
 full=$(printf 'é%.0s' $(seq 300))
 printf 'a\tb\r\377c\n%s\n%sé\n' "$full" "$full" > errors
 echo 'ulimit -c 0; echo hello; cat errors > /dev/stderr; kill -SEGV $$' > crash.sh
-sed 's/"python3", "fakes.py", "reader"/"sh", "crash.sh"/; s/daily/crash/g' daily.json > crash.json
+profile --reader '"sh", "crash.sh"' crash '"/rate": "60"'
 fails_with 'killed by signal 11' switch crash.json
 logged_after 'The trial of crash is over: crash was killed by signal 11.' \
   'crash printed: a b??c' "crash printed: $full" "crash printed: $full..."
@@ -68,12 +64,13 @@ for outsider in sleep yes; do
   net switch "$outsider.json" > /dev/null
   wait_for test -s held.pid
   sh -c "touch opened; exec timeout 120 $outsider 120" > "/proc/$(cat held.pid)/fd/2" &
-  stray=$!
+  holder=$!
+  kill_at_exit $holder
   wait_for test -e opened
   kill "$(cat held.pid)"
   wait_for grep -q "$outsider is over: held was killed" state/log.txt
   is_on_daily
-  kill $stray 2> /dev/null || true
+  kill $holder 2> /dev/null || true
 done
 
 echo "A program that closes its standard error doesn't keep the worker busy."
@@ -105,8 +102,7 @@ KeyError: 'swordfish'" >&2
 exit 1
 END
 )"
-net switch private.json > /dev/null
-net confirm
+trust private
 python3 fakes.py tell 'Your password is swordfish'
 seq 200000 | python3 fakes.py tell -
 wait_for grep -q '/>200000' spoken
@@ -114,11 +110,12 @@ touch crash-now
 logged_after 'braille exited with 1.' "braille's lines are left out, since they may repeat speech."
 rm crash-now
 
+profile --reader "\"python3\", \"fakes.py\", \"blurt\", \"$worker\"" blurt '"/rate": "60"'
+
 # crash_unseen REQUEST ENTRY: a reader sends many commands and that, and ends, while the worker sleeps.
 crash_unseen() {
   rm state/log.txt
   printf '%s\r\n' "$1" > request
-  sed "s/\"reader\", \"daily\"/\"blurt\", \"$worker\"/; s/daily/blurt/g" daily.json > blurt.json
   net switch blurt.json > /dev/null &
   wait_for test -s blurt.pid
   wait_for test ! -e "/proc/$(cat blurt.pid)"

@@ -35,16 +35,12 @@ reader "$a/reader" first
 reader b/reader second
 reader programs/plain-reader plain
 echo 'cd "$DESK"; python3 fakes.py tell "$1"' | tee say.sh > "$a/say.sh"
-cat > daily.json <<END
-{"name": "daily", "programs": [{"name": "daily", "claims_speech": true,
-  "command": ["./reader"], "say": ["sh", "say.sh", "{phrase}"]}]}
-END
-sed "s|./reader|plain-reader|; s|say.sh|$DESK/say.sh|" daily.json > plain.json
+profile --reader '"./reader"' --say '"sh", "say.sh"' daily ''
+profile --name daily --reader '"plain-reader"' --say "\"sh\", \"$DESK/say.sh\"" plain ''
 
 echo "The trusted reader and its say command run in the folder of their trial."
 restart_in "$a"
-net switch daily.json
-net confirm
+trust daily
 restart_in b
 has_run "first in $DESK/$a"
 
@@ -56,13 +52,12 @@ test "$(cut -d ' ' -f 1 ran | xargs)" = "first second first"
 
 echo "A path that leads nowhere in that folder isn't looked for in /."
 touch b/bin
-sed 's|./reader|bin/true|' daily.json > astray.json
+profile --name daily --reader '"bin/true"' --say '"sh", "say.sh"' astray ''
 fails_with "daily can't start" switch astray.json
 
 echo "If that folder is gone, they run in /."
 restart_in "$a"
-net switch plain.json
-net confirm
+trust plain
 restart_in b rm -r "$a"
 has_run "plain in /"
 

@@ -37,8 +37,7 @@ begin_write() {
 }
 
 restart() {
-  kill -KILL $worker
-  wait $worker || true
+  kill_worker
   start_worker
 }
 
@@ -50,13 +49,9 @@ stays_restored() {
   is_on_daily
 }
 
-profile daily '"/rate": "60"'
-sed 's|"60"|"90"|' daily.json > faster.json
-sed 's|"60"|"60", "/new": "90"|' daily.json > newer.json
-start_worker
-net switch daily.json
-net confirm
-cp -r settings trusted-settings
+profile --name daily faster '"/rate": "90"'
+profile --name daily newer '"/rate": "60", "/new": "90"'
+start_on_daily
 
 echo "A script's slow write doesn't land after the next worker's restore."
 for name in faster newer; do

@@ -2,12 +2,6 @@
 # Tests that the built program, $PROGRAM, reverts to an earlier profile, with real processes.
 . "$(dirname "$0")/desktop.sh"
 
-# trust NAME
-trust() {
-  net switch "$1.json" > /dev/null
-  net confirm
-}
-
 # replace_reader [COMMAND]: makes next's reader a script that runs the command, or removes it.
 replace_reader() {
   rm -f next-reader
@@ -17,13 +11,9 @@ replace_reader() {
 }
 
 working='exec python3 fakes.py reader next'
-profile daily '"/rate": "60"'
 profile third '"/pitch": "3"'
-profile next '"/rate": "80", "/theme": null'
-sed -i 's|"python3", "fakes.py", "reader", "next"|"./next-reader"|' next.json
-start_worker
-trust daily
-cp -r settings trusted-settings
+profile --reader '"./next-reader"' next '"/rate": "80", "/theme": null'
+start_on_daily
 
 for broken in 'exit 1' ''; do
   echo "The worker reverts by itself from a reader that's ${broken:+just }${broken:-missing}."
@@ -45,8 +35,7 @@ cp -r settings third-settings
 replace_reader 'touch tried; exec python3 fakes.py reader mute'
 net revert > /dev/null 2>&1 &
 wait_for test -e tried
-kill -KILL $worker
-wait $worker || true
+kill_worker
 start_worker
 test "$(net status | head -n 3 | xargs)" = \
   "Trusted profile: third. Earlier profiles: next, daily. Running: third."

@@ -4,13 +4,9 @@
 . "$(dirname "$0")/desktop.sh"
 
 trial='"/rate": "-1", "/zoom": "2", "/theme": null'
-profile daily '"/rate": "60"'
 profile mute "$trial"
 profile next "$trial"
-start_worker
-net switch daily.json
-net confirm
-cp -r settings trusted-settings
+start_on_daily
 
 echo "Other users can't reach the worker's sockets, or its log."
 test "$(stat -c %a state)" = 700
@@ -42,14 +38,12 @@ is_on_daily
 echo "A worker that's killed during a trial goes back when it's started again."
 net switch next.json
 readlink "/proc/$(cat reader.pid)/fd/3" | grep -q '/state/programs.lock$'
-kill -KILL $worker
-wait $worker || true
+kill_worker
 start_worker
 is_on_daily
 
 echo "A trusted reader that crashes is started again."
-net switch daily.json
-net confirm
+trust daily
 crashed=$(cat reader.pid)
 kill -KILL "$crashed"
 wait_for sh -c "test -s reader.pid && test \$(cat reader.pid) != $crashed"
@@ -57,6 +51,7 @@ wait_for sh -c "test -s reader.pid && test \$(cat reader.pid) != $crashed"
 echo "No reader runs beside one that something else started."
 "$STRAY" 120 &
 stray=$!
+kill_at_exit $stray
 wait_for sh -c '"$PROGRAM" --state state status | grep -qx "Running: nothing."'
 fails_with "as process $stray" back
 kill $stray
@@ -73,7 +68,7 @@ wait_for is_on_daily
 echo "A reader that a say command starts ends with the check, and can't keep the trusted one out."
 printf '#!/bin/sh\nsetsid "$STRAY" 20 &\npython3 fakes.py tell "$1"\n' > starter
 chmod +x starter
-sed 's|"python3", "fakes.py", "tell"|"./starter"|' next.json > starter.json
+profile --name next --say '"./starter"' starter "$trial"
 net switch starter.json
 net back
 is_on_daily

@@ -12,10 +12,7 @@ comes_back() {
   test "$(modes)" = "$private"
 }
 
-profile daily '"/rate": "60"'
-start_worker
-net switch daily.json
-net confirm
+start_on_daily
 reader=$(cat reader.pid)
 private=$(modes)
 
@@ -59,9 +56,8 @@ done
 echo "A worker starts even if its folder's socket name is held by no process of this user's."
 name=$(printf '%s' "$DESK/state" | sha256sum | cut -d ' ' -f 1)
 grep -q "@safety-net/$(id -u)/$name\$" /proc/net/unix
-kill -KILL $worker
-wait $worker || true
+kill_worker
 python3 fakes.py squat "safety-net/$(id -u)/$name" &
-stray=$!
+kill_at_exit $!
 wait_for test -e squatting
 start_worker

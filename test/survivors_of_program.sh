@@ -25,16 +25,12 @@ printf '#!/bin/sh\nexec python3 fakes.py reader next\n' > reader
 chmod +x reader
 echo 'echo $$ > braille.pid; (env -i sleep 300 & echo $! > orphan.pid); sleep 300' > braille.sh
 braille='{"name": "braille", "command": ["sh", "braille.sh"]}'
-profile daily '"/rate": "60"' "$braille"
-profile next '"/rate": "90"' "$braille"
-sed -i 's/"python3", "fakes.py", "reader", "next"/"sh", "next.sh"/' next.json
 
 # This say command waits for a reader that's starting, which saves 2 seconds a trial.
 echo 'until python3 fakes.py tell "$1"; do sleep 0.05; done' > say.sh
-sed -i 's/"python3", "fakes.py", "tell"/"sh", "say.sh"/' daily.json next.json
-start_worker
-net switch daily.json
-net confirm
+profile --say '"sh", "say.sh"' daily '"/rate": "60"' "$braille"
+profile --reader '"sh", "next.sh"' --say '"sh", "say.sh"' next '"/rate": "90"' "$braille"
+start_on_daily
 helper=$(cat braille.pid)
 
 cleared='env -i SPEECHD_ADDRESS=$SPEECHD_ADDRESS STRAY=$STRAY PATH=$PATH'
@@ -71,11 +67,12 @@ is_replaced
 echo "A helper's own orphans are left alone, and so is a process that it gave its variables to."
 xargs -0 -a "/proc/$helper/environ" sh -c 'echo $$ > guest.pid; exec env "$@" sleep 300' sh &
 wait_for test -s guest.pid
-stray=$(cat guest.pid)
+guest=$(cat guest.pid)
+kill_at_exit "$guest"
 try_next ./reader
 kill -KILL "$(keeper next)"
 is_replaced
-for pid in "$helper" "$stray" "$(cat orphan.pid)"; do is_running "$pid"; done
+for pid in "$helper" "$guest" "$(cat orphan.pid)"; do is_running "$pid"; done
 
 echo "If a helper ends along with the reader, what it started ends before the next reader starts."
 try_next ./reader

@@ -4,11 +4,7 @@
 
 # strand SCRIPT: puts a reader on trial that this shell line starts, and kills all that would end it.
 strand() {
-  cat > next.json <<END
-{"name": "next", "settings": {"/rate": "90", "/theme": null}, "programs": [{"name": "next",
-  "claims_speech": true, "command": ["sh", "-c", "$1; true"],
-  "say": ["python3", "fakes.py", "tell", "{phrase}"]}]}
-END
+  profile --reader "\"sh\", \"-c\", \"$1; true\"" next '"/rate": "90", "/theme": null'
   net switch next.json > /dev/null
   survivor=$(cat reader.pid)
   kill -STOP $worker
@@ -30,13 +26,10 @@ recovers() {
 
 printf '#!/bin/sh\nexec python3 fakes.py reader next\n' > reader
 chmod +x reader
-profile daily '"/rate": "60"'
-start_worker
-net switch daily.json
-net confirm
-cp -r settings trusted-settings
+start_on_daily
 SPEECHD_ADDRESS="unix_socket:$DESK/state/speech.sock" tail -f state/programs.lock &
-stray=$!
+watcher=$!
+kill_at_exit $watcher
 
 echo "A reader that a shell script started is ended, frozen or not."
 for signal in CONT STOP; do
@@ -88,4 +81,4 @@ holder=$!
 wait_for test -e locked
 recovers
 wait $holder
-grep -q '^State:.[RS]' /proc/$stray/status
+grep -q '^State:.[RS]' /proc/$watcher/status

@@ -2,12 +2,8 @@
 # Tests that speech doesn't depend on the terminal that the worker, $PROGRAM, was started from.
 . "$(dirname "$0")/desktop.sh"
 
-profile daily '"/rate": "60"'
 profile next '"/rate": "90"'
-start_worker terminal
-net switch daily.json
-net confirm
-cp -r settings trusted-settings
+start_on_daily terminal
 
 echo "Lines that can't be added to the log go to the terminal."
 mv state/log.txt log.txt
