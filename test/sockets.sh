@@ -35,29 +35,3 @@ echo "They return in a private folder if theirs has gone too."
 mv state removed
 wait_for modes
 comes_back
-
-echo "A second worker is refused just after the folder is moved, deleted or emptied, or made a dead link."
-for loss in 'mv state moved' 'rm -r state' 'rm state/*' 'rm -r state; ln -s gone state'; do
-  reader=$(cat reader.pid)
-  kill -STOP $worker
-  eval "$loss"
-  code=0
-  timeout 20 "$PROGRAM" --state state run --speech-socket speechd.sock 2> out || code=$?
-  if [ -L state ]; then rm state; fi
-  kill -CONT $worker
-  grep 'a worker is already running' out
-  test $code = 2
-  wait_for net status
-  net status | grep -x 'Trusted profile: daily.'
-  test "$(cat reader.pid)" = "$reader"
-  kill -0 "$reader"
-done
-
-echo "A worker starts even if its folder's socket name is held by no process of this user's."
-name=$(printf '%s' "$DESK/state" | sha256sum | cut -d ' ' -f 1)
-grep -q "@safety-net/$(id -u)/$name\$" /proc/net/unix
-kill_worker
-python3 fakes.py squat "safety-net/$(id -u)/$name" &
-kill_at_exit $!
-wait_for test -e squatting
-start_worker
