@@ -1,31 +1,73 @@
 # Screen Reader Safety Net
 
-`safety-net` switches a Linux desktop between profiles of assistive programs and settings. Each
-switch is a trial. If the new screen reader goes silent, or you don't confirm it in time, you get
-your trusted profile back. If that one goes bad later, it reverts to one that you trusted before.
+`safety-net` is for a blind tester who tries out screen readers, and could be stranded by one that
+freezes. It switches a Linux desktop between profiles of assistive programs and settings, and each
+switch is a trial. If the new reader goes silent, or you don't confirm it in time, you get your
+trusted profile back. If that one goes bad later, it reverts to one that you trusted before.
 
-The worker starts your reader and relays its speech to Speech Dispatcher. To check speech, it asks
-the reader to say three random words, and watches for the service to accept them. It speaks its own
-questions and warnings directly, so you hear them even when the reader is frozen.
+A background process, the worker, starts your reader and relays its speech to Speech Dispatcher. To
+check speech, it asks the reader to say three random words, and watches for the service to accept
+them. It speaks its own questions and warnings directly, so you hear them even when the reader is
+frozen. The other commands tell the worker what to do.
 
-## Running it
+## What it needs
 
-Build it with `stet release -o out/safety-net`, and put out/ on your PATH. Then:
+It needs a Linux desktop with Speech Dispatcher, dconf and a screen reader that speaks through
+Speech Dispatcher. The example profiles are for GNOME, and use Orca and `notify-send`. So far it has
+only been run with stand-ins for all of these.
 
-    safety-net run &                        # the worker
-    safety-net plan examples/daily.json     # what would stop, change and start
-    safety-net switch examples/daily.json   # "Keep daily? Confirm within 30 seconds."
-    safety-net confirm                      # "daily is now trusted."
-    safety-net status
-    safety-net back                         # end a trial, or restart a frozen trusted reader
-    safety-net revert                       # return to the newest earlier profile that speaks
-    safety-net validate examples/daily.json # needs no worker
+You need Stet to build it, and Python 3 to run the scripts in test/. Build it from this folder,
+which takes a few minutes:
+
+```sh
+stet release -o out/safety-net
+export PATH="$PWD/out:$PATH"
+```
+
+## A first run
+
+Run these commands from this folder, with Do Not Disturb off. The worker won't start a reader beside
+an Orca that's already running. So if you're using Orca now, paste the first block, quit Orca, and
+only then press Enter.
+
+Nothing is trusted at first. This starts the worker, waits until it answers, and puts the profile
+daily on trial. Orca starts and says a test phrase, and you hear "Keep daily? Confirm within 30
+seconds." The last command answers that, and you hear "daily is now trusted."
+
+```sh
+safety-net run &
+until safety-net status 2> /dev/null; do sleep 1; done
+safety-net switch examples/daily.json
+safety-net confirm
+```
+
+Next, see what another profile would change, put it on trial, and go back. The magnifier comes on
+and goes off again, and you hear "Using the trusted profile, daily." You'd also go back if you did
+nothing for 30 seconds. Outside a trial, `back` restarts the trusted reader, in case it has frozen.
+
+```sh
+safety-net plan examples/magnified.json
+safety-net switch examples/magnified.json
+safety-net back
+```
+
+If you confirm a profile and regret it later, `revert` returns to the one that you trusted before.
+
+```sh
+safety-net switch examples/magnified.json
+safety-net confirm
+safety-net revert
+safety-net status
+```
+
+The worker goes on running until you stop it, as with `kill %1`, and your reader stops with it. Its
+log is ~/.local/state/safety-net/log.txt. `safety-net run --help` lists its time limits and other
+options, and `safety-net validate FILE` looks for mistakes in a profile without a worker.
 
 A command exits with 1 if it's refused or the trial fails, and with 2 for a mistake in its arguments
-or profile, or if there's no worker. `safety-net run --help` lists the time limits and other
-options. The log is ~/.local/state/safety-net/log.txt.
+or profile, or if there's no worker.
 
-Before you rely on it:
+## Before you rely on it
 
 - Bind `confirm`, `back` and `revert` to keys, so that you can reach them without speech. For
   `revert`, try Ctrl+Alt+Shift+R. It forgets profiles, so it should be hard to press by accident.
@@ -33,7 +75,6 @@ Before you rely on it:
   it starts, it undoes any unfinished trial and starts the trusted profile.
 - Restart the worker after an upgrade. One from another release may not understand `confirm`.
 - Turn off the desktop's own start of Orca, since the worker won't run a reader beside that one.
-  Nothing is trusted at first, so quit Orca and make the first switch in one command line.
 
 ## Profiles
 

@@ -108,4 +108,7 @@ profile daily '"/rate": "60"'
 export STRAY="./stray$$"
 ln -s "$(command -v sleep)" "$STRAY"
 worker= background=
-trap 'kill $(cat service.pid terminal.pid 2> /dev/null) $worker $background 2> /dev/null || true' EXIT
+clean_up() {
+  kill $(cat service.pid terminal.pid 2> /dev/null) $worker $background 2> /dev/null || true
+}
+trap clean_up EXIT
