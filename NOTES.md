@@ -129,7 +129,7 @@
   has taken the abstract socket that reserves the path, or the two are in different network
   namespaces, only worker.lock keeps the second one out.
 - A deleted speech.sock, control.sock or state folder is put back within 5 seconds, as private as
-  before, and no connection is lost. state.json only returns at the next save.
+  before, and no connection is lost.
 - If Speech Dispatcher isn't running, the worker starts it. A hung one isn't killed. Going back then
   doesn't bring speech back, and no warning can be spoken.
 - A disk that stalls counts as failing, after 2 seconds for the log and 5 for the state.

@@ -76,6 +76,24 @@ or profile, or if there's no worker.
 - Restart the worker after an upgrade. One from another release may not understand `confirm`.
 - Turn off the desktop's own start of Orca, since the worker won't run a reader beside that one.
 
+## Limits that could hurt you
+
+- **A reader that greets you and then freezes is restarted, but the worker may never revert from
+  it.** Its greeting counts as speech, which clears the count of its failures. Use `revert` yourself.
+- **A broken helper that all your profiles share keeps a revert from bringing speech back.** If the
+  helper exits, as a braille program may when its display is unplugged, every try fails. Mend the
+  helper, or switch to a profile without it.
+- **So does a setting that can't be restored.** Until it's restored, `revert` and `switch` are
+  refused, and the worker begins no revert by itself. No command gives up on a setting.
+- **A missing `say` command counts as silence, and can cost you a good profile.** The worker
+  restarts the healthy reader, and then reverts and forgets that profile.
+- **After the state folder is deleted, a restart before the next save trusts nothing and undoes no
+  trial.** You then have no reader, and a trial's settings stay. The worker puts the folder back,
+  but `status` gives no warning. It saves at the next trial, so switch and confirm again.
+- **`back` waits for a switch's slow writes, and for a locked log.** It doesn't cut a switch short,
+  so 20 settings that take a second each can leave you without speech for 40 seconds. While another
+  program holds a lock on log.txt, each write to it adds 2 seconds.
+
 ## Profiles
 
 A profile is a JSON file such as [examples/daily.json](examples/daily.json).
