@@ -79,7 +79,7 @@ or profile, or if there's no worker.
 ## Limits that could hurt you
 
 - **A reader that greets you and then freezes is restarted, but the worker may never revert from
-  it.** Its greeting counts as speech, which clears the count of its failures. Use `revert` yourself.
+  it.** Its greeting counts as speech, which clears its count of failures. Use `revert` yourself.
 - **A broken helper that all your profiles share keeps a revert from bringing speech back.** If the
   helper exits, as a braille program may when its display is unplugged, every try fails. Mend the
   helper, or switch to a profile without it.
@@ -181,94 +181,97 @@ is restored. So a slow write can't land afterward, even if the worker was killed
 a survivor that can't be told, and a write that the tool has handed to another service, such as
 dconf's. The worker can't know when that lands, so it could still change a restored setting.
 
-## What's proved, and what's tested
+## What is proved
 
-Each item says what's proved, and then where its proof stops. Two gaps apply throughout:
+The compiler proves these rules for every input. They're about one worker, and each stops somewhere.
+The next section says where, under the same headings.
 
-- The proofs are about one worker. That a second one is refused, even after the state folder has
-  been moved, deleted or emptied, is only tested.
-- It's only tested that a trial, or a revert's try, is given the right things to do: which programs
-  to stop and start, which settings to cover, and their new values.
-
-The rules:
-
-- **One reader.** The worker never runs two programs at once that are marked `claims_speech`. Nor
-  does it run one that has a known reader's name without that mark. Both are checked at every
-  start, and a program that's told to stop counts as running until it has been seen to end.
-  No trial begins with a helper that has its own reader's command or the trusted one's, and the
-  trusted profile never starts such a helper. Each program and `say` command is started so that its
-  own processes end with it, and the step that ends a killed program's survivors comes before every
-  reader's start.
-  Only tested: matching the names, finding a reader that the desktop or a helper started, and that a
-  worker finds and ends the survivors and no other process. Nothing looks for a reader that has an
-  unknown name, or that a `say` command or the profile's own reader starts.
-- **The way back is saved first.** A trial changes a setting only after it has read and saved the
-  old value, and it reads them all before it changes any. However it fails, the worker still has the
-  old value of each setting that it changed. No new trial starts until they're all restored.
-  Only tested: the calls to dconf, that dconf can be given any value that's saved, and that the
-  saved file holds them after a kill or a power cut.
-- **Settings change between the stops and the starts.** Each setting that a trial covers is written,
-  or found to be right already, after the switch's last stop and before its first start.
-- **Going back covers every setting.** It writes nothing but the saved values, and removes a setting
-  that had none. It tries each one even if another is refused, unless the settings tool stops
-  answering. It forgets a saved value only once that has read back from the desktop.
-  Before any of that, it tries to end what the settings tool has left running.
-  Only tested: that this stops a late write, and that the settings that are left are tried again
-  later. It doesn't restore a setting that neither profile names, and it can't tell an
-  administrator's default from a value of yours.
-- **A failed trial goes back.** The worker goes back when it starts, and after each switch or whole
-  revert that fails, before it takes another command. If it's stopping, it still tries each setting.
-  Whatever else fails, going back tries to stop each program that isn't the trusted profile's, and
-  to start each that is.
-  Only tested: that silence or a missed confirmation ends the trial, how soon, that the reader is
-  restarted, and that a full or stalled disk doesn't keep it from coming back.
+- **One reader.** The worker never runs two programs at once that are marked `claims_speech`, or one
+  that has a known reader's name without that mark. Both are checked at every start, and a program
+  that's told to stop counts as running until it has been seen to end. No trial begins with a helper
+  that has its own reader's command or the trusted one's, and the trusted profile never starts such
+  a helper.
+- **Survivors.** Each program and `say` command is started so that its own processes end with it.
+  The step that ends a killed program's survivors comes before every reader's start, and the one
+  that ends the settings tool's comes before any setting is restored.
+- **Changing settings.** A trial reads and saves the old values of all its settings before it
+  changes any. However it fails, the worker still has the old value of each one that it changed, and
+  no new trial starts until they're all restored. Each setting is written, or found to be right
+  already, after the switch's last stop and before its first start.
+- **Restoring settings.** Going back writes nothing but the saved values, and removes a setting that
+  had none. It tries each one even if another is refused, unless the settings tool stops answering.
+  It forgets a saved value only once that has read back from the desktop.
+- **Going back.** The worker goes back when it starts, and after each switch or whole revert that
+  fails, before it takes another command. If it's stopping, it still tries each setting. Whatever
+  else fails, going back tries to stop each program that isn't the trusted profile's, and to start
+  each that is.
 - **Trust.** Apart from a revert, a profile becomes trusted only in a trial in which a confirmation
   was accepted. The question follows a speech check that passed, another check begins after the
   answer, and the latest one has to pass. A confirmation counts only if the time that it carries is
   after the worker has tried to speak the question, and the worker reads it before the deadline.
-  Only tested: that `confirm` gives the time when it was sent, that the deadline is the one that you
-  set, and that a good profile does get trusted.
-  It's also only tested that a crash or a failed save leaves all of one profile or all of the other.
-- **A revert trusts only what you confirmed.** Only a confirmation adds an earlier profile. It adds
-  the one that was trusted, unchanged and with its folder, and drops none of another name. A revert
-  trusts only one of those, with that folder, after a speech check of it has passed in its own try.
-  Given a name, it tries no other.
-  Only tested: that a try has a fresh reader, and the order of the tries.
-- **A failed revert loses nothing.** Unless a try passes, the trusted profile and the earlier ones
-  stay as they were, both in the worker and in what it saves. What's said above of a trial's readers
-  and settings holds for a try too.
-  Only tested: that this holds through a kill or a power cut, and that `back` ends the whole revert.
-- **Only your commands count.** The worker only takes `switch`, `confirm`, `back` and `revert` from
-  the user who runs it, and no other request has their effect. It relies on Linux to say who sent a
-  command.
+- **Reverts.** Only a confirmation adds an earlier profile. It adds the one that was trusted,
+  unchanged and with its folder, and drops none of another name. A revert trusts only one of those,
+  with that folder, after a speech check of it has passed in its own try. Given a name, it tries no
+  other. Unless a try passes, the trusted profile and the earlier ones stay as they were, both in
+  the worker and in what it saves. The rules on readers and settings hold for a try too.
+- **Commands.** The worker only takes `switch`, `confirm`, `back` and `revert` from the user who
+  runs it, and no other request has their effect. It relies on Linux to say who sent a command.
 - **Speech checks.** The relay is the part of the worker that passes your reader's speech on to the
   service. A check passes only if the relay has reported a message with the words that the check
   listens for. The worker adds no variables, such as the relay's address, for a `say` command.
-  Only tested: that such a message does pass the check, that those words are the phrase's, that a
-  phrase is one of 32,768 at random, and telling which messages the speech service accepted. Any
-  program of yours that connects to the relay counts as the reader.
-- **The log.** The relay itself writes nothing that your reader says to a file or a terminal.
-  Once it has recognized a request for speech, every run that hasn't ended is marked. Unless private
+- **Privacy.** The relay itself writes nothing that your reader says to a file or a terminal. Once
+  it has recognized a request for speech, every run that hasn't ended is marked. Unless private
   lines are on, none of a marked run's lines are given out for the log.
-  Only tested: recognizing those requests, that none is missed when a reader crashes, that the mark
-  stays, and that only your option turns private lines on. Also only tested: that no other entry has
-  what was read to you, and that the log says why each trial ended.
 - **A program's lines.** However much a program prints, the worker keeps no more lines than the
   limit, and at most 1,201 bytes of each. Each line's entry begins with the program's name and
   `printed:`. The step that replaces a line's control characters leaves none.
-  Only tested: that every line goes through that step, and so can't pass for an entry of the
-  worker's own. Also only tested: that the limit is the one that you set, that the last lines reach
-  the log after the right entry, that the worker's memory as a whole stays bounded, that no program
-  is left stuck, and that the lines add no wait for the disk. One helper that prints without a pause
-  was measured to delay going back by up to 25 ms.
+- **The terminal.** The worker asks to catch the signals for Ctrl-Z and a closed terminal. A
+  profile's programs and `say` commands aren't given the worker's own output to print to.
 
-Looking after the trusted profile between trials is only tested, and that includes when the worker
-reverts by itself. So are the folder that programs run in, putting back a deleted socket, and
-outlasting Ctrl-Z and a closed or paused terminal. It's proved that the worker asks to catch the
-signals for Ctrl-Z and a closed terminal, and that a profile's programs and `say` commands aren't
-given the worker's own output to print to.
+## What is only tested
 
 The tests run on a simulated desktop with kills, power cuts, failing disks and races, and with real
 processes, sockets and signals in test/. They use stand-ins for Orca, Speech Dispatcher and dconf.
-It hasn't been run with the real ones. A check shows that the service accepted the phrase, and not
-that it could be heard. That's what your confirmation is for.
+
+Some whole jobs have tests and no proof. One is working out what a trial or a try has to do: which
+programs to stop and start, which settings to cover, and their new values. Another is looking after
+the trusted profile between trials, which includes deciding to revert. The others are refusing a
+second worker, choosing the folder that programs run in, and putting back a deleted socket.
+
+The rest of each proved rule is tested too:
+
+- **One reader.** Tests check that names are matched, and that a reader which the desktop or a
+  helper started is found.
+- **Survivors.** Tests check that the worker finds and ends the survivors and no other process, and
+  that this stops a late write to a setting.
+- **Changing settings.** Tests check the calls to dconf, that dconf can be given any value that's
+  saved, and that the saved file holds the values after a kill or a power cut.
+- **Restoring settings.** Tests check that any settings that are left are tried again later.
+- **Going back.** Tests check that silence or a missed confirmation ends a trial, and how soon. They
+  also check that the reader is restarted, even on a full or stalled disk.
+- **Trust.** Tests check that `confirm` gives the time when it was sent, that the deadline is the
+  one that you set, and that a good profile does get trusted. They also check that a crash or a
+  failed save leaves all of one profile or all of the other.
+- **Reverts.** Tests check the order of the tries, that each has a fresh reader, that `back` ends
+  the whole revert, and that a kill or a power cut during one loses nothing.
+- **Speech checks.** Tests check that a phrase is one of 32,768 at random, that the check listens
+  for its words, and that a message with them passes. They also check that the relay can tell which
+  messages the speech service accepted.
+- **Privacy.** Tests check that requests for speech are recognized, that none is missed when a
+  reader crashes, that the mark stays, and that only your option turns private lines on. They also
+  check that no other entry has what was read to you, and that the log says why each trial ended.
+- **A program's lines.** Tests check that every line has its control characters replaced, and so
+  can't pass for an entry of the worker's own. They check that the limit is the one that you set,
+  and that the last lines follow the right entry. They also check that the worker's memory stays
+  bounded, that no program is left stuck, and that the lines add no wait for the disk. One helper
+  that prints without a pause was measured to delay going back by up to 25 ms.
+- **The terminal.** Tests check that speech outlasts Ctrl-Z, and a closed or paused terminal.
+
+## What nothing checks
+
+A speech check shows that the service accepted the phrase, and not that it could be heard. That's
+what your confirmation is for. Any program of yours that connects to the relay counts as the reader.
+
+Nothing looks for a reader that has an unknown name, or that a `say` command or the profile's own
+reader starts. Going back doesn't restore a setting that neither profile names, and it can't tell an
+administrator's default from a value of yours.
