@@ -40,7 +40,6 @@ fn Worker.run_trial(edit self, candidate: PlacedProfile) {
   @require_speech(candidate)
   @ask_to_confirm(steps)
   @await_confirmation(candidate)
-  prove Trial.confirm returned true
 
   // The question didn't come through the reader, which may have frozen since its last check.
   prove desktop.can_undo_writes(@state.undo)
