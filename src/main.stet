@@ -38,6 +38,7 @@ claim never uses relay.Ear.hear except [relay.pass_answers]
 
 // A program's lines only come out through the function that leaves out private ones.
 claim never uses tail.Tail.list except [privacy.Runs.screen]
+claim never uses privacy.Privacy.screen except [privacy.take_entries]
 
 // Only a trial changes a setting, and only its saved undo changes one back.
 claim never uses desktop.Store.put except [desktop.apply, desktop.restore]
